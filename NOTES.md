@@ -1,0 +1,14 @@
+# Notes
+
+## Open questions
+- **Are 64 questions enough?** The spec keeps the answers in two words, so one set of rules has at most 64 questions, and a 65th is refused. Forms and conditions have no limit.
+- **Should a rule be settled when only reasoning by cases shows its outcome?** The spec asks for three-valued logic, in which `a or not a` is open until `a` is answered. We follow that. It can cost an extra question, but never gives a wrong verdict.
+- **What does "would settle most" mean, when the answer isn't known yet?** We add the forms that a yes would settle to those that a no would, as if both were equally likely.
+
+## Rules that must always hold
+1. A form that I'm told is needed, or not needed, stays that way however I answer the remaining questions.
+2. The order in which I answer, and any answers that I corrected on the way, never change the verdicts.
+3. I'm never told to ask a question that's already answered, or that appears only in settled rules.
+4. Each verdict is the one that the firm's rule gives.
+5. The answers that I'm given as a form's reason are my own, and are enough to settle it.
+6. While a form is open I'm given a question to ask, and no other question would settle more.
