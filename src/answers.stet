@@ -1,0 +1,62 @@
+// A client's answers, packed into two words with a bit for each question.
+
+must only panic explicitly
+
+// The number of bits in a word.
+pub const max_questions = 64
+
+// A question's position among the firm's questions, which is also its bit.
+pub type QuestionId = Int where 0 <= it < max_questions
+
+pub fn bit(question: QuestionId) -> u64 { u64(1) << question }
+
+// A set of questions. A loop over it goes in the order in which they were declared.
+pub data QuestionSet { bits: u64 = 0 }
+
+pub fn QuestionSet.has(self, question: QuestionId) -> Bool { (@bits & bit(question)) != 0 }
+pub fn QuestionSet.count(self) -> Int { @bits.count_ones() }
+
+pub QuestionSet is Iterator {
+  fn next(edit self) -> QuestionId? {
+    if @bits == 0 { return none }
+    first = @bits.trailing_zeros()
+    @bits &= @bits - 1
+    first
+  }
+}
+
+// A question's bit is set in `known` once it's answered, and in `yes` too if the answer is yes.
+pub type Answers { pub readonly known: u64, pub readonly yes: u64 } where (yes & ~known) == 0
+
+pub Answers is Equal
+
+// Returns the answers of an interview in which nothing has been asked.
+pub fn Answers.new() -> Answers {
+  claim every question: QuestionId { result.get(question) is none }
+
+  Answers { known: 0, yes: 0 }
+}
+
+// Restores answers from their two words. Returns none if a question is marked yes but not known.
+pub fn Answers.from_words(known: u64, yes: u64) -> Answers? {
+  if (yes & ~known) == 0 { Answers { known, yes } } else { none }
+}
+
+// Returns true for yes, false for no, and none if the question hasn't been asked.
+pub fn Answers.get(self, question: QuestionId) -> Bool? {
+  if (@known & bit(question)) == 0 { none } else { (@yes & bit(question)) != 0 }
+}
+
+// Records or corrects an answer. With none, it takes the answer back.
+pub fn Answers.set(edit self, question: QuestionId, answer: Bool?) {
+  claim @get(question) == answer
+  claim every other: QuestionId { other == question or @get(other) == (old self).get(other) }
+
+  mask = bit(question)
+  self = Answers {
+    known: if answer is none { @known & ~mask } else { @known | mask },
+    yes: if answer == true { @yes | mask } else { @yes & ~mask },
+  }
+}
+
+pub fn Answers.answered(self) -> QuestionSet { QuestionSet { bits: @known } }
