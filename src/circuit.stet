@@ -39,10 +39,7 @@ pub fn Circuit.add_gate(edit self, needed: Size, operands: [Operand]) -> Size {
   for operand in operands {
     is_negated = operand.is_negated
     match operand.source {
-      :gate(earlier) => {
-        if earlier >= @gates.size { panic("an operand's gate was added to this circuit") }
-        gate.inputs.push(Input { gate: earlier, is_negated })
-      }
+      :gate(earlier) => gate.inputs.push(Input { gate: @existing(earlier), is_negated })
       :question(question) if (gate.questions & bit(question)) == 0 => {
         gate.questions |= bit(question)
         if not is_negated { gate.wants_yes |= bit(question) }
@@ -57,6 +54,19 @@ pub fn Circuit.add_gate(edit self, needed: Size, operands: [Operand]) -> Size {
 
   @gates.push(gate)
   @gates.size - 1
+}
+
+// Returns the position of a gate that has the operand's value, adding one if it has to.
+pub fn Circuit.gate_for(edit self, operand: Operand) -> Size {
+  claim result < @size() and @size() >= old @size()
+
+  if operand.source is :gate(gate) and not operand.is_negated { return @existing(gate) }
+  @add_gate(1, [operand])
+}
+
+fn Circuit.existing(self, gate: Size) -> Size {
+  if gate >= @gates.size { panic("an operand's gate comes from this circuit") }
+  gate
 }
 
 // What the answers so far make of one gate.

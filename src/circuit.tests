@@ -1,14 +1,6 @@
+import ./helpers { given }
+
 fn ask(question: QuestionId) -> Operand { Operand { source: :question(question) } }
-
-// Reads a letter for each question: y for yes, n for no and ? for not asked.
-fn given(letters: Str) -> Answers {
-  var answers = Answers.new()
-  for question, letter in letters.bytes {
-    if letter != '?' { answers.set(question, letter == 'y') }
-  }
-
-  answers
-}
 
 fn state_of(needed: Size, operands: [Operand], letters: Str) -> State {
   var circuit = Circuit.new()

@@ -1,0 +1,16 @@
+import ./answers { Answers }
+
+// Reads a letter for each question: y for yes, n for no and ? for not asked.
+pub fn given(letters: Str) -> Answers {
+  var answers = Answers.new()
+  for question, letter in letters.bytes {
+    if letter != '?' { answers.set(question, letter == 'y') }
+  }
+
+  answers
+}
+
+// Declares the questions a, b, c and d on the line before some rules.
+pub fn with_questions(rules: Str) -> Text {
+  `question a "A?" question b "B?" question c "C?" question d "D?"` + "\n{rules}"
+}

@@ -1,0 +1,226 @@
+// Reads a firm's rules. README.md describes their syntax.
+
+import scan { ParseError, Scanner }
+import ./answers { QuestionId, max_questions }
+import ./circuit { Circuit, Operand }
+
+must only panic explicitly
+
+pub data Question { name: Text, prompt: Text }
+pub data Form { name: Text, title: Text }
+
+pub data Parsed {
+  questions: List<Question>,
+  forms: List<Form>,
+  form_gates: List<Size>,  // For each form, the gate that holds when it's needed.
+  circuit: Circuit,
+}
+
+const name_characters = ascii_set_where(c => c is 'a'..='z' | 'A'..='Z' | '0'..='9' | '_' | '-')
+const quote_or_newline = ascii_set("\"\n")
+const keywords: List<Text> = ["question", "let", "form", "when", "and", "or", "not", "at"]
+
+type Parser {
+  input: Scanner,
+  meanings: Map<Text, Operand> = Map(),
+  questions: List<Question> = [],
+  forms: List<Form> = [],
+  form_gates: List<Size> = [],
+  circuit: Circuit,
+}
+  claim @form_gates.size == @forms.size
+  claim every gate in @form_gates { gate < @circuit.size() }
+
+pub fn parse(text: Str) -> Parsed fails ParseError {
+  claim if succeeds {
+    result.form_gates.size == result.forms.size
+      and every gate in result.form_gates { gate < result.circuit.size() }
+  }
+
+  // Some Windows editors begin a file with a byte order mark.
+  input = scan.new(text.trim_prefix("\u{feff}"), scan.Comments { line: "#" })
+  var parser = Parser { input, circuit: Circuit.new() }
+  while parser.input.skip_to_token() is not none { parser.read_declaration() }
+
+  Parser { questions, forms, form_gates, circuit, .. } = take parser
+  Parsed { questions, forms, form_gates, circuit }
+}
+
+// A name gets its meaning only after its condition is read, so no rule can depend on itself.
+fn Parser.read_declaration(edit self) {
+  if @eat_keyword("question") {
+    id = QuestionId.of(@questions.size)
+      else fail @input.error("there can be at most {max_questions} questions")
+    name = @read_new_name()
+    prompt = @read_quoted()
+    @meanings[name] = Operand { source: :question(id) }
+    @questions.push(Question { name, prompt })
+  } else if @eat_keyword("let") {
+    name = @read_new_name()
+    @input.expect_token("=")
+    condition = @read_condition()
+    @meanings[name] = condition
+  } else if @eat_keyword("form") {
+    name = @read_new_name()
+    title = @read_quoted()
+    @expect_keyword("when")
+    condition = @read_condition()
+    @meanings[name] = condition
+    @forms.push(Form { name, title })
+    @form_gates.push(@circuit.gate_for(condition))
+  } else {
+    fail @input.error("expected `question`, `let` or `form`")
+  }
+}
+
+// A condition, or a part of one in parentheses, that has been read up to some operand.
+data Group {
+  is_negated: Bool = false,
+  at_least: Threshold? = none,
+  items: List<Operand> = [],         // These came before a comma.
+  alternatives: List<Operand> = [],  // These came before an `or` in the current item.
+  factors: List<Operand> = [],       // These are joined by `and` in the current alternative.
+}
+
+data Threshold { needed: Int, offset: Size }
+
+// The groups that enclose the current one are kept in a list, so nesting needs no limit.
+fn Parser.read_condition(edit self) -> Operand {
+  var enclosing = List<Group>(), group = Group {}
+  loop {
+    var is_negated = false
+    while @eat_keyword("not") { is_negated = not is_negated }
+
+    if @read_opening(is_negated) is some(inner) {
+      enclosing.push(replace(edit group, inner))
+      continue
+    }
+
+    group.factors.push(negated_if(is_negated, @read_reference()))
+    while not @read_connective(edit group) {
+      outer = enclosing.pop() else return @finish_group(edit group)
+      @input.expect_token(")")
+      operand = @finish_group(edit group)
+      group = outer
+      group.factors.push(operand)
+    }
+  }
+}
+
+// Reads `(` or `at least 2 of (`, if one comes next.
+fn Parser.read_opening(edit self, is_negated: Bool) -> Group? {
+  if @input.eat_token("(") { return Group { is_negated } }
+  if not @eat_keyword("at") { return none }
+
+  @expect_keyword("least")
+  offset = @token_offset()
+  needed = @input.eat_word(name_characters).to_int()
+    else fail @input.error_at(offset, "expected a number of conditions")
+  @expect_keyword("of")
+  @input.expect_token("(")
+  Group { is_negated, at_least: Threshold { needed, offset } }
+}
+
+// Reads `and`, `or` or a list's comma, and returns false if none of them comes next.
+fn Parser.read_connective(edit self, edit group: Group) -> Bool {
+  require not group.factors.is_empty()
+
+  if @eat_keyword("or") {
+    @finish_alternative(edit group)
+    true
+  } else if group.at_least is not none and @input.eat_token(",") {
+    item = @finish_item(edit group)
+    group.items.push(item)
+    true
+  } else {
+    @eat_keyword("and")
+  }
+}
+
+fn Parser.finish_alternative(edit self, edit group: Group) {
+  require not group.factors.is_empty()
+
+  group.alternatives.push(@combine(group.factors.size, group.factors))
+  group.factors.clear()
+}
+
+fn Parser.finish_item(edit self, edit group: Group) -> Operand {
+  require not group.factors.is_empty()
+
+  @finish_alternative(edit group)
+  @combine(1, replace(edit group.alternatives, []))
+}
+
+fn Parser.finish_group(edit self, edit group: Group) -> Operand {
+  require not group.factors.is_empty()
+
+  last = @finish_item(edit group)
+  threshold = group.at_least else return negated_if(group.is_negated, last)
+  group.items.push(last)
+
+  // Any other number is a slip that would decide a form for every client, whatever they answer.
+  if not 1 <= threshold.needed <= group.items.size {
+    fail @input.error_at(threshold.offset, "expected a number from 1 to {group.items.size}")
+  }
+
+  negated_if(group.is_negated, @combine(threshold.needed, group.items))
+}
+
+fn Parser.combine(edit self, needed: Size, operands: [Operand]) -> Operand {
+  require 1 <= needed <= operands.size
+
+  if operands is [only] { return only }
+  Operand { source: :gate(@circuit.add_gate(needed, operands)) }
+}
+
+fn negated_if(is_negated: Bool, operand: Operand) -> Operand {
+  Operand { ..operand, is_negated: operand.is_negated != is_negated }
+}
+
+fn Parser.read_reference(edit self) -> Operand {
+  offset = @token_offset()
+  name = @read_name()
+  @meanings.get(name) else fail @input.error_at(offset, "`{name}` isn't declared above")
+}
+
+fn Parser.read_new_name(edit self) -> Text {
+  offset = @token_offset()
+  name = @read_name()
+  if @meanings.has(name) { fail @input.error_at(offset, "`{name}` is already declared") }
+
+  name
+}
+
+fn Parser.read_name(edit self) -> Text {
+  offset = @token_offset()
+  name: Text = @input.eat_word(name_characters)
+  if name.is_empty() or keywords.has(name) { fail @input.error_at(offset, "expected a name") }
+  name
+}
+
+// Reads text in double quotes, in which two quotes stand for one. It has to end on its own line,
+// or a forgotten quote could swallow the declarations that follow.
+fn Parser.read_quoted(edit self) -> Text {
+  if not @input.eat_token("\"") { fail @input.error("expected text in double quotes") }
+
+  var text = ""
+  loop {
+    text.add(@input.eat_until_one_of(quote_or_newline))
+    if not @input.eat("\"") { fail @input.error("expected a closing quote") }
+    if not @input.eat("\"") { return text }
+    text.push('"')
+  }
+}
+
+fn Parser.eat_keyword(edit self, keyword: Str) -> Bool {
+  @input.eat_keyword(keyword, name_characters)
+}
+
+fn Parser.expect_keyword(edit self, keyword: Str) {
+  if not @eat_keyword(keyword) { fail @input.error("expected `{keyword}`") }
+}
+
+fn Parser.token_offset(edit self) -> Size {
+  _ = @input.skip_to_token()
+  @input.offset()
+}

@@ -1,0 +1,75 @@
+import ./circuit { Truth }
+import ./helpers { given, with_questions }
+
+fn truth_of(condition: Str, letters: Str) -> Truth {
+  parsed = parse(with_questions("form f \"F\" when {condition}"))
+  parsed.circuit.evaluate(given(letters))[parsed.form_gates[0]].truth
+}
+
+fn refusal(rules: Str) -> Text {
+  _ = parse(with_questions(rules)) catch e { return "{e.line}:{e.column} {e.message}" }
+  "accepted"
+}
+
+test "every kind of declaration is read" {
+  parsed = parse("""
+    # A comment.
+    question W-2 "Any ""wages"", señor? # Not a comment."
+    question tips "Any tips?"
+    let idle = not (W-2 or tips)
+    form 1040 "Form 1040" when not idle  # Another comment.
+    form 4137 "Form 4137" when at least 2 of (
+      1040,
+      tips and not W-2
+    )
+    """)
+
+  expect parsed.questions[0]
+    == Question { name: "W-2", prompt: `Any "wages", señor? # Not a comment.` }
+  expect parsed.forms.map(form => form.title) == ["Form 1040", "Form 4137"]
+  states = parsed.circuit.evaluate(given("y?"))
+  expect parsed.form_gates.map(gate => states[gate].truth) == [:yes, :no]
+}
+
+test "not binds tighter than and, and that tighter than or" {
+  expect truth_of("a or b and c", "ynn") == :yes
+  expect truth_of("(a or b) and c", "ynn") == :no
+  expect truth_of("not a and b", "nn") == :no
+  expect truth_of("not (a and b)", "nn") == :yes
+  expect truth_of("not not a", "y") == :yes
+  expect truth_of("not at least 2 of (a or b, c and d, d)", "yyyn") == :yes
+}
+
+test "a file from Windows is read" {
+  expect parse("\u{feff}question a \"A?\"\r\nform f \"F\" when a\r\n").forms.size == 1
+}
+
+test "a name may begin with a keyword" {
+  expect refusal("let notice = a let at-risk = notice let order = at-risk or b") == "accepted"
+}
+
+test "deep nesting needs no stack" {
+  expect truth_of("not (b or ".repeat(100_001) + "a" + ")".repeat(100_001), "yn") == :no
+}
+
+test "a mistake is reported where it is" {
+  expect refusal("let x = e") == "2:9 `e` isn't declared above"
+  expect refusal("let x = not x") == "2:13 `x` isn't declared above"
+  expect refusal("let a = b") == "2:5 `a` is already declared"
+  expect refusal("let or = b") == "2:5 expected a name"
+  expect refusal("let x = a and\nlet y = b") == "3:1 expected a name"
+  expect refusal("let x = a b") == "2:11 expected `question`, `let` or `form`"
+  expect refusal("let x = (a, b)") == "2:11 expected `)`"
+  expect refusal("let x = at least two of (a, b)") == "2:18 expected a number of conditions"
+  expect refusal("let x = at least 3 of (a, b)") == "2:18 expected a number from 1 to 2"
+  expect refusal("let x = at least 0 of (a, b)") == "2:18 expected a number from 1 to 2"
+  expect refusal(`form f "F" a`) == "2:12 expected `when`"
+  expect refusal("form f when a") == "2:8 expected text in double quotes"
+  expect refusal("question e \"E?\nquestion f \"F?\"") == "2:15 expected a closing quote"
+}
+
+test "there is room for 64 questions and no more" {
+  sixty = List.filled_by(60, n => "question q{n} \"Q?\"\n").join("")
+  expect refusal(sixty) == "accepted"
+  expect refusal(sixty + `question extra "E?"`) == "62:9 there can be at most 64 questions"
+}

@@ -1,0 +1,98 @@
+// The plain version: rules as trees, evaluated one hypothesis at a time. It calls nothing of the
+// package's.
+
+import random
+
+pub type Rule =
+  | question(Size)
+  | form(Size)
+  | negation(Rule)
+  | all_of(List<Rule>)
+  | any_of(List<Rule>)
+  | at_least(Int, List<Rule>)
+
+pub data Firm { question_count: Size, forms: List<Rule> }
+
+// Returns the rule's value in three-valued logic, where none stands for not known.
+pub fn Firm.value(self, rule: Rule, answers: [Bool?]) -> Bool? {
+  (needed, parts) = match rule {
+    :question(question) => return answers[question]
+    :form(form) => return @value(@forms[form], answers)
+    :negation(inner) => return not try @value(inner, answers)
+    :all_of(parts) => (parts.size, parts[..])
+    :any_of(parts) => (1, parts[..])
+    :at_least(needed, parts) => (needed, parts[..])
+  }
+
+  values = parts.map(part => @value(part, answers))
+  if values.count(value => value == true) >= needed { return true }
+  if values.count(value => value != false) < needed { return false }
+  none
+}
+
+// Returns the rule's value in ordinary logic, for a finished interview.
+pub fn Firm.holds(self, rule: Rule, answers: [Bool]) -> Bool {
+  match rule {
+    :question(question) => answers[question]
+    :form(form) => @holds(@forms[form], answers)
+    :negation(inner) => not @holds(inner, answers)
+    :all_of(parts) => parts.all(part => @holds(part, answers))
+    :any_of(parts) => parts.any(part => @holds(part, answers))
+    :at_least(needed, parts) => parts.count(part => @holds(part, answers)) >= needed
+  }
+}
+
+// Writes the rules as the firm would.
+pub fn Firm.source(self) -> Text {
+  var text = ""
+  for question in 0..@question_count { text.add("question q{question} \"?\"\n") }
+  for form, rule in @forms { text.add("form f{form} \"F\" when {written(rule)}\n") }
+  text
+}
+
+fn written(rule: Rule) -> Text {
+  match rule {
+    :question(question) => "q{question}"
+    :form(form) => "f{form}"
+    :negation(inner) => "not {written(inner)}"
+    :all_of(parts) => "({parts.map(written).join(" and ")})"
+    :any_of(parts) => "({parts.map(written).join(" or ")})"
+    :at_least(needed, parts) => "at least {needed} of ({parts.map(written).join(", ")})"
+  }
+}
+
+pub fn random_firm(edit rng: random.Rng, question_count: Size) -> Firm {
+  var firm = Firm { question_count, forms: [] }
+  for _ in 0..=rng.below(8) {
+    rule = firm.random_rule(edit rng, depth: 3)
+    firm.forms.push(rule)
+  }
+
+  firm
+}
+
+fn Firm.random_rule(self, edit rng: random.Rng, depth: Int) -> Rule {
+  if rng.below(4) == 0 { return :negation(@random_rule(edit rng, depth)) }
+  if not @forms.is_empty() and rng.below(16) == 0 { return :form(rng.below(@forms.size)) }
+  if depth == 0 or rng.below(3) == 0 { return :question(rng.below(@question_count)) }
+
+  widest = if rng.below(8) == 0 { 12 } else { 4 }
+  var parts = List<Rule>()
+  for _ in 0..=rng.below(widest) { parts.push(@random_rule(edit rng, depth - 1)) }
+  match rng.below(3) {
+    0 => :all_of(parts)
+    1 => :any_of(parts)
+    else => :at_least(1 + rng.below(parts.size), parts)
+  }
+}
+
+// Returns an interview at any stage, from not begun to finished.
+pub fn random_answers(edit rng: random.Rng, question_count: Size) -> List<Bool?> {
+  eighths_asked = rng.below(9)
+  var answers = List<Bool?>()
+  for _ in 0..question_count {
+    answers.push(if rng.below(8) < eighths_asked { rng.below(2) == 0 } else { none })
+  }
+
+  answers
+}

@@ -1,0 +1,64 @@
+// Compares the package with the plain version, on random rules and answers.
+
+import interview { Answers, Report, Rules, Verdict }
+import random
+import ./model { Firm, random_answers, random_firm }
+
+// With few questions, rules repeat and share them. With 64, every bit and lane is in use.
+table Scale | question_count: Size {
+  tiny      | 3
+  small     | 10
+  full      | 64
+}
+
+data Case { firm: Firm, answers: List<Bool?>, rules: Rules, report: Report }
+
+fn random_case(seed: u32, scale: Scale) -> Case {
+  var rng = random.new(seed)
+  firm = random_firm(edit rng, scale.question_count)
+  answers = random_answers(edit rng, scale.question_count)
+  rules = Rules.parse(firm.source())
+  Case { firm, answers, rules, report: rules.assess(packed(answers)) }
+}
+
+fn packed(list: [Bool?]) -> Answers {
+  var answers = Answers.new()
+  for question, answer in list { answers.set(question, answer) }
+  answers
+}
+
+fn outcome(verdict: Verdict) -> Bool? {
+  match verdict {
+    :needed => true
+    :not_needed => false
+    :open => none
+  }
+}
+
+test "each verdict is the one that the rule gives" (seed: u32, scale: Scale) {
+  Case { firm, answers, report, .. } = random_case(seed, scale)
+  expect report.verdicts.map(outcome) == firm.forms.map(rule => firm.value(rule, answers))
+}
+
+test "a settled form stays so however the rest is answered" (seed: u32, scale: Scale, rest: u32) {
+  Case { firm, answers, rules, report } = random_case(seed, scale)
+  var rng = random.new(rest)
+  for _ in 0..8 {
+    finished = answers.map(answer => answer else (rng.below(2) == 0))
+    final = rules.assess(packed(finished.map(answer => some(answer))))
+    for form, rule in firm.forms {
+      is_needed = firm.holds(rule, finished)
+      expect outcome(final.verdicts[form]) == is_needed
+      if outcome(report.verdicts[form]) is some(declared) { expect declared == is_needed }
+    }
+  }
+}
+
+test "order and corrections leave no trace" (seed: u32, scale: Scale, shuffle: u32) {
+  Case { answers, rules, report, .. } = random_case(seed, scale)
+  var rng = random.new(shuffle), order = List.filled_by(answers.size, question => question)
+  rng.shuffle(edit order)
+  var corrected = packed(random_answers(edit rng, answers.size))
+  for question in order { corrected.set(question, answers[question]) }
+  expect rules.assess(corrected) == report
+}
