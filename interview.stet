@@ -27,10 +27,13 @@ pub type Rules {
   claim @form_gates.size == @forms.size
   claim every gate in @form_gates { gate < @circuit.size() }
 
-pub type Verdict = needed | not_needed | open
+// A settled form comes with its reason, which is a few of the answers that are enough to settle it.
+// An open one comes with the questions that still matter to it.
+pub type Verdict = needed(Answers) | not_needed(Answers) | open(QuestionSet)
 
 pub data Report {
   verdicts: List<Verdict>,  // These are in the order of the rules' forms.
+  remaining: QuestionSet,   // These questions still matter to some form.
 }
 
 // Reads rules from their text, or fails with the line and column of the first mistake.
@@ -50,13 +53,15 @@ pub fn Rules.find_form(self, name: Str) -> Size? { @forms.find_where(form => for
 // Says where an interview stands. Call it again after each answer or correction.
 pub fn Rules.assess(self, answers: Answers) -> Report {
   states = @circuit.evaluate(answers)
-  Report { verdicts: @form_gates.map(gate => verdict_of(states[gate])) }
+  var remaining = QuestionSet {}
+  for gate in @form_gates { remaining.bits |= states[gate].waiting_on }
+  Report { verdicts: @form_gates.map(gate => verdict_of(states[gate], answers)), remaining }
 }
 
-fn verdict_of(state: State) -> Verdict {
+fn verdict_of(state: State, answers: Answers) -> Verdict {
   match state.truth {
-    :yes => :needed
-    :no => :not_needed
-    :open => :open
+    :yes => :needed(answers.only(QuestionSet { bits: state.reason }))
+    :no => :not_needed(answers.only(QuestionSet { bits: state.reason }))
+    :open => :open(QuestionSet { bits: state.waiting_on })
   }
 }

@@ -15,13 +15,30 @@ test "questions and forms are found by name" {
 
 test "a half-finished interview settles some forms" {
   rules = rules_for(["a or b", "not a and b", "f0 and c"])
-  expect rules.assess(given("y")).verdicts == [:needed, :not_needed, :open]
+  expect rules.assess(given("y")).verdicts
+    == [:needed(given("y")), :not_needed(given("y")), :open(QuestionSet { bits: 0b100 })]
 }
 
 test "a rule that holds either way is open until its question is answered" {
   rules = rules_for(["a or not a"])
-  expect rules.assess(given("?")).verdicts == [:open]
-  expect rules.assess(given(each("y", "n"))).verdicts == [:needed]
+  expect rules.assess(given("?")).verdicts == [:open(QuestionSet { bits: 0b1 })]
+  answers = given(each("y", "n"))
+  expect rules.assess(answers).verdicts == [:needed(answers)]
 }
 
-expect Rules.parse("").assess(given("yn")) == Report { verdicts: [] }
+fn verdict_for(condition: Str, letters: Str) -> Verdict {
+  rules_for([condition]).assess(given(letters)).verdicts[0]
+}
+
+test "a reason takes the shortest way to the verdict" {
+  expect verdict_for("a and b or c", "yyy") == :needed(given("??y"))
+  expect verdict_for("a and b and c or c and not d", "yyyn") == :needed(given("??yn"))
+  expect verdict_for("at least 2 of (a, b, c, d)", "nyyy") == :needed(given("?yy"))
+  expect verdict_for("at least 2 of (a, b, c, d)", "nnnn") == :not_needed(given("nnn"))
+}
+
+test "a question in a settled part of an open rule no longer matters" {
+  expect rules_for(["a and b or c"]).assess(given("n")).remaining.list() == [2]
+}
+
+expect Rules.parse("").assess(given("yn")) == Report { verdicts: [], remaining: QuestionSet {} }

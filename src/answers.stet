@@ -60,3 +60,8 @@ pub fn Answers.set(edit self, question: QuestionId, answer: Bool?) {
 }
 
 pub fn Answers.answered(self) -> QuestionSet { QuestionSet { bits: @known } }
+
+// Returns just the answers to some of the questions.
+pub fn Answers.only(self, questions: QuestionSet) -> Answers {
+  Answers { known: @known & questions.bits, yes: @yes & questions.bits }
+}

@@ -3,7 +3,7 @@
 // There is one kind of gate: at least so many of its operands hold. An `or` needs one of them and
 // an `and` needs all. A `not` is a mark on an operand.
 
-import ./answers { Answers, QuestionId, bit }
+import ./answers { Answers, QuestionId, bit, max_questions }
 
 must only panic explicitly
 
@@ -70,7 +70,11 @@ fn Circuit.existing(self, gate: Size) -> Size {
 }
 
 // What the answers so far make of one gate.
-pub data State { truth: Truth }
+pub data State {
+  truth: Truth,
+  reason: u64 = 0,      // If it's settled, these questions' answers are enough to settle it.
+  waiting_on: u64 = 0,  // If it's open, these are the unanswered questions in its open parts.
+}
 
 // Returns the state of each gate.
 pub fn Circuit.evaluate(self, answers: Answers) -> List<State> {
@@ -78,8 +82,21 @@ pub fn Circuit.evaluate(self, answers: Answers) -> List<State> {
 
   var states = List<State>()
   states.reserve(@gates.size)
-  for gate in @gates { states.push(State { truth: gate.truth(answers, states) }) }
+  for gate in @gates { states.push(gate.state(answers, states)) }
   states
+}
+
+fn Gate.state(self, answers: Answers, states: [State]) -> State {
+  proved require @reads_below(states.size)
+
+  truth = @truth(answers, states)
+  if truth != :open {
+    return State { truth, reason: @reason(truth, answers, states) }
+  }
+
+  var waiting_on = @open_questions(answers)
+  for input in @inputs { waiting_on |= states[input.gate].waiting_on }
+  State { truth, waiting_on }
 }
 
 fn Gate.truth(self, answers: Answers, states: [State]) -> Truth {
@@ -94,6 +111,46 @@ fn Gate.truth(self, answers: Answers, states: [State]) -> Truth {
   }
 
   if holding >= @needed { :yes } else if possible < @needed { :no } else { :open }
+}
+
+// Picks just enough operands to settle the gate, shortest reasons first, and joins their reasons.
+fn Gate.reason(self, truth: Truth, answers: Answers, states: [State]) -> u64 {
+  proved require @reads_below(states.size)
+
+  var reason: u64 = 0, missing: Int = @needed, candidates = @holding_questions(answers)
+  if truth == :no {
+    missing = @questions.count_ones() + @inputs.size - @needed + 1
+    candidates = @questions & answers.known & ~candidates
+  }
+
+  while missing > 0 and candidates != 0 {
+    rest = candidates & (candidates - 1)
+    reason |= candidates ^ rest
+    candidates = rest
+    missing -= 1
+  }
+
+  // A pass for each length that occurs takes the place of a sort, and needs no memory.
+  var length = 1
+  while missing > 0 {
+    if length > max_questions { panic("a settled gate has enough settled operands") }
+
+    var next_length = max_questions + 1
+    for input in @inputs {
+      if input.truth(states) != truth { continue }
+      part = states[input.gate].reason
+      if part.count_ones() > length {
+        next_length = min(next_length, part.count_ones())
+      } else if part.count_ones() == length and missing > 0 {
+        reason |= part
+        missing -= 1
+      }
+    }
+
+    length = next_length
+  }
+
+  reason
 }
 
 fn Gate.holding_questions(self, answers: Answers) -> u64 {

@@ -42,6 +42,19 @@ pub fn Firm.holds(self, rule: Rule, answers: [Bool]) -> Bool {
   }
 }
 
+// Lists each mention of an unanswered question that isn't inside a settled part of the rule.
+pub fn Firm.open_mentions(self, rule: Rule, answers: [Bool?]) -> List<Int> {
+  if @value(rule, answers) is not none { return [] }
+
+  match rule {
+    :question(question) => [question]
+    :form(form) => @open_mentions(@forms[form], answers)
+    :negation(inner) => @open_mentions(inner, answers)
+    :all_of(parts) | :any_of(parts) | :at_least(_, parts) =>
+      parts.flat_map(part => @open_mentions(part, answers))
+  }
+}
+
 // Writes the rules as the firm would.
 pub fn Firm.source(self) -> Text {
   var text = ""

@@ -1,6 +1,6 @@
 // Compares the package with the plain version, on random rules and answers.
 
-import interview { Answers, Report, Rules, Verdict }
+import interview { Answers, QuestionSet, Report, Rules, Verdict }
 import random
 import ./model { Firm, random_answers, random_firm }
 
@@ -29,9 +29,9 @@ fn packed(list: [Bool?]) -> Answers {
 
 fn outcome(verdict: Verdict) -> Bool? {
   match verdict {
-    :needed => true
-    :not_needed => false
-    :open => none
+    :needed(_) => true
+    :not_needed(_) => false
+    :open(_) => none
   }
 }
 
@@ -61,4 +61,32 @@ test "order and corrections leave no trace" (seed: u32, scale: Scale, shuffle: u
   var corrected = packed(random_answers(edit rng, answers.size))
   for question in order { corrected.set(question, answers[question]) }
   expect rules.assess(corrected) == report
+}
+
+test "a reason is made of given answers, and settles its form" (seed: u32, scale: Scale) {
+  Case { firm, answers, report, .. } = random_case(seed, scale)
+  for form, verdict in report.verdicts {
+    reason = match verdict {
+      :needed(reason) | :not_needed(reason) => reason
+      :open(_) => continue
+    }
+
+    expect reason.answered().all(question => reason.get(question) == answers[question])
+    alone = List.filled_by(answers.size, question => reason.get(question))
+    expect firm.value(firm.forms[form], alone) == outcome(verdict)
+  }
+}
+
+fn members(set: QuestionSet) -> Set<Int> { Set.of(set.map(question => Int(question))) }
+
+test "the questions that matter are those in open parts of rules" (seed: u32, scale: Scale) {
+  Case { firm, answers, report, .. } = random_case(seed, scale)
+  for form, rule in firm.forms {
+    if report.verdicts[form] is :open(waiting_on) {
+      expect members(waiting_on) == Set.of(firm.open_mentions(rule, answers))
+    }
+  }
+
+  expect members(report.remaining)
+    == Set.of(firm.forms.flat_map(rule => firm.open_mentions(rule, answers)))
 }
