@@ -7,14 +7,18 @@ import scan
 import ./src/answers as packed
 import ./src/circuit { Circuit, State }
 import ./src/parser
+import ./src/ranking
 
 must only panic explicitly
+
+pub type QuestionIter = packed.QuestionIter
 
 pub type Answers = packed.Answers
 pub type QuestionId = packed.QuestionId
 pub type QuestionSet = packed.QuestionSet
 pub type Question = parser.Question
 pub type Form = parser.Form
+pub type Suggestion = ranking.Suggestion
 pub type ParseError = scan.ParseError
 
 // A firm's rules. They never change, so one value can serve any number of interviews.
@@ -34,6 +38,7 @@ pub type Verdict = needed(Answers) | not_needed(Answers) | open(QuestionSet)
 pub data Report {
   verdicts: List<Verdict>,  // These are in the order of the rules' forms.
   remaining: QuestionSet,   // These questions still matter to some form.
+  next: Suggestion?,        // This is none when every form is settled.
 }
 
 // Reads rules from their text, or fails with the line and column of the first mistake.
@@ -53,9 +58,14 @@ pub fn Rules.find_form(self, name: Str) -> Size? { @forms.find_where(form => for
 // Says where an interview stands. Call it again after each answer or correction.
 pub fn Rules.assess(self, answers: Answers) -> Report {
   states = @circuit.evaluate(answers)
-  var remaining = QuestionSet {}
-  for gate in @form_gates { remaining.bits |= states[gate].waiting_on }
-  Report { verdicts: @form_gates.map(gate => verdict_of(states[gate], answers)), remaining }
+  var ranked = ranking.Ranking.new()
+  for gate in @form_gates { ranked.add_form(states[gate]) }
+
+  Report {
+    verdicts: @form_gates.map(gate => verdict_of(states[gate], answers)),
+    remaining: ranked.candidates,
+    next: ranked.best(),
+  }
 }
 
 fn verdict_of(state: State, answers: Answers) -> Verdict {

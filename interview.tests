@@ -41,4 +41,29 @@ test "a question in a settled part of an open rule no longer matters" {
   expect rules_for(["a and b or c"]).assess(given("n")).remaining.list() == [2]
 }
 
-expect Rules.parse("").assess(given("yn")) == Report { verdicts: [], remaining: QuestionSet {} }
+fn next_for(conditions: [Str], letters: Str) -> Suggestion? {
+  rules_for(conditions).assess(given(letters)).next
+}
+
+test "the suggested question is the one that would settle most" {
+  expect next_for(["a and c", "b and c", "c or d", "a and b or c and d"], "")
+    == Suggestion { question: 2, settles_if_yes: 1, settles_if_no: 2, matters_to: 4 }
+}
+
+test "a tie goes to the surer gain, then to the wider reach, and then to the first declared" {
+  expect next_for(["a and b", "a and c", "d"], "")?.question == 3
+  expect next_for(["a and b or c and d", "at least 2 of (b, c, d)"], "")?.question == 1
+  expect next_for(["d or c"], "")?.question == 2
+}
+
+test "one answer can settle many parts of a rule" {
+  expect next_for(["at least 4 of (a or d, b or d, c or d, d, a and b)"], "")
+    == Suggestion { question: 3, settles_if_yes: 1, settles_if_no: 0, matters_to: 1 }
+}
+
+test "nothing is suggested once every form is settled, though questions are left" {
+  expect next_for(["a or b", "not a and c"], "y") is none
+}
+
+expect Rules.parse("").assess(given("yn"))
+  == Report { verdicts: [], remaining: QuestionSet {}, next: none }

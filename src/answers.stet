@@ -10,13 +10,18 @@ pub type QuestionId = Int where 0 <= it < max_questions
 
 pub fn bit(question: QuestionId) -> u64 { u64(1) << question }
 
-// A set of questions. A loop over it goes in the order in which they were declared.
 pub data QuestionSet { bits: u64 = 0 }
 
 pub fn QuestionSet.has(self, question: QuestionId) -> Bool { (@bits & bit(question)) != 0 }
 pub fn QuestionSet.count(self) -> Int { @bits.count_ones() }
 
-pub QuestionSet is Iterator {
+// These two give the questions in the order in which they were declared.
+pub fn QuestionSet.iter(self) -> QuestionIter { QuestionIter { bits: @bits } }
+pub fn QuestionSet.list(self) -> List<QuestionId> { @iter().list() }
+
+pub type QuestionIter { bits: u64 }
+
+pub QuestionIter is Iterator {
   fn next(edit self) -> QuestionId? {
     if @bits == 0 { return none }
     first = @bits.trailing_zeros()

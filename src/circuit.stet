@@ -4,6 +4,7 @@
 // an `and` needs all. A `not` is a mark on an operand.
 
 import ./answers { Answers, QuestionId, bit, max_questions }
+import ./lanes { Lanes, at_least }
 
 must only panic explicitly
 
@@ -72,8 +73,10 @@ fn Circuit.existing(self, gate: Size) -> Size {
 // What the answers so far make of one gate.
 pub data State {
   truth: Truth,
-  reason: u64 = 0,      // If it's settled, these questions' answers are enough to settle it.
+  reason: u64 = 0,  // If it's settled, these questions' answers are enough to settle it.
   waiting_on: u64 = 0,  // If it's open, these are the unanswered questions in its open parts.
+  turns_yes: Lanes = Lanes {},  // If it's open, one more answer settles it in these lanes.
+  turns_no: Lanes = Lanes {},
 }
 
 // Returns the state of each gate.
@@ -89,17 +92,32 @@ pub fn Circuit.evaluate(self, answers: Answers) -> List<State> {
 fn Gate.state(self, answers: Answers, states: [State]) -> State {
   proved require @reads_below(states.size)
 
-  truth = @truth(answers, states)
-  if truth != :open {
-    return State { truth, reason: @reason(truth, answers, states) }
+  (holding, possible) = @count_operands(answers, states)
+  if holding >= @needed {
+    return State { truth: :yes, reason: @reason(:yes, answers, states) }
   }
 
-  var waiting_on = @open_questions(answers)
+  if possible < @needed {
+    return State { truth: :no, reason: @reason(:no, answers, states) }
+  }
+
+  open = @open_questions(answers)
+  var waiting_on = open
   for input in @inputs { waiting_on |= states[input.gate].waiting_on }
-  State { truth, waiting_on }
+
+  // Each lane answers one question, so all of the gate's own questions count as a single operand.
+  helping = Lanes { if_yes: open & @wants_yes, if_no: open & ~@wants_yes }
+  hurting = Lanes { if_yes: helping.if_no, if_no: helping.if_yes }
+  State {
+    truth: :open,
+    waiting_on,
+    turns_yes: at_least(@needed - holding, helping, @inputs, input => input.turns_yes(states)),
+    turns_no: at_least(possible - @needed + 1, hurting, @inputs, input => input.turns_no(states)),
+  }
 }
 
-fn Gate.truth(self, answers: Answers, states: [State]) -> Truth {
+// Counts the operands that hold, and those that hold or still could.
+fn Gate.count_operands(self, answers: Answers, states: [State]) -> (Int, Int) {
   proved require @reads_below(states.size)
 
   var holding = @holding_questions(answers).count_ones()
@@ -110,7 +128,7 @@ fn Gate.truth(self, answers: Answers, states: [State]) -> Truth {
     possible += Int(truth != :no)
   }
 
-  if holding >= @needed { :yes } else if possible < @needed { :no } else { :open }
+  (holding, possible)
 }
 
 // Picks just enough operands to settle the gate, shortest reasons first, and joins their reasons.
@@ -164,6 +182,18 @@ fn Input.truth(self, states: [State]) -> Truth {
 
   truth = states[@gate].truth
   if @is_negated { opposite(truth) } else { truth }
+}
+
+fn Input.turns_yes(self, states: [State]) -> Lanes {
+  proved require @gate < states.size
+
+  if @is_negated { states[@gate].turns_no } else { states[@gate].turns_yes }
+}
+
+fn Input.turns_no(self, states: [State]) -> Lanes {
+  proved require @gate < states.size
+
+  if @is_negated { states[@gate].turns_yes } else { states[@gate].turns_no }
 }
 
 table opposite(truth: Truth) -> Truth {

@@ -55,6 +55,13 @@ pub fn Firm.open_mentions(self, rule: Rule, answers: [Bool?]) -> List<Int> {
   }
 }
 
+// Counts the open forms that one more answer would settle.
+pub fn Firm.settled_by(self, answers: [Bool?], question: Int, answer: Bool) -> Size {
+  var supposed = copy answers
+  supposed[question] = answer
+  @forms.count(rule => @value(rule, answers) is none and @value(rule, supposed) is not none)
+}
+
 // Writes the rules as the firm would.
 pub fn Firm.source(self) -> Text {
   var text = ""

@@ -1,6 +1,6 @@
 // Compares the package with the plain version, on random rules and answers.
 
-import interview { Answers, QuestionSet, Report, Rules, Verdict }
+import interview { Answers, QuestionSet, Report, Rules, Suggestion, Verdict }
 import random
 import ./model { Firm, random_answers, random_firm }
 
@@ -71,13 +71,13 @@ test "a reason is made of given answers, and settles its form" (seed: u32, scale
       :open(_) => continue
     }
 
-    expect reason.answered().all(question => reason.get(question) == answers[question])
+    expect reason.answered().iter().all(question => reason.get(question) == answers[question])
     alone = List.filled_by(answers.size, question => reason.get(question))
     expect firm.value(firm.forms[form], alone) == outcome(verdict)
   }
 }
 
-fn members(set: QuestionSet) -> Set<Int> { Set.of(set.map(question => Int(question))) }
+fn members(set: QuestionSet) -> Set<Int> { Set.of(set.iter().map(question => Int(question))) }
 
 test "the questions that matter are those in open parts of rules" (seed: u32, scale: Scale) {
   Case { firm, answers, report, .. } = random_case(seed, scale)
@@ -89,4 +89,35 @@ test "the questions that matter are those in open parts of rules" (seed: u32, sc
 
   expect members(report.remaining)
     == Set.of(firm.forms.flat_map(rule => firm.open_mentions(rule, answers)))
+}
+
+test "the suggestion is the best of trying each question in turn" (seed: u32, scale: Scale) {
+  Case { firm, answers, report, .. } = random_case(seed, scale)
+  mentions = firm.forms.map(rule => firm.open_mentions(rule, answers))
+  var options = List.filled_by(answers.size, question => Suggestion {
+    question,
+    settles_if_yes: firm.settled_by(answers, question, true),
+    settles_if_no: firm.settled_by(answers, question, false),
+    matters_to: mentions.count(questions => questions.has(question)),
+  })
+
+  options.retain(option => option.settles_if_yes + option.settles_if_no + option.matters_to > 0)
+  options.sort_by(option => {
+    (yes, no) = (option.settles_if_yes, option.settles_if_no)
+    (-(yes + no), -min(yes, no), -option.matters_to)
+  })
+
+  expect report.next == options.first()
+}
+
+test "following the suggestions settles every form" (seed: u32, scale: Scale, replies: u32) {
+  Case { firm, rules, .. } = random_case(seed, scale)
+  var rng = random.new(replies), answers = List<Bool?>.filled(firm.question_count, none)
+  while rules.assess(packed(answers)).next is some(next) {
+    expect answers[next.question] is none
+    expect firm.forms.any(rule => firm.open_mentions(rule, answers).has(next.question))
+    answers[next.question] = rng.below(2) == 0
+  }
+
+  expect firm.forms.all(rule => firm.value(rule, answers) is not none)
 }
