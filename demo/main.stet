@@ -1,0 +1,86 @@
+// Holds an interview in the terminal, on the sample rules or on a file that's named as an argument.
+
+import interview { Answers, QuestionId, Report, Rules, Verdict }
+import io
+
+const sample: Str = embed "sample.rules"
+const help = "Answer y or n. To correct an answer, type its name and then y, n or ? for not asked."
+
+fn main() -> u8 {
+  match Env.args() {
+    [] => hold_interview(Rules.parse(sample))
+    [path] => hold_interview(Rules.parse(io.read_text("{path}")))
+    else => return io.report(2, "expected at most one file of rules")
+  }
+
+  0
+}
+
+fn hold_interview(rules: Rules) {
+  Console.print(help)
+  var answers = Answers.new(), report = rules.assess(answers), input = io.stdin()
+  loop {
+    Console.print(prompt(rules, report))
+    line = input.read_line() else return
+    (question, answer) = read_reply(rules, report, line.utf8_lossy()) else {
+      Console.print(help)
+      continue
+    }
+
+    answers.set(question, answer)
+    before = replace(edit report, rules.assess(answers))
+    for form, verdict in report.verdicts {
+      if label(verdict) != label(before.verdicts[form]) {
+        Console.print("  {rules.forms[form].title} {label(verdict)}: {details(rules, verdict)}")
+      }
+    }
+  }
+}
+
+fn prompt(rules: Rules, report: Report) -> Text {
+  if report.next is some(next) {
+    question = rules.questions[next.question]
+    return "[{question.name}] {question.prompt}"
+  }
+
+  var needed = List<Str>()
+  for form, verdict in report.verdicts {
+    if verdict is :needed(_) { needed.push(rules.forms[form].title) }
+  }
+
+  forms = if needed.is_empty() { "none" } else { needed.join(", ") }
+  "Forms needed: {forms}. Correct an answer, or press Ctrl-D to finish."
+}
+
+fn read_reply(rules: Rules, report: Report, line: Str) -> (QuestionId, Bool?)? {
+  (question, reply) = match line.words().list() {
+    [word] => (try report.next?.question, word)
+    [name, word] => (try rules.find_question(name), word)
+    else => return none
+  }
+
+  match reply.lower_ascii() {
+    "y" | "yes" => (question, true)
+    "n" | "no" => (question, false)
+    "?" => (question, none)
+    else => none
+  }
+}
+
+table label(verdict: Verdict) -> Str {
+  :needed(_)     => "is needed"
+  :not_needed(_) => "isn't needed"
+  :open(_)       => "now depends on"
+}
+
+fn details(rules: Rules, verdict: Verdict) -> Text {
+  parts = match verdict {
+    :open(questions) => questions.iter().map(question => rules.questions[question].name)
+    :needed(reason) | :not_needed(reason) => reason.answered().iter().map(question => {
+      name = rules.questions[question].name
+      if reason.get(question) == true { name } else { "not {name}" }
+    })
+  }
+
+  parts.join(", ")
+}
