@@ -35,6 +35,10 @@ pub type Rules {
 // An open one comes with the questions that still matter to it.
 pub type Verdict = needed(Answers) | not_needed(Answers) | open(QuestionSet)
 
+pub fn Verdict.waits_on(self, question: QuestionId) -> Bool {
+  self is :open(questions) and questions.has(question)
+}
+
 pub data Report {
   verdicts: List<Verdict>,  // These are in the order of the rules' forms.
   remaining: QuestionSet,   // These questions still matter to some form.
@@ -57,15 +61,33 @@ pub fn Rules.find_form(self, name: Str) -> Size? { @forms.find_where(form => for
 
 // Says where an interview stands. Call it again after each answer or correction.
 pub fn Rules.assess(self, answers: Answers) -> Report {
-  states = @circuit.evaluate(answers)
-  var ranked = ranking.Ranking.new()
-  for gate in @form_gates { ranked.add_form(states[gate]) }
-
-  Report {
-    verdicts: @form_gates.map(gate => verdict_of(states[gate], answers)),
-    remaining: ranked.candidates,
-    next: ranked.best(),
+  claim result.verdicts.size == @forms.size
+  claim (result.next is not none) == any verdict in result.verdicts { verdict is :open(_) }
+  claim if result.next is some(next) { answers.get(next.question) is none }
+  claim if result.next is some(next) {
+    any verdict in result.verdicts { verdict.waits_on(next.question) }
   }
+
+  states = @circuit.evaluate(answers)
+  verdicts = @form_gates.map(gate => verdict_of(states[gate], answers))
+  var ranked = ranking.Ranking.new()
+  for at, gate in @form_gates {
+    invariant (ranked.candidates.bits & answers.known) == 0
+    invariant if ranked.candidates.bits == 0 {
+      every done in 0..at { verdicts[done] is not :open(_) }
+    }
+
+    invariant every question: QuestionId {
+      if ranked.candidates.has(question) {
+        any done in 0..at { verdicts[done].waits_on(question) }
+      }
+    }
+
+    prove verdicts[at] == verdict_of(states[gate], answers)
+    ranked.add_form(states[gate])
+  }
+
+  Report { verdicts, remaining: ranked.candidates, next: ranked.best() }
 }
 
 fn verdict_of(state: State, answers: Answers) -> Verdict {

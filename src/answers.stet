@@ -19,10 +19,14 @@ pub fn QuestionSet.count(self) -> Int { @bits.count_ones() }
 pub fn QuestionSet.iter(self) -> QuestionIter { QuestionIter { bits: @bits } }
 pub fn QuestionSet.list(self) -> List<QuestionId> { @iter().list() }
 
-pub type QuestionIter { bits: u64 }
+pub type QuestionIter { pub readonly bits: u64 }
 
 pub QuestionIter is Iterator {
   fn next(edit self) -> QuestionId? {
+    claim (result is none) == (old @bits == 0)
+    claim if result is some(question) { (old @bits & bit(question)) != 0 }
+    claim (@bits & ~(old @bits)) == 0
+
     if @bits == 0 { return none }
     first = @bits.trailing_zeros()
     @bits &= @bits - 1

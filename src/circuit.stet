@@ -82,6 +82,7 @@ pub data State {
 // Returns the state of each gate.
 pub fn Circuit.evaluate(self, answers: Answers) -> List<State> {
   claim result.size == @size()
+  claim every state in result { state.waits_properly(answers) }
 
   var states = List<State>()
   states.reserve(@gates.size)
@@ -91,6 +92,8 @@ pub fn Circuit.evaluate(self, answers: Answers) -> List<State> {
 
 fn Gate.state(self, answers: Answers, states: [State]) -> State {
   proved require @reads_below(states.size)
+  proved require every state in states { state.waits_properly(answers) }
+  claim result.waits_properly(answers)
 
   (holding, possible) = @count_operands(answers, states)
   if holding >= @needed {
@@ -103,7 +106,14 @@ fn Gate.state(self, answers: Answers, states: [State]) -> State {
 
   open = @open_questions(answers)
   var waiting_on = open
-  for input in @inputs { waiting_on |= states[input.gate].waiting_on }
+  for at, input in @inputs {
+    invariant (waiting_on & answers.known) == 0
+    invariant if waiting_on == 0 {
+      open == 0 and every done in @inputs[..at] { states[done.gate].truth != :open }
+    }
+
+    waiting_on |= states[input.gate].waiting_on
+  }
 
   // Each lane answers one question, so all of the gate's own questions count as a single operand.
   helping = Lanes { if_yes: open & @wants_yes, if_no: open & ~@wants_yes }
@@ -119,6 +129,9 @@ fn Gate.state(self, answers: Answers, states: [State]) -> State {
 // Counts the operands that hold, and those that hold or still could.
 fn Gate.count_operands(self, answers: Answers, states: [State]) -> (Int, Int) {
   proved require @reads_below(states.size)
+  claim if result.0 < result.1 {
+    @open_questions(answers) != 0 or any input in @inputs { states[input.gate].truth == :open }
+  }
 
   var holding = @holding_questions(answers).count_ones()
   var possible = (@holding_questions(answers) | @open_questions(answers)).count_ones()
@@ -204,4 +217,9 @@ table opposite(truth: Truth) -> Truth {
 
 spec fn Gate.reads_below(self, limit: Int) -> Bool {
   every input in @inputs { input.gate < limit }
+}
+
+// A gate waits on some question exactly when it's open, and never on one that's answered.
+pub spec fn State.waits_properly(self, answers: Answers) -> Bool {
+  (@waiting_on != 0) == (@truth == :open) and (@waiting_on & answers.known) == 0
 }

@@ -31,6 +31,9 @@ pub fn Ranking.new() -> Ranking {
 }
 
 pub fn Ranking.add_form(edit self, form: State) {
+  claim @candidates.bits
+    == (old @candidates.bits | (if form.truth == :open { form.waiting_on } else { 0 }))
+
   if form.truth != :open { return }
 
   settled = form.turns_yes.union(form.turns_no)
@@ -42,8 +45,18 @@ pub fn Ranking.add_form(edit self, form: State) {
 
 // Returns the question with the highest merit, and of several, the one that was declared first.
 pub fn Ranking.best(self) -> Suggestion? {
+  claim (result is none) == (@candidates.bits == 0)
+  claim if result is some(chosen) { @candidates.has(chosen.question) }
+
   var best: Suggestion? = none
   for question in @candidates.iter() {
+    invariant (_rest.bits & ~@candidates.bits) == 0
+    invariant if best is some(chosen) {
+      @candidates.has(chosen.question)
+    } else {
+      _rest.bits == @candidates.bits
+    }
+
     candidate = Suggestion {
       question,
       settles_if_yes: @settles_if_yes.count(question),
