@@ -5,9 +5,11 @@ pub module
 
 import scan
 import ./src/answers as packed
-import ./src/circuit { Circuit, State }
+import ./src/circuit { Circuit, State, Truth, settled_gates_stay }
 import ./src/parser
 import ./src/ranking
+
+part proved
 
 must only panic explicitly
 
@@ -62,6 +64,10 @@ pub fn Rules.find_form(self, name: Str) -> Size? { @forms.find_where(form => for
 // Says where an interview stands. Call it again after each answer or correction.
 pub fn Rules.assess(self, answers: Answers) -> Report {
   claim result.verdicts.size == @forms.size
+  claim every form, verdict in result.verdicts {
+    verdict.truth() == @circuit.truths(answers)[@form_gates[form]]
+  }
+
   claim (result.next is not none) == any verdict in result.verdicts { verdict is :open(_) }
   claim if result.next is some(next) { answers.get(next.question) is none }
   claim if result.next is some(next) {
@@ -95,5 +101,13 @@ fn verdict_of(state: State, answers: Answers) -> Verdict {
     :yes => :needed(answers.only(QuestionSet { bits: state.reason }))
     :no => :not_needed(answers.only(QuestionSet { bits: state.reason }))
     :open => :open(QuestionSet { bits: state.waiting_on })
+  }
+}
+
+spec fn Verdict.truth(self) -> Truth {
+  match self {
+    :needed(_) => :yes
+    :not_needed(_) => :no
+    :open(_) => :open
   }
 }

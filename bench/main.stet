@@ -6,10 +6,11 @@ import extra/timing
 
 // Returns a condition that mentions three questions at depth 1, and about seven at depth 2.
 fn random_condition(edit rng: random.Rng, depth: Int) -> Text {
-  // allow(may-not-terminate): each call is one level shallower than the last.
   var parts = List<Text>()
   for _ in 0..3 {
     is_nested = depth > 1 and rng.below(3) > 0
+
+    // allow(may-not-terminate): each call is one level shallower than the last.
     part = if is_nested { random_condition(edit rng, depth - 1) } else { "q{rng.below(64)}" }
     parts.push(if rng.below(4) == 0 { "not {part}" } else { part })
   }

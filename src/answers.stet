@@ -74,3 +74,22 @@ pub fn Answers.answered(self) -> QuestionSet { QuestionSet { bits: @known } }
 pub fn Answers.only(self, questions: QuestionSet) -> Answers {
   Answers { known: @known & questions.bits, yes: @yes & questions.bits }
 }
+
+// Whether these answers have all of the earlier ones, and perhaps more.
+pub spec fn Answers.extends(self, earlier: Answers) -> Bool {
+  every question: QuestionId {
+    earlier.get(question) is none or @get(question) == earlier.get(question)
+  }
+}
+
+pub proof fn extending_keeps_bits(earlier: Answers, later: Answers) {
+  require later.extends(earlier)
+  claim (later.known & earlier.known) == earlier.known
+    and (later.yes & earlier.known) == earlier.yes
+
+  differences = (earlier.known & ~later.known) | ((later.yes & earlier.known) ^ earlier.yes)
+  if differences != 0 {
+    question: QuestionId = differences.trailing_zeros()
+    prove earlier.get(question) is not none and later.get(question) != earlier.get(question)
+  }
+}

@@ -3,8 +3,10 @@
 // There is one kind of gate: at least so many of its operands hold. An `or` needs one of them and
 // an `and` needs all. A `not` is a mark on an operand.
 
-import ./answers { Answers, QuestionId, bit, max_questions }
+import ./answers { Answers, QuestionId, bit, extending_keeps_bits, max_questions }
 import ./lanes { Lanes, at_least }
+
+part lemmas/circuit
 
 must only panic explicitly
 
@@ -22,7 +24,7 @@ data Gate {
   questions: u64 = 0,
   wants_yes: u64 = 0,  // The rest of the questions are negated, and count when the answer is no.
   inputs: List<Input> = [],
-}
+} where 1 <= needed <= questions.count_ones() + inputs.size
 
 pub type Circuit { gates: List<Gate> }
   // One pass in order can evaluate every gate.
@@ -36,24 +38,26 @@ pub fn Circuit.add_gate(edit self, needed: Size, operands: [Operand]) -> Size {
   require 1 <= needed <= operands.size
   claim old @size() <= result < @size()
 
-  var gate = Gate { needed }
-  for operand in operands {
+  var questions: u64 = 0, wants_yes: u64 = 0, inputs = List<Input>()
+  for at, operand in operands {
+    invariant questions.count_ones() + inputs.size == at
+
     is_negated = operand.is_negated
     match operand.source {
-      :gate(earlier) => gate.inputs.push(Input { gate: @existing(earlier), is_negated })
-      :question(question) if (gate.questions & bit(question)) == 0 => {
-        gate.questions |= bit(question)
-        if not is_negated { gate.wants_yes |= bit(question) }
+      :gate(earlier) => inputs.push(Input { gate: @existing(earlier), is_negated })
+      :question(question) if (questions & bit(question)) == 0 => {
+        questions |= bit(question)
+        if not is_negated { wants_yes |= bit(question) }
       }
       // A question has only one bit, so a second mention goes through a gate of its own.
       :question(question) => {
-        gate.inputs.push(Input { gate: @gates.size, is_negated })
+        inputs.push(Input { gate: @gates.size, is_negated })
         @gates.push(Gate { needed: 1, questions: bit(question), wants_yes: bit(question) })
       }
     }
   }
 
-  @gates.push(gate)
+  @gates.push(Gate { needed, questions, wants_yes, inputs })
   @gates.size - 1
 }
 
@@ -82,17 +86,24 @@ pub data State {
 // Returns the state of each gate.
 pub fn Circuit.evaluate(self, answers: Answers) -> List<State> {
   claim result.size == @size()
+  claim truths_in(result) == @truths(answers)
   claim every state in result { state.waits_properly(answers) }
 
   var states = List<State>()
   states.reserve(@gates.size)
-  for gate in @gates { states.push(gate.state(answers, states)) }
+  for at, gate in @gates {
+    invariant truths_in(states) == truths_of(@gates[..at], answers)
+
+    states.push(gate.state(answers, states))
+  }
+
   states
 }
 
 fn Gate.state(self, answers: Answers, states: [State]) -> State {
   proved require @reads_below(states.size)
   proved require every state in states { state.waits_properly(answers) }
+  claim result.truth == @truth(answers, truths_in(states))
   claim result.waits_properly(answers)
 
   (holding, possible) = @count_operands(answers, states)
@@ -129,6 +140,8 @@ fn Gate.state(self, answers: Answers, states: [State]) -> State {
 // Counts the operands that hold, and those that hold or still could.
 fn Gate.count_operands(self, answers: Answers, states: [State]) -> (Int, Int) {
   proved require @reads_below(states.size)
+  claim result.0 == @holding_count(answers, truths_in(states))
+  claim result.1 == @possible_count(answers, truths_in(states))
   claim if result.0 < result.1 {
     @open_questions(answers) != 0 or any input in @inputs { states[input.gate].truth == :open }
   }
@@ -213,6 +226,40 @@ table opposite(truth: Truth) -> Truth {
   :yes  => :no
   :no   => :yes
   :open => :open
+}
+
+// The definitions from here on are only for claims.
+
+// The value of every gate in three-valued logic.
+pub spec fn Circuit.truths(self, answers: Answers) -> [Truth] { truths_of(@gates, answers) }
+
+spec fn truths_of(gates: [Gate], answers: Answers) -> [Truth] {
+  claim result.size == gates.size
+
+  last = gates.last() else return []
+  earlier = truths_of(gates[..gates.size - 1], answers)
+  earlier + [last.truth(answers, earlier)]
+}
+
+pub spec fn truths_in(states: [State]) -> [Truth] { states.map(state => state.truth) }
+
+spec fn Gate.truth(self, answers: Answers, earlier: [Truth]) -> Truth {
+  if @holding_count(answers, earlier) >= @needed { return :yes }
+  if @possible_count(answers, earlier) < @needed { :no } else { :open }
+}
+
+spec fn Gate.holding_count(self, answers: Answers, earlier: [Truth]) -> Int {
+  @holding_questions(answers).count_ones() + @inputs.count(input => input.reads(earlier) == :yes)
+}
+
+spec fn Gate.possible_count(self, answers: Answers, earlier: [Truth]) -> Int {
+  (@holding_questions(answers) | @open_questions(answers)).count_ones()
+    + @inputs.count(input => input.reads(earlier) != :no)
+}
+
+spec fn Input.reads(self, earlier: [Truth]) -> Truth {
+  truth = earlier.get(@gate) else return :open
+  if @is_negated { opposite(truth) } else { truth }
 }
 
 spec fn Gate.reads_below(self, limit: Int) -> Bool {
