@@ -15,3 +15,31 @@ pub proof fn settled_forms_stay(rules: Rules, earlier: Answers, later: Answers, 
 
   settled_gates_stay(rules.circuit, earlier, later)
 }
+
+// Two interviews that end with the same answers get the same report, however they came to them.
+pub proof fn history_leaves_no_trace(rules: Rules, one: Answers, other: Answers) {
+  require every question: QuestionId { one.get(question) == other.get(question) }
+  claim if rules.assess(one) returns report { rules.assess(other) == report }
+
+  packed.extending_keeps_bits(one, other)
+  packed.extending_keeps_bits(other, one)
+  prove one == other
+}
+
+// Any order of answering can be reached from any other by such swaps.
+pub proof fn two_answers_can_swap(
+  start: Answers,
+  first: QuestionId,
+  first_answer: Bool?,
+  second: QuestionId,
+  second_answer: Bool?,
+) {
+  require first != second
+  claim with_answer(with_answer(start, first, first_answer), second, second_answer)
+    == with_answer(with_answer(start, second, second_answer), first, first_answer)
+}
+
+fn with_answer(take answers: Answers, question: QuestionId, answer: Bool?) -> Answers {
+  answers.set(question, answer)
+  answers
+}
