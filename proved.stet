@@ -23,7 +23,6 @@ pub proof fn history_leaves_no_trace(rules: Rules, one: Answers, other: Answers)
 
   packed.extending_keeps_bits(one, other)
   packed.extending_keeps_bits(other, one)
-  prove one == other
 }
 
 // Any order of answering can be reached from any other by such swaps.

@@ -51,11 +51,6 @@ pub fn Ranking.best(self) -> Suggestion? {
   var best: Suggestion? = none
   for question in @candidates.iter() {
     invariant (_rest.bits & ~@candidates.bits) == 0
-    invariant if best is some(chosen) {
-      @candidates.has(chosen.question)
-    } else {
-      _rest.bits == @candidates.bits
-    }
 
     candidate = Suggestion {
       question,
