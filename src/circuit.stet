@@ -21,8 +21,8 @@ data Input { gate: Size, is_negated: Bool }
 // Operands that are questions are packed like the answers, so that they're all read at once.
 data Gate {
   needed: Size,
-  questions: u64 = 0,
-  wants_yes: u64 = 0,  // The rest of the questions are negated, and count when the answer is no.
+  questions: u64,
+  wants_yes: u64,  // The rest of the questions are negated, and count when the answer is no.
   inputs: List<Input> = [],
 } where 1 <= needed <= questions.count_ones() + inputs.size
 
