@@ -12,3 +12,11 @@
 4. Each verdict is the one that the firm's rule gives.
 5. The answers that I'm given as a form's reason are my own, and are enough to settle it.
 6. While a form is open I'm given a question to ask, and no other question would settle more.
+
+## Other rules
+- `at least N of (…)` is refused unless N is from 1 to the number of conditions listed. A condition that's listed twice counts twice.
+- Questions, lets and forms share one set of case-sensitive names. `question`, `let`, `form`, `when`, `and`, `or`, `not` and `at` can't be names.
+- Quoted text has to end on the line where it starts.
+- A question in a settled part of an open rule doesn't matter, and isn't suggested: in `a and b or c`, a no to `a` drops `b`.
+- A reason is made of the parts with the shortest reasons. If a rule mentions a question twice, its reason may have an answer that it could do without. A later answer may change a reason, though never the verdict.
+- An answer to a question that no rule mentions, or that isn't declared, is ignored.

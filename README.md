@@ -1,3 +1,93 @@
 # Yes, No or Not Asked
 
-A Stet package that works out which tax forms a client needs, and which question to ask next.
+A Stet package that tells a tax preparer what to ask next. Give it a firm's rules and the answers so far. It returns the forms that are settled and why, the questions that still matter, and the one that would settle most.
+
+Add it to a program with `stet add PATH_TO_THIS_FOLDER tax/interview`. It uses no ports.
+
+```stet
+import tax/interview { Answers, Rules }
+
+fn main() {
+  rules = Rules.parse("""
+    question home_office   "Do you have a home office?"
+    question self_employed "Did you work for yourself?"
+
+    form schedule_c "Schedule C" when self_employed
+    form 8829       "Form 8829"  when schedule_c and home_office
+    """)
+
+  var answers = Answers.new()
+  while rules.assess(answers).next is some(next) {
+    Console.print(rules.questions[next.question].prompt)
+    answers.set(next.question, false)  // This client says no to everything.
+  }
+
+  for form, verdict in rules.assess(answers).verdicts {
+    if verdict is :not_needed(reason) {
+      names = reason.answered().iter().map(question => rules.questions[question].name)
+      Console.print("No {rules.forms[form].title}, given the answer to {names.join(", ")}")
+    }
+  }
+}
+```
+```text
+Did you work for yourself?
+No Schedule C, given the answer to self_employed
+No Form 8829, given the answer to self_employed
+```
+
+For a whole interview in the terminal, with corrections, run `stet build demo/main.stet -o tmp/demo && tmp/demo`. It uses demo/sample.rules, or a file that you name.
+
+## Rules
+```text
+# A comment runs to the end of its line.
+question mortgage "Did you pay interest on a mortgage?"
+question gifts    "Did you make ""large"" gifts to charity?"
+question medical  "Did you have large medical bills?"
+question insured  "Did insurance pay them?"
+
+let own_bills = medical and not insured
+
+form schedule_a "Schedule A" when at least 2 of (mortgage, gifts, own_bills)
+form receipts   "Receipts"   when schedule_a and (gifts or own_bills)
+```
+`not` binds tightest, then `and`, then `or`. A condition may span lines, and may name any question, `let` or form that's declared above it. A name is made of ASCII letters, digits, `_` and `-`. There can be 64 questions, since the answers are two words, and any number of forms.
+
+The logic is three-valued: a condition is settled once enough of its parts are. So `a or not a` stays open until `a` is answered.
+
+## Calls
+| Call | What it does |
+|-|-|
+| `Rules.parse(text)` | Reads rules, or fails with a `ParseError` that has a line and a column. |
+| `rules.questions`, `rules.forms` | List them as declared. Everything else refers to them by position. |
+| `rules.find_question(name)`, `rules.find_form(name)` | Return that position, or none. |
+| `Answers.new()`, `answers.set(question, answer)`, `answers.get(question)` | An answer is `true`, `false`, or `none` for not asked. To correct one, set it again. |
+| `answers.known`, `answers.yes`, `Answers.from_words(known, yes)` | Save and restore an interview. Bits follow the order of the questions, so add new questions at the end, or else save answers by name. |
+| `rules.assess(answers)` | Returns a `Report`. |
+| `report.verdicts` | For each form, `:needed(reason)`, `:not_needed(reason)` or `:open(questions)`. A reason is an `Answers` with a few of the client's answers that settle the form. |
+| `verdict.waits_on(question)` | Says whether a question still matters to that form. |
+| `report.remaining` | The questions that still matter. It has `has`, `count`, `iter` and `list`. |
+| `report.next` | The `question` to ask, with the number of forms that it `settles_if_yes`, `settles_if_no` and `matters_to`. It's none when every form is settled. |
+
+The suggested question has the highest `settles_if_yes + settles_if_no`. A tie goes to the one that settles more on its worse answer, then to the one that matters to more forms, and then to the one declared first.
+
+## Speed
+Rules become a list of at-least gates (src/circuit.stet), and a gate reads all of its questions at once from the two words. The same pass tries the next answer in 64 bit lanes (src/lanes.stet): lane q supposes that question q is answered, with one word for yes and one for no.
+
+With 64 questions and about seven mentions in each rule, a whole report takes about 8 µs for 100 forms, 90 µs for 1,000 and 1 ms for 10,000 (bench/main.stet).
+
+## What's proved
+For any rules that have been parsed, and any answers:
+- A form that's declared needed or not needed stays that way, however the remaining questions are answered.
+- The report depends only on the final answers, and not on their order or on corrections. Setting one answer changes no other.
+- The suggested question is never one that's already answered, and is always one that the report lists for an open form. There's a suggestion exactly when some form is open.
+- No index or shift goes out of range.
+
+## What's only tested
+These are compared with a plain version (tests/model.tests), on random rules and answers:
+- Each verdict is the one that the rule's text gives, and a finished interview settles every form.
+- The questions listed for an open form are just the unanswered ones in the open parts of its rule. With the proof above, that's why a question that appears only in settled rules is never suggested.
+- A reason has only answers that were given, and settles its form alone.
+- The suggestion's counts are right, and no question would settle more.
+
+Error messages are tested on examples. A few of the package's own assumptions, such as that a settled gate has enough settled operands to make a reason, are checked at run time, and would panic if they broke. The proofs cover the calls that return.
