@@ -13,11 +13,10 @@ part proved
 
 must only panic explicitly
 
-pub type QuestionIter = packed.QuestionIter
-
 pub type Answers = packed.Answers
 pub type QuestionId = packed.QuestionId
 pub type QuestionSet = packed.QuestionSet
+pub type QuestionIter = packed.QuestionIter
 pub type Question = parser.Question
 pub type Form = parser.Form
 pub type Suggestion = ranking.Suggestion
@@ -37,6 +36,7 @@ pub type Rules {
 // An open one comes with the questions that still matter to it.
 pub type Verdict = needed(Answers) | not_needed(Answers) | open(QuestionSet)
 
+// Returns whether a question still matters to this form.
 pub fn Verdict.waits_on(self, question: QuestionId) -> Bool {
   self is :open(questions) and questions.has(question)
 }
@@ -68,6 +68,7 @@ pub fn Rules.assess(self, answers: Answers) -> Report {
     verdict.truth() == @circuit.truths(answers)[@form_gates[form]]
   }
 
+  // While any form is open there's a question to ask, which is unanswered and matters to one.
   claim (result.next is not none) == any verdict in result.verdicts { verdict is :open(_) }
   claim if result.next is some(next) { answers.get(next.question) is none }
   claim if result.next is some(next) {
