@@ -55,8 +55,10 @@ pub fn Firm.open_mentions(self, rule: Rule, answers: [Bool?]) -> List<Int> {
   }
 }
 
-// Counts the open forms that one more answer would settle.
+// Counts the open forms that one more answer would settle. Asking a question again adds nothing.
 pub fn Firm.settled_by(self, answers: [Bool?], question: Int, answer: Bool) -> Size {
+  if answers[question] is not none { return 0 }
+
   var supposed = copy answers
   supposed[question] = answer
   @forms.count(rule => @value(rule, answers) is none and @value(rule, supposed) is not none)

@@ -91,8 +91,7 @@ test "the questions that matter are those in open parts of rules" (seed: u32, sc
     == Set.of(firm.forms.flat_map(rule => firm.open_mentions(rule, answers)))
 }
 
-test "the suggestion is the best of trying each question in turn" (seed: u32, scale: Scale) {
-  Case { firm, answers, report, .. } = random_case(seed, scale)
+fn plain_suggestion(firm: Firm, answers: [Bool?]) -> Suggestion? {
   mentions = firm.forms.map(rule => firm.open_mentions(rule, answers))
   var options = List.filled_by(answers.size, question => Suggestion {
     question,
@@ -107,7 +106,17 @@ test "the suggestion is the best of trying each question in turn" (seed: u32, sc
     (-(yes + no), -min(yes, no), -option.matters_to)
   })
 
-  expect report.next == options.first()
+  options.first()
+}
+
+test "the suggestion is the best of trying each question in turn" (seed: u32, scale: Scale) {
+  Case { firm, answers, report, .. } = random_case(seed, scale)
+  expect report.next == plain_suggestion(firm, answers)
+}
+
+test "an answered question isn't suggested, even if changing it would settle most" {
+  Case { firm, answers, report, .. } = random_case(1684238665, :full)
+  expect report.next == plain_suggestion(firm, answers) and report.next?.question == 3
 }
 
 test "following the suggestions settles every form" (seed: u32, scale: Scale, replies: u32) {
