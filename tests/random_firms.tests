@@ -114,6 +114,16 @@ test "the suggestion is the best of trying each question in turn" (seed: u32, sc
   expect report.next == plain_suggestion(firm, answers)
 }
 
+// Generated seeds lean toward the same few numbers, so they can miss a case that's rare.
+test "verdicts and suggestions are right for thousands of different firms" {
+  scale = each(Scale.all)
+  for seed in 0..3_000 {
+    Case { firm, answers, report, .. } = random_case(u32(seed), scale)
+    expect report.verdicts.map(outcome) == firm.forms.map(rule => firm.value(rule, answers))
+    expect report.next == plain_suggestion(firm, answers)
+  }
+}
+
 test "an answered question isn't suggested, even if changing it would settle most" {
   Case { firm, answers, report, .. } = random_case(1684238665, :full)
   expect report.next == plain_suggestion(firm, answers) and report.next?.question == 3
