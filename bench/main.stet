@@ -1,34 +1,35 @@
-// Times a whole report, for firms with 64 questions and more and more forms.
+// Times reading rules and making one report, for firms of several sizes and rules of odd shapes.
 
 import interview { Answers, Rules }
 import random
 import extra/timing
+import ./firm
 
-// Returns a condition that mentions three questions at depth 1, and about seven at depth 2.
-fn random_condition(edit rng: random.Rng, depth: Int) -> Text {
-  var parts = List<Text>()
-  for _ in 0..3 {
-    is_nested = depth > 1 and rng.below(3) > 0
+data Sample { name: Text, text: Text }
 
-    // allow(may-not-terminate): each call is one level shallower than the last.
-    part = if is_nested { random_condition(edit rng, depth - 1) } else { "q{rng.below(64)}" }
-    parts.push(if rng.below(4) == 0 { "not {part}" } else { part })
+fn samples() -> List<Sample> {
+  var all: List<Sample> = [Sample { name: "1 question", text: `question a "?" form f "F" when a` }]
+  for form_count in [3, 30, 300, 10_000] {
+    all.push(Sample { name: "{form_count} forms", text: firm.rules_text(seed: 1, form_count) })
   }
 
-  match rng.below(3) {
-    0 => "({parts.join(" and ")})"
-    1 => "({parts.join(" or ")})"
-    else => "at least 2 of ({parts.join(", ")})"
-  }
+  all.push(one_form("or of 64", mentions(64).join(" or ")))
+  all.push(one_form("6 of 12", "at least 6 of ({mentions(12).join(", ")})"))
+  all.push(one_form("32 of 64", "at least 32 of ({mentions(64).join(", ")})"))
+  all.push(one_form("3,200 of 6,400", "at least 3200 of ({mentions(6_400).join(", ")})"))
+  all.push(one_form("chain of 5,000", "c5000", lets: chain(5_000)))
+  all
 }
 
-fn random_rules(edit rng: random.Rng, form_count: Size) -> Text {
-  var text = ""
-  for question in 0..64 { text.add("question q{question} \"?\"\n") }
-  for form in 0..form_count {
-    text.add("form f{form} \"F\" when {random_condition(edit rng, depth: 2)}\n")
-  }
+fn one_form(name: Str, condition: Str, lets: Str = "") -> Sample {
+  Sample { name, text: "{firm.questions_text()}{lets}form f \"F\" when {condition}" }
+}
 
+fn mentions(count: Size) -> List<Text> { List.filled_by(count, n => "q{n % 64}") }
+
+fn chain(length: Size) -> Text {
+  var text = "let c0 = q0\n"
+  for n in 1..=length { text.add("let c{n} = not (c{n - 1} or q{n % 64})\n") }
   text
 }
 
@@ -51,15 +52,14 @@ fn random_stages(edit rng: random.Rng) -> List<Answers> {
 fn main() {
   var rng = random.new(1)
   stages = timing.inputs(random_stages(edit rng))
+  firms = samples().map(sample => (sample, Rules.parse(sample.text)))
   report = timing.run((edit bench) => {
-    for form_count in [100, 1_000, 10_000] {
-      text = random_rules(edit rng, form_count)
-      rules = Rules.parse(text)
-      bench.time("parse {form_count} forms", timing.inputs([text]), source => {
+    for (sample, rules) in firms {
+      bench.time("parse {sample.name}", timing.inputs([sample.text]), source => {
         Rules.parse(source).forms.size
       })
 
-      bench.time("assess {form_count} forms", stages, answers => rules.assess(answers))
+      bench.time("assess {sample.name}", stages, answers => rules.assess(answers))
     }
   })
 
