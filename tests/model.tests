@@ -55,6 +55,52 @@ pub fn Firm.open_mentions(self, rule: Rule, answers: [Bool?]) -> List<Int> {
   }
 }
 
+// Returns the questions in a settled rule's reason: those of just enough parts, shortest first.
+pub fn Firm.reason(self, rule: Rule, answers: [Bool?]) -> Set<Int> {
+  (needed, parts) = match rule {
+    :question(question) => return Set.of([Int(question)])
+    :form(form) => return @reason(@forms[form], answers)
+    :negation(inner) => return @reason(inner, answers)
+    :all_of(parts) => (parts.size, parts[..])
+    :any_of(parts) => (1, parts[..])
+    :at_least(needed, parts) => (needed, parts[..])
+  }
+
+  value = @value(rule, answers)
+  reasons = @in_order_of_preference(parts)
+    .filter(part => @value(part, answers) == value)
+    .map(part => @reason(part, answers))
+    .sorted_by(reason => reason.size)
+  enough = if value == true { needed } else { parts.size - needed + 1 }
+  Set.of(reasons[..enough].flat_map(reason => reason.keys()))
+}
+
+// The first mention of each bare question comes first, as declared, and then the rest as written.
+fn Firm.in_order_of_preference(self, parts: [Rule]) -> List<Rule> {
+  var seen = Set<Int>(), keyed = List<(Int, Rule)>()
+  for part in parts {
+    if @bare_question(part) is some(question) and not seen.has(question) {
+      seen.add(question)
+      keyed.push((question, part))
+    } else {
+      keyed.push((@question_count, part))
+    }
+  }
+
+  keyed.sorted_by(((key, _)) => key).map(((_, part)) => part)
+}
+
+// Returns the question that a rule is, apart from names, negations and parentheses.
+fn Firm.bare_question(self, rule: Rule) -> Int? {
+  match rule {
+    :question(question) => question
+    :form(form) => @bare_question(@forms[form])
+    :negation(inner) => @bare_question(inner)
+    :all_of([only]) | :any_of([only]) | :at_least(_, [only]) => @bare_question(only)
+    else => none
+  }
+}
+
 // Counts the open forms that one more answer would settle. Asking a question again adds nothing.
 pub fn Firm.settled_by(self, answers: [Bool?], question: Int, answer: Bool) -> Size {
   if answers[question] is not none { return 0 }

@@ -2,7 +2,7 @@
 
 import interview { Answers, QuestionSet, Report, Rules, Suggestion, Verdict }
 import random
-import ./model { Firm, random_answers, random_firm }
+import ./model { Firm, Rule, random_answers, random_firm }
 
 // With few questions, rules repeat and share them. With 64, every bit and lane is in use.
 table Scale | question_count: Size {
@@ -89,6 +89,26 @@ test "the questions that matter are those in open parts of rules" (seed: u32, sc
 
   expect members(report.remaining)
     == Set.of(firm.forms.flat_map(rule => firm.open_mentions(rule, answers)))
+}
+
+fn plain_verdict(firm: Firm, rule: Rule, answers: [Bool?]) -> Verdict {
+  is_needed = firm.value(rule, answers) else return :open(set_of(firm.open_mentions(rule, answers)))
+  reason = packed(answers).only(set_of(firm.reason(rule, answers).keys()))
+  if is_needed { :needed(reason) } else { :not_needed(reason) }
+}
+
+fn set_of(questions: [Int]) -> QuestionSet {
+  var set = QuestionSet {}
+  for question in questions { set.bits |= u64(1) << question }
+  set
+}
+
+test "each reason is exactly the plain version's, for thousands of different firms" {
+  scale = each(Scale.all)
+  for seed in 0..1_000 {
+    Case { firm, answers, report, .. } = random_case(u32(seed), scale)
+    expect report.verdicts == firm.forms.map(rule => plain_verdict(firm, rule, answers))
+  }
 }
 
 fn plain_suggestion(firm: Firm, answers: [Bool?]) -> Suggestion? {
