@@ -62,7 +62,7 @@ pub fn Rules.find_question(self, name: Str) -> QuestionId? {
 pub fn Rules.find_form(self, name: Str) -> Size? { @forms.find_where(form => form.name == name) }
 
 // Says where an interview stands. Call it again after each answer or correction.
-pub fn Rules.assess(self, answers: Answers) -> Report {
+pub simd fn Rules.assess(self, answers: Answers) -> Report {
   claim result.verdicts.size == @forms.size
   claim every form, verdict in result.verdicts {
     verdict.truth() == @circuit.truths(answers)[@form_gates[form]]

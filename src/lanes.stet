@@ -1,7 +1,7 @@
 // Sixty-four hypotheses side by side. Bit q of a word is lane q, in which question q is the next
 // to be answered and all the others stay as they are.
 
-import ./answers { QuestionId }
+import ./tally { Tally }
 
 must only panic explicitly
 
@@ -31,54 +31,12 @@ pub fn at_least<T>(needed: Int, first: Lanes, items: [T], lanes_of: pure fn(T) -
   if needed == 1 { return once }
   if needed == 2 or twice == Lanes {} { return twice }
 
-  var if_yes = Tally.new(), if_no = Tally.new()
-  if_yes.add(first.if_yes)
-  if_no.add(first.if_no)
+  var tally = Tally.new()
+  tally.add([first.if_yes, first.if_no, 0, 0])
   for item in items {
     lanes = lanes_of(item)
-    if_yes.add(lanes.if_yes)
-    if_no.add(lanes.if_no)
+    tally.add([lanes.if_yes, lanes.if_no, 0, 0])
   }
 
-  Lanes { if_yes: if_yes.reaching(u64(needed)), if_no: if_no.reaching(u64(needed)) }
-}
-
-// A binary counter for each lane. Word n of `digits` has digit n of all 64 counters, and only the
-// first `width` words are in use.
-pub type Tally { digits: [u64; 64], width: Size } where width <= 64
-
-pub fn Tally.new() -> Tally { Tally { digits: [0; 64], width: 0 } }
-
-// Adds one to the counter of each lane that's set.
-pub fn Tally.add(edit self, lanes: u64) {
-  var carry = lanes
-  for place in 0..@width {
-    digit = @digits[place]
-    @digits[place] = digit ^ carry
-    carry &= digit
-  }
-
-  if carry != 0 {
-    if @width == 64 { panic("no list has 2^64 items to count") }
-    @digits[@width] = carry
-    @width += 1
-  }
-}
-
-pub fn Tally.count(self, lane: QuestionId) -> Size {
-  var count: u64 = 0
-  for place in 0..@width { count |= ((@digits[place] >> lane) & 1) << place }
-  Size.of(count) else panic("a tally counts the items of a list")
-}
-
-// Returns the lanes whose counter is at least `needed`.
-fn Tally.reaching(self, needed: u64) -> u64 {
-  // After each pass, this compares the digits up to that place.
-  var reached = u64.max_value()
-  for place in 0..max(@width, needed.bit_width()) {
-    digit = @digits[place]
-    reached = if ((needed >> place) & 1) == 1 { reached & digit } else { reached | digit }
-  }
-
-  reached
+  Lanes { if_yes: tally.reaching(0, u64(needed)), if_no: tally.reaching(1, u64(needed)) }
 }

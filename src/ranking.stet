@@ -2,7 +2,7 @@
 
 import ./answers { QuestionId, QuestionSet }
 import ./circuit { State }
-import ./lanes { Tally }
+import ./tally { Tally }
 
 must only panic explicitly
 
@@ -14,32 +14,25 @@ pub data Suggestion {
   matters_to: Size,
 }
 
-pub type Ranking {
-  pub readonly candidates: QuestionSet,
-  settles_if_yes: Tally,
-  settles_if_no: Tally,
-  matters_to: Tally,
+// What the words of the tally count.
+const settles_if_yes = 0
+const settles_if_no = 1
+const matters_to = 2
+
+pub type Ranking { pub readonly candidates: QuestionSet, tally: Tally }
+
+pub inline fn Ranking.new() -> Ranking {
+  Ranking { candidates: QuestionSet {}, tally: Tally.new() }
 }
 
-pub fn Ranking.new() -> Ranking {
-  Ranking {
-    candidates: QuestionSet {},
-    settles_if_yes: Tally.new(),
-    settles_if_no: Tally.new(),
-    matters_to: Tally.new(),
-  }
-}
-
-pub fn Ranking.add_form(edit self, form: State) {
+pub inline fn Ranking.add_form(edit self, form: State) {
   claim @candidates.bits
     == (old @candidates.bits | (if form.truth == :open { form.waiting_on } else { 0 }))
 
   if form.truth != :open { return }
 
   settled = form.turns_yes.union(form.turns_no)
-  @settles_if_yes.add(settled.if_yes)
-  @settles_if_no.add(settled.if_no)
-  @matters_to.add(form.waiting_on)
+  @tally.add([settled.if_yes, settled.if_no, form.waiting_on, 0])
   @candidates.bits |= form.waiting_on
 }
 
@@ -48,15 +41,16 @@ pub fn Ranking.best(self) -> Suggestion? {
   claim (result is none) == (@candidates.bits == 0)
   claim if result is some(chosen) { @candidates.has(chosen.question) }
 
+  leaders = @tally.with_highest_sum(settles_if_yes, settles_if_no, among: @candidates.bits)
   var best: Suggestion? = none
-  for question in @candidates.iter() {
+  for question in QuestionSet { bits: leaders }.iter() {
     invariant (_rest.bits & ~@candidates.bits) == 0
 
     candidate = Suggestion {
       question,
-      settles_if_yes: @settles_if_yes.count(question),
-      settles_if_no: @settles_if_no.count(question),
-      matters_to: @matters_to.count(question),
+      settles_if_yes: @tally.count(settles_if_yes, question),
+      settles_if_no: @tally.count(settles_if_no, question),
+      matters_to: @tally.count(matters_to, question),
     }
 
     if best is some(leader) and leader.merit() >= candidate.merit() { continue }
