@@ -5,9 +5,11 @@ pub module
 
 import scan
 import ./src/answers as packed
-import ./src/circuit { Circuit, State, Truth, settled_gates_stay }
+import ./src/builder { Operand }
+import ./src/circuit { Circuit, settled_gates_stay }
 import ./src/parser
 import ./src/ranking
+import ./src/state { State, Truth }
 
 part proved
 
@@ -26,11 +28,11 @@ pub type ParseError = scan.ParseError
 pub type Rules {
   pub readonly questions: List<Question>,
   pub readonly forms: List<Form>,
-  form_gates: List<Size>,
+  conditions: List<Operand>,
   circuit: Circuit,
 }
-  claim @form_gates.size == @forms.size
-  claim every gate in @form_gates { gate < @circuit.size() }
+  claim @conditions.size == @forms.size
+  claim every condition in @conditions { condition.gate < @circuit.size() }
 
 // A settled form comes with its reason, which is a few of the answers that are enough to settle it.
 // An open one comes with the questions that still matter to it.
@@ -49,8 +51,8 @@ pub data Report {
 
 // Reads rules from their text, or fails with the line and column of the first mistake.
 pub fn Rules.parse(text: Str) -> Rules fails ParseError {
-  parser.Parsed { questions, forms, form_gates, circuit } = parser.parse(text)
-  Rules { questions, forms, form_gates, circuit }
+  parser.Parsed { questions, forms, conditions, circuit } = parser.parse(text)
+  Rules { questions, forms, conditions, circuit }
 }
 
 pub fn Rules.find_question(self, name: Str) -> QuestionId? {
@@ -64,45 +66,36 @@ pub fn Rules.find_form(self, name: Str) -> Size? { @forms.find_where(form => for
 // Says where an interview stands. Call it again after each answer or correction.
 pub simd fn Rules.assess(self, answers: Answers) -> Report {
   claim result.verdicts.size == @forms.size
-  claim every form, verdict in result.verdicts {
-    verdict.truth() == @circuit.truths(answers)[@form_gates[form]]
+  tested claim every form, verdict in result.verdicts {
+    verdict.truth() == @conditions[form].truth(@circuit.truths(answers))
   }
 
   // While any form is open there's a question to ask, which is unanswered and matters to one.
-  claim (result.next is not none) == any verdict in result.verdicts { verdict is :open(_) }
-  claim if result.next is some(next) { answers.get(next.question) is none }
-  claim if result.next is some(next) {
+  tested claim (result.next is not none) == any verdict in result.verdicts { verdict is :open(_) }
+  tested claim if result.next is some(next) { answers.get(next.question) is none }
+  tested claim if result.next is some(next) {
     any verdict in result.verdicts { verdict.waits_on(next.question) }
   }
 
   states = @circuit.evaluate(answers)
-  verdicts = @form_gates.map(gate => verdict_of(states[gate], answers))
-  var ranked = ranking.Ranking.new()
-  for at, gate in @form_gates {
-    invariant (ranked.candidates.bits & answers.known) == 0
-    invariant if ranked.candidates.bits == 0 {
-      every done in 0..at { verdicts[done] is not :open(_) }
-    }
-
-    invariant every question: QuestionId {
-      if ranked.candidates.has(question) {
-        any done in 0..at { verdicts[done].waits_on(question) }
-      }
-    }
-
-    prove verdicts[at] == verdict_of(states[gate], answers)
-    ranked.add_form(states[gate])
+  var verdicts = List<Verdict>(), ranked = ranking.Ranking.new()
+  verdicts.reserve_exact(@conditions.size)
+  for condition in @conditions {
+    state = states[condition.gate]
+    if state.is_open() { ranked.add_form(state, answers) }
+    verdicts.push(verdict_of(state, condition.is_negated, answers))
   }
 
   Report { verdicts, remaining: ranked.candidates, next: ranked.best() }
 }
 
-fn verdict_of(state: State, answers: Answers) -> Verdict {
-  match state.truth {
-    :yes => :needed(answers.only(QuestionSet { bits: state.reason }))
-    :no => :not_needed(answers.only(QuestionSet { bits: state.reason }))
-    :open => :open(QuestionSet { bits: state.waiting_on })
+inline fn verdict_of(state: State, is_negated: Bool, answers: Answers) -> Verdict {
+  if state.is_open() {
+    return :open(QuestionSet { bits: state.questions & ~answers.known })
   }
+
+  reason = answers.only(QuestionSet { bits: state.questions })
+  if state.holds() != is_negated { :needed(reason) } else { :not_needed(reason) }
 }
 
 spec fn Verdict.truth(self) -> Truth {

@@ -1,4 +1,7 @@
 import ./answers { Answers }
+import ./builder { Operand }
+import ./circuit { Circuit }
+import ./state { Truth }
 
 // Reads a letter for each question: y for yes, n for no and ? for not asked.
 pub fn given(letters: Str) -> Answers {
@@ -13,4 +16,18 @@ pub fn given(letters: Str) -> Answers {
 // Declares the questions a, b, c and d on the line before some rules.
 pub fn with_questions(rules: Str) -> Text {
   `question a "A?" question b "B?" question c "C?" question d "D?"` + "\n{rules}"
+}
+
+pub fn truths(circuit: Circuit, operands: [Operand], letters: Str) -> List<Truth> {
+  states = circuit.evaluate(given(letters))
+  operands.map(operand => {
+    state = states[operand.gate]
+    if state.is_open() {
+      Truth.open
+    } else if state.holds() != operand.is_negated {
+      :yes
+    } else {
+      :no
+    }
+  })
 }

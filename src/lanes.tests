@@ -2,15 +2,16 @@ import ./answers { QuestionId }
 
 fn has_lane(word: u64, lane: QuestionId) -> Bool { ((word >> lane) & 1) == 1 }
 
-test "at_least agrees with counting one lane at a time" (first: Lanes, rest: List<Lanes>) {
+test "at_least agrees with counting one lane at a time" (first: Row, rest: List<Row>) {
   all = rest + [first]
-  for needed in 1..=all.size + 1 {
-    found = at_least(needed, first, rest, lanes => lanes)
-    for lane in 0..64 {
-      yes_count = all.count(lanes => has_lane(lanes.if_yes, lane))
-      no_count = all.count(lanes => has_lane(lanes.if_no, lane))
-      expect has_lane(found.if_yes, lane) == (yes_count >= needed)
-      expect has_lane(found.if_no, lane) == (no_count >= needed)
+  counts = List.filled_by(4, word => {
+    List.filled_by(64, lane => all.count(row => has_lane(row[word], lane)))
+  })
+
+  for times in 1..=all.size + 1 {
+    needed = [times, times, all.size + 2 - times, all.size + 2 - times]
+    for word, found in at_least(needed, first, rest, row => row) {
+      for lane, count in counts[word] { expect has_lane(found, lane) == (count >= needed[word]) }
     }
   }
 }

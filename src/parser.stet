@@ -2,7 +2,8 @@
 
 import scan { ParseError, Scanner }
 import ./answers { QuestionId, max_questions }
-import ./circuit { Circuit, Operand }
+import ./builder { Builder, Operand }
+import ./circuit { Circuit }
 
 must only panic explicitly
 
@@ -12,7 +13,7 @@ pub data Form { name: Text, title: Text }
 pub data Parsed {
   questions: List<Question>,
   forms: List<Form>,
-  form_gates: List<Size>,  // For each form, the gate that holds when it's needed.
+  conditions: List<Operand>,  // For each form, what holds when it's needed.
   circuit: Circuit,
 }
 
@@ -25,25 +26,25 @@ type Parser {
   meanings: Map<Text, Operand> = Map(),
   questions: List<Question> = [],
   forms: List<Form> = [],
-  form_gates: List<Size> = [],
-  circuit: Circuit,
+  conditions: List<Operand> = [],
+  builder: Builder,
 }
-  claim @form_gates.size == @forms.size
-  claim every gate in @form_gates { gate < @circuit.size() }
+  claim @conditions.size == @forms.size
+  claim every condition in @conditions { condition.gate < @builder.size() }
 
 pub fn parse(text: Str) -> Parsed fails ParseError {
   claim if succeeds {
-    result.form_gates.size == result.forms.size
-      and every gate in result.form_gates { gate < result.circuit.size() }
+    result.conditions.size == result.forms.size
+      and every condition in result.conditions { condition.gate < result.circuit.size() }
   }
 
   // Some Windows editors begin a file with a byte order mark.
   input = scan.new(text.trim_prefix("\u{feff}"), scan.Comments { line: "#" })
-  var parser = Parser { input, circuit: Circuit.new() }
+  var parser = Parser { input, builder: Builder.new() }
   while parser.input.skip_to_token() is not none { parser.read_declaration() }
 
-  Parser { questions, forms, form_gates, circuit, .. } = take parser
-  Parsed { questions, forms, form_gates, circuit }
+  Parser { questions, forms, conditions, builder, .. } = take parser
+  Parsed { questions, forms, conditions, circuit: builder.finish() }
 }
 
 // A name gets its meaning only after its condition is read, so no rule can depend on itself.
@@ -53,7 +54,7 @@ fn Parser.read_declaration(edit self) {
       else fail @input.error("there can be at most {max_questions} questions")
     name = @read_new_name()
     prompt = @read_quoted()
-    @meanings[name] = Operand { source: :question(id) }
+    @meanings[name] = @builder.question(id)
     @questions.push(Question { name, prompt })
   } else if @eat_keyword("let") {
     name = @read_new_name()
@@ -67,7 +68,7 @@ fn Parser.read_declaration(edit self) {
     condition = @read_condition()
     @meanings[name] = condition
     @forms.push(Form { name, title })
-    @form_gates.push(@circuit.gate_for(condition))
+    @conditions.push(condition)
   } else {
     fail @input.error("expected `question`, `let` or `form`")
   }
@@ -140,7 +141,7 @@ fn Parser.read_connective(edit self, edit group: Group) -> Bool {
 fn Parser.finish_alternative(edit self, edit group: Group) {
   require not group.factors.is_empty()
 
-  group.alternatives.push(@combine(group.factors.size, group.factors))
+  group.alternatives.push(@builder.at_least(group.factors.size, group.factors))
   group.factors.clear()
 }
 
@@ -148,7 +149,7 @@ fn Parser.finish_item(edit self, edit group: Group) -> Operand {
   require not group.factors.is_empty()
 
   @finish_alternative(edit group)
-  @combine(1, replace(edit group.alternatives, []))
+  @builder.at_least(1, replace(edit group.alternatives, []))
 }
 
 fn Parser.finish_group(edit self, edit group: Group) -> Operand {
@@ -163,14 +164,7 @@ fn Parser.finish_group(edit self, edit group: Group) -> Operand {
     fail @input.error_at(threshold.offset, "expected a number from 1 to {group.items.size}")
   }
 
-  negated_if(group.is_negated, @combine(threshold.needed, group.items))
-}
-
-fn Parser.combine(edit self, needed: Size, operands: [Operand]) -> Operand {
-  require 1 <= needed <= operands.size
-
-  if operands is [only] { return only }
-  Operand { source: :gate(@circuit.add_gate(needed, operands)) }
+  negated_if(group.is_negated, @builder.at_least(threshold.needed, group.items))
 }
 
 fn negated_if(is_negated: Bool, operand: Operand) -> Operand {

@@ -1,9 +1,9 @@
-import ./circuit { Truth }
-import ./helpers { given, with_questions }
+import ./helpers { truths, with_questions }
+import ./state { Truth }
 
 fn truth_of(condition: Str, letters: Str) -> Truth {
   parsed = parse(with_questions("form f \"F\" when {condition}"))
-  parsed.circuit.evaluate(given(letters))[parsed.form_gates[0]].truth
+  truths(parsed.circuit, parsed.conditions, letters)[0]
 }
 
 fn refusal(rules: Str) -> Text {
@@ -27,8 +27,7 @@ test "every kind of declaration is read" {
   expect parsed.questions[0]
     == Question { name: "W-2", prompt: `Any "wages", señor? # Not a comment.` }
   expect parsed.forms.map(form => form.title) == ["Form 1040", "Form 4137"]
-  states = parsed.circuit.evaluate(given("y?"))
-  expect parsed.form_gates.map(gate => states[gate].truth) == [:yes, :no]
+  expect truths(parsed.circuit, parsed.conditions, "y?") == [:yes, :no]
 }
 
 test "not binds tighter than and, and that tighter than or" {

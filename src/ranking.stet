@@ -1,8 +1,8 @@
 // Chooses the question to ask next.
 
-import ./answers { QuestionId, QuestionSet }
-import ./circuit { State }
-import ./tally { Tally }
+import ./answers { Answers, QuestionId, QuestionSet }
+import ./state { State }
+import ./tally { Row, Tally }
 
 must only panic explicitly
 
@@ -25,15 +25,20 @@ pub inline fn Ranking.new() -> Ranking {
   Ranking { candidates: QuestionSet {}, tally: Tally.new() }
 }
 
-pub inline fn Ranking.add_form(edit self, form: State) {
-  claim @candidates.bits
-    == (old @candidates.bits | (if form.truth == :open { form.waiting_on } else { 0 }))
+pub inline fn Ranking.add_form(edit self, form: State, answers: Answers) {
+  @tally.add(row_for(form, answers))
+  @candidates.bits |= form.questions & ~answers.known
+}
 
-  if form.truth != :open { return }
+// Returns what an open form adds to the tally.
+inline fn row_for(form: State, answers: Answers) -> Row {
+  var row: Row = [0; 4]
+  for k in 0..4 {
+    settled = form.lanes[k] | ~form.lanes[k ^ 2]
+    row[k] = (if k < matters_to { settled } else { form.questions }) & ~answers.known
+  }
 
-  settled = form.turns_yes.union(form.turns_no)
-  @tally.add([settled.if_yes, settled.if_no, form.waiting_on, 0])
-  @candidates.bits |= form.waiting_on
+  row
 }
 
 // Returns the question with the highest merit, and of several, the one that was declared first.
