@@ -5,7 +5,6 @@ pub module
 
 import scan
 import ./src/answers as packed
-import ./src/builder { Operand }
 import ./src/circuit { Circuit, settled_gates_stay }
 import ./src/parser
 import ./src/ranking
@@ -28,11 +27,9 @@ pub type ParseError = scan.ParseError
 pub type Rules {
   pub readonly questions: List<Question>,
   pub readonly forms: List<Form>,
-  conditions: List<Operand>,
   circuit: Circuit,
 }
-  claim @conditions.size == @forms.size
-  claim every condition in @conditions { condition.gate < @circuit.size() }
+  claim @circuit.outputs.size == @forms.size
 
 // A settled form comes with its reason, which is a few of the answers that are enough to settle it.
 // An open one comes with the questions that still matter to it.
@@ -51,8 +48,8 @@ pub data Report {
 
 // Reads rules from their text, or fails with the line and column of the first mistake.
 pub fn Rules.parse(text: Str) -> Rules fails ParseError {
-  parser.Parsed { questions, forms, conditions, circuit } = parser.parse(text)
-  Rules { questions, forms, conditions, circuit }
+  parser.Parsed { questions, forms, circuit } = parser.parse(text)
+  Rules { questions, forms, circuit }
 }
 
 pub fn Rules.find_question(self, name: Str) -> QuestionId? {
@@ -67,7 +64,7 @@ pub fn Rules.find_form(self, name: Str) -> Size? { @forms.find_where(form => for
 pub simd fn Rules.assess(self, answers: Answers) -> Report {
   claim result.verdicts.size == @forms.size
   tested claim every form, verdict in result.verdicts {
-    verdict.truth() == @conditions[form].truth(@circuit.truths(answers))
+    verdict.truth() == @circuit.outputs[form].truth(@circuit.truths(answers))
   }
 
   // While any form is open there's a question to ask, which is unanswered and matters to one.
@@ -79,11 +76,11 @@ pub simd fn Rules.assess(self, answers: Answers) -> Report {
 
   states = @circuit.evaluate(answers)
   var verdicts = List<Verdict>(), ranked = ranking.Ranking.new()
-  verdicts.reserve_exact(@conditions.size)
-  for condition in @conditions {
-    state = states[condition.gate]
+  verdicts.reserve_exact(@circuit.outputs.size)
+  for output in @circuit.outputs {
+    state = states[output.gate]
     if state.is_open() { ranked.add_form(state, answers) }
-    verdicts.push(verdict_of(state, condition.is_negated, answers))
+    verdicts.push(verdict_of(state, output.is_negated, answers))
   }
 
   Report { verdicts, remaining: ranked.candidates, next: ranked.best() }

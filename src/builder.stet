@@ -1,34 +1,26 @@
 // Turns conditions into gates.
 
 import ./answers { QuestionId, QuestionSet, bit }
-import ./circuit { Circuit, Gate, max_inputs }
-import ./state { Truth, truth_at }
+import ./circuit { Circuit, Gate, Output, Span }
+import ./schedule
 import ./threshold { Threshold }
 
 must only panic explicitly
 
-pub data Operand { gate: Size, is_negated: Bool = false }
+pub data Operand { gate: Size, is_negated: Bool = false, is_named: Bool = false }
 
 pub fn Operand.negated(self) -> Operand { Operand { ..self, is_negated: not @is_negated } }
-
-pub spec fn Operand.truth(self, truths: [Truth]) -> Truth {
-  match (truth_at(truths, @gate), @is_negated) {
-    (:open, _) => :open
-    (:yes, false) | (:no, true) => :yes
-    (:no, false) | (:yes, true) => :no
-  }
-}
 
 // An `and` or an `or` of more questions than this is quicker as a threshold, which packs them.
 const max_unpacked_questions = 8
 
-pub type Builder { drafts: List<Draft> }
+// An `or` with more inputs than this carries on in another gate, so that merging stays cheap.
+const max_inputs = 16
 
-// A gate, and the one that negates it if that has been needed.
-data Draft { gate: Gate, negation: Size? = none }
+// `negations` has the gate that negates another, once that has been needed.
+pub type Builder { gates: List<Gate>, wires: List<Size>, negations: Map<Size, Size> }
 
-pub fn Builder.new() -> Builder { Builder { drafts: [] } }
-pub fn Builder.size(self) -> Size { @drafts.size }
+pub fn Builder.new() -> Builder { Builder { gates: [], wires: [], negations: Map() } }
 
 pub fn Builder.question(edit self, question: QuestionId) -> Operand {
   Operand { gate: @add(:question(question, true)) }
@@ -43,7 +35,7 @@ pub fn Builder.at_least(edit self, needed: Size, operands: [Operand]) -> Operand
   // A question has only one bit, so a second mention counts among the other operands.
   var questions: u64 = 0, wants_yes: u64 = 0, ordered = List<Operand>()
   for operand in operands {
-    if @draft(operand.gate).gate is :question(question, _) and (questions & bit(question)) == 0 {
+    if @gate(operand) is :question(question, _) and (questions & bit(question)) == 0 {
       // Of equally short reasons the first is given, and questions come first, as declared.
       ordered.insert((questions & (bit(question) - 1)).count_ones(), operand)
       questions |= bit(question)
@@ -68,43 +60,56 @@ fn Builder.any_of(edit self, operands: [Operand]) -> Operand {
 
   var inputs = List<Size>()
   for operand in operands {
-    if inputs.size == max_inputs { inputs = [@gate_for(@none_of(inputs).negated())] }
-    inputs.push(@gate_for(operand))
+    if inputs.size >= max_inputs { inputs = [@gate_for(@none_of(inputs).negated())] }
+
+    // An `or` inside an `or` needs no gate of its own. A named one is only repeated if it's short.
+    if operand.is_negated
+        and @gate(operand) is :none_of(span)
+        and span.count <= (if operand.is_named { 2 } else { max_inputs }) {
+      inputs.extend(@gate(operand).inputs(@wires))
+    } else {
+      inputs.push(@gate_for(operand))
+    }
   }
 
   @none_of(inputs).negated()
 }
 
 fn Builder.none_of(edit self, gates: [Size]) -> Operand {
-  require 1 <= gates.size <= max_inputs
+  require 1 <= gates.size < 2 * max_inputs
 
-  var inputs = [gates[0]; max_inputs]
-  inputs[..gates.size].copy_from(gates)
-  Operand { gate: @add(:none_of(gates.size, inputs)) }
+  span = Span { start: @wires.size, count: u8(gates.size) }
+  @wires.extend(gates)
+  Operand { gate: @add(:none_of(span)) }
 }
 
 // Returns the position of a gate that has the operand's value, adding one if it has to.
 pub fn Builder.gate_for(edit self, operand: Operand) -> Size {
   if not operand.is_negated { return operand.gate }
-  if @draft(operand.gate).negation is some(negation) { return negation }
+  if @negations.get(operand.gate) is some(negation) { return negation }
 
-  negation = if @draft(operand.gate).gate is :question(question, wants_yes) {
+  negation = if @gate(operand) is :question(question, wants_yes) {
     @add(:question(question, not wants_yes))
   } else {
     @none_of([operand.gate]).gate
   }
 
-  @draft(operand.gate).negation = negation
+  @negations[operand.gate] = negation
   negation
 }
 
 fn Builder.add(edit self, take gate: Gate) -> Size {
-  @drafts.push(Draft { gate })
-  @drafts.size - 1
+  @gates.push(gate)
+  @gates.size - 1
 }
 
-fn Builder.draft(self, gate: Size) -> edit Draft {
-  @drafts.get(gate) else panic("an operand comes from this builder")
+fn Builder.gate(self, operand: Operand) -> read Gate {
+  @gates.get(operand.gate) else panic("an operand comes from this builder")
 }
 
-pub fn Builder.finish(self) -> Circuit { Circuit.new(@drafts.map(draft => draft.gate)) }
+pub fn Builder.finish(self, outputs: [Operand]) -> Circuit {
+  schedule.arrange(@gates, @wires, outputs.map(output => Output {
+    gate: output.gate,
+    is_negated: output.is_negated,
+  }))
+}

@@ -8,53 +8,70 @@ part lemmas/circuit
 
 must only panic explicitly
 
-pub const max_inputs = 4
+// Almost every `and`, `or` and `not` is made of `none_of` gates.
+pub type Gate = question(QuestionId, Bool) | none_of(Span) | threshold(Box<Threshold>)
 
-pub type InputCount = Int where 1 <= it <= max_inputs
+// Where a gate's inputs are, in a list that has all the gates' inputs.
+pub data Span { start: Size, count: u8 } where count >= 1
 
-// Almost every `and`, `or` and `not` is made of `none_of` gates. Their inputs are earlier gates,
-// and any beyond the count repeat the first, which changes nothing.
-pub type Gate =
-  | question(QuestionId, Bool)
-  | none_of(InputCount, [Size; max_inputs])
-  | threshold(Box<Threshold>)
+// The gate that decides a form.
+pub data Output { gate: Size, is_negated: Bool }
 
-pub type Circuit { pub readonly gates: List<Gate> }
-  // One pass in order can evaluate every gate.
-  where every at, gate in gates { gate.reads_below(at) }
-
-pub fn Circuit.new(take gates: List<Gate>) -> Circuit { Circuit { gates } }
-pub fn Circuit.size(self) -> Size { @gates.size }
+// A gate's inputs are earlier gates, so one pass in order can evaluate them all.
+pub data Circuit { gates: List<Gate>, wires: List<Size>, outputs: List<Output> }
+  where every at, gate in gates { gate.reads_below(at, wires) },
+    every output in outputs { output.gate < gates.size }
 
 // Returns the state of each gate.
 pub simd fn Circuit.evaluate(self, answers: Answers) -> List<State> {
-  claim result.size == @size()
+  claim result.size == @gates.size
   tested claim truths_in(result) == @truths(answers)
   tested claim every state in result { state.waits_properly(answers) }
 
   var states = List<State>()
   states.reserve_exact(@gates.size)
-  for at, gate in @gates {
-    invariant states.size == at
+  while states.size < @gates.size {
+    while @gates.get(states.size) is some(:question(question, wants_yes)) {
+      states.push(State.of_question(question, wants_yes, answers))
+    }
 
-    states.push(gate.state(answers, states))
+    @evaluate_run(1, edit states)
+    @evaluate_run(2, edit states)
+    @evaluate_run(3, edit states)
+    @evaluate_run(4, edit states)
+    @evaluate_run(5, edit states)
+    while @gates.get(states.size) is some(:none_of(span)) and span.count > 5 {
+      states.push(State.none_of(span.count, at => states[@wires[span.start + at]]))
+    }
+
+    while @gates.get(states.size) is some(:threshold(threshold)) {
+      states.push(threshold.state(answers, states))
+    }
   }
 
   states
 }
 
-pub inline fn Gate.state(self, answers: Answers, states: [State]) -> State {
-  match self {
-    :none_of(_, inputs) => State.none_of(inputs, max_inputs, states)
-    :question(question, wants_yes) => State.of_question(question, wants_yes, answers)
-    :threshold(threshold) => threshold.state(answers, states)
+// Evaluates the `none_of` gates that come next and have just so many inputs.
+inline fn Circuit.evaluate_run(self, count: u8, edit states: List<State>) {
+  while @gates.get(states.size) is some(:none_of(span)) and span.count == count {
+    states.push(State.none_of(count, at => states[@wires[span.start + at]]))
   }
 }
 
-fn Gate.reads_below(self, limit: Int) -> Bool {
+pub fn Gate.inputs(self, wires: [Size]) -> [Size] {
+  match self {
+    :question(_, _) => []
+    :none_of(span) => wires[span.start..span.start + span.count]
+    :threshold(threshold) => threshold.inputs
+  }
+}
+
+fn Gate.reads_below(self, limit: Int, wires: [Size]) -> Bool {
   match self {
     :question(_, _) => true
-    :none_of(_, inputs) => inputs.all(input => input < limit)
+    :none_of(span) => span.start + span.count <= wires.size
+      and wires[span.start..span.start + span.count].all(input => input < limit)
     :threshold(threshold) => threshold.inputs.all(input => input < limit)
   }
 }
@@ -62,28 +79,37 @@ fn Gate.reads_below(self, limit: Int) -> Bool {
 // The definitions from here on are only for claims.
 
 // The value of every gate in three-valued logic.
-pub spec fn Circuit.truths(self, answers: Answers) -> [Truth] { truths_of(@gates, answers) }
+pub spec fn Circuit.truths(self, answers: Answers) -> [Truth] { truths_of(@gates, @wires, answers) }
 
-spec fn truths_of(gates: [Gate], answers: Answers) -> [Truth] {
+spec fn truths_of(gates: [Gate], wires: [Size], answers: Answers) -> [Truth] {
   claim result.size == gates.size
 
   last = gates.last() else return []
-  earlier = truths_of(gates[..gates.size - 1], answers)
-  earlier + [last.truth(answers, earlier)]
+  earlier = truths_of(gates[..gates.size - 1], wires, answers)
+  earlier + [last.truth(wires, answers, earlier)]
 }
 
 pub spec fn truths_in(states: [State]) -> [Truth] { states.map(state => state.truth()) }
 
-spec fn Gate.truth(self, answers: Answers, earlier: [Truth]) -> Truth {
+spec fn Gate.truth(self, wires: [Size], answers: Answers, earlier: [Truth]) -> Truth {
   match self {
     :question(question, wants_yes) => {
       answer = answers.get(question) else return :open
       if answer == wants_yes { :yes } else { :no }
     }
-    :none_of(_, inputs) => {
+    :none_of(span) => {
+      inputs = wires.slice(span.start, span.start + span.count) else return :open
       if inputs.any(input => truth_at(earlier, input) == :yes) { return :no }
       if inputs.any(input => truth_at(earlier, input) == :open) { :open } else { :yes }
     }
     :threshold(threshold) => threshold.truth(answers, earlier)
+  }
+}
+
+pub spec fn Output.truth(self, truths: [Truth]) -> Truth {
+  match (truth_at(truths, @gate), @is_negated) {
+    (:open, _) => :open
+    (:yes, false) | (:no, true) => :yes
+    (:no, false) | (:yes, true) => :no
   }
 }

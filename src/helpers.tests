@@ -1,5 +1,4 @@
 import ./answers { Answers }
-import ./builder { Operand }
 import ./circuit { Circuit }
 import ./state { Truth }
 
@@ -18,13 +17,13 @@ pub fn with_questions(rules: Str) -> Text {
   `question a "A?" question b "B?" question c "C?" question d "D?"` + "\n{rules}"
 }
 
-pub fn truths(circuit: Circuit, operands: [Operand], letters: Str) -> List<Truth> {
+pub fn truths(circuit: Circuit, letters: Str) -> List<Truth> {
   states = circuit.evaluate(given(letters))
-  operands.map(operand => {
-    state = states[operand.gate]
+  circuit.outputs.map(output => {
+    state = states[output.gate]
     if state.is_open() {
       Truth.open
-    } else if state.holds() != operand.is_negated {
+    } else if state.holds() != output.is_negated {
       :yes
     } else {
       :no

@@ -13,8 +13,7 @@ pub data Form { name: Text, title: Text }
 pub data Parsed {
   questions: List<Question>,
   forms: List<Form>,
-  conditions: List<Operand>,  // For each form, what holds when it's needed.
-  circuit: Circuit,
+  circuit: Circuit,  // It has an output for each form, which holds when that's needed.
 }
 
 const name_characters = ascii_set_where(c => c is 'a'..='z' | 'A'..='Z' | '0'..='9' | '_' | '-')
@@ -30,13 +29,9 @@ type Parser {
   builder: Builder,
 }
   claim @conditions.size == @forms.size
-  claim every condition in @conditions { condition.gate < @builder.size() }
 
 pub fn parse(text: Str) -> Parsed fails ParseError {
-  claim if succeeds {
-    result.conditions.size == result.forms.size
-      and every condition in result.conditions { condition.gate < result.circuit.size() }
-  }
+  claim if succeeds { result.circuit.outputs.size == result.forms.size }
 
   // Some Windows editors begin a file with a byte order mark.
   input = scan.new(text.trim_prefix("\u{feff}"), scan.Comments { line: "#" })
@@ -44,7 +39,7 @@ pub fn parse(text: Str) -> Parsed fails ParseError {
   while parser.input.skip_to_token() is not none { parser.read_declaration() }
 
   Parser { questions, forms, conditions, builder, .. } = take parser
-  Parsed { questions, forms, conditions, circuit: builder.finish() }
+  Parsed { questions, forms, circuit: builder.finish(conditions) }
 }
 
 // A name gets its meaning only after its condition is read, so no rule can depend on itself.
@@ -60,13 +55,13 @@ fn Parser.read_declaration(edit self) {
     name = @read_new_name()
     @input.expect_token("=")
     condition = @read_condition()
-    @meanings[name] = condition
+    @meanings[name] = Operand { ..condition, is_named: true }
   } else if @eat_keyword("form") {
     name = @read_new_name()
     title = @read_quoted()
     @expect_keyword("when")
     condition = @read_condition()
-    @meanings[name] = condition
+    @meanings[name] = Operand { ..condition, is_named: true }
     @forms.push(Form { name, title })
     @conditions.push(condition)
   } else {

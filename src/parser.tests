@@ -3,7 +3,7 @@ import ./state { Truth }
 
 fn truth_of(condition: Str, letters: Str) -> Truth {
   parsed = parse(with_questions("form f \"F\" when {condition}"))
-  truths(parsed.circuit, parsed.conditions, letters)[0]
+  truths(parsed.circuit, letters)[0]
 }
 
 fn refusal(rules: Str) -> Text {
@@ -27,7 +27,7 @@ test "every kind of declaration is read" {
   expect parsed.questions[0]
     == Question { name: "W-2", prompt: `Any "wages", señor? # Not a comment.` }
   expect parsed.forms.map(form => form.title) == ["Form 1040", "Form 4137"]
-  expect truths(parsed.circuit, parsed.conditions, "y?") == [:yes, :no]
+  expect truths(parsed.circuit, "y?") == [:yes, :no]
 }
 
 test "not binds tighter than and, and that tighter than or" {

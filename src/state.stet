@@ -76,12 +76,12 @@ fn unasked(wants_yes: Bool) -> QuestionCase {
 }
 
 // The condition that none of the parts holds. It has no branch that depends on an answer.
-pub inline fn State.none_of<n>(parts: [Size; n], count: Int, states: [State]) -> State {
-  first = states[parts[0]]
+pub inline fn State.none_of(count: Int, part_at: pure fn(Size) -> read State) -> State {
+  first = part_at(0)
   var some_part = copy first.lanes, every_question = first.questions
   var lowest = first.rank, shortest = first.questions
   for at in 1..count {
-    part = states[parts[at]]
+    part = part_at(at)
     (rank, questions) = (part.rank, part.questions)
     shortest = if rank < lowest { questions } else { shortest }
     lowest = min(rank, lowest)
