@@ -8,7 +8,8 @@ import ./src/answers as packed
 import ./src/circuit { Circuit, settled_gates_stay }
 import ./src/parser
 import ./src/ranking
-import ./src/state { State, Truth }
+import ./src/state { gate_of, state_of, truth_of }
+import ./src/truth { Truth }
 
 part proved
 
@@ -64,7 +65,7 @@ pub fn Rules.find_form(self, name: Str) -> Size? { @forms.find_where(form => for
 pub simd fn Rules.assess(self, answers: Answers) -> Report {
   claim result.verdicts.size == @forms.size
   tested claim every form, verdict in result.verdicts {
-    verdict.truth() == @circuit.outputs[form].truth(@circuit.truths(answers))
+    verdict.shows(truth_of(@circuit.outputs[form], @circuit.truths(answers)))
   }
 
   // While any form is open there's a question to ask, which is unanswered and matters to one.
@@ -78,27 +79,26 @@ pub simd fn Rules.assess(self, answers: Answers) -> Report {
   var verdicts = List<Verdict>(), ranked = ranking.Ranking.new()
   verdicts.reserve_exact(@circuit.outputs.size)
   for output in @circuit.outputs {
-    state = states[output.gate]
-    if state.is_open() { ranked.add_form(state, answers) }
-    verdicts.push(verdict_of(state, output.is_negated, answers))
+    state = state_of(output, states)
+    waiting = state.waiting_on()
+    if waiting != 0 {
+      var row = [u64(0); 4]
+      for k in 0..4 { row[k] = states[4 * gate_of(output) + k] }
+      ranked.add_form(row, waiting)
+      verdicts.push(:open(QuestionSet { bits: waiting }))
+    } else {
+      reason = answers.only(QuestionSet { bits: state.holds_after_no | state.fails_after_no })
+      verdicts.push(if state.holds_after_no != 0 { :needed(reason) } else { :not_needed(reason) })
+    }
   }
 
   Report { verdicts, remaining: ranked.candidates, next: ranked.best() }
 }
 
-inline fn verdict_of(state: State, is_negated: Bool, answers: Answers) -> Verdict {
-  if state.is_open() {
-    return :open(QuestionSet { bits: state.questions & ~answers.known })
-  }
-
-  reason = answers.only(QuestionSet { bits: state.questions })
-  if state.holds() != is_negated { :needed(reason) } else { :not_needed(reason) }
-}
-
-spec fn Verdict.truth(self) -> Truth {
-  match self {
-    :needed(_) => :yes
-    :not_needed(_) => :no
-    :open(_) => :open
+spec fn Verdict.shows(self, truth: Truth) -> Bool {
+  match truth {
+    :yes => self is :needed(_)
+    :no | :absent => self is :not_needed(_)
+    :open => self is :open(_)
   }
 }

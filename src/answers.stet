@@ -75,6 +75,11 @@ pub fn Answers.only(self, questions: QuestionSet) -> Answers {
   Answers { known: @known & questions.bits, yes: @yes & questions.bits }
 }
 
+// Returns those of some questions that have the wanted answer.
+pub inline fn agreeing(answers: Answers, wants_yes: u64, wants_no: u64) -> u64 {
+  (wants_yes & answers.yes) | (wants_no & (answers.known & ~answers.yes))
+}
+
 // Whether these answers have all of the earlier ones, and perhaps more.
 pub spec fn Answers.extends(self, earlier: Answers) -> Bool {
   every question: QuestionId {

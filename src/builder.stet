@@ -1,115 +1,131 @@
-// Turns conditions into gates.
+// Turns conditions into gates. An `and` is a negated `or` of negations.
 
-import ./answers { QuestionId, QuestionSet, bit }
-import ./circuit { Circuit, Gate, Output, Span }
-import ./schedule
-import ./threshold { Threshold }
+import ./answers { QuestionId, bit, max_questions }
+import ./circuit { Circuit }
+import ./gate { Gate }
+import ./schedule { max_or_inputs }
+import ./state { Signal, gate_of, negated, signal_of }
 
 must only panic explicitly
 
-pub data Operand { gate: Size, is_negated: Bool = false, is_named: Bool = false }
+pub type Source = question(QuestionId) | gate(Size)
+pub data Operand { source: Source, is_negated: Bool = false, is_named: Bool = false }
 
-pub fn Operand.negated(self) -> Operand { Operand { ..self, is_negated: not @is_negated } }
+fn Operand.negated(self) -> Operand { Operand { ..self, is_negated: not @is_negated } }
 
-// An `and` or an `or` of more questions than this is quicker as a threshold, which packs them.
-const max_unpacked_questions = 8
+pub type Builder {
+  gates: List<Gate> = [],
 
-// An `or` with more inputs than this carries on in another gate, so that merging stays cheap.
-const max_inputs = 16
+  // For each signal, this is false only if it can't hold for a reason of just one question.
+  may_hold_briefly: List<Bool> = [],
 
-// `negations` has the gate that negates another, once that has been needed.
-pub type Builder { gates: List<Gate>, wires: List<Size>, negations: Map<Size, Size> }
-
-pub fn Builder.new() -> Builder { Builder { gates: [], wires: [], negations: Map() } }
-
-pub fn Builder.question(edit self, question: QuestionId) -> Operand {
-  Operand { gate: @add(:question(question, true)) }
+  // These gates each stand for one question, where it can't be packed.
+  question_gates: [Size?; max_questions] = [none; max_questions],
 }
+
+pub fn Builder.new() -> Builder { Builder {} }
 
 // Returns an operand that holds when at least `needed` of these do.
 pub fn Builder.at_least(edit self, needed: Size, operands: [Operand]) -> Operand {
   require 1 <= needed <= operands.size
 
   if operands is [only] { return only }
+  if needed == operands.size { return @combine(1, operands.map(Operand.negated)).negated() }
+  @combine(needed, operands)
+}
 
-  // A question has only one bit, so a second mention counts among the other operands.
-  var questions: u64 = 0, wants_yes: u64 = 0, ordered = List<Operand>()
+fn Builder.combine(edit self, needed: Size, operands: [Operand]) -> Operand {
+  // A question has only one bit, so a second mention goes through a gate of its own.
+  var parts = Parts {}, unpacked = List<Operand>()
   for operand in operands {
-    if @gate(operand) is :question(question, _) and (questions & bit(question)) == 0 {
-      // Of equally short reasons the first is given, and questions come first, as declared.
-      ordered.insert((questions & (bit(question) - 1)).count_ones(), operand)
-      questions |= bit(question)
-      if not operand.is_negated { wants_yes |= bit(question) }
-    } else {
-      ordered.push(operand)
+    match operand.source {
+      :question(question) if (parts.questions() & bit(question)) == 0 => {
+        edit wanting = if operand.is_negated { parts.wants_no } else { parts.wants_yes }
+        wanting |= bit(question)
+      }
+      else => unpacked.push(operand)
     }
   }
 
-  if questions.count_ones() <= max_unpacked_questions {
-    if needed == 1 { return @any_of(ordered) }
-    if needed == ordered.size { return @any_of(ordered.map(Operand.negated)).negated() }
-  }
+  for operand in unpacked {
+    input = @signal_for(operand)
+    inner = @gates.get(gate_of(input)) else panic("an operand comes from this builder")
 
-  var inputs = List<Size>()
-  for operand in ordered[questions.count_ones()..] { inputs.push(@gate_for(operand)) }
-  Operand { gate: @add(:threshold(Box.of(Threshold { needed, questions, wants_yes, inputs }))) }
-}
-
-fn Builder.any_of(edit self, operands: [Operand]) -> Operand {
-  require not operands.is_empty()
-
-  var inputs = List<Size>()
-  for operand in operands {
-    if inputs.size >= max_inputs { inputs = [@gate_for(@none_of(inputs).negated())] }
-
-    // An `or` inside an `or` needs no gate of its own. A named one is only repeated if it's short.
-    if operand.is_negated
-        and @gate(operand) is :none_of(span)
-        and span.count <= (if operand.is_named { 2 } else { max_inputs }) {
-      inputs.extend(@gate(operand).inputs(@wires))
+    // A named `or` may have other readers, so it's only repeated if that adds no input.
+    is_worthwhile = not operand.is_named or inner.inputs.size <= 1
+    is_or_in_or = needed == 1 and inner.needed == 1 and not operand.is_negated
+    if is_or_in_or and is_worthwhile and @keeps_reasons(parts, inner) {
+      parts.wants_yes |= inner.wants_yes
+      parts.wants_no |= inner.wants_no
+      parts.inputs.extend(inner.inputs)
     } else {
-      inputs.push(@gate_for(operand))
+      parts.inputs.push(input)
     }
   }
 
-  @none_of(inputs).negated()
+  inputs = if needed == 1 { @narrowed(take parts.inputs) } else { take parts.inputs }
+  gate = Gate { needed, wants_yes: parts.wants_yes, wants_no: parts.wants_no, inputs }
+  Operand { source: :gate(@add(gate)) }
 }
 
-fn Builder.none_of(edit self, gates: [Size]) -> Operand {
-  require 1 <= gates.size < 2 * max_inputs
+// The operands of a gate that's being built.
+data Parts { wants_yes: u64 = 0, wants_no: u64 = 0, inputs: List<Signal> = [] }
 
-  span = Span { start: @wires.size, count: u8(gates.size) }
-  @wires.extend(gates)
-  Operand { gate: @add(:none_of(span)) }
+fn Parts.questions(self) -> u64 { @wants_yes | @wants_no }
+
+// Returns whether an `or` can take over another's operands and still give the same reasons. Of the
+// operands whose reasons are shortest, it picks the first question as declared, or else the first
+// input. So the inner questions mustn't get ahead of anything that could tie with them.
+fn Builder.keeps_reasons(self, outer: Parts, inner: Gate) -> Bool {
+  if inner.questions() == 0 { return true }
+
+  // Giving up on a long list keeps a wide `or` from taking quadratic time.
+  if outer.inputs.size > max_or_inputs { return false }
+  inner.questions().trailing_zeros() >= outer.questions().bit_width()
+    and not outer.inputs.any(input => @is_brief(input))
 }
 
-// Returns the position of a gate that has the operand's value, adding one if it has to.
-pub fn Builder.gate_for(edit self, operand: Operand) -> Size {
-  if not operand.is_negated { return operand.gate }
-  if @negations.get(operand.gate) is some(negation) { return negation }
-
-  negation = if @gate(operand) is :question(question, wants_yes) {
-    @add(:question(question, not wants_yes))
-  } else {
-    @none_of([operand.gate]).gate
+// Splits a wide `or` into a tree of them, whose gates can be evaluated side by side.
+fn Builder.narrowed(edit self, take inputs: List<Signal>) -> List<Signal> {
+  while inputs.size > max_or_inputs {
+    for some_inputs in inputs.take().chunks(max_or_inputs) {
+      inputs.push(signal_of(@add(Gate { needed: 1, inputs: some_inputs })))
+    }
   }
 
-  @negations[operand.gate] = negation
-  negation
+  inputs
+}
+
+fn Builder.signal_for(edit self, operand: Operand) -> Signal {
+  gate = match operand.source {
+    :gate(gate) => gate
+    :question(question) => {
+      alone = @question_gates[question] else @add(Gate { needed: 1, wants_yes: bit(question) })
+      @question_gates[question] = alone
+      alone
+    }
+  }
+
+  signal_of(gate, operand.is_negated)
 }
 
 fn Builder.add(edit self, take gate: Gate) -> Size {
+  holds_briefly = gate.questions() != 0 or gate.inputs.any(input => @is_brief(input))
+  fails_briefly =
+    gate.questions().count_ones() <= 1 and gate.inputs.all(input => @is_brief(negated(input)))
+  @may_hold_briefly.extend([holds_briefly, fails_briefly or gate.needed > 1])
   @gates.push(gate)
   @gates.size - 1
 }
 
-fn Builder.gate(self, operand: Operand) -> read Gate {
-  @gates.get(operand.gate) else panic("an operand comes from this builder")
+fn Builder.is_brief(self, signal: Signal) -> Bool {
+  @may_hold_briefly.get(signal) else panic("an operand comes from this builder")
 }
 
-pub fn Builder.finish(self, outputs: [Operand]) -> Circuit {
-  schedule.arrange(@gates, @wires, outputs.map(output => Output {
-    gate: output.gate,
-    is_negated: output.is_negated,
-  }))
+pub fn Builder.finish(take self, outputs: [Operand]) -> Circuit {
+  claim result.outputs.size == outputs.size
+
+  var signals = List<Signal>()
+  for output in outputs { signals.push(@signal_for(output)) }
+  schedule.arrange(@gates, signals)
 }

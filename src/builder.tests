@@ -1,10 +1,11 @@
 import ./helpers { truths }
-import ./state { Truth }
+import ./truth { Truth }
+
+fn ask(question: QuestionId) -> Operand { Operand { source: :question(question) } }
 
 fn truth_of(needed: Size, questions: [QuestionId], letters: Str) -> Truth {
   var builder = Builder.new()
-  declared = [builder.question(0), builder.question(1), builder.question(2)]
-  condition = builder.at_least(needed, questions.map(question => declared[question]))
+  condition = builder.at_least(needed, questions.map(ask))
   truths(builder.finish([condition]), letters)[0]
 }
 
@@ -28,9 +29,8 @@ test "a question that's mentioned twice counts twice" {
 
 test "a negation swaps yes and no, and leaves open alone" {
   var builder = Builder.new()
-  question = builder.question(0)
-  once = Operand { gate: builder.gate_for(question.negated()) }
-  twice = builder.none_of([once.gate])
+  once = builder.combine(1, [ask(0).negated()])
+  twice = builder.combine(1, [once.negated()])
   circuit = builder.finish([once, twice])
   expect truths(circuit, "y") == [:no, :yes]
   expect truths(circuit, "n") == [:yes, :no]
@@ -39,9 +39,24 @@ test "a negation swaps yes and no, and leaves open alone" {
 
 test "nested ors share one gate, and a gate that no form needs is dropped" {
   var builder = Builder.new()
-  (a, b, c) = (builder.question(0), builder.question(1), builder.question(2))
-  _ = builder.at_least(2, [a, b, c])
-  inner = builder.at_least(1, [a, b])
-  outer = builder.at_least(1, [inner, c])
-  expect builder.finish([outer]).gates[3..] == [:none_of(Span { start: 0, count: 3 })]
+  _ = builder.at_least(2, [ask(0), ask(1), ask(2)])
+  inner = builder.at_least(1, [ask(1), ask(2)])
+  outer = builder.at_least(1, [ask(0), inner])
+  expect builder.finish([outer]).steps.size == 1
+}
+
+test "nested ors stay apart if merging them would change a reason" {
+  var builder = Builder.new()
+  inner = builder.at_least(1, [ask(0), ask(1)])
+  outer = builder.at_least(1, [inner, ask(2)])
+  expect builder.finish([outer]).steps.size == 2
+}
+
+test "gates that don't read each other share a block" {
+  var builder = Builder.new(), conditions = List<Operand>()
+  for question in 0..17 {
+    conditions.push(builder.at_least(2, [ask(question), ask(63)]))
+  }
+
+  expect builder.finish(conditions).steps.size == 3
 }

@@ -1,6 +1,7 @@
 import ./answers { Answers }
 import ./circuit { Circuit }
-import ./state { Truth }
+import ./state { state_of }
+import ./truth { Truth }
 
 // Reads a letter for each question: y for yes, n for no and ? for not asked.
 pub fn given(letters: Str) -> Answers {
@@ -18,15 +19,11 @@ pub fn with_questions(rules: Str) -> Text {
 }
 
 pub fn truths(circuit: Circuit, letters: Str) -> List<Truth> {
-  states = circuit.evaluate(given(letters))
+  answers = given(letters)
+  words = circuit.evaluate(answers)
   circuit.outputs.map(output => {
-    state = states[output.gate]
-    if state.is_open() {
-      Truth.open
-    } else if state.holds() != output.is_negated {
-      :yes
-    } else {
-      :no
-    }
+    state = state_of(output, words)
+    if state.waiting_on() != 0 { return Truth.open }
+    if state.reason_to_hold(answers) != 0 { :yes } else { :no }
   })
 }

@@ -10,11 +10,7 @@ must only panic explicitly
 pub data Question { name: Text, prompt: Text }
 pub data Form { name: Text, title: Text }
 
-pub data Parsed {
-  questions: List<Question>,
-  forms: List<Form>,
-  circuit: Circuit,  // It has an output for each form, which holds when that's needed.
-}
+pub data Parsed { questions: List<Question>, forms: List<Form>, circuit: Circuit }
 
 const name_characters = ascii_set_where(c => c is 'a'..='z' | 'A'..='Z' | '0'..='9' | '_' | '-')
 const quote_or_newline = ascii_set("\"\n")
@@ -49,7 +45,7 @@ fn Parser.read_declaration(edit self) {
       else fail @input.error("there can be at most {max_questions} questions")
     name = @read_new_name()
     prompt = @read_quoted()
-    @meanings[name] = @builder.question(id)
+    @meanings[name] = Operand { source: :question(id) }
     @questions.push(Question { name, prompt })
   } else if @eat_keyword("let") {
     name = @read_new_name()

@@ -1,5 +1,5 @@
 import ./helpers { truths, with_questions }
-import ./state { Truth }
+import ./truth { Truth }
 
 fn truth_of(condition: Str, letters: Str) -> Truth {
   parsed = parse(with_questions("form f \"F\" when {condition}"))

@@ -1,7 +1,6 @@
 // Chooses the question to ask next.
 
 import ./answers { Answers, QuestionId, QuestionSet }
-import ./state { State }
 import ./tally { Row, Tally }
 
 must only panic explicitly
@@ -25,20 +24,14 @@ pub inline fn Ranking.new() -> Ranking {
   Ranking { candidates: QuestionSet {}, tally: Tally.new() }
 }
 
-pub inline fn Ranking.add_form(edit self, form: State, answers: Answers) {
-  @tally.add(row_for(form, answers))
-  @candidates.bits |= form.questions & ~answers.known
-}
-
-// Returns what an open form adds to the tally.
-inline fn row_for(form: State, answers: Answers) -> Row {
-  var row: Row = [0; 4]
+pub inline fn Ranking.add_form(edit self, turning: Row, waiting: u64) {
+  var row: Row = [0, 0, u64.max_value(), 0]
   for k in 0..4 {
-    settled = form.lanes[k] | ~form.lanes[k ^ 2]
-    row[k] = (if k < matters_to { settled } else { form.questions }) & ~answers.known
+    row[k] = (row[k] & turning[k]) | (turning[k] ^ turning[k ^ 2])
   }
 
-  row
+  @tally.add(row)
+  @candidates.bits |= waiting
 }
 
 // Returns the question with the highest merit, and of several, the one that was declared first.

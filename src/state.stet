@@ -1,119 +1,98 @@
-// What the answers so far make of a condition, and how that follows from its parts.
+// What the answers so far make of a condition, in four words.
 
-import arrays
-import ./answers { Answers, QuestionId, bit }
-import ./lanes { all_lanes }
-import ./tally { Row }
+import ./answers { Answers }
+import ./truth { Truth, truth_at }
 
 must only panic explicitly
 
-pub type Truth = yes | no | open
-
+// An open condition uses only the lanes of the questions that it waits on. A settled one has no use
+// for lanes, so its reason is in `holds_after_no` or `fails_after_no`, and its other words are 0.
 pub data State {
-  // The lanes in which it holds after a yes and after a no, and then those in which it still could.
-  lanes: Row,
-
-  // If it's settled, these questions' answers are enough to settle it. If it's open, the unanswered
-  // ones are the questions in its open parts, and the answered ones mean nothing.
-  questions: u64,
-
-  // If it holds, this is the length of its reason. So an `or` follows its part of the lowest rank.
-  rank: u8,
+  may_hold_after_yes: u64 = 0,
+  holds_after_no: u64 = 0,
+  may_fail_after_yes: u64 = 0,
+  fails_after_no: u64 = 0,
 }
 
-pub const open_rank: u8 = 0x7f
-pub const failed_rank: u8 = 0xff
+// Returns the unanswered questions in a condition's open parts, or 0 if it's settled.
+pub inline fn State.waiting_on(self) -> u64 { @may_hold_after_yes | @may_fail_after_yes }
 
-pub inline fn State.holds(self) -> Bool { @rank < open_rank }
-pub inline fn State.is_open(self) -> Bool { @rank == open_rank }
-pub inline fn State.has_failed(self) -> Bool { @rank > open_rank }
-
-pub fn State.truth(self) -> Truth {
-  if @holds() { :yes } else if @is_open() { :open } else { :no }
+// Returns the questions whose answers are enough to make it hold, or 0 if it doesn't.
+pub inline fn State.reason_to_hold(self, answers: Answers) -> u64 {
+  @holds_after_no & answers.known
 }
 
-// The lanes of an open condition that no single answer would settle.
-pub const staying_open: Row = [0, 0, all_lanes, all_lanes]
-
-// Returns the lanes in which an open condition comes to hold, and then those in which it fails.
-pub inline fn State.turning(self) -> Row {
-  if_open: u64 = if @is_open() { all_lanes } else { 0 }
-  var turning: Row = [0; 4]
-  for k in 0..4 { turning[k] = (@lanes[k] ^ staying_open[k]) & if_open }
-  turning
+// Returns the lanes in which it comes to hold after a yes and after a no, and then those in which
+// it comes to fail.
+pub inline fn State.turning(self) -> [u64; 4] {
+  waiting_on = @waiting_on()
+  [
+    waiting_on & ~@may_fail_after_yes,
+    waiting_on & @holds_after_no,
+    waiting_on & ~@may_hold_after_yes,
+    waiting_on & @fails_after_no,
+  ]
 }
 
-// The condition that a question has the wanted answer.
-pub inline fn State.of_question(question: QuestionId, wants_yes: Bool, answers: Answers) -> State {
-  own = bit(question)
-  is_known = Int((answers.known & own) != 0)
-  is_yes = Int((answers.yes & own) != 0)
-  case = question_cases[3 * Int(wants_yes) + is_known + is_yes]
+// The gates' states are kept as one list of words, which vector instructions can read and write.
+pub const words_per_state = 4
 
-  var lanes: Row = [0; 4]
-  for k in 0..4 {
-    lanes[k] = case.lanes[k] ^ (case.differs_in_own_lane[k] & own)
-  }
-
-  State { lanes, questions: own, rank: case.rank }
+pub inline fn State.words(self) -> [u64; words_per_state] {
+  [@may_hold_after_yes, @holds_after_no, @may_fail_after_yes, @fails_after_no]
 }
 
-data QuestionCase { rank: u8, lanes: Row, differs_in_own_lane: Row = [0; 4] }
+// A gate or its negation: twice the gate's position, plus one if it's negated.
+pub type Signal = Size
 
-// Looking these up takes no branch. They're for not asked, no and yes if no is wanted, and then the
-// same if yes is.
-const question_cases = [unasked(false), agreeing, disagreeing, unasked(true), disagreeing, agreeing]
-const agreeing = QuestionCase { rank: 1, lanes: [all_lanes; 4] }
-const disagreeing = QuestionCase { rank: failed_rank, lanes: [0; 4] }
+pub fn signal_of(gate: Size, is_negated: Bool = false) -> Signal {
+  require gate < 1 << 55
 
-fn unasked(wants_yes: Bool) -> QuestionCase {
-  yes_helps: u64 = if wants_yes { all_lanes } else { 0 }
-  QuestionCase {
-    rank: open_rank,
-    lanes: staying_open,
-    differs_in_own_lane: [yes_helps, ~yes_helps, ~yes_helps, yes_helps],
-  }
+  2 * gate + Int(is_negated)
 }
 
-// The condition that none of the parts holds. It has no branch that depends on an answer.
-pub inline fn State.none_of(count: Int, part_at: pure fn(Size) -> read State) -> State {
-  first = part_at(0)
-  var some_part = copy first.lanes, every_question = first.questions
-  var lowest = first.rank, shortest = first.questions
-  for at in 1..count {
-    part = part_at(at)
-    (rank, questions) = (part.rank, part.questions)
-    shortest = if rank < lowest { questions } else { shortest }
-    lowest = min(rank, lowest)
-    every_question |= questions
-    for k in 0..4 { some_part[k] |= part.lanes[k] }
-  }
+pub inline fn gate_of(signal: Signal) -> Size { signal >> 1 }
+pub inline fn is_negation(signal: Signal) -> Bool { (signal & 1) == 1 }
+pub inline fn negated(signal: Signal) -> Signal { signal ^ 1 }
 
-  // It holds where no part could, and could hold where no part does.
-  var lanes: Row = [0; 4]
-  for k in 0..4 { lanes[k] = ~some_part[k ^ 2] }
-
+// Negating a state only swaps its halves.
+pub inline fn state_of(signal: Signal, words: [u64]) -> State {
   State {
-    lanes,
-    questions: if lowest < open_rank { shortest } else { every_question },
-    rank: negated_ranks[lowest] | u8(every_question.count_ones()),
+    may_hold_after_yes: words[2 * signal],
+    holds_after_no: words[2 * signal + 1],
+    may_fail_after_yes: words[2 * negated(signal)],
+    fails_after_no: words[2 * negated(signal) + 1],
   }
 }
-
-// The two fixed ranks have all of a length's bits set, so only 0 is changed by joining a length.
-const negated_ranks: [u8; 256] = arrays.filled_by(rank => {
-  if rank < open_rank { failed_rank } else if rank == open_rank { open_rank } else { u8(0) }
-})
 
 // The definitions from here on are only for claims.
 
-pub spec fn truth_at(truths: [Truth], gate: Size) -> Truth { truths.get(gate) else :open }
-
-pub spec fn keeps_settled(before: [Truth], after: [Truth]) -> Bool {
-  after.size == before.size and every at, truth in before { truth == :open or after[at] == truth }
+// Whether this is a proper state for a condition with that truth. An open condition waits on some
+// question and on none that's answered, and a reason has some questions and only answered ones.
+pub spec fn State.shows(self, truth: Truth, answers: Answers) -> Bool {
+  (waiting_on, holding, failing) = (@waiting_on(), @holds_after_no, @fails_after_no)
+  match truth {
+    :open => waiting_on != 0 and ((waiting_on | holding | failing) & answers.known) == 0
+    :yes => holding != 0 and (waiting_on | failing | (holding & ~answers.known)) == 0
+    :no => failing != 0 and (waiting_on | holding | (failing & ~answers.known)) == 0
+    :absent => (waiting_on | holding | failing) == 0
+  }
 }
 
-// A condition waits on some unanswered question exactly when it's open.
-pub spec fn State.waits_properly(self, answers: Answers) -> Bool {
-  ((@questions & ~answers.known) != 0) == @is_open()
+pub spec fn all_show(words: [u64], truths: [Truth], answers: Answers) -> Bool {
+  words.size == words_per_state * truths.size and every gate, truth in truths {
+    state_at(words, words_per_state * gate).shows(truth, answers)
+  }
+}
+
+pub spec fn state_at(words: [u64], offset: Int) -> State {
+  State {
+    may_hold_after_yes: words.get(offset) else 0,
+    holds_after_no: words.get(offset + 1) else 0,
+    may_fail_after_yes: words.get(offset + 2) else 0,
+    fails_after_no: words.get(offset + 3) else 0,
+  }
+}
+
+pub spec fn truth_of(signal: Signal, truths: [Truth]) -> Truth {
+  truth_at(truths, gate_of(signal), is_negation(signal))
 }

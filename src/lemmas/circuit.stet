@@ -1,4 +1,4 @@
-// Why more answers never unsettle a gate, by induction along the circuit.
+// Why more answers never unsettle a gate, by induction along the steps.
 
 part of circuit
 
@@ -6,38 +6,32 @@ pub proof fn settled_gates_stay(circuit: Circuit, earlier: Answers, later: Answe
   require later.extends(earlier)
   claim keeps_settled(circuit.truths(earlier), circuit.truths(later))
 
-  each_gate_stays(circuit.gates, circuit.wires, earlier, later)
+  each_step_keeps(circuit.steps, earlier, later)
 }
 
-proof fn each_gate_stays(gates: [Gate], wires: [Size], earlier: Answers, later: Answers) {
+proof fn each_step_keeps(steps: [Step], earlier: Answers, later: Answers) {
   require later.extends(earlier)
-  claim keeps_settled(truths_of(gates, wires, earlier), truths_of(gates, wires, later))
+  claim keeps_settled(truths_of(steps, earlier), truths_of(steps, later))
 
-  if gates.last() is some(last) {
-    rest = gates[..gates.size - 1]
-    each_gate_stays(rest, wires, earlier, later)
-    one_gate_stays(
-      last,
-      wires,
-      earlier,
-      later,
-      truths_of(rest, wires, earlier),
-      truths_of(rest, wires, later),
-    )
+  if steps.last() is some(last) {
+    rest = steps[..steps.size - 1]
+    each_step_keeps(rest, earlier, later)
+    one_step_keeps(last, earlier, later, truths_of(rest, earlier), truths_of(rest, later))
   }
 }
 
-proof fn one_gate_stays(
-  gate: Gate,
-  wires: [Size],
+proof fn one_step_keeps(
+  step: Step,
   earlier: Answers,
   later: Answers,
   before: [Truth],
   after: [Truth],
 ) {
   require later.extends(earlier), keeps_settled(before, after)
-  claim gate.truth(wires, earlier, before) == :open
-    or gate.truth(wires, later, after) == gate.truth(wires, earlier, before)
+  claim keeps_settled(step.applied_to(before, earlier), step.applied_to(after, later))
 
-  if gate is :threshold(threshold) { threshold_stays(threshold, earlier, later, before, after) }
+  extending_keeps_bits(earlier, later)
+  if step is :single(Single { position, gate }) {
+    one_gate_stays(gate, earlier, later, first(before, position), first(after, position))
+  }
 }

@@ -1,10 +1,10 @@
-// Why more answers never unsettle a threshold: they can only add to the operands that hold, and
+// Why more answers never unsettle a gate: they can only add to the operands that hold, and
 // take away from those that could.
 
-part of threshold
+part of gate
 
-pub proof fn threshold_stays(
-  gate: Threshold,
+pub proof fn one_gate_stays(
+  gate: Gate,
   earlier: Answers,
   later: Answers,
   before: [Truth],
@@ -17,10 +17,10 @@ pub proof fn threshold_stays(
   extending_keeps_bits(earlier, later)
   held = gate.holding_questions(earlier)
   holding = gate.holding_questions(later)
-  possible = holding | gate.open_questions(later)
+  possible = holding | (gate.questions() & ~later.known)
   subset_has_fewer_bits(held, holding)
   subset_has_fewer_bits(holding, possible)
-  subset_has_fewer_bits(possible, held | gate.open_questions(earlier))
+  subset_has_fewer_bits(possible, held | (gate.questions() & ~earlier.known))
   prove gate.holding_count(earlier, before) <= gate.holding_count(later, after)
   prove gate.holding_count(later, after) <= gate.possible_count(later, after)
   prove gate.possible_count(later, after) <= gate.possible_count(earlier, before)
