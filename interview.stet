@@ -8,7 +8,8 @@ import ./src/answers as packed
 import ./src/circuit { Circuit, settled_gates_stay }
 import ./src/parser
 import ./src/ranking
-import ./src/state { gate_of, state_of, truth_of }
+import ./src/state { State, gate_of, state_of, truth_of, words_of }
+import ./src/tally { Tally }
 import ./src/truth { Truth }
 
 part proved
@@ -75,24 +76,27 @@ pub simd fn Rules.assess(self, answers: Answers) -> Report {
     any verdict in result.verdicts { verdict.waits_on(next.question) }
   }
 
-  states = @circuit.evaluate(answers)
-  var verdicts = List<Verdict>(), ranked = ranking.Ranking.new()
+  words = @circuit.evaluate(answers)
+  var verdicts = List<Verdict>(), remaining = QuestionSet {}
   verdicts.reserve_exact(@circuit.outputs.size)
-  for output in @circuit.outputs {
-    state = state_of(output, states)
-    waiting = state.waiting_on()
-    if waiting != 0 {
-      var row = [u64(0); 4]
-      for k in 0..4 { row[k] = states[4 * gate_of(output) + k] }
-      ranked.add_form(row, waiting)
-      verdicts.push(:open(QuestionSet { bits: waiting }))
-    } else {
-      reason = answers.only(QuestionSet { bits: state.holds_after_no | state.fails_after_no })
-      verdicts.push(if state.holds_after_no != 0 { :needed(reason) } else { :not_needed(reason) })
+  tally = Tally.of(@circuit.outputs, output => {
+    state = state_of(output, words)
+    if state.waiting_on() == 0 {
+      verdicts.push(settled_verdict(state, answers))
+      return none
     }
-  }
 
-  Report { verdicts, remaining: ranked.candidates, next: ranked.best() }
+    verdicts.push(:open(QuestionSet { bits: state.waiting_on() }))
+    remaining.bits |= state.waiting_on()
+    ranking.row_for(words_of(gate_of(output), words))
+  })
+
+  Report { verdicts, remaining, next: ranking.best(remaining, tally) }
+}
+
+inline fn settled_verdict(state: State, answers: Answers) -> Verdict {
+  reason = answers.only(QuestionSet { bits: state.holds_after_no | state.fails_after_no })
+  if state.holds_after_no != 0 { :needed(reason) } else { :not_needed(reason) }
 }
 
 spec fn Verdict.shows(self, truth: Truth) -> Bool {

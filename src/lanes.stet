@@ -1,6 +1,7 @@
 // Sixty-four hypotheses side by side. Bit q of a word is lane q, in which question q is the next
 // to be answered and all the others stay as they are.
 
+import hint
 import ./tally { Row, Tally, is_blank }
 
 must only panic explicitly
@@ -28,17 +29,22 @@ pub inline fn at_least<T>(
   }
 
   // One answer seldom settles several parts of a rule, so there's seldom a need to count further.
+  if not is_blank(thrice) { return counted(needed, items.map(row_of) + [first]) }
+
   var reached: Row = [0; 4]
-  if is_blank(thrice) {
-    for k in 0..4 {
-      reached[k] = if needed[k] == 1 { once[k] } else if needed[k] == 2 { twice[k] } else { 0 }
-    }
-  } else {
-    var tally = Tally.new()
-    tally.add(first)
-    for item in items { tally.add(row_of(item)) }
-    for k in 0..4 { reached[k] = tally.reaching(k, u64(needed[k])) }
+  for k in 0..4 {
+    reached[k] = if needed[k] == 1 { once[k] } else if needed[k] == 2 { twice[k] } else { 0 }
   }
 
+  reached
+}
+
+fn counted(needed: [Int; 4], rows: [Row]) -> Row {
+  require every times in needed { times >= 1 }
+
+  hint.no_inline()
+  tally = Tally.of(rows, row => row)
+  var reached: Row = [0; 4]
+  for k in 0..4 { reached[k] = tally.reaching(k, u64(needed[k])) }
   reached
 }

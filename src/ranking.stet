@@ -1,6 +1,7 @@
 // Chooses the question to ask next.
 
-import ./answers { Answers, QuestionId, QuestionSet }
+import ./answers { QuestionId, QuestionSet }
+import ./state { words_per_state }
 import ./tally { Row, Tally }
 
 must only panic explicitly
@@ -18,37 +19,33 @@ const settles_if_yes = 0
 const settles_if_no = 1
 const matters_to = 2
 
-pub type Ranking { pub readonly candidates: QuestionSet, tally: Tally }
-
-pub inline fn Ranking.new() -> Ranking {
-  Ranking { candidates: QuestionSet {}, tally: Tally.new() }
-}
-
-pub inline fn Ranking.add_form(edit self, turning: Row, waiting: u64) {
-  var row: Row = [0, 0, u64.max_value(), 0]
+// Returns what an open form adds to the tally. An answer settles a form if it leaves just one
+// outcome, so this is the same for a gate and its negation.
+pub inline fn row_for(state: [u64; words_per_state]) -> Row {
+  var row: Row = [0; 4]
   for k in 0..4 {
-    row[k] = (row[k] & turning[k]) | (turning[k] ^ turning[k ^ 2])
+    either = if k == matters_to { state[k] } else { 0 }
+    row[k] = (state[k] ^ state[k ^ 2]) | either
   }
 
-  @tally.add(row)
-  @candidates.bits |= waiting
+  row
 }
 
 // Returns the question with the highest merit, and of several, the one that was declared first.
-pub fn Ranking.best(self) -> Suggestion? {
-  claim (result is none) == (@candidates.bits == 0)
-  claim if result is some(chosen) { @candidates.has(chosen.question) }
+pub fn best(candidates: QuestionSet, tally: Tally) -> Suggestion? {
+  claim (result is none) == (candidates.bits == 0)
+  claim if result is some(chosen) { candidates.has(chosen.question) }
 
-  leaders = @tally.with_highest_sum(settles_if_yes, settles_if_no, among: @candidates.bits)
+  leaders = tally.with_highest_sum(settles_if_yes, settles_if_no, among: candidates.bits)
   var best: Suggestion? = none
   for question in QuestionSet { bits: leaders }.iter() {
-    invariant (_rest.bits & ~@candidates.bits) == 0
+    invariant (_rest.bits & ~candidates.bits) == 0
 
     candidate = Suggestion {
       question,
-      settles_if_yes: @tally.count(settles_if_yes, question),
-      settles_if_no: @tally.count(settles_if_no, question),
-      matters_to: @tally.count(matters_to, question),
+      settles_if_yes: tally.count(settles_if_yes, question),
+      settles_if_no: tally.count(settles_if_no, question),
+      matters_to: tally.count(matters_to, question),
     }
 
     if best is some(leader) and leader.merit() >= candidate.merit() { continue }

@@ -41,6 +41,12 @@ pub inline fn State.words(self) -> [u64; words_per_state] {
   [@may_hold_after_yes, @holds_after_no, @may_fail_after_yes, @fails_after_no]
 }
 
+pub inline fn words_of(gate: Size, words: [u64]) -> [u64; words_per_state] {
+  var state = [u64(0); words_per_state]
+  for k in 0..words_per_state { state[k] = words[words_per_state * gate + k] }
+  state
+}
+
 // A gate or its negation: twice the gate's position, plus one if it's negated.
 pub type Signal = Size
 

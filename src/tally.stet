@@ -8,34 +8,45 @@ must only panic explicitly
 pub type Row = [u64; 4]
 pub type Word = Int where 0 <= it < 4
 
-const low_places = 7
+// A binary counter for each lane. Each row has one digit of all the counters, and only the first
+// `width` rows are in use.
+pub type Tally { digits: [Row; 64], width: Size } where width <= 64
 
-// A binary counter for each lane. Each row has one digit of all the counters. Most counts need only
-// the low digits, which take no loop and no allocation.
-pub type Tally { low: [Row; low_places], high: List<Row> } where low_places + high.size <= 64
+// Items are counted in batches, whose few digits can stay in registers. The compiler would unroll a
+// smaller batch completely, which takes 40 KB of code.
+const batch_width = 7
+const batch_size = (1 << batch_width) - 1
 
-pub inline fn Tally.new() -> Tally { Tally { low: [[0; 4]; low_places], high: [] } }
+// Counts how many of the items' rows each lane is set in.
+pub inline fn Tally.of<T>(items: [T], row_of: fn(T) -> Row?) -> Tally {
+  var tally = Tally { digits: [[0; 4]; 64], width: u64(items.size).bit_width() }
+  for batch in items.chunks(batch_size) {
+    var digits: [Row; batch_width] = [[0; 4]; batch_width]
+    for item in batch {
+      var carry = row_of(item) else continue
+      for place in 0..batch_width {
+        for k in 0..4 {
+          (digits[place][k], carry[k]) = (digits[place][k] ^ carry[k], digits[place][k] & carry[k])
+        }
+      }
+    }
 
-// Adds one to the counter of each lane that's set.
-pub inline fn Tally.add(edit self, lanes: Row) { @exchange(before: [0; 4], after: lanes) }
+    tally.add(digits)
+  }
 
-// Takes back a row that was added, and adds another.
-pub inline fn Tally.exchange(edit self, before: Row, after: Row) {
-  var carry: Row = [0; 4]
-  for k in 0..4 { carry[k] = before[k] ^ after[k] }
-  for place in 0..low_places { step(edit @low[place], edit carry, falling: before) }
-  if is_blank(carry) { return }
-
-  for edit digit in @high { step(edit digit, edit carry, falling: before) }
-  if is_blank(carry) { return }
-  if low_places + @high.size == 64 { panic("no list has 2^64 items to count") }
-  @high.push(carry)
+  tally
 }
 
-// A rising counter carries on from a digit that was 1, and a falling one from a digit that was 0.
-inline fn step(edit digit: Row, edit carry: Row, falling: Row) {
+inline fn Tally.add(edit self, digits: [Row; batch_width]) {
+  var carry: Row = [0; 4]
+  for place in 0..batch_width { add_digit(edit @digits[place], digits[place], edit carry) }
+  for place in batch_width..@width { add_digit(edit @digits[place], [0; 4], edit carry) }
+}
+
+inline fn add_digit(edit digit: Row, other: Row, edit carry: Row) {
   for k in 0..4 {
-    (digit[k], carry[k]) = (digit[k] ^ carry[k], carry[k] & (digit[k] ^ falling[k]))
+    one = digit[k] ^ other[k]
+    (digit[k], carry[k]) = (one ^ carry[k], (digit[k] & other[k]) | (one & carry[k]))
   }
 }
 
@@ -45,28 +56,20 @@ pub inline fn is_blank(row: Row) -> Bool {
   set == 0
 }
 
-fn Tally.width(self) -> Size { low_places + @high.size }
-
-fn Tally.digit(self, word: Word, place: Size) -> u64 {
-  require place < @width()
-
-  if place < low_places { @low[place][word] } else { @high[place - low_places][word] }
-}
-
 pub fn Tally.count(self, word: Word, lane: QuestionId) -> Size {
   var count: u64 = 0
-  for place in 0..@width() { count |= ((@digit(word, place) >> lane) & 1) << place }
+  for place in 0..@width { count |= ((@digits[place][word] >> lane) & 1) << place }
   Size.of(count) else panic("a tally counts the items of a list")
 }
 
 // Returns the lanes of a word whose counter is at least `needed`.
 pub fn Tally.reaching(self, word: Word, needed: u64) -> u64 {
-  if needed.bit_width() > @width() { return 0 }
+  if needed.bit_width() > @width { return 0 }
 
   // After each pass, this compares the digits up to that place.
   var reached = u64.max_value()
-  for place in 0..@width() {
-    digit = @digit(word, place)
+  for place in 0..@width {
+    digit = @digits[place][word]
     reached = if ((needed >> place) & 1) == 1 { reached & digit } else { reached | digit }
   }
 
@@ -79,10 +82,10 @@ pub fn Tally.with_highest_sum(self, one: Word, other: Word, among: u64) -> u64 {
 
   // From the top digit down, a lane can only catch up if it's at most one behind.
   var leading = among, one_behind: u64 = 0
-  for place in reverse 0..@width() {
+  for place in reverse 0..@width {
     invariant ((leading | one_behind) & ~among) == 0 and (leading == 0) == (among == 0)
 
-    (a, b) = (@digit(one, place), @digit(other, place))
+    (a, b) = (@digits[place][one], @digits[place][other])
     (gains_two, gains_one, gains_none) = (a & b, a ^ b, ~(a | b))
 
     // These are the lanes at each level, from one below the last lead to two above it.

@@ -2,11 +2,7 @@ import random
 
 fn has_lane(word: u64, lane: QuestionId) -> Bool { ((word >> lane) & 1) == 1 }
 
-fn tally_of(rows: [Row]) -> Tally {
-  var tally = Tally.new()
-  for row in rows { tally.add(row) }
-  tally
-}
+fn tally_of(rows: [Row]) -> Tally { Tally.of(rows, row => row) }
 
 test "a tally counts each lane apart" (rows: List<Row>, word: Word) {
   tally = tally_of(rows)
@@ -15,23 +11,18 @@ test "a tally counts each lane apart" (rows: List<Row>, word: Word) {
   }
 }
 
-test "a tally counts past a byte and a half word, and back" {
-  var tally = tally_of(List.filled(70_000, [0, 0, 0, u64(0b10)]))
+test "a tally counts past a byte and a half word" {
+  tally = tally_of(List.filled(70_000, [0, 0, 0, u64(0b10)]))
   expect tally.count(3, 0) == 0 and tally.count(3, 1) == 70_000
   expect tally.reaching(3, 70_000) == 0b10 and tally.reaching(3, 70_001) == 0
-
-  for _ in 0..69_999 {
-    tally.exchange(before: [0, 0, 0, 0b10], after: [0, 0, 0, 0b01])
-  }
-
-  expect tally.count(3, 0) == 69_999 and tally.count(3, 1) == 1
 }
 
 expect tally_of([[1; 4]]).reaching(0, 257) == 0
 
 test "the highest sums are those found by adding one lane at a time" {
-  var rng = random.new(1), tally = Tally.new()
+  var rng = random.new(1), rows = List<Row>()
   for _ in 0..600 {
+    tally = tally_of(rows)
     among = random_word(edit rng)
     sums = List.filled_by(64, lane => {
       if has_lane(among, lane) { tally.count(0, lane) + tally.count(1, lane) } else { -1 }
@@ -39,7 +30,7 @@ test "the highest sums are those found by adding one lane at a time" {
 
     found = tally.with_highest_sum(0, 1, among)
     for lane, sum in sums { expect has_lane(found, lane) == (sum == sums.max()) }
-    tally.add([random_word(edit rng), random_word(edit rng), 0, 0])
+    rows.push([random_word(edit rng), random_word(edit rng), 0, 0])
   }
 }
 
