@@ -20,15 +20,27 @@ pub inline fn Gate.state(self, answers: Answers, words: [u64]) -> State {
   holding_questions = @holding_questions(answers)
   var waiting_on = @questions() & ~answers.known
   var holding = holding_questions.count_ones(), open = waiting_on.count_ones()
+  var reasons_to_hold = holding_questions, reasons_to_fail = @questions() & ~holding_questions
   for input in @inputs {
     part = state_of(input, words)
     waiting_on |= part.waiting_on()
+    reasons_to_hold |= part.holds_after_no
+    reasons_to_fail |= part.fails_after_no
     holding += Int(part.reason_to_hold(answers) != 0)
     open += Int(part.waiting_on() != 0)
   }
 
   (to_hold, to_fail) = (@needed - holding, holding + open - @needed + 1)
   if min(to_hold, to_fail) > 0 { return @open_state(waiting_on, to_hold, to_fail, words) }
+
+  // With no operand to spare, there's no choice of reasons.
+  if to_hold == 0 {
+    return State { holds_after_no: reasons_to_hold & answers.known }
+  }
+
+  if to_fail == 0 {
+    return State { fails_after_no: reasons_to_fail & answers.known }
+  }
 
   holds = to_hold <= 0
   enough = if holds { @needed } else { @questions().count_ones() + @inputs.size - @needed + 1 }
