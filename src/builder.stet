@@ -47,6 +47,7 @@ fn Builder.combine(edit self, needed: Size, operands: [Operand]) -> Operand {
     }
   }
 
+  parts.inputs.reserve_exact(unpacked.size)
   for operand in unpacked {
     input = @signal_for(operand)
     inner = @gates.get(gate_of(input)) else panic("an operand comes from this builder")
