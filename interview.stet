@@ -8,8 +8,8 @@ import ./src/answers as packed
 import ./src/circuit { Circuit, settled_gates_stay }
 import ./src/parser
 import ./src/ranking
-import ./src/state { State, gate_of, state_of, truth_of, words_of }
-import ./src/tally { Tally }
+import ./src/state { State, gate_of, signal_shows, state_of, truth_of, words_of }
+import ./src/tally { Batch, Tally, batch_size }
 import ./src/truth { Truth }
 
 part proved
@@ -65,31 +65,44 @@ pub fn Rules.find_form(self, name: Str) -> Size? { @forms.find_where(form => for
 // Says where an interview stands. Call it again after each answer or correction.
 pub simd fn Rules.assess(self, answers: Answers) -> Report {
   claim result.verdicts.size == @forms.size
-  tested claim every form, verdict in result.verdicts {
-    verdict.shows(truth_of(@circuit.outputs[form], @circuit.truths(answers)))
-  }
+  claim all_follow(result.verdicts, @circuit, answers)
 
   // While any form is open there's a question to ask, which is unanswered and matters to one.
-  tested claim (result.next is not none) == any verdict in result.verdicts { verdict is :open(_) }
-  tested claim if result.next is some(next) { answers.get(next.question) is none }
-  tested claim if result.next is some(next) {
+  claim (result.next is not none) == any verdict in result.verdicts { verdict is :open(_) }
+  claim if result.next is some(next) { answers.get(next.question) is none }
+  claim if result.next is some(next) {
     any verdict in result.verdicts { verdict.waits_on(next.question) }
   }
 
   words = @circuit.evaluate(answers)
-  var verdicts = List<Verdict>(), remaining = QuestionSet {}
-  verdicts.reserve_exact(@circuit.outputs.size)
-  tally = Tally.of(@circuit.outputs, output => {
-    state = state_of(output, words)
-    if state.waiting_on() == 0 {
-      verdicts.push(settled_verdict(state, answers))
-      return none
+  outputs = @circuit.outputs
+  var verdicts = List<Verdict>(), remaining = QuestionSet {}, tally = Tally.new(outputs.size)
+  verdicts.reserve_exact(outputs.size)
+  while verdicts.size < outputs.size {
+    decreases outputs.size - verdicts.size
+    invariant verdicts.size <= outputs.size
+    invariant all_follow(verdicts, @circuit, answers) and all_matter(remaining, verdicts)
+    invariant (remaining.bits & answers.known) == 0
+
+    var batch = Batch.new()
+    for form in verdicts.size..min(verdicts.size + batch_size, outputs.size) {
+      invariant verdicts.size == form
+      invariant all_follow(verdicts, @circuit, answers) and all_matter(remaining, verdicts)
+      invariant (remaining.bits & answers.known) == 0
+
+      state = state_of(outputs[form], words)
+      proof signal_shows(outputs[form], words, @circuit.truths(answers), answers)
+      if state.waiting_on() == 0 {
+        verdicts.push(settled_verdict(state, answers))
+      } else {
+        verdicts.push(:open(QuestionSet { bits: state.waiting_on() }))
+        remaining.bits |= state.waiting_on()
+        batch.add(ranking.row_for(words_of(gate_of(outputs[form]), words)))
+      }
     }
 
-    verdicts.push(:open(QuestionSet { bits: state.waiting_on() }))
-    remaining.bits |= state.waiting_on()
-    ranking.row_for(words_of(gate_of(output), words))
-  })
+    tally.add(batch)
+  }
 
   Report { verdicts, remaining, next: ranking.best(remaining, tally) }
 }
@@ -97,6 +110,23 @@ pub simd fn Rules.assess(self, answers: Answers) -> Report {
 inline fn settled_verdict(state: State, answers: Answers) -> Verdict {
   reason = answers.only(QuestionSet { bits: state.holds_after_no | state.fails_after_no })
   if state.holds_after_no != 0 { :needed(reason) } else { :not_needed(reason) }
+}
+
+// Whether each verdict is the one that its form's gate gives.
+spec fn all_follow(verdicts: [Verdict], circuit: Circuit, answers: Answers) -> Bool {
+  verdicts.size <= circuit.outputs.size and every form, verdict in verdicts {
+    verdict.shows(truth_of(circuit.outputs[form], circuit.truths(answers)))
+  }
+}
+
+// Whether each of the questions matters to some form, and there's one if any form is open.
+spec fn all_matter(questions: QuestionSet, verdicts: [Verdict]) -> Bool {
+  (questions.bits != 0) == (any verdict in verdicts { verdict is :open(_) })
+    and every question: QuestionId {
+      if questions.has(question) {
+        any verdict in verdicts { verdict.waits_on(question) }
+      }
+    }
 }
 
 spec fn Verdict.shows(self, truth: Truth) -> Bool {

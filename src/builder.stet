@@ -9,6 +9,8 @@ import ./state { Signal, gate_of, negated, signal_of }
 must only panic explicitly
 
 pub type Source = question(QuestionId) | gate(Size)
+
+// A named operand is a `let` or a form, and not a part that's written in place.
 pub data Operand { source: Source, is_negated: Bool = false, is_named: Bool = false }
 
 fn Operand.negated(self) -> Operand { Operand { ..self, is_negated: not @is_negated } }
@@ -64,9 +66,13 @@ fn Builder.combine(edit self, needed: Size, operands: [Operand]) -> Operand {
     }
   }
 
-  inputs = if needed == 1 { @narrowed(take parts.inputs) } else { take parts.inputs }
-  gate = Gate { needed, wants_yes: parts.wants_yes, wants_no: parts.wants_no, inputs }
-  Operand { source: :gate(@add(gate)) }
+  if needed == 1 { parts.inputs = @narrowed(parts.inputs.take()) }
+  Parts { wants_yes, wants_no, inputs } = take parts
+  if not 1 <= needed <= (wants_yes | wants_no).count_ones() + inputs.size {
+    panic("a gate keeps enough of its operands")
+  }
+
+  Operand { source: :gate(@add(Gate { needed, wants_yes, wants_no, inputs })) }
 }
 
 // The operands of a gate that's being built.

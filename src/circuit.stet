@@ -1,24 +1,25 @@
 // A firm's rules as a list of steps, which evaluate their gates in three-valued logic.
 
 import cpu/simd512
-import ./answers { Answers, extending_keeps_bits }
-import ./block { Block }
+import ./answers { Answers }
+import ./block { Block, block_stays }
 import ./gate { Gate, one_gate_stays }
 import ./state { Signal, State, all_show, words_per_state }
-import ./transpose { Place, width }
+import ./transpose { width }
 import ./truth { Truth, keeps_settled }
 
 part lemmas/circuit
 
 must only panic explicitly
 
-// A block that isn't full leaves states to spare, and the next step writes over them.
+// Each step says where its states go. A block that isn't full leaves states to spare, and the
+// next step writes over them.
 pub type Step = block(Block) | single(Single)
 
 pub data Single { position: Size, gate: Gate }
   where every input in gate.inputs { input < 2 * position }
 
-// This gate has no step. It always fails, for no reason, so an `or` can take it as a spare operand.
+// This gate has no step. Its words are all 0, so it changes nothing as a spare operand of an `or`.
 pub const padding_gate = 0
 
 // There's an output for each form, which holds when that's needed.
@@ -28,21 +29,25 @@ pub data Circuit { gate_count: Size, steps: List<Step>, outputs: List<Signal> }
 // Returns the words of each gate's state.
 pub simd fn Circuit.evaluate(self, answers: Answers) -> List<u64> {
   claim result.size == words_per_state * @gate_count
-  tested claim all_show(result, @truths(answers), answers)
+  claim all_show(result, @truths(answers), answers)
 
   simd512.enable()
   var words = List<u64>()
   words.reserve_exact(words_per_state * (@gate_count + width))
   words.extend(State {}.words())
-  for step in @steps {
+  for at, step in @steps {
+    invariant all_show(words, truths_of(@steps[..at], answers), answers)
+
+    spec truths = truths_of(@steps[..at], answers)
     match step {
       :block(block) => {
         keep_gates(edit words, block.first_gate)
-        block.evaluate(answers, edit words)
+        block.evaluate(answers, edit words, proof_only(first(truths, block.first_gate)))
       }
       :single(single) => {
         keep_gates(edit words, single.position)
-        words.extend(single.gate.state(answers, words).words())
+        state = single.gate.state(answers, words, proof_only(first(truths, single.position)))
+        words.extend(state.words())
       }
     }
   }
@@ -72,7 +77,7 @@ spec fn Step.applied_to(self, truths: [Truth], answers: Answers) -> [Truth] {
   match self {
     :block(block) => {
       earlier = first(truths, block.first_gate)
-      earlier + places.map(k => block.truth(k, answers, earlier))
+      earlier + block.truths(answers, earlier)
     }
     :single(single) => {
       earlier = first(truths, single.position)
@@ -80,7 +85,5 @@ spec fn Step.applied_to(self, truths: [Truth], answers: Answers) -> [Truth] {
     }
   }
 }
-
-const places: [Place; width] = [0, 1, 2, 3, 4, 5, 6, 7]
 
 spec fn first(truths: [Truth], count: Size) -> [Truth] { truths[..min(count, truths.size)] }

@@ -3,7 +3,10 @@
 
 import ./answers { Answers, agreeing, extending_keeps_bits, max_questions }
 import ./lanes { at_least }
-import ./state { Signal, State, state_of, truth_of }
+import ./state {
+  Signal, State, all_show, gate_of, signal_shows, state_of, truth_of, words_per_state,
+  words_tell_truth,
+}
 import ./truth { Truth, keeps_settled }
 
 part lemmas/gate
@@ -16,13 +19,29 @@ pub data Gate { needed: Size, wants_yes: u64 = 0, wants_no: u64 = 0, inputs: Lis
 
 pub inline fn Gate.questions(self) -> u64 { @wants_yes | @wants_no }
 
-pub inline fn Gate.state(self, answers: Answers, words: [u64]) -> State {
+pub inline fn Gate.state(
+  self,
+  answers: Answers,
+  words: [u64],
+  earlier: ProofOnly<[Truth]>,
+) -> State {
+  proved require all_show(words, earlier, answers)
+  proved require every input in @inputs { input < 2 * earlier.size }
+  claim result.shows(@truth(answers, earlier), answers)
+
   holding_questions = @holding_questions(answers)
   var waiting_on = @questions() & ~answers.known
   var holding = holding_questions.count_ones(), open = waiting_on.count_ones()
   var reasons_to_hold = holding_questions, reasons_to_fail = @questions() & ~holding_questions
-  for input in @inputs {
+  for at, input in @inputs {
+    invariant (waiting_on & answers.known) == 0 and (waiting_on != 0) == (open > 0) and open >= 0
+    invariant holding == holding_questions.count_ones() + count_holding(@inputs[..at], earlier)
+    invariant holding + open
+      == @possible_questions(answers).count_ones() + count_possible(@inputs[..at], earlier)
+
     part = state_of(input, words)
+    proof signal_shows(input, words, earlier, answers)
+    proof words_tell_truth(part, truth_of(input, earlier), answers)
     waiting_on |= part.waiting_on()
     reasons_to_hold |= part.holds_after_no
     reasons_to_fail |= part.fails_after_no
@@ -34,21 +53,19 @@ pub inline fn Gate.state(self, answers: Answers, words: [u64]) -> State {
   if min(to_hold, to_fail) > 0 { return @open_state(waiting_on, to_hold, to_fail, words) }
 
   // With no operand to spare, there's no choice of reasons.
-  if to_hold == 0 {
-    return State { holds_after_no: reasons_to_hold & answers.known }
-  }
+  if to_hold == 0 { return State.settled(true, reasons_to_hold, answers) }
 
-  if to_fail == 0 {
-    return State { fails_after_no: reasons_to_fail & answers.known }
-  }
+  if to_fail == 0 { return State.settled(false, reasons_to_fail, answers) }
 
   holds = to_hold <= 0
   enough = if holds { @needed } else { @questions().count_ones() + @inputs.size - @needed + 1 }
   own = if holds { holding_questions } else { @questions() & answers.known & ~holding_questions }
-  reason =
-    @reason(enough, own, input => state_of(input ^ Int(not holds), words).reason_to_hold(answers))
-  reason_to_hold = if holds { reason } else { 0 }
-  State { holds_after_no: reason_to_hold, fails_after_no: reason ^ reason_to_hold }
+  reason = @reason(enough, own, input => {
+    part = state_of(input, words)
+    (if holds { part.holds_after_no } else { part.fails_after_no }) & answers.known
+  })
+
+  State.settled(holds, reason, answers)
 }
 
 // The gate is settled in the lanes where `to_hold` more operands hold, or `to_fail` more fail.
@@ -59,6 +76,8 @@ inline fn Gate.open_state(
   to_fail: Int,
   words: [u64],
 ) -> State {
+  proved require every input in @inputs { words_per_state * (gate_of(input) + 1) <= words.size }
+
   // Each lane answers one question, so all of the gate's own questions count as a single operand.
   (helped_by_yes, helped_by_no) = (@wants_yes & waiting_on, @wants_no & waiting_on)
   own = [helped_by_yes, helped_by_no, helped_by_no, helped_by_yes]
@@ -70,10 +89,10 @@ inline fn Gate.open_state(
   )
 
   State {
-    may_hold_after_yes: waiting_on & ~fails_after_yes,
-    holds_after_no,
+    may_hold_after_yes: waiting_on & (holds_after_yes | ~fails_after_yes),
+    holds_after_no: waiting_on & holds_after_no,
     may_fail_after_yes: waiting_on & ~holds_after_yes,
-    fails_after_no,
+    fails_after_no: waiting_on & fails_after_no,
   }
 }
 
@@ -119,11 +138,21 @@ pub spec fn Gate.truth(self, answers: Answers, earlier: [Truth]) -> Truth {
 }
 
 spec fn Gate.holding_count(self, answers: Answers, earlier: [Truth]) -> Int {
-  @holding_questions(answers).count_ones()
-    + @inputs.count(input => truth_of(input, earlier) == :yes)
+  @holding_questions(answers).count_ones() + count_holding(@inputs, earlier)
 }
 
 spec fn Gate.possible_count(self, answers: Answers, earlier: [Truth]) -> Int {
-  (@holding_questions(answers) | (@questions() & ~answers.known)).count_ones()
-    + @inputs.count(input => truth_of(input, earlier) is :yes | :open)
+  @possible_questions(answers).count_ones() + count_possible(@inputs, earlier)
+}
+
+spec fn Gate.possible_questions(self, answers: Answers) -> u64 {
+  @holding_questions(answers) | (@questions() & ~answers.known)
+}
+
+spec fn count_holding(inputs: [Signal], earlier: [Truth]) -> Int {
+  inputs.count(input => truth_of(input, earlier) == :yes)
+}
+
+spec fn count_possible(inputs: [Signal], earlier: [Truth]) -> Int {
+  inputs.count(input => truth_of(input, earlier) is :yes | :open)
 }

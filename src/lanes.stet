@@ -1,7 +1,6 @@
 // Sixty-four hypotheses side by side. Bit q of a word is lane q, in which question q is the next
 // to be answered and all the others stay as they are.
 
-import hint
 import ./tally { Row, Tally, is_blank }
 
 must only panic explicitly
@@ -29,7 +28,9 @@ pub inline fn at_least<T>(
   }
 
   // One answer seldom settles several parts of a rule, so there's seldom a need to count further.
-  if not is_blank(thrice) { return counted(needed, items.map(row_of) + [first]) }
+  if not is_blank(thrice) {
+    return counted(needed, items.map(item => row_of(item)) + [first])
+  }
 
   var reached: Row = [0; 4]
   for k in 0..4 {
@@ -42,8 +43,7 @@ pub inline fn at_least<T>(
 fn counted(needed: [Int; 4], rows: [Row]) -> Row {
   require every times in needed { times >= 1 }
 
-  hint.no_inline()
-  tally = Tally.of(rows, row => row)
+  tally = Tally.of(rows)
   var reached: Row = [0; 4]
   for k in 0..4 { reached[k] = tally.reaching(k, u64(needed[k])) }
   reached

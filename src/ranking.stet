@@ -19,8 +19,9 @@ const settles_if_yes = 0
 const settles_if_no = 1
 const matters_to = 2
 
-// Returns what an open form adds to the tally. An answer settles a form if it leaves just one
-// outcome, so this is the same for a gate and its negation.
+// Returns what an open form adds to the tally. An answer settles it in the lanes where its state's
+// two halves differ, and a question matters where either half has it. So negation makes no
+// difference. The fourth word isn't used.
 pub inline fn row_for(state: [u64; words_per_state]) -> Row {
   var row: Row = [0; 4]
   for k in 0..4 {

@@ -21,7 +21,7 @@ pub fn arrange(gates: [Gate], outputs: [Signal]) -> Circuit {
   for group in groups {
     members = group.map(at => {
       gate = entry(gates, at)
-      Gate { ..gate, inputs: moved(gate.inputs, positions) }
+      Gate { ..gate, inputs: moved(gate.inputs, positions, gate_count) }
     })
 
     steps.push(step_for(members, first_gate: gate_count))
@@ -31,14 +31,25 @@ pub fn arrange(gates: [Gate], outputs: [Signal]) -> Circuit {
     }
   }
 
-  Circuit { gate_count, steps, outputs: moved(outputs, positions) }
+  Circuit { gate_count, steps, outputs: moved(outputs, positions, gate_count) }
 }
 
-fn moved(signals: [Signal], positions: [Size]) -> List<Signal> {
-  signals.map(signal => signal_of(entry(positions, gate_of(signal)), is_negation(signal)))
+fn moved(signals: [Signal], positions: [Size], placed: Size) -> List<Signal> {
+  claim result.size == signals.size and every signal in result { signal < 2 * placed }
+
+  signals.map(signal => {
+    position = entry(positions, gate_of(signal))
+    if not padding_gate < position < placed { panic("a gate is placed before its readers") }
+    signal_of(position, is_negation(signal))
+  })
 }
 
 fn step_for(gates: [Gate], first_gate: Size) -> Step {
+  require first_gate > padding_gate
+  proved require every gate in gates {
+    every input in gate.inputs { input < 2 * first_gate }
+  }
+
   if gates is [gate] and kind_of(gate) == single {
     return :single(Single { position: first_gate, gate })
   }
@@ -51,7 +62,8 @@ fn step_for(gates: [Gate], first_gate: Size) -> Step {
     (wants_yes[k], wants_no[k]) = (gate.wants_yes, gate.wants_no)
     columns.grow_to(gate.inputs.size, blank)
     for at, input in gate.inputs {
-      columns[at].offsets[k] = words_per_state * gate_of(input)
+      columns[at].offsets[k] =
+        Size.of(words_per_state * gate_of(input)) else panic("a gate is an item of a list")
       columns[at].negations |= u8(is_negation(input)) << k
     }
   }
@@ -117,9 +129,11 @@ fn take_group(edit ready: [Heap<Ready>], room: Size) -> List<Size> {
 fn depths_of(gates: [Gate]) -> List<Size> {
   var depths = List<Size>.filled(gates.size, 0)
   for at, gate in gates {
-    for input in gate.inputs {
-      depths[at] = max(depths[at], entry(depths, gate_of(input)) + 1)
-    }
+    invariant every depth in depths { depth <= at }
+
+    var depth: Size = 0
+    for input in gate.inputs { depth = max(depth, entry(depths, gate_of(input)) + 1) }
+    depths[at] = depth
   }
 
   depths

@@ -14,6 +14,17 @@ pub data State {
   fails_after_no: u64 = 0,
 }
 
+// The reason is those of the questions that are answered.
+pub inline fn State.settled(holds: Bool, questions: u64, answers: Answers) -> State {
+  claim result.shows(if holds { :yes } else { :no }, answers)
+
+  reason = questions & answers.known
+  if reason == 0 { panic("a settled gate has a reason") }
+
+  reason_to_hold = if holds { reason } else { 0 }
+  State { holds_after_no: reason_to_hold, fails_after_no: reason ^ reason_to_hold }
+}
+
 // Returns the unanswered questions in a condition's open parts, or 0 if it's settled.
 pub inline fn State.waiting_on(self) -> u64 { @may_hold_after_yes | @may_fail_after_yes }
 
@@ -42,18 +53,18 @@ pub inline fn State.words(self) -> [u64; words_per_state] {
 }
 
 pub inline fn words_of(gate: Size, words: [u64]) -> [u64; words_per_state] {
+  require words_per_state * (gate + 1) <= words.size
+
   var state = [u64(0); words_per_state]
   for k in 0..words_per_state { state[k] = words[words_per_state * gate + k] }
   state
 }
 
 // A gate or its negation: twice the gate's position, plus one if it's negated.
-pub type Signal = Size
+pub type Signal = Int where 0 <= it < 1 << 56
 
 pub fn signal_of(gate: Size, is_negated: Bool = false) -> Signal {
-  require gate < 1 << 55
-
-  2 * gate + Int(is_negated)
+  Signal.of(2 * gate + Int(is_negated)) else panic("a gate is an item of a list")
 }
 
 pub inline fn gate_of(signal: Signal) -> Size { signal >> 1 }
@@ -62,6 +73,9 @@ pub inline fn negated(signal: Signal) -> Signal { signal ^ 1 }
 
 // Negating a state only swaps its halves.
 pub inline fn state_of(signal: Signal, words: [u64]) -> State {
+  proved require words_per_state * (gate_of(signal) + 1) <= words.size
+  claim result == signal_state(signal, words)
+
   State {
     may_hold_after_yes: words[2 * signal],
     holds_after_no: words[2 * signal + 1],
@@ -101,4 +115,32 @@ pub spec fn state_at(words: [u64], offset: Int) -> State {
 
 pub spec fn truth_of(signal: Signal, truths: [Truth]) -> Truth {
   truth_at(truths, gate_of(signal), is_negation(signal))
+}
+
+pub proof fn signal_shows(signal: Signal, words: [u64], truths: [Truth], answers: Answers) {
+  require all_show(words, truths, answers), signal < 2 * truths.size
+  claim signal_state(signal, words).shows(truth_of(signal, truths), answers)
+
+  prove state_at(words, words_per_state * gate_of(signal)).shows(truths[gate_of(signal)], answers)
+}
+
+pub spec fn signal_state(signal: Signal, words: [u64]) -> State {
+  state_at(words, words_per_state * gate_of(signal)).negated_if(is_negation(signal))
+}
+
+pub spec fn State.negated_if(self, is_negated: Bool) -> State {
+  if not is_negated { return self }
+
+  State {
+    may_hold_after_yes: @may_fail_after_yes,
+    holds_after_no: @fails_after_no,
+    may_fail_after_yes: @may_hold_after_yes,
+    fails_after_no: @holds_after_no,
+  }
+}
+
+pub proof fn words_tell_truth(state: State, truth: Truth, answers: Answers) {
+  require state.shows(truth, answers)
+  claim (state.waiting_on() != 0) == (truth == :open) and (state.waiting_on() & answers.known) == 0
+  claim (state.reason_to_hold(answers) != 0) == (truth == :yes)
 }

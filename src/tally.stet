@@ -15,31 +15,43 @@ pub type Tally { digits: [Row; 64], width: Size } where width <= 64
 // Items are counted in batches, whose few digits can stay in registers. The compiler would unroll a
 // smaller batch completely, which takes 40 KB of code.
 const batch_width = 7
-const batch_size = (1 << batch_width) - 1
+pub const batch_size = (1 << batch_width) - 1
 
-// Counts how many of the items' rows each lane is set in.
-pub inline fn Tally.of<T>(items: [T], row_of: fn(T) -> Row?) -> Tally {
-  var tally = Tally { digits: [[0; 4]; 64], width: u64(items.size).bit_width() }
-  for batch in items.chunks(batch_size) {
-    var digits: [Row; batch_width] = [[0; 4]; batch_width]
-    for item in batch {
-      var carry = row_of(item) else continue
-      for place in 0..batch_width {
-        for k in 0..4 {
-          (digits[place][k], carry[k]) = (digits[place][k] ^ carry[k], digits[place][k] & carry[k])
-        }
-      }
+pub type Batch { digits: [Row; batch_width] }
+
+pub inline fn Batch.new() -> Batch { Batch { digits: [[0; 4]; batch_width] } }
+
+// Adds one to the counter of each lane that's set. There's room for `batch_size` calls.
+pub inline fn Batch.add(edit self, take lanes: Row) {
+  for place in 0..batch_width {
+    for k in 0..4 {
+      (@digits[place][k], lanes[k]) = (@digits[place][k] ^ lanes[k], @digits[place][k] & lanes[k])
     }
+  }
+}
 
-    tally.add(digits)
+pub inline fn Tally.new(max_count: Size) -> Tally {
+  Tally { digits: [[0; 4]; 64], width: u64(max_count).bit_width() }
+}
+
+// Counts how many of the rows each lane is set in.
+pub fn Tally.of(rows: [Row]) -> Tally {
+  var tally = Tally.new(rows.size)
+  for some_rows in rows.chunks(batch_size) {
+    var batch = Batch.new()
+    for row in some_rows { batch.add(row) }
+    tally.add(batch)
   }
 
   tally
 }
 
-inline fn Tally.add(edit self, digits: [Row; batch_width]) {
+pub inline fn Tally.add(edit self, batch: Batch) {
   var carry: Row = [0; 4]
-  for place in 0..batch_width { add_digit(edit @digits[place], digits[place], edit carry) }
+  for place in 0..batch_width {
+    add_digit(edit @digits[place], batch.digits[place], edit carry)
+  }
+
   for place in batch_width..@width { add_digit(edit @digits[place], [0; 4], edit carry) }
 }
 

@@ -2,27 +2,25 @@ import random
 
 fn has_lane(word: u64, lane: QuestionId) -> Bool { ((word >> lane) & 1) == 1 }
 
-fn tally_of(rows: [Row]) -> Tally { Tally.of(rows, row => row) }
-
 test "a tally counts each lane apart" (rows: List<Row>, word: Word) {
-  tally = tally_of(rows)
+  tally = Tally.of(rows)
   for lane in 0..64 {
     expect tally.count(word, lane) == rows.count(row => has_lane(row[word], lane))
   }
 }
 
 test "a tally counts past a byte and a half word" {
-  tally = tally_of(List.filled(70_000, [0, 0, 0, u64(0b10)]))
+  tally = Tally.of(List.filled(70_000, [0, 0, 0, u64(0b10)]))
   expect tally.count(3, 0) == 0 and tally.count(3, 1) == 70_000
   expect tally.reaching(3, 70_000) == 0b10 and tally.reaching(3, 70_001) == 0
 }
 
-expect tally_of([[1; 4]]).reaching(0, 257) == 0
+expect Tally.of([[1; 4]]).reaching(0, 257) == 0
 
 test "the highest sums are those found by adding one lane at a time" {
   var rng = random.new(1), rows = List<Row>()
   for _ in 0..600 {
-    tally = tally_of(rows)
+    tally = Tally.of(rows)
     among = random_word(edit rng)
     sums = List.filled_by(64, lane => {
       if has_lane(among, lane) { tally.count(0, lane) + tally.count(1, lane) } else { -1 }

@@ -1,6 +1,8 @@
 // Turns eight states into a vector for each of their four words, and back. The steps are spelled
 // out so that each becomes one instruction.
 
+import ./state { State, state_at }
+
 must only panic explicitly
 
 pub const width = 8
@@ -11,6 +13,9 @@ pub type Place = Int where 0 <= it < width
 pub type Words = [u64; width]
 
 pub inline fn load(words: [u64], offsets: [Size; width]) -> [Words; 4] {
+  proved require every k in 0..width { offsets[k] + 4 <= words.size }
+  claim every k: Place { state_in(result, k) == state_at(words, offsets[k]) }
+
   (low_even, low_odd) =
     (load_two(words, offsets[0], offsets[2]), load_two(words, offsets[1], offsets[3]))
   (high_even, high_odd) =
@@ -27,6 +32,8 @@ pub inline fn load(words: [u64], offsets: [Size; width]) -> [Words; 4] {
 }
 
 pub inline fn append(edit words: List<u64>, rows: [Words; 4]) {
+  claim has_appended(words, old words, rows)
+
   for half in 0..2 {
     (even, odd) = (woven(rows[0], rows[2], half), woven(rows[1], rows[3], half))
     words.extend(zipped(even, odd, 0))
@@ -74,4 +81,21 @@ inline fn woven(a: Words, b: Words, half: Int) -> Words {
   }
 
   mixed
+}
+
+// The definitions from here on are only for claims.
+
+pub spec fn state_in(rows: [Words; 4], k: Place) -> State {
+  State {
+    may_hold_after_yes: rows[0][k],
+    holds_after_no: rows[1][k],
+    may_fail_after_yes: rows[2][k],
+    fails_after_no: rows[3][k],
+  }
+}
+
+pub spec fn has_appended(after: [u64], before: [u64], rows: [Words; 4]) -> Bool {
+  after.size == before.size + 4 * width
+    and after[..before.size] == before
+    and every k: Place { state_at(after, before.size + 4 * k) == state_in(rows, k) }
 }

@@ -13,6 +13,18 @@ pub spec fn truth_at(truths: [Truth], gate: Int, is_negated: Bool) -> Truth {
   }
 }
 
+pub table either(one: Truth, other: Truth) -> Truth {
+  :yes  | _     => :yes
+  _     | :yes  => :yes
+  :open | _     => :open
+  _     | :open => :open
+  :no   | _     => :no
+  _     | :no   => :no
+  _     | _     => :absent
+}
+
+pub spec fn stays(before: Truth, after: Truth) -> Bool { before == :open or after == before }
+
 pub spec fn keeps_settled(before: [Truth], after: [Truth]) -> Bool {
-  after.size == before.size and every at, truth in before { truth == :open or after[at] == truth }
+  after.size == before.size and every at, truth in before { stays(truth, after[at]) }
 }

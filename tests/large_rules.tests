@@ -30,3 +30,9 @@ test "a named condition is evaluated once, however often it's used" {
   expect rules.assess(yes_to_first(64)).verdicts[0] is :needed(reason)
     and reason.answered().list() == [0, 63]
 }
+
+test "a wide or gives the first of its shortest reasons" {
+  parts = "q0 and q1 and q2 or ".repeat(500) + "q5 and q6 or q3 and q4"
+  verdict = with_all_questions("form f \"F\" when {parts}").assess(yes_to_first(64)).verdicts[0]
+  expect verdict is :needed(reason) and reason.answered().list() == [5, 6]
+}

@@ -144,6 +144,22 @@ test "verdicts and suggestions are right for thousands of different firms" {
   }
 }
 
+// This fills blocks, and takes several batches to tally. A form that's named is still an earlier
+// one.
+test "verdicts and suggestions are right for a firm with hundreds of forms" {
+  question_count = each(Scale.all).question_count
+  var rng = random.new(1), firm = Firm { question_count, forms: [] }
+  while firm.forms.size < 260 {
+    firm.forms.append(random_firm(edit rng, question_count).forms)
+  }
+
+  answered = each(1, 2) * question_count / 3
+  answers = List.filled_by(question_count, n => if n < answered { some(n % 3 == 0) } else { none })
+  report = Rules.parse(firm.source()).assess(packed(answers))
+  expect report.verdicts == firm.forms.map(rule => plain_verdict(firm, rule, answers))
+  expect report.next == plain_suggestion(firm, answers)
+}
+
 test "an answered question isn't suggested, even if changing it would settle most" {
   Case { firm, answers, report, .. } = random_case(1684238665, :full)
   expect report.next == plain_suggestion(firm, answers) and report.next?.question == 3

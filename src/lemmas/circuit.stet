@@ -30,7 +30,16 @@ proof fn one_step_keeps(
   require later.extends(earlier), keeps_settled(before, after)
   claim keeps_settled(step.applied_to(before, earlier), step.applied_to(after, later))
 
-  extending_keeps_bits(earlier, later)
+  if step is :block(block) {
+    block_stays(
+      block,
+      earlier,
+      later,
+      first(before, block.first_gate),
+      first(after, block.first_gate),
+    )
+  }
+
   if step is :single(Single { position, gate }) {
     one_gate_stays(gate, earlier, later, first(before, position), first(after, position))
   }
