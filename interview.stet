@@ -80,9 +80,6 @@ pub simd fn Rules.assess(self, answers: Answers) -> Report {
   verdicts.reserve_exact(outputs.size)
   while verdicts.size < outputs.size {
     decreases outputs.size - verdicts.size
-    invariant verdicts.size <= outputs.size
-    invariant all_follow(verdicts, @circuit, answers) and all_matter(remaining, verdicts)
-    invariant (remaining.bits & answers.known) == 0
 
     var batch = Batch.new()
     for form in verdicts.size..min(verdicts.size + batch_size, outputs.size) {

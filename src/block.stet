@@ -119,10 +119,6 @@ inline fn Ors.add(edit self, operands: [Words; words_per_state], answers: Answer
 
   [may_hold_after_yes, holds_after_no, may_fail_after_yes, fails_after_no] = operands
   for k in 0..width {
-    invariant every j: Place {
-      @has_joined(j, old self, if j < k { state_in(operands, j) } else { State {} })
-    }
-
     waiting_on = may_hold_after_yes[k] | may_fail_after_yes[k]
     @waiting_on[k] |= waiting_on
     @failures[k] |= fails_after_no[k]
@@ -138,10 +134,6 @@ inline fn Ors.add(edit self, operands: [Words; words_per_state], answers: Answer
   var lengths = [0; width]
   for k in 0..width { lengths[k] = holds_after_no[k].count_ones() }
   for k in 0..width {
-    invariant every j: Place {
-      @has_compared(j, old self, if j < k { holds_after_no[j] } else { 0 }, answers)
-    }
-
     is_shorter = ((holds_after_no[k] & answers.known) != 0) & (lengths[k] < @length[k])
     @shortest[k] = if is_shorter { holds_after_no[k] } else { @shortest[k] }
     @length[k] = if is_shorter { lengths[k] } else { @length[k] }

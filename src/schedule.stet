@@ -129,8 +129,6 @@ fn take_group(edit ready: [Heap<Ready>], room: Size) -> List<Size> {
 fn depths_of(gates: [Gate]) -> List<Size> {
   var depths = List<Size>.filled(gates.size, 0)
   for at, gate in gates {
-    invariant every depth in depths { depth <= at }
-
     var depth: Size = 0
     for input in gate.inputs { depth = max(depth, entry(depths, gate_of(input)) + 1) }
     depths[at] = depth

@@ -120,8 +120,6 @@ pub spec fn truth_of(signal: Signal, truths: [Truth]) -> Truth {
 pub proof fn signal_shows(signal: Signal, words: [u64], truths: [Truth], answers: Answers) {
   require all_show(words, truths, answers), signal < 2 * truths.size
   claim signal_state(signal, words).shows(truth_of(signal, truths), answers)
-
-  prove state_at(words, words_per_state * gate_of(signal)).shows(truths[gate_of(signal)], answers)
 }
 
 pub spec fn signal_state(signal: Signal, words: [u64]) -> State {

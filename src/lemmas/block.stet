@@ -32,6 +32,7 @@ proof fn adding_shows_either(
     prove (after.waiting_on[k] & answers.known) == 0
   }
 
+  // The lanes are intersected, so either open side keeps the answered ones out.
   if so_far == :open { prove (after.fails_after_no[k] & answers.known) == 0 }
   if next == :open { prove (after.fails_after_no[k] & answers.known) == 0 }
 }
