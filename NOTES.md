@@ -18,5 +18,5 @@
 - Questions, lets and forms share one set of case-sensitive names. `question`, `let`, `form`, `when`, `and`, `or`, `not` and `at` can't be names.
 - Quoted text has to end on the line where it starts.
 - A question in a settled part of an open rule doesn't matter, and isn't suggested: in `a and b or c`, a no to `a` drops `b`.
-- A reason is made of the parts with the shortest reasons. If a rule mentions a question twice, its reason may have an answer that it could do without. A later answer may change a reason, though never the verdict.
+- A reason is made of the parts with the shortest reasons. A tie goes to a plain question, in the order declared, and then to the part written first. If a rule mentions a question twice, its reason may have an answer that it could do without. A later answer may change a reason, though never the verdict.
 - An answer to a question that no rule mentions, or that isn't declared, is ignored.

@@ -72,9 +72,17 @@ The logic is three-valued: a condition is settled once enough of its parts are. 
 The suggested question has the highest `settles_if_yes + settles_if_no`. A tie goes to the one that settles more on its worse answer, then to the one that matters to more forms, and then to the one declared first.
 
 ## Speed
-Rules become a list of at-least gates (src/circuit.stet), and a gate reads all of its questions at once from the two words. The same pass tries the next answer in 64 bit lanes (src/lanes.stet): lane q supposes that question q is answered, with one word for yes and one for no.
+Each `and` and `or` becomes an `or` gate (src/builder.stet), which reads all of its questions at once from the two words. Vector instructions evaluate eight of those at a time (src/block.stet), and only a real threshold, such as 2 of 3, counts its operands (src/gate.stet). The same pass tries the next answer in 64 bit lanes: lane q supposes that question q is answered, with one word for yes and one for no.
 
-With 64 questions and about seven mentions in each rule, a whole report takes about 8 µs for 100 forms, 90 µs for 1,000 and 1 ms for 10,000 (bench/main.stet).
+With 64 questions, up to 12 mentions in each rule and a named condition for every three forms (bench/main.stet):
+
+| Forms | Reading the rules | A whole report |
+|-|-|-|
+| 30 | 0.1 ms | 1 µs |
+| 300 | 1 ms | 6 µs |
+| 10,000 | 40 ms | 250 µs |
+
+A season of 5,000 interviews on 300 forms makes 350,000 reports, and takes about 2 s and 0.6 MB (bench/season.stet). These times are with AVX-512. With only AVX2, a season takes about 4 s.
 
 ## What's proved
 For any rules that have been parsed, and any answers:
@@ -87,7 +95,7 @@ For any rules that have been parsed, and any answers:
 These are compared with a plain version (tests/model.tests), on random rules and answers:
 - Each verdict is the one that the rule's text gives, and a finished interview settles every form.
 - The questions listed for an open form are just the unanswered ones in the open parts of its rule. With the proof above, that's why a question that appears only in settled rules is never suggested.
-- A reason has only answers that were given, and settles its form alone.
+- A reason has only answers that were given, settles its form alone, and is made of the parts with the shortest reasons.
 - The suggestion's counts are right, and no question would settle more.
 
-Error messages are tested on examples. A few of the package's own assumptions, such as that a settled gate has enough settled operands to make a reason, are checked at run time, and would panic if they broke. The proofs cover the calls that return.
+test/season.sh checks that the optimized build gives a whole season the reports that the untuned version did. Error messages are tested on examples. A few of the package's own assumptions, such as that a settled gate has enough settled operands to make a reason, or that each gate is placed before those that read it, are checked at run time, and would panic if they broke. The proofs cover the calls that return.
