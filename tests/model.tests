@@ -5,73 +5,121 @@ import random
 
 pub type Rule =
   | question(Size)
-  | form(Size)
+  | name(Size)
   | negation(Rule)
   | all_of(List<Rule>)
   | any_of(List<Rule>)
   | at_least(Int, List<Rule>)
 
-pub data Firm { question_count: Size, forms: List<Rule> }
+// A form, or else a `let`.
+pub data Named { rule: Rule, is_form: Bool = true }
 
-// Returns the rule's value in three-valued logic, where none stands for not known.
-pub fn Firm.value(self, rule: Rule, answers: [Bool?]) -> Bool? {
+pub data Firm { question_count: Size, named: List<Named> = [] }
+
+// Works something out for each name in turn, so that a rule can look up those that it mentions.
+fn Firm.for_each_name<T: Owned>(self, work_out: fn(Rule, [T]) -> T) -> List<T> {
+  var results = List<T>()
+  for named in @named { results.push(work_out(named.rule, results)) }
+  results
+}
+
+fn Firm.of_forms<T: Owned + Copy>(self, results: [T]) -> List<T> {
+  var kept = List<T>()
+  for at, named in @named {
+    if named.is_form { kept.push(results[at]) }
+  }
+
+  kept
+}
+
+// Returns each form's value in three-valued logic, where none stands for not known.
+pub fn Firm.values(self, answers: [Bool?]) -> List<Bool?> { @of_forms(@named_values(answers)) }
+
+fn Firm.named_values(self, answers: [Bool?]) -> List<Bool?> {
+  @for_each_name<Bool?>((rule, earlier) => value(rule, answers, earlier))
+}
+
+fn value(rule: Rule, answers: [Bool?], named: [Bool?]) -> Bool? {
   (needed, parts) = match rule {
     :question(question) => return answers[question]
-    :form(form) => return @value(@forms[form], answers)
-    :negation(inner) => return not try @value(inner, answers)
+    :name(name) => return named[name]
+    :negation(inner) => return not try value(inner, answers, named)
     :all_of(parts) => (parts.size, parts[..])
     :any_of(parts) => (1, parts[..])
     :at_least(needed, parts) => (needed, parts[..])
   }
 
-  values = parts.map(part => @value(part, answers))
-  if values.count(value => value == true) >= needed { return true }
-  if values.count(value => value != false) < needed { return false }
+  values = parts.map(part => value(part, answers, named))
+  if values.count(each => each == true) >= needed { return true }
+  if values.count(each => each != false) < needed { return false }
   none
 }
 
-// Returns the rule's value in ordinary logic, for a finished interview.
-pub fn Firm.holds(self, rule: Rule, answers: [Bool]) -> Bool {
+// Returns each form's value in ordinary logic, for a finished interview.
+pub fn Firm.needs(self, answers: [Bool]) -> List<Bool> {
+  @of_forms(@for_each_name<Bool>((rule, earlier) => holds(rule, answers, earlier)))
+}
+
+pub fn holds(rule: Rule, answers: [Bool], named: [Bool]) -> Bool {
   match rule {
     :question(question) => answers[question]
-    :form(form) => @holds(@forms[form], answers)
-    :negation(inner) => not @holds(inner, answers)
-    :all_of(parts) => parts.all(part => @holds(part, answers))
-    :any_of(parts) => parts.any(part => @holds(part, answers))
-    :at_least(needed, parts) => parts.count(part => @holds(part, answers)) >= needed
+    :name(name) => named[name]
+    :negation(inner) => not holds(inner, answers, named)
+    :all_of(parts) => parts.all(part => holds(part, answers, named))
+    :any_of(parts) => parts.any(part => holds(part, answers, named))
+    :at_least(needed, parts) => parts.count(part => holds(part, answers, named)) >= needed
   }
 }
 
-// Lists each mention of an unanswered question that isn't inside a settled part of the rule.
-pub fn Firm.open_mentions(self, rule: Rule, answers: [Bool?]) -> List<Int> {
-  if @value(rule, answers) is not none { return [] }
+// A client's answers, and the value that they give each of a firm's names.
+data Client { firm: read Firm, answers: [Bool?], values: List<Bool?> }
+
+fn Client.new(firm: Firm, answers: [Bool?]) -> Client {
+  Client { firm, answers, values: firm.named_values(answers) }
+}
+
+fn Client.value(self, rule: Rule) -> Bool? { value(rule, @answers, @values) }
+
+// Returns, for each form, the unanswered questions that aren't inside a settled part of its rule.
+pub fn Firm.open_mentions(self, answers: [Bool?]) -> List<Set<Int>> {
+  client = Client.new(self, answers)
+  @of_forms(@for_each_name<Set<Int>>((rule, earlier) => client.open_mentions(rule, earlier)))
+}
+
+fn Client.open_mentions(self, rule: Rule, named: [Set<Int>]) -> Set<Int> {
+  if @value(rule) is not none { return Set() }
 
   match rule {
-    :question(question) => [question]
-    :form(form) => @open_mentions(@forms[form], answers)
-    :negation(inner) => @open_mentions(inner, answers)
+    :question(question) => Set.of([Int(question)])
+    :name(name) => named[name]
+    :negation(inner) => @open_mentions(inner, named)
     :all_of(parts) | :any_of(parts) | :at_least(_, parts) =>
-      parts.flat_map(part => @open_mentions(part, answers))
+      Set.of(parts.flat_map(part => @open_mentions(part, named).keys()))
   }
 }
 
-// Returns the questions in a settled rule's reason: those of just enough parts, shortest first.
-pub fn Firm.reason(self, rule: Rule, answers: [Bool?]) -> Set<Int> {
+// Returns the questions in each settled form's reason: those of just enough parts, shortest first.
+pub fn Firm.reasons(self, answers: [Bool?]) -> List<Set<Int>> {
+  client = Client.new(self, answers)
+  @of_forms(@for_each_name<Set<Int>>((rule, earlier) => client.reason(rule, earlier)))
+}
+
+fn Client.reason(self, rule: Rule, named: [Set<Int>]) -> Set<Int> {
+  is_needed = @value(rule) else return Set()
   (needed, parts) = match rule {
     :question(question) => return Set.of([Int(question)])
-    :form(form) => return @reason(@forms[form], answers)
-    :negation(inner) => return @reason(inner, answers)
+    :name(name) => return named[name]
+    :negation(inner) => return @reason(inner, named)
     :all_of(parts) => (parts.size, parts[..])
     :any_of(parts) => (1, parts[..])
     :at_least(needed, parts) => (needed, parts[..])
   }
 
-  value = @value(rule, answers)
-  reasons = @in_order_of_preference(parts)
-    .filter(part => @value(part, answers) == value)
-    .map(part => @reason(part, answers))
+  reasons = @firm.in_order_of_preference(parts)
+    .filter(part => @value(part) == is_needed)
+    .map(part => @reason(part, named))
     .sorted_by(reason => reason.size)
-  enough = if value == true { needed } else { parts.size - needed + 1 }
+  enough = if is_needed { needed } else { parts.size - needed + 1 }
   Set.of(reasons[..enough].flat_map(reason => reason.keys()))
 }
 
@@ -94,7 +142,7 @@ fn Firm.in_order_of_preference(self, parts: [Rule]) -> List<Rule> {
 fn Firm.bare_question(self, rule: Rule) -> Int? {
   match rule {
     :question(question) => question
-    :form(form) => @bare_question(@forms[form])
+    :name(name) => @bare_question(@named[name].rule)
     :negation(inner) => @bare_question(inner)
     :all_of([only]) | :any_of([only]) | :at_least(_, [only]) => @bare_question(only)
     else => none
@@ -105,35 +153,55 @@ fn Firm.bare_question(self, rule: Rule) -> Int? {
 pub fn Firm.settled_by(self, answers: [Bool?], question: Int, answer: Bool) -> Size {
   if answers[question] is not none { return 0 }
 
-  var supposed = copy answers
+  var supposed = copy answers, settled: Size = 0
   supposed[question] = answer
-  @forms.count(rule => @value(rule, answers) is none and @value(rule, supposed) is not none)
+  after = @values(supposed)
+  for form, before in @values(answers) {
+    if before is none and after[form] is not none { settled += 1 }
+  }
+
+  settled
 }
 
+pub type Parentheses = everywhere | where_needed
+
 // Writes the rules as the firm would.
-pub fn Firm.source(self) -> Text {
+pub fn Firm.source(self, parentheses: Parentheses = :everywhere) -> Text {
   var text = ""
   for question in 0..@question_count { text.add("question q{question} \"?\"\n") }
-  for form, rule in @forms { text.add("form f{form} \"F\" when {written(rule)}\n") }
+  for name, named in @named {
+    start = if named.is_form { "form n{name} \"F\" when" } else { "let n{name} =" }
+    text.add("{start} {written(named.rule, :nothing, parentheses)}\n")
+  }
+
   text
 }
 
-fn written(rule: Rule) -> Text {
-  match rule {
-    :question(question) => "q{question}"
-    :form(form) => "f{form}"
-    :negation(inner) => "not {written(inner)}"
-    :all_of(parts) => "({parts.map(written).join(" and ")})"
-    :any_of(parts) => "({parts.map(written).join(" or ")})"
-    :at_least(needed, parts) => "at least {needed} of ({parts.map(written).join(", ")})"
+// What a rule is an operand of, from the loosest to the tightest.
+type Inside = nothing | an_or | an_and | a_not
+
+fn written(rule: Rule, inside: Inside, parentheses: Parentheses) -> Text {
+  (parts, word, own) = match rule {
+    :question(question) => return "q{question}"
+    :name(name) => return "n{name}"
+    :negation(inner) => return "not {written(inner, :a_not, parentheses)}"
+    :all_of(parts) => (parts[..], " and ", Inside.an_and)
+    :any_of(parts) => (parts[..], " or ", Inside.an_or)
+    :at_least(needed, parts) => {
+      items = parts.map(part => written(part, :nothing, parentheses))
+      return "at least {needed} of ({items.join(", ")})"
+    }
   }
+
+  text = parts.map(part => written(part, own, parentheses)).join(word)
+  if parentheses == :where_needed and Int(own) > Int(inside) { text } else { "({text})" }
 }
 
 pub fn random_firm(edit rng: random.Rng, question_count: Size) -> Firm {
-  var firm = Firm { question_count, forms: [] }
+  var firm = Firm { question_count }
   for _ in 0..=rng.below(8) {
     rule = firm.random_rule(edit rng, depth: 3)
-    firm.forms.push(rule)
+    firm.named.push(Named { rule })
   }
 
   firm
@@ -141,7 +209,7 @@ pub fn random_firm(edit rng: random.Rng, question_count: Size) -> Firm {
 
 fn Firm.random_rule(self, edit rng: random.Rng, depth: Int) -> Rule {
   if rng.below(4) == 0 { return :negation(@random_rule(edit rng, depth)) }
-  if not @forms.is_empty() and rng.below(16) == 0 { return :form(rng.below(@forms.size)) }
+  if not @named.is_empty() and rng.below(16) == 0 { return :name(rng.below(@named.size)) }
   if depth == 0 or rng.below(3) == 0 { return :question(rng.below(@question_count)) }
 
   widest = if rng.below(8) == 0 { 12 } else { 4 }
