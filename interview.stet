@@ -15,6 +15,7 @@ import ./src/truth { Truth }
 part proved
 
 must only panic explicitly
+must terminate
 
 pub type Answers = packed.Answers
 pub type QuestionId = packed.QuestionId

@@ -26,6 +26,7 @@ pub QuestionIter is Iterator {
     claim (result is none) == (old @bits == 0)
     claim if result is some(question) { (old @bits & bit(question)) != 0 }
     claim (@bits & ~(old @bits)) == 0
+    claim result is none or @bits < old @bits
 
     if @bits == 0 { return none }
     first = @bits.trailing_zeros()

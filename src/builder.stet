@@ -95,7 +95,11 @@ fn Builder.keeps_reasons(self, outer: Parts, inner: Gate) -> Bool {
 // Splits a wide `or` into a tree of them, whose gates can be evaluated side by side.
 fn Builder.narrowed(edit self, take inputs: List<Signal>) -> List<Signal> {
   while inputs.size > max_or_inputs {
-    for some_inputs in inputs.take().chunks(max_or_inputs) {
+    decreases inputs.size
+
+    wide = inputs.take()
+    for part in 0..wide.size.ceil_div(max_or_inputs) {
+      some_inputs = wide[max_or_inputs * part..].first_items(max_or_inputs)
       inputs.push(signal_of(@add(Gate { needed: 1, inputs: some_inputs })))
     }
   }

@@ -40,6 +40,8 @@ pub fn parse(text: Str) -> Parsed fails ParseError {
 
 // A name gets its meaning only after its condition is read, so no rule can depend on itself.
 fn Parser.read_declaration(edit self) {
+  claim if succeeds { @input.remaining() < old @input.remaining() }
+
   if @eat_keyword("question") {
     id = QuestionId.of(@questions.size)
       else fail @input.error("there can be at most {max_questions} questions")
@@ -78,8 +80,12 @@ data Threshold { needed: Int, offset: Size }
 
 // The groups that enclose the current one are kept in a list, so nesting needs no limit.
 fn Parser.read_condition(edit self) -> Operand {
+  claim if succeeds { @input.remaining() <= old @input.remaining() }
+
   var enclosing = List<Group>(), group = Group {}
   loop {
+    decreases @input.remaining()
+
     var is_negated = false
     while @eat_keyword("not") { is_negated = not is_negated }
 
@@ -101,6 +107,9 @@ fn Parser.read_condition(edit self) -> Operand {
 
 // Reads `(` or `at least 2 of (`, if one comes next.
 fn Parser.read_opening(edit self, is_negated: Bool) -> Group? {
+  claim @input.remaining() <= old @input.remaining()
+  claim if succeeds and result is not none { @input.remaining() < old @input.remaining() }
+
   if @input.eat_token("(") { return Group { is_negated } }
   if not @eat_keyword("at") { return none }
 
@@ -116,6 +125,8 @@ fn Parser.read_opening(edit self, is_negated: Bool) -> Group? {
 // Reads `and`, `or` or a list's comma, and returns false if none of them comes next.
 fn Parser.read_connective(edit self, edit group: Group) -> Bool {
   require not group.factors.is_empty()
+  claim @input.remaining() <= old @input.remaining()
+  claim result or not group.factors.is_empty()
 
   if @eat_keyword("or") {
     @finish_alternative(edit group)
@@ -131,6 +142,7 @@ fn Parser.read_connective(edit self, edit group: Group) -> Bool {
 
 fn Parser.finish_alternative(edit self, edit group: Group) {
   require not group.factors.is_empty()
+  claim not group.alternatives.is_empty()
 
   group.alternatives.push(@builder.at_least(group.factors.size, group.factors))
   group.factors.clear()
@@ -163,12 +175,16 @@ fn negated_if(is_negated: Bool, operand: Operand) -> Operand {
 }
 
 fn Parser.read_reference(edit self) -> Operand {
+  claim if succeeds { @input.remaining() < old @input.remaining() }
+
   offset = @token_offset()
   name = @read_name()
   @meanings.get(name) else fail @input.error_at(offset, "`{name}` isn't declared above")
 }
 
 fn Parser.read_new_name(edit self) -> Text {
+  claim if succeeds { @input.remaining() <= old @input.remaining() }
+
   offset = @token_offset()
   name = @read_name()
   if @meanings.has(name) { fail @input.error_at(offset, "`{name}` is already declared") }
@@ -177,6 +193,8 @@ fn Parser.read_new_name(edit self) -> Text {
 }
 
 fn Parser.read_name(edit self) -> Text {
+  claim if succeeds { @input.remaining() < old @input.remaining() }
+
   offset = @token_offset()
   name: Text = @input.eat_word(name_characters)
   if name.is_empty() or keywords.has(name) { fail @input.error_at(offset, "expected a name") }
@@ -186,6 +204,8 @@ fn Parser.read_name(edit self) -> Text {
 // Reads text in double quotes, in which two quotes stand for one. It has to end on its own line,
 // or a forgotten quote could swallow the declarations that follow.
 fn Parser.read_quoted(edit self) -> Text {
+  claim @input.remaining() <= old @input.remaining()
+
   if not @input.eat_token("\"") { fail @input.error("expected text in double quotes") }
 
   var text = ""
@@ -198,14 +218,20 @@ fn Parser.read_quoted(edit self) -> Text {
 }
 
 fn Parser.eat_keyword(edit self, keyword: Str) -> Bool {
+  claim @input.remaining() <= old @input.remaining() - if result { keyword.size } else { 0 }
+
   @input.eat_keyword(keyword, name_characters)
 }
 
 fn Parser.expect_keyword(edit self, keyword: Str) {
+  claim @input.remaining() <= old @input.remaining()
+
   if not @eat_keyword(keyword) { fail @input.error("expected `{keyword}`") }
 }
 
 fn Parser.token_offset(edit self) -> Size {
+  claim @input.remaining() <= old @input.remaining()
+
   _ = @input.skip_to_token()
   @input.offset()
 }

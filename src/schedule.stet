@@ -25,10 +25,9 @@ pub fn arrange(gates: [Gate], outputs: [Signal]) -> Circuit {
     })
 
     steps.push(step_for(members, first_gate: gate_count))
-    for at in group {
-      entry(edit positions, at) = gate_count
-      gate_count += 1
-    }
+    first_gate = gate_count
+    gate_count = Size.of(first_gate + group.size) else panic("a gate is an item of a list")
+    for k, at in group { entry(edit positions, at) = first_gate + k }
   }
 
   Circuit { gate_count, steps, outputs: moved(outputs, positions, gate_count) }
@@ -93,14 +92,21 @@ fn in_groups(gates: [Gate], outputs: [Signal]) -> List<List<Size>> {
   for depth in reverse 0..=(depths.max() else 0) {
     for signal in released {
       gate = gate_of(signal)
-      entry(edit unplaced_readers, gate) -= 1
-      if entry(unplaced_readers, gate) > 0 { continue }
+      edit readers = entry(edit unplaced_readers, gate)
+      if readers > 1 {
+        readers -= 1
+        continue
+      }
+
       ready[kind_of(entry(gates, gate))].push(Ready { depth: entry(depths, gate), gate }, is_deeper)
     }
 
     released.clear()
     for kind in reverse 0..=single {
-      while ready[kind].peek()?.depth == depth {
+      // Each group takes at least one gate of this kind.
+      for _ in 0..ready[kind].size {
+        if ready[kind].peek()?.depth != depth { break }
+
         group = take_group(edit ready[..=kind], if kind == single { 1 } else { width })
         for gate in group { released.extend(entry(gates, gate).inputs) }
         groups.push(group)
@@ -139,11 +145,19 @@ fn depths_of(gates: [Gate]) -> List<Size> {
 
 // Counts the outputs that read each gate, and the gates that read it and are needed themselves.
 fn reader_counts(gates: [Gate], outputs: [Signal]) -> List<Int> {
-  var counts = List.filled(gates.size, 0)
-  for output in outputs { entry(edit counts, gate_of(output)) += 1 }
+  var reads = copy outputs, is_needed = List.filled(gates.size, false)
+  for output in outputs { entry(edit is_needed, gate_of(output)) = true }
   for at, gate in reverse gates {
-    if counts[at] == 0 { continue }
-    for input in gate.inputs { entry(edit counts, gate_of(input)) += 1 }
+    if not is_needed[at] { continue }
+    for input in gate.inputs { entry(edit is_needed, gate_of(input)) = true }
+    reads.extend(gate.inputs)
+  }
+
+  var counts = List.filled(gates.size, 0)
+  for at, signal in reads {
+    invariant every count in counts { count <= at }
+
+    entry(edit counts, gate_of(signal)) += 1
   }
 
   counts
