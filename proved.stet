@@ -25,6 +25,11 @@ pub proof fn history_leaves_no_trace(rules: Rules, one: Answers, other: Answers)
   packed.extending_keeps_bits(other, one)
 }
 
+// An interview that's saved as its two words is always restored, and with the same answers.
+pub proof fn saved_answers_come_back(answers: Answers) {
+  claim Answers.from_words(answers.known, answers.yes) == answers
+}
+
 // Any order of answering can be reached from any other by such swaps.
 pub proof fn two_answers_can_swap(
   start: Answers,

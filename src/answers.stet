@@ -49,6 +49,9 @@ pub fn Answers.new() -> Answers {
 
 // Restores answers from their two words. Returns none if a question is marked yes but not known.
 pub fn Answers.from_words(known: u64, yes: u64) -> Answers? {
+  claim (result is none) == ((yes & ~known) != 0)
+  claim if result is some(answers) { answers.known == known and answers.yes == yes }
+
   if (yes & ~known) == 0 { Answers { known, yes } } else { none }
 }
 
@@ -69,10 +72,18 @@ pub fn Answers.set(edit self, question: QuestionId, answer: Bool?) {
   }
 }
 
-pub fn Answers.answered(self) -> QuestionSet { QuestionSet { bits: @known } }
+pub fn Answers.answered(self) -> QuestionSet {
+  claim every question: QuestionId { result.has(question) == (@get(question) is not none) }
+
+  QuestionSet { bits: @known }
+}
 
 // Returns just the answers to some of the questions.
 pub fn Answers.only(self, questions: QuestionSet) -> Answers {
+  claim every question: QuestionId {
+    result.get(question) == if questions.has(question) { @get(question) } else { none }
+  }
+
   Answers { known: @known & questions.bits, yes: @yes & questions.bits }
 }
 
