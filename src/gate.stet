@@ -81,12 +81,8 @@ inline fn Gate.open_state(
   // Each lane answers one question, so all of the gate's own questions count as a single operand.
   (helped_by_yes, helped_by_no) = (@wants_yes & waiting_on, @wants_no & waiting_on)
   own = [helped_by_yes, helped_by_no, helped_by_no, helped_by_yes]
-  [holds_after_yes, holds_after_no, fails_after_yes, fails_after_no] = at_least(
-    [to_hold, to_hold, to_fail, to_fail],
-    own,
-    @inputs,
-    input => state_of(input, words).turning(),
-  )
+  [holds_after_yes, holds_after_no, fails_after_yes, fails_after_no] =
+    at_least([to_hold, to_hold, to_fail, to_fail], own, @inputs, words)
 
   State {
     may_hold_after_yes: waiting_on & (holds_after_yes | ~fails_after_yes),

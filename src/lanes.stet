@@ -1,25 +1,34 @@
 // Sixty-four hypotheses side by side. Bit q of a word is lane q, in which question q is the next
 // to be answered and all the others stay as they are.
 
-import ./tally { Row, Tally, is_blank }
+import ./answers { QuestionId }
+import ./state { Signal, gate_of, signal_state, state_of, words_per_state }
+import ./tally { Row, Tally, Word, digit_in, is_blank, times_set }
 
 must only panic explicitly
 
 pub const all_lanes = u64.max_value()
 
-// Returns the lanes that are set often enough, among `first` and the items' rows. Each word has its
-// own number of times.
-pub inline fn at_least<T>(
-  needed: [Int; 4],
-  first: Row,
-  items: [T],
-  row_of: pure fn(T) -> Row,
-) -> Row {
+// Returns the lanes that are set often enough, among `first` and the rows in which the inputs turn.
+// Each word has its own number of times.
+pub inline fn at_least(needed: [Int; 4], first: Row, inputs: [Signal], words: [u64]) -> Row {
+  proved require every input in inputs { words_per_state * (gate_of(input) + 1) <= words.size }
   require every times in needed { times >= 1 }
+  claim every word: Word, lane: QuestionId {
+    times = digit_in(first, word, lane) + times_turning(inputs, words, word, lane)
+    has_bit(result[word], lane) == (times >= needed[word])
+  }
 
   var once = copy first, twice: Row = [0; 4], thrice: Row = [0; 4]
-  for item in items {
-    row = row_of(item)
+  for at, input in inputs {
+    invariant every word: Word, lane: QuestionId {
+      times = digit_in(first, word, lane) + times_turning(inputs[..at], words, word, lane)
+      has_bit(once[word], lane) == (times >= 1)
+        and has_bit(twice[word], lane) == (times >= 2)
+        and has_bit(thrice[word], lane) == (times >= 3)
+    }
+
+    row = state_of(input, words).turning()
     for k in 0..4 {
       thrice[k] |= twice[k] & row[k]
       twice[k] |= once[k] & row[k]
@@ -28,9 +37,7 @@ pub inline fn at_least<T>(
   }
 
   // One answer seldom settles several parts of a rule, so there's seldom a need to count further.
-  if not is_blank(thrice) {
-    return counted(needed, items.map(item => row_of(item)) + [first])
-  }
+  if not is_blank(thrice) { return counted(needed, all_rows(first, inputs, words)) }
 
   var reached: Row = [0; 4]
   for k in 0..4 {
@@ -40,11 +47,40 @@ pub inline fn at_least<T>(
   reached
 }
 
+inline fn all_rows(first: Row, inputs: [Signal], words: [u64]) -> List<Row> {
+  proved require every input in inputs { words_per_state * (gate_of(input) + 1) <= words.size }
+  claim every word: Word, lane: QuestionId {
+    times_set(result, word, lane)
+      == digit_in(first, word, lane) + times_turning(inputs, words, word, lane)
+  }
+
+  var rows = List<Row>()
+  rows.reserve_exact(inputs.size + 1)
+  rows.push(first)
+  for at, input in inputs {
+    invariant every word: Word, lane: QuestionId {
+      times_set(rows, word, lane)
+        == digit_in(first, word, lane) + times_turning(inputs[..at], words, word, lane)
+    }
+
+    rows.push(state_of(input, words).turning())
+  }
+
+  rows
+}
+
 fn counted(needed: [Int; 4], rows: [Row]) -> Row {
   require every times in needed { times >= 1 }
+  claim every word: Word, lane: QuestionId {
+    has_bit(result[word], lane) == (times_set(rows, word, lane) >= needed[word])
+  }
 
   tally = Tally.of(rows)
   var reached: Row = [0; 4]
   for k in 0..4 { reached[k] = tally.reaching(k, u64(needed[k])) }
   reached
+}
+
+pub spec fn times_turning(inputs: [Signal], words: [u64], word: Word, lane: QuestionId) -> Int {
+  inputs.count(input => has_bit(signal_state(input, words).turning()[word], lane))
 }
