@@ -12,7 +12,12 @@ pub fn bit(question: QuestionId) -> u64 { u64(1) << question }
 
 pub data QuestionSet { bits: u64 = 0 }
 
-pub fn QuestionSet.has(self, question: QuestionId) -> Bool { (@bits & bit(question)) != 0 }
+pub fn QuestionSet.has(self, question: QuestionId) -> Bool {
+  claim result == has_bit(@bits, question)
+
+  (@bits & bit(question)) != 0
+}
+
 pub fn QuestionSet.count(self) -> Int { @bits.count_ones() }
 
 // These two give the questions in the order in which they were declared.
@@ -24,8 +29,13 @@ pub type QuestionIter { pub readonly bits: u64 }
 pub QuestionIter is Iterator {
   fn next(edit self) -> QuestionId? {
     claim (result is none) == (old @bits == 0)
-    claim if result is some(question) { (old @bits & bit(question)) != 0 }
-    claim (@bits & ~(old @bits)) == 0
+    claim if result is some(first) {
+      has_bit(old @bits, first) and every question: QuestionId {
+        has_bit(@bits, question) == (has_bit(old @bits, question) and question != first)
+          and (first < question or not has_bit(@bits, question))
+      }
+    }
+
     claim result is none or @bits < old @bits
 
     if @bits == 0 { return none }

@@ -35,20 +35,36 @@ pub inline fn row_for(state: [u64; words_per_state]) -> Row {
 // Returns the question with the highest merit, and of several, the one that was declared first.
 pub fn best(candidates: QuestionSet, tally: Tally) -> Suggestion? {
   claim (result is none) == (candidates.bits == 0)
-  claim if result is some(chosen) { candidates.has(chosen.question) }
+  claim if result is some(chosen) {
+    candidates.has(chosen.question)
+      and chosen == counts_for(chosen.question, tally)
+      and every other: QuestionId {
+        if candidates.has(other) { not counts_for(other, tally).beats(chosen) }
+      }
+  }
 
   leaders = tally.with_highest_sum(settles_if_yes, settles_if_no, among: candidates.bits)
   var best: Suggestion? = none
   for question in QuestionSet { bits: leaders }.iter() {
-    invariant (_rest.bits & ~candidates.bits) == 0
-
-    candidate = Suggestion {
-      question,
-      settles_if_yes: tally.count(settles_if_yes, question),
-      settles_if_no: tally.count(settles_if_no, question),
-      matters_to: tally.count(matters_to, question),
+    invariant every other: QuestionId {
+      if has_bit(_rest.bits, other) { has_bit(leaders, other) }
     }
 
+    invariant if best is some(leader) {
+      has_bit(leaders, leader.question)
+        and leader == counts_for(leader.question, tally)
+        and every other: QuestionId {
+          if has_bit(_rest.bits, other) {
+            leader.question < other
+          } else {
+            not (has_bit(leaders, other) and counts_for(other, tally).beats(leader))
+          }
+        }
+    } else {
+      _rest.bits == leaders
+    }
+
+    candidate = counts_for(question, tally)
     if best is some(leader) and leader.merit() >= candidate.merit() { continue }
     best = candidate
   }
@@ -56,8 +72,32 @@ pub fn best(candidates: QuestionSet, tally: Tally) -> Suggestion? {
   best
 }
 
+pub fn counts_for(question: QuestionId, tally: Tally) -> Suggestion {
+  claim result.question == question
+    and result.settles_if_yes == tally.value(settles_if_yes, question)
+    and result.settles_if_no == tally.value(settles_if_no, question)
+    and result.matters_to == tally.value(matters_to, question)
+
+  Suggestion {
+    question,
+    settles_if_yes: tally.count(settles_if_yes, question),
+    settles_if_no: tally.count(settles_if_no, question),
+    matters_to: tally.count(matters_to, question),
+  }
+}
+
 // What both answers settle comes first, and then what's sure to be settled. The last part still
 // tells questions apart when no single answer would settle anything.
 fn Suggestion.merit(self) -> (Int, Int, Int) {
   (@settles_if_yes + @settles_if_no, min(@settles_if_yes, @settles_if_no), @matters_to)
+}
+
+// The order that README.md gives. It's only for claims, and is kept apart from `merit` to check it.
+pub spec fn Suggestion.beats(self, other: Suggestion) -> Bool {
+  (yes, no) = (@settles_if_yes, @settles_if_no)
+  (other_yes, other_no) = (other.settles_if_yes, other.settles_if_no)
+  if yes + no != other_yes + other_no { return yes + no > other_yes + other_no }
+  if min(yes, no) != min(other_yes, other_no) { return min(yes, no) > min(other_yes, other_no) }
+  if @matters_to != other.matters_to { return @matters_to > other.matters_to }
+  @question < other.question
 }
