@@ -67,6 +67,9 @@ pub fn Answers.from_words(known: u64, yes: u64) -> Answers? {
 
 // Returns true for yes, false for no, and none if the question hasn't been asked.
 pub fn Answers.get(self, question: QuestionId) -> Bool? {
+  claim (result is not none) == has_bit(@known, question)
+  claim (result == true) == has_bit(@yes, question)
+
   if (@known & bit(question)) == 0 { none } else { (@yes & bit(question)) != 0 }
 }
 
@@ -100,6 +103,19 @@ pub fn Answers.only(self, questions: QuestionSet) -> Answers {
 // Returns those of some questions that have the wanted answer.
 pub inline fn agreeing(answers: Answers, wants_yes: u64, wants_no: u64) -> u64 {
   (wants_yes & answers.yes) | (wants_no & (answers.known & ~answers.yes))
+}
+
+// These answers, after one more call of `set`.
+pub spec fn Answers.supposing(self, question: QuestionId, answer: Bool?) -> Answers {
+  opaque
+
+  claim every other: QuestionId {
+    result.get(other) == if other == question { answer } else { @get(other) }
+  }
+
+  var supposed = self
+  supposed.set(question, answer)
+  supposed
 }
 
 // Whether these answers have all of the earlier ones, and perhaps more.

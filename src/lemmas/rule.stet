@@ -1,0 +1,69 @@
+// How more answers can and can't change a rule, by induction on its tree.
+
+part of rule
+
+pub proof fn settled_rule_stays(rule: Rule, earlier: Answers, later: Answers) {
+  require later.extends(earlier)
+  claim rule.value(earlier) is none or rule.value(later) == rule.value(earlier)
+
+  if rule is :negation(inner) { settled_rule_stays(inner, earlier, later) }
+  if rule is :at_least(_, parts) {
+    prove every part in parts {
+      part.value(earlier) is none or part.value(later) == part.value(earlier)
+    } by {
+      settled_rule_stays(part, earlier, later)
+    }
+
+    prove count_settled(parts, earlier, true) <= count_settled(parts, later, true)
+    prove count_settled(parts, earlier, false) <= count_settled(parts, later, false)
+    counts_fit(parts, later, 0)
+  }
+}
+
+pub proof fn awaited_is_unanswered(rule: Rule, answers: Answers, question: QuestionId) {
+  claim if rule.waits_on(answers, question) { answers.get(question) is none }
+
+  if rule is :negation(inner) { awaited_is_unanswered(inner, answers, question) }
+  if rule is :at_least(_, parts) {
+    prove every part in parts {
+      if part.waits_on(answers, question) { answers.get(question) is none }
+    } by {
+      awaited_is_unanswered(part, answers, question)
+    }
+  }
+}
+
+// So a question that a rule doesn't wait on really doesn't matter to it.
+pub proof fn other_answers_change_nothing(
+  rule: Rule,
+  answers: Answers,
+  question: QuestionId,
+  answer: Bool,
+) {
+  require answers.get(question) is none, not rule.waits_on(answers, question)
+  claim rule.value(answers.supposing(question, answer)) == rule.value(answers)
+
+  later = answers.supposing(question, answer)
+  settled_rule_stays(rule, answers, later)
+  if rule.value(answers) is not none { return }
+
+  if rule is :negation(inner) {
+    other_answers_change_nothing(inner, answers, question, answer)
+  }
+
+  if rule is :at_least(_, parts) {
+    prove every part in parts { part.value(later) == part.value(answers) } by {
+      other_answers_change_nothing(part, answers, question, answer)
+    }
+
+    prove count_settled(parts, answers, true) == count_settled(parts, later, true)
+    prove count_settled(parts, answers, false) == count_settled(parts, later, false)
+  }
+}
+
+pub proof fn counts_fit(parts: [Rule], answers: Answers, question: QuestionId) {
+  claim count_settled(parts, answers, true)
+      + count_settled(parts, answers, false)
+      + count_waiting(parts, answers, question)
+    <= parts.size
+}

@@ -1,0 +1,53 @@
+// What a firm's rule means, in three-valued logic. This is only for claims, so a rule is a plain
+// tree, in which each name is written out.
+
+import ./answers { Answers, QuestionId }
+
+part lemmas/rule
+
+// An `or` needs one of its parts, and an `and` needs them all.
+pub spec type Rule = question(QuestionId) | negation(Rule) | at_least(Int, List<Rule>)
+
+// Whether the rule holds, or none while it's open.
+pub spec fn Rule.value(self, answers: Answers) -> Bool? {
+  match self {
+    :question(question) => answers.get(question)
+    :negation(inner) => not try inner.value(answers)
+    :at_least(needed, parts) => {
+      if parts.count(part => part.value(answers) == true) >= needed { return true }
+      if parts.count(part => part.value(answers) == false) > parts.size - needed { return false }
+      none
+    }
+  }
+}
+
+// Whether a question is unanswered, and is mentioned outside all of the rule's settled parts.
+pub spec fn Rule.waits_on(self, answers: Answers, question: QuestionId) -> Bool {
+  @value(answers) is none and match self {
+    :question(own) => own == question
+    :negation(inner) => inner.waits_on(answers, question)
+    :at_least(_, parts) => parts.count(part => part.waits_on(answers, question)) > 0
+  }
+}
+
+// Whether two rules always have the same value, and wait on the same questions.
+pub spec fn Rule.means(self, other: Rule) -> Bool {
+  (every answers: Answers { @value(answers) == other.value(answers) })
+    and every answers: Answers, question: QuestionId {
+      @waits_on(answers, question) == other.waits_on(answers, question)
+    }
+}
+
+pub spec fn Rule.negated_if(self, is_negated: Bool) -> Rule {
+  if is_negated { :negation(self) } else { self }
+}
+
+pub spec fn any_of(parts: [Rule]) -> Rule { :at_least(1, parts) }
+
+pub spec fn count_settled(parts: [Rule], answers: Answers, holds: Bool) -> Int {
+  parts.count(part => part.value(answers) == holds)
+}
+
+pub spec fn count_waiting(parts: [Rule], answers: Answers, question: QuestionId) -> Int {
+  parts.count(part => part.waits_on(answers, question))
+}
