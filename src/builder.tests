@@ -1,7 +1,7 @@
 import ./helpers { truths }
 import ./truth { Truth }
 
-fn ask(question: QuestionId) -> Operand { Operand { source: :question(question) } }
+fn ask(question: QuestionId) -> Operand { Operand.asking(question) }
 
 fn truth_of(needed: Size, questions: [QuestionId], letters: Str) -> Truth {
   var builder = Builder.new()

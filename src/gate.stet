@@ -3,8 +3,10 @@
 
 import ./answers { Answers, agreeing, extending_keeps_bits, max_questions }
 import ./lanes { at_least }
+import ./literals { literals }
+import ./rule { Rule }
 import ./state {
-  Signal, State, all_show, gate_of, signal_shows, state_of, truth_of, words_per_state,
+  Signal, State, all_show, carry, gate_of, signal_shows, state_of, truth_of, words_per_state,
   words_tell_truth,
 }
 import ./truth { Truth, keeps_settled }
@@ -14,8 +16,15 @@ part lemmas/gate
 must only panic explicitly
 
 // Operands that are questions are packed like the answers, so that they're all read at once.
-pub data Gate { needed: Size, wants_yes: u64 = 0, wants_no: u64 = 0, inputs: List<Signal> = [] }
+pub data Gate {
+  needed: Size,
+  wants_yes: u64 = 0,
+  wants_no: u64 = 0,
+  inputs: List<Signal> = [],
+  input_rules: ProofOnly<List<Rule>> = proof_only([]),
+}
   where 1 <= needed <= (wants_yes | wants_no).count_ones() + inputs.size
+    and (wants_yes & wants_no) == 0
 
 pub inline fn Gate.questions(self) -> u64 { @wants_yes | @wants_no }
 
@@ -127,6 +136,17 @@ inline fn Gate.holding_questions(self, answers: Answers) -> u64 {
 }
 
 // The definitions from here on are only for claims.
+
+pub spec fn Gate.rule(self) -> Rule {
+  :at_least(@needed, literals(@wants_yes, @wants_no) + @input_rules)
+}
+
+// Whether each of some gates has the rule that's listed for it, and reads only those before it.
+pub spec fn are_wired(gates: [Gate], rules: [Rule]) -> Bool {
+  rules.size == gates.size and every at, gate in gates {
+    rules[at] == gate.rule() and carry(gate.inputs, gate.input_rules, rules, at)
+  }
+}
 
 pub spec fn Gate.truth(self, answers: Answers, earlier: [Truth]) -> Truth {
   if @holding_count(answers, earlier) >= @needed { return :yes }

@@ -1,6 +1,6 @@
 // The rules that a gate's packed questions stand for. This is only for claims.
 
-import ./answers { Answers, QuestionId, agreeing, max_questions }
+import ./answers { Answers, QuestionId, agreeing, bit, max_questions }
 import ./rule { Rule, count_settled, count_waiting }
 
 pub spec fn literals(wants_yes: u64, wants_no: u64) -> [Rule] {
@@ -36,8 +36,8 @@ pub proof fn bits_count_literals(wants_yes: u64, wants_no: u64, answers: Answers
   claim count_settled(rules, answers, true) == agreeing(answers, wants_yes, wants_no).count_ones()
   claim count_settled(rules, answers, false) == agreeing(answers, wants_no, wants_yes).count_ones()
   claim every question: QuestionId {
-    (count_waiting(rules, answers, question) > 0)
-      == has_bit((wants_yes | wants_no) & ~answers.known, question)
+    count_waiting(rules, answers, question)
+      == Int(has_bit((wants_yes | wants_no) & ~answers.known, question))
   } by {
     first_waiting(wants_yes, wants_no, max_questions, answers, question)
   }
@@ -84,8 +84,8 @@ proof fn first_waiting(
   question: QuestionId,
 ) {
   require 0 <= count <= max_questions
-  claim (count_waiting(first_literals(wants_yes, wants_no, count), answers, question) > 0)
-    == (question < count and has_bit((wants_yes | wants_no) & ~answers.known, question))
+  claim count_waiting(first_literals(wants_yes, wants_no, count), answers, question)
+    == Int(question < count and has_bit((wants_yes | wants_no) & ~answers.known, question))
 
   if count > 0 {
     first_waiting(wants_yes, wants_no, count - 1, answers, question)
@@ -112,7 +112,24 @@ proof fn low_ones(word: u64, count: QuestionId) {
   }
 }
 
-pub proof fn ones_add_up(one: u64, other: u64) {
-  require (one & other) == 0
-  claim (one | other).count_ones() == one.count_ones() + other.count_ones()
+pub proof fn ones_add_up(one: u64, other: u64, both: u64) {
+  require (one & other) == 0, both == (one | other)
+  claim both.count_ones() == one.count_ones() + other.count_ones()
+}
+
+pub proof fn one_bit_is_one_literal(question: QuestionId) {
+  claim literals(bit(question), 0) == [Rule.question(question)]
+  claim literals(0, bit(question)) == [Rule.negation(:question(question))]
+
+  first_of_one_bit(question, max_questions)
+}
+
+proof fn first_of_one_bit(question: QuestionId, count: Int) {
+  require 0 <= count <= max_questions
+  claim first_literals(bit(question), 0, count)
+    == [Rule.question(question)][..Int(question < count)]
+  claim first_literals(0, bit(question), count)
+    == [Rule.negation(:question(question))][..Int(question < count)]
+
+  if count > 0 { first_of_one_bit(question, count - 1) }
 }

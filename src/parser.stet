@@ -2,8 +2,9 @@
 
 import scan { ParseError, Scanner }
 import ./answers { QuestionId, max_questions }
-import ./builder { Builder, Operand }
+import ./builder { Builder, Operand, are_among }
 import ./circuit { Circuit }
+import ./rule { Rule }
 
 must only panic explicitly
 
@@ -24,7 +25,9 @@ type Parser {
   conditions: List<Operand> = [],
   builder: Builder,
 }
-  claim @conditions.size == @forms.size
+  claim @conditions.size == @forms.size and are_among(@conditions, @builder.rules)
+  claim every _, operand in @meanings { operand.is_among(@builder.rules) }
+  claim every method { (old @builder.rules).is_prefix_of(@builder.rules) }
 
 pub fn parse(text: Str) -> Parsed fails ParseError {
   claim if succeeds { result.circuit.outputs.size == result.forms.size }
@@ -47,19 +50,19 @@ fn Parser.read_declaration(edit self) {
       else fail @input.error("there can be at most {max_questions} questions")
     name = @read_new_name()
     prompt = @read_quoted()
-    @meanings[name] = Operand { source: :question(id) }
+    @meanings[name] = Operand.asking(id)
     @questions.push(Question { name, prompt })
   } else if @eat_keyword("let") {
     name = @read_new_name()
     @input.expect_token("=")
     condition = @read_condition()
-    @meanings[name] = Operand { ..condition, is_named: true }
+    @meanings[name] = condition.named()
   } else if @eat_keyword("form") {
     name = @read_new_name()
     title = @read_quoted()
     @expect_keyword("when")
     condition = @read_condition()
-    @meanings[name] = Operand { ..condition, is_named: true }
+    @meanings[name] = condition.named()
     @forms.push(Form { name, title })
     @conditions.push(condition)
   } else {
@@ -80,10 +83,13 @@ data Threshold { needed: Int, offset: Size }
 
 // The groups that enclose the current one are kept in a list, so nesting needs no limit.
 fn Parser.read_condition(edit self) -> Operand {
+  claim if succeeds { result.is_among(@builder.rules) }
   claim if succeeds { @input.remaining() <= old @input.remaining() }
 
   var enclosing = List<Group>(), group = Group {}
   loop {
+    invariant (old @builder.rules).is_prefix_of(@builder.rules) and group.is_among(@builder.rules)
+    invariant every outer in enclosing { outer.is_among(@builder.rules) }
     decreases @input.remaining()
 
     var is_negated = false
@@ -96,6 +102,9 @@ fn Parser.read_condition(edit self) -> Operand {
 
     group.factors.push(negated_if(is_negated, @read_reference()))
     while not @read_connective(edit group) {
+      invariant (old @builder.rules).is_prefix_of(@builder.rules) and group.is_among(@builder.rules)
+      invariant every each in enclosing { each.is_among(@builder.rules) }
+
       outer = enclosing.pop() else return @finish_group(edit group)
       @input.expect_token(")")
       operand = @finish_group(edit group)
@@ -125,6 +134,8 @@ fn Parser.read_opening(edit self, is_negated: Bool) -> Group? {
 // Reads `and`, `or` or a list's comma, and returns false if none of them comes next.
 fn Parser.read_connective(edit self, edit group: Group) -> Bool {
   require not group.factors.is_empty()
+  proved require group.is_among(@builder.rules)
+  claim group.is_among(@builder.rules)
   claim @input.remaining() <= old @input.remaining()
   claim result or not group.factors.is_empty()
 
@@ -142,6 +153,8 @@ fn Parser.read_connective(edit self, edit group: Group) -> Bool {
 
 fn Parser.finish_alternative(edit self, edit group: Group) {
   require not group.factors.is_empty()
+  proved require group.is_among(@builder.rules)
+  claim group.is_among(@builder.rules)
   claim not group.alternatives.is_empty()
 
   group.alternatives.push(@builder.at_least(group.factors.size, group.factors))
@@ -150,6 +163,8 @@ fn Parser.finish_alternative(edit self, edit group: Group) {
 
 fn Parser.finish_item(edit self, edit group: Group) -> Operand {
   require not group.factors.is_empty()
+  proved require group.is_among(@builder.rules)
+  claim group.is_among(@builder.rules) and result.is_among(@builder.rules)
 
   @finish_alternative(edit group)
   @builder.at_least(1, replace(edit group.alternatives, []))
@@ -157,6 +172,8 @@ fn Parser.finish_item(edit self, edit group: Group) -> Operand {
 
 fn Parser.finish_group(edit self, edit group: Group) -> Operand {
   require not group.factors.is_empty()
+  proved require group.is_among(@builder.rules)
+  claim if succeeds { result.is_among(@builder.rules) }
 
   last = @finish_item(edit group)
   threshold = group.at_least else return negated_if(group.is_negated, last)
@@ -171,10 +188,11 @@ fn Parser.finish_group(edit self, edit group: Group) -> Operand {
 }
 
 fn negated_if(is_negated: Bool, operand: Operand) -> Operand {
-  Operand { ..operand, is_negated: operand.is_negated != is_negated }
+  if is_negated { operand.negated() } else { operand }
 }
 
 fn Parser.read_reference(edit self) -> Operand {
+  claim if succeeds { result.is_among(@builder.rules) }
   claim if succeeds { @input.remaining() < old @input.remaining() }
 
   offset = @token_offset()
@@ -234,4 +252,8 @@ fn Parser.token_offset(edit self) -> Size {
 
   _ = @input.skip_to_token()
   @input.offset()
+}
+
+spec fn Group.is_among(self, rules: [Rule]) -> Bool {
+  are_among(@items, rules) and are_among(@alternatives, rules) and are_among(@factors, rules)
 }

@@ -32,6 +32,7 @@ pub spec fn Rule.waits_on(self, answers: Answers, question: QuestionId) -> Bool 
 
 // Whether two rules always have the same value, and wait on the same questions.
 pub spec fn Rule.means(self, other: Rule) -> Bool {
+  opaque
   (every answers: Answers { @value(answers) == other.value(answers) })
     and every answers: Answers, question: QuestionId {
       @waits_on(answers, question) == other.waits_on(answers, question)

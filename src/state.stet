@@ -1,6 +1,7 @@
 // What the answers so far make of a condition, in four words.
 
 import ./answers { Answers }
+import ./rule { Rule }
 import ./truth { Truth, truth_at }
 
 must only panic explicitly
@@ -64,6 +65,8 @@ pub inline fn words_of(gate: Size, words: [u64]) -> [u64; words_per_state] {
 pub type Signal = Int where 0 <= it < 1 << 56
 
 pub fn signal_of(gate: Size, is_negated: Bool = false) -> Signal {
+  claim gate_of(result) == gate and is_negation(result) == is_negated
+
   Signal.of(2 * gate + Int(is_negated)) else panic("a gate is an item of a list")
 }
 
@@ -85,6 +88,19 @@ pub inline fn state_of(signal: Signal, words: [u64]) -> State {
 }
 
 // The definitions from here on are only for claims.
+
+// Whether a signal stands for a rule, given the rule of each gate.
+pub spec fn carries(signal: Signal, rule: Rule, rules: [Rule]) -> Bool {
+  gate_of(signal) < rules.size
+    and rules[gate_of(signal)].negated_if(is_negation(signal)).means(rule)
+}
+
+// Whether each signal stands for its rule, and is of a gate that's before a position.
+pub spec fn carry(signals: [Signal], meant: [Rule], rules: [Rule], position: Int) -> Bool {
+  signals.size == meant.size and every at, signal in signals {
+    gate_of(signal) < position and carries(signal, meant[at], rules)
+  }
+}
 
 // Whether this is a proper state for a condition with that truth. An open condition waits on some
 // question and on none that's answered, and a reason has some questions and only answered ones.

@@ -67,3 +67,10 @@ pub proof fn counts_fit(parts: [Rule], answers: Answers, question: QuestionId) {
       + count_waiting(parts, answers, question)
     <= parts.size
 }
+
+pub proof fn means_itself(rule: Rule) { claim rule.means(rule) }
+
+pub proof fn meaning_carries_over(first: Rule, second: Rule, third: Rule) {
+  require first.means(second), second.means(third)
+  claim first.means(third)
+}
