@@ -3,11 +3,12 @@
 import ./answers { Answers, QuestionId, agreeing, bit, max_questions }
 import ./circuit { Circuit }
 import ./gate { Gate, are_wired }
+import ./grouping { max_or_inputs }
 import ./literals { bits_count_literals, literals, one_bit_is_one_literal, ones_add_up }
 import ./rule {
   Rule, any_of, count_settled, count_waiting, counts_fit, meaning_carries_over, means_itself,
 }
-import ./schedule { max_or_inputs }
+import ./schedule
 import ./state { Signal, carries, carry, gate_of, is_negation, negated, signal_of }
 
 part lemmas/builder
