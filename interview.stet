@@ -8,6 +8,7 @@ import ./src/answers as packed
 import ./src/circuit { Circuit, settled_gates_stay }
 import ./src/parser
 import ./src/ranking
+import ./src/rule { Rule }
 import ./src/state { State, gate_of, signal_shows, state_of, truth_of, words_of }
 import ./src/tally { Batch, Tally, batch_size }
 import ./src/truth { Truth }
@@ -31,8 +32,9 @@ pub type Rules {
   pub readonly questions: List<Question>,
   pub readonly forms: List<Form>,
   circuit: Circuit,
+  written: ProofOnly<List<Rule>>,  // Each form's rule, as the parser read it.
 }
-  claim @circuit.outputs.size == @forms.size
+  claim @written.size == @forms.size and @circuit.computes(@written)
 
 // A settled form comes with its reason, which is a few of the answers that are enough to settle it.
 // An open one comes with the questions that still matter to it.
@@ -51,8 +53,8 @@ pub data Report {
 
 // Reads rules from their text, or fails with the line and column of the first mistake.
 pub fn Rules.parse(text: Str) -> Rules fails ParseError {
-  parser.Parsed { questions, forms, circuit } = parser.parse(text)
-  Rules { questions, forms, circuit }
+  parser.Parsed { questions, forms, circuit, rules } = parser.parse(text)
+  Rules { questions, forms, circuit, written: rules }
 }
 
 pub fn Rules.find_question(self, name: Str) -> QuestionId? {

@@ -1,8 +1,11 @@
 // Evaluates eight `or` gates side by side, with no branch that depends on an answer.
 
 import ./answers { Answers, agreeing, extending_keeps_bits, max_questions }
+import ./gate { Gate }
 import ./lanes { all_lanes }
-import ./state { State, all_show, state_at, words_per_state, words_tell_truth }
+import ./state {
+  State, all_show, gate_of, is_negation, padding_gate, state_at, words_per_state, words_tell_truth,
+}
 import ./transpose { Place, Words, state_in, width }
 import ./truth { Truth, either, keeps_settled, stays, truth_at }
 
@@ -11,7 +14,13 @@ part lemmas/block
 must only panic explicitly
 
 // Operands that are questions are packed like the answers, so that they're all read at once.
-pub data Block { first_gate: Size, wants_yes: Words, wants_no: Words, columns: List<Column> }
+pub data Block {
+  first_gate: Size,
+  wants_yes: Words,
+  wants_no: Words,
+  columns: List<Column>,
+  gates: ProofOnly<List<Gate>>,
+}
   where every column in columns {
     every k in 0..width {
       column.offsets[k] + words_per_state <= words_per_state * first_gate
@@ -162,6 +171,28 @@ inline fn Ors.states(self) -> [Words; words_per_state] {
 }
 
 // The definitions from here on are only for claims.
+
+// Whether the block's words are those of the gates that it stands for.
+pub spec fn Block.has_its_gates(self) -> Bool {
+  @gates.size <= width
+    and (every at, column in @columns { column.has_inputs(@gates, at) })
+    and every k, gate in @gates {
+      gate.needed == 1
+        and gate.inputs.size <= @columns.size
+        and @wants_yes[k] == gate.wants_yes
+        and @wants_no[k] == gate.wants_no
+    }
+}
+
+pub spec fn Column.has_inputs(self, gates: [Gate], at: Int) -> Bool {
+  every k: Place {
+    if gates.get(k) is some(gate) and gate.inputs.get(at) is some(input) {
+      @offsets[k] == words_per_state * gate_of(input) and @negates(k) == is_negation(input)
+    } else {
+      @offsets[k] == words_per_state * padding_gate and not @negates(k)
+    }
+  }
+}
 
 // The value of one gate, as far as its questions and its first few columns go.
 pub spec fn Block.truth(

@@ -326,7 +326,7 @@ inline fn Builder.is_brief(self, signal: Signal) -> Bool { @may_hold_briefly[sig
 
 pub fn Builder.finish(take self, outputs: [Operand]) -> Circuit {
   proved require are_among(outputs, @rules)
-  claim result.outputs.size == outputs.size
+  claim result.computes(rules_of(outputs))
 
   var signals = List<Signal>()
   spec known = @rules
@@ -337,7 +337,7 @@ pub fn Builder.finish(take self, outputs: [Operand]) -> Circuit {
     signals.push(@signal_for(output))
   }
 
-  schedule.arrange(@gates, signals)
+  schedule.arrange(@gates, signals, proof_only(@rules), proof_only(rules_of(outputs)))
 }
 
 // The definitions from here on are only for claims.

@@ -4,7 +4,8 @@ import cpu/simd512
 import ./answers { Answers }
 import ./block { Block, block_stays }
 import ./gate { Gate, one_gate_stays }
-import ./state { Signal, State, all_show, words_per_state }
+import ./rule { Rule }
+import ./state { Signal, State, all_show, deliver, padding_gate, words_per_state }
 import ./transpose { width }
 import ./truth { Truth, keeps_settled }
 
@@ -19,12 +20,13 @@ pub type Step = block(Block) | single(Single)
 pub data Single { position: Size, gate: Gate }
   where every input in gate.inputs { input < 2 * position }
 
-// This gate has no step. Its words are all 0, so it changes nothing as a spare operand of an `or`.
-pub const padding_gate = 0
-
 // There's an output for each form, which holds when that's needed.
-pub data Circuit { gate_count: Size, steps: List<Step>, outputs: List<Signal> }
-  where every output in outputs { output < 2 * gate_count }
+pub data Circuit {
+  gate_count: Size,
+  steps: List<Step>,
+  outputs: List<Signal>,
+  rules: ProofOnly<List<Rule>>,
+} where every output in outputs { output < 2 * gate_count }
 
 // Returns the words of each gate's state.
 pub simd fn Circuit.evaluate(self, answers: Answers) -> List<u64> {
@@ -62,6 +64,59 @@ inline fn keep_gates(edit words: List<u64>, count: Size) {
 }
 
 // The definitions from here on are only for claims.
+
+// Whether the steps work out every gate in turn, and each output stands for one of these rules.
+pub spec fn Circuit.computes(self, meant: [Rule]) -> Bool {
+  @rules.size == @gate_count
+    and are_steps_for(@steps, @rules)
+    and deliver(@outputs, meant, @rules, @gate_count)
+}
+
+pub spec fn are_steps_for(steps: [Step], rules: [Rule]) -> Bool {
+  rules.size == gates_before(steps, steps.size) and every at, step in steps {
+    step.first_gate() == gates_before(steps, at) and step.is_packed() and step.is_wired(rules)
+  }
+}
+
+spec fn gates_before(steps: [Step], at: Int) -> Int {
+  last = steps.get(at - 1) else return padding_gate + 1
+  last.first_gate() + last.gates().size
+}
+
+pub spec fn Step.first_gate(self) -> Size {
+  match self {
+    :block(block) => block.first_gate
+    :single(single) => single.position
+  }
+}
+
+pub spec fn Step.gates(self) -> [Gate] {
+  match self {
+    :block(block) => block.gates
+    :single(single) => [single.gate]
+  }
+}
+
+pub spec fn Step.is_packed(self) -> Bool {
+  if self is :block(block) { block.has_its_gates() } else { true }
+}
+
+// Whether its gates have the rules that are listed for them, and read only earlier steps.
+spec fn Step.is_wired(self, rules: [Rule]) -> Bool {
+  every k, gate in @gates() {
+    rules.get(@first_gate() + k) == gate.rule() and gate.reads(rules, @first_gate())
+  }
+}
+
+pub proof fn one_more_step(steps: [Step], rules: [Rule], step: Step, added: [Rule]) {
+  require are_steps_for(steps, rules), step.first_gate() == rules.size, step.is_packed()
+  require added.size == step.gates().size
+  require every k, gate in step.gates() {
+    added[k] == gate.rule() and gate.reads(rules, rules.size)
+  }
+
+  claim are_steps_for(steps + [step], rules + added)
+}
 
 // The value of every gate in three-valued logic.
 pub spec fn Circuit.truths(self, answers: Answers) -> [Truth] {

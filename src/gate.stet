@@ -6,8 +6,8 @@ import ./lanes { at_least }
 import ./literals { literals }
 import ./rule { Rule }
 import ./state {
-  Signal, State, all_show, carry, gate_of, signal_shows, state_of, truth_of, words_per_state,
-  words_tell_truth,
+  Signal, State, all_show, carry, deliver, gate_of, signal_shows, state_of, truth_of,
+  words_per_state, words_tell_truth,
 }
 import ./truth { Truth, keeps_settled }
 
@@ -139,6 +139,10 @@ inline fn Gate.holding_questions(self, answers: Answers) -> u64 {
 
 pub spec fn Gate.rule(self) -> Rule {
   :at_least(@needed, literals(@wants_yes, @wants_no) + @input_rules)
+}
+
+pub spec fn Gate.reads(self, rules: [Rule], position: Int) -> Bool {
+  deliver(@inputs, @input_rules, rules, position)
 }
 
 // Whether each of some gates has the rule that's listed for it, and reads only those before it.

@@ -2,7 +2,7 @@
 
 import scan { ParseError, Scanner }
 import ./answers { QuestionId, max_questions }
-import ./builder { Builder, Operand, are_among }
+import ./builder { Builder, Operand, are_among, rules_of }
 import ./circuit { Circuit }
 import ./rule { Rule }
 
@@ -11,7 +11,12 @@ must only panic explicitly
 pub data Question { name: Text, prompt: Text }
 pub data Form { name: Text, title: Text }
 
-pub data Parsed { questions: List<Question>, forms: List<Form>, circuit: Circuit }
+pub data Parsed {
+  questions: List<Question>,
+  forms: List<Form>,
+  circuit: Circuit,
+  rules: ProofOnly<List<Rule>>,
+}
 
 const name_characters = ascii_set_where(c => c is 'a'..='z' | 'A'..='Z' | '0'..='9' | '_' | '-')
 const quote_or_newline = ascii_set("\"\n")
@@ -30,7 +35,9 @@ type Parser {
   claim every method { (old @builder.rules).is_prefix_of(@builder.rules) }
 
 pub fn parse(text: Str) -> Parsed fails ParseError {
-  claim if succeeds { result.circuit.outputs.size == result.forms.size }
+  claim if succeeds {
+    result.rules.size == result.forms.size and result.circuit.computes(result.rules)
+  }
 
   // Some Windows editors begin a file with a byte order mark.
   input = scan.new(text.trim_prefix("\u{feff}"), scan.Comments { line: "#" })
@@ -38,7 +45,12 @@ pub fn parse(text: Str) -> Parsed fails ParseError {
   while parser.input.skip_to_token() is not none { parser.read_declaration() }
 
   Parser { questions, forms, conditions, builder, .. } = take parser
-  Parsed { questions, forms, circuit: builder.finish(conditions) }
+  Parsed {
+    questions,
+    forms,
+    circuit: builder.finish(conditions),
+    rules: proof_only(rules_of(conditions)),
+  }
 }
 
 // A name gets its meaning only after its condition is read, so no rule can depend on itself.

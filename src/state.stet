@@ -64,10 +64,14 @@ pub inline fn words_of(gate: Size, words: [u64]) -> [u64; words_per_state] {
 // A gate or its negation: twice the gate's position, plus one if it's negated.
 pub type Signal = Int where 0 <= it < 1 << 56
 
+// This gate has no step. Its words are all 0, so it changes nothing as a spare operand of an `or`.
+pub const padding_gate = 0
+
 pub fn signal_of(gate: Size, is_negated: Bool = false) -> Signal {
+  require gate < 1 << 55
   claim gate_of(result) == gate and is_negation(result) == is_negated
 
-  Signal.of(2 * gate + Int(is_negated)) else panic("a gate is an item of a list")
+  2 * gate + Int(is_negated)
 }
 
 pub inline fn gate_of(signal: Signal) -> Size { signal >> 1 }
@@ -100,6 +104,12 @@ pub spec fn carry(signals: [Signal], meant: [Rule], rules: [Rule], position: Int
   signals.size == meant.size and every at, signal in signals {
     gate_of(signal) < position and carries(signal, meant[at], rules)
   }
+}
+
+// The same in a finished circuit, where the first gate is only padding.
+pub spec fn deliver(signals: [Signal], meant: [Rule], rules: [Rule], position: Int) -> Bool {
+  carry(signals, meant, rules, position)
+    and every signal in signals { gate_of(signal) != padding_gate }
 }
 
 // Whether this is a proper state for a condition with that truth. An open condition waits on some
