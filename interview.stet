@@ -5,13 +5,12 @@ pub module
 
 import scan
 import ./src/answers as packed
-import ./src/circuit { Circuit, settled_gates_stay }
+import ./src/circuit { Circuit }
 import ./src/parser
 import ./src/ranking
-import ./src/rule { Rule }
-import ./src/state { State, gate_of, signal_shows, state_of, truth_of, words_of }
+import ./src/rule { Rule, settled_rule_stays }
+import ./src/state { State, delivered_signals_show, gate_of, state_of, words_of }
 import ./src/tally { Batch, Tally, batch_size }
-import ./src/truth { Truth }
 
 part proved
 
@@ -68,7 +67,8 @@ pub fn Rules.find_form(self, name: Str) -> Size? { @forms.find_where(form => for
 // Says where an interview stands. Call it again after each answer or correction.
 pub simd fn Rules.assess(self, answers: Answers) -> Report {
   claim result.verdicts.size == @forms.size
-  claim all_follow(result.verdicts, @circuit, answers)
+  claim all_follow(result.verdicts, @written, answers)
+  claim all_matter(result.remaining, result.verdicts)
 
   // While any form is open there's a question to ask, which is unanswered and matters to one.
   claim (result.next is not none) == any verdict in result.verdicts { verdict is :open(_) }
@@ -79,6 +79,9 @@ pub simd fn Rules.assess(self, answers: Answers) -> Report {
 
   words = @circuit.evaluate(answers)
   outputs = @circuit.outputs
+  proof delivered_signals_show(
+    outputs, @written, @circuit.rules, @circuit.gate_count, words, answers,
+  )
   var verdicts = List<Verdict>(), remaining = QuestionSet {}, tally = Tally.new(outputs.size)
   verdicts.reserve_exact(outputs.size)
   while verdicts.size < outputs.size {
@@ -87,11 +90,11 @@ pub simd fn Rules.assess(self, answers: Answers) -> Report {
     var batch = Batch.new()
     for form in verdicts.size..min(verdicts.size + batch_size, outputs.size) {
       invariant verdicts.size == form
-      invariant all_follow(verdicts, @circuit, answers) and all_matter(remaining, verdicts)
+      invariant all_follow(verdicts, @written, answers) and all_matter(remaining, verdicts)
       invariant (remaining.bits & answers.known) == 0
 
       state = state_of(outputs[form], words)
-      proof signal_shows(outputs[form], words, @circuit.truths(answers), answers)
+      prove state.shows(@written[form], answers)
       if state.waiting_on() == 0 {
         verdicts.push(settled_verdict(state, answers))
       } else {
@@ -112,27 +115,27 @@ inline fn settled_verdict(state: State, answers: Answers) -> Verdict {
   if state.holds_after_no != 0 { :needed(reason) } else { :not_needed(reason) }
 }
 
-// Whether each verdict is the one that its form's gate gives.
-spec fn all_follow(verdicts: [Verdict], circuit: Circuit, answers: Answers) -> Bool {
-  verdicts.size <= circuit.outputs.size and every form, verdict in verdicts {
-    verdict.shows(truth_of(circuit.outputs[form], circuit.truths(answers)))
+// The definitions from here on are only for claims.
+
+spec fn all_follow(verdicts: [Verdict], rules: [Rule], answers: Answers) -> Bool {
+  verdicts.size <= rules.size
+    and every form, verdict in verdicts { verdict.follows(rules[form], answers) }
+}
+
+// Whether this is the verdict that a rule gives.
+spec fn Verdict.follows(self, rule: Rule, answers: Answers) -> Bool {
+  match self {
+    :needed(_) => rule.value(answers) == true
+    :not_needed(_) => rule.value(answers) == false
+    :open(questions) => rule.value(answers) is none
+      and every question: QuestionId { questions.has(question) == rule.waits_on(answers, question) }
   }
 }
 
-// Whether each of the questions matters to some form, and there's one if any form is open.
+// Whether these are just the open forms' questions, and there's one if any form is open.
 spec fn all_matter(questions: QuestionSet, verdicts: [Verdict]) -> Bool {
   (questions.bits != 0) == (any verdict in verdicts { verdict is :open(_) })
     and every question: QuestionId {
-      if questions.has(question) {
-        any verdict in verdicts { verdict.waits_on(question) }
-      }
+      questions.has(question) == any verdict in verdicts { verdict.waits_on(question) }
     }
-}
-
-spec fn Verdict.shows(self, truth: Truth) -> Bool {
-  match truth {
-    :yes => self is :needed(_)
-    :no | :absent => self is :not_needed(_)
-    :open => self is :open(_)
-  }
 }

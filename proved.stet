@@ -13,7 +13,7 @@ pub proof fn settled_forms_stay(rules: Rules, earlier: Answers, later: Answers, 
     }
   }
 
-  settled_gates_stay(rules.circuit, earlier, later)
+  settled_rule_stays(rules.written[form], earlier, later)
 }
 
 // Two interviews that end with the same answers get the same report, however they came to them.

@@ -1,13 +1,15 @@
 // Evaluates eight `or` gates side by side, with no branch that depends on an answer.
 
-import ./answers { Answers, agreeing, extending_keeps_bits, max_questions }
+import ./answers { Answers, QuestionId, agreeing, max_questions }
 import ./gate { Gate }
 import ./lanes { all_lanes }
+import ./literals { bits_count_literals, literals, questions_split_three_ways }
+import ./rule { Rule, any_of, count_settled, count_waiting, counts_fit, counts_give_value }
 import ./state {
-  State, all_show, gate_of, is_negation, padding_gate, state_at, words_per_state, words_tell_truth,
+  State, all_show, delivered_signals_show, gate_of, is_negation, padding_gate, signal_state,
+  signals_show, state_at, words_per_state,
 }
 import ./transpose { Place, Words, state_in, width }
-import ./truth { Truth, either, keeps_settled, stays, truth_at }
 
 part lemmas/block
 
@@ -36,29 +38,34 @@ pub inline fn Block.evaluate(
   self,
   answers: Answers,
   edit words: List<u64>,
-  earlier: ProofOnly<[Truth]>,
+  rules: ProofOnly<[Rule]>,
 ) {
-  proved require all_show(words, earlier, answers) and earlier.size == @first_gate
-  claim all_show(words, earlier + @truths(answers, earlier), answers)
+  proved require words.size == words_per_state * @first_gate
+    and all_show(words, @first_gate, rules, answers)
+  proved require @has_its_gates() and every k, gate in @gates {
+    rules.get(@first_gate + k) == gate.rule() and gate.reads(rules, @first_gate)
+  }
+
+  claim all_show(words, @first_gate + @gates.size, rules, answers)
 
   var ors = Ors.of_questions(@wants_yes, @wants_no, answers)
   for at, column in @columns {
-    invariant every k: Place { ors.shows(k, @truth(k, at, answers, earlier), answers) }
+    invariant every k: Place { ors.at(k) == @one_or(k, at, words, answers) }
 
-    operands = column.operands(words)
-    prove every k: Place {
-      state_in(operands, k).shows(column.truth(k, earlier), answers)
-    } by {
-      operand_shows(column, k, words, earlier, answers)
-    }
-
-    ors.add(operands, answers)
+    ors.add(column.operands(words), answers)
   }
 
   states = ors.states()
+  prove every k, gate in @gates {
+    state_in(states, k).stands_for(rules[@first_gate + k], answers)
+  } by {
+    delivered_signals_show(gate.inputs, gate.input_rules, rules, @first_gate, words, answers)
+    or_shows_its_gate(self, k, words, answers)
+  }
+
   spec before = words
   transpose.append(edit words, states)
-  proof appended_states_show(before, words, states, earlier, @truths(answers, earlier), answers)
+  proof appended_states_show(before, words, states, @first_gate, @gates.size, rules, answers)
 }
 
 inline fn Column.negates(self, k: Place) -> Bool { (u64(@negations) & (u64(1) << k)) != 0 }
@@ -96,7 +103,7 @@ data Ors {
 
 inline fn Ors.of_questions(wants_yes: Words, wants_no: Words, answers: Answers) -> Ors {
   claim every k: Place {
-    result.shows(k, truth_of_questions(wants_yes[k], wants_no[k], answers), answers)
+    result.at(k) == Or.of_questions(wants_yes[k], wants_no[k], answers)
   }
 
   var ors = Ors { holds_after_yes: wants_yes, holds_after_no: wants_no }
@@ -118,12 +125,8 @@ inline fn Ors.of_questions(wants_yes: Words, wants_no: Words, answers: Answers) 
 }
 
 inline fn Ors.add(edit self, operands: [Words; words_per_state], answers: Answers) {
-  claim every k: Place, so_far: Truth, next: Truth {
-    if (old self).shows(k, so_far, answers) and state_in(operands, k).shows(next, answers) {
-      @shows(k, either(so_far, next), answers)
-    }
-  } by {
-    adding_shows_either(old self, self, k, state_in(operands, k), so_far, next, answers)
+  claim every k: Place {
+    @at(k) == (old self).at(k).adding(state_in(operands, k), answers)
   }
 
   [may_hold_after_yes, holds_after_no, may_fail_after_yes, fails_after_no] = operands
@@ -150,13 +153,11 @@ inline fn Ors.add(edit self, operands: [Words; words_per_state], answers: Answer
 }
 
 inline fn Ors.states(self) -> [Words; words_per_state] {
-  claim every k: Place, truth: Truth, answers: Answers {
-    if @shows(k, truth, answers) { state_in(result, k).shows(truth, answers) }
-  }
+  claim every k: Place { state_in(result, k) == @at(k).state() }
 
   var states: [Words; words_per_state] = [[0; width]; words_per_state]
   for k in 0..width {
-    invariant every j in 0..k { @gives(j, state_in(states, j)) }
+    invariant every j in 0..k { state_in(states, j) == @at(j).state() }
 
     holds = @shortest[k] != 0
     waiting_on = if holds { 0 } else { @waiting_on[k] }
@@ -192,77 +193,4 @@ pub spec fn Column.has_inputs(self, gates: [Gate], at: Int) -> Bool {
       @offsets[k] == words_per_state * padding_gate and not @negates(k)
     }
   }
-}
-
-// The value of one gate, as far as its questions and its first few columns go.
-pub spec fn Block.truth(
-  self,
-  k: Place,
-  column_count: Int,
-  answers: Answers,
-  earlier: [Truth],
-) -> Truth {
-  last = @columns.get(column_count - 1)
-    else return truth_of_questions(@wants_yes[k], @wants_no[k], answers)
-  either(@truth(k, column_count - 1, answers, earlier), last.truth(k, earlier))
-}
-
-pub spec fn Block.truths(self, answers: Answers, earlier: [Truth]) -> [Truth] {
-  claim result.size == width
-  claim every k: Place { result[k] == @truth(k, @columns.size, answers, earlier) }
-
-  places.map(k => @truth(k, @columns.size, answers, earlier))
-}
-
-const places: [Place; width] = [0, 1, 2, 3, 4, 5, 6, 7]
-
-spec fn truth_of_questions(wants_yes: u64, wants_no: u64, answers: Answers) -> Truth {
-  if agreeing(answers, wants_yes, wants_no) != 0 { return :yes }
-  if ((wants_yes | wants_no) & ~answers.known) != 0 { return :open }
-  if (wants_yes | wants_no) != 0 { :no } else { :absent }
-}
-
-// Whether one gate's words are right for operands whose `or` has that truth.
-spec fn Ors.shows(self, k: Place, truth: Truth, answers: Answers) -> Bool {
-  if truth == :yes {
-    return @shortest[k] != 0 and (@shortest[k] & ~answers.known) == 0
-  }
-
-  if @shortest[k] != 0 or @length[k] <= max_questions { return false }
-
-  if truth == :open {
-    @waiting_on[k] != 0 and ((@waiting_on[k] | @fails_after_no[k]) & answers.known) == 0
-  } else {
-    (@waiting_on[k] | (@failures[k] & ~answers.known)) == 0
-      and (@failures[k] != 0) == (truth == :no)
-  }
-}
-
-// These three say what the loops above do at each place.
-spec fn Ors.has_joined(self, k: Place, before: Ors, operand: State) -> Bool {
-  fails_after_no = if operand.waiting_on() != 0 { operand.fails_after_no } else { all_lanes }
-  @waiting_on[k] == (before.waiting_on[k] | operand.waiting_on())
-    and @failures[k] == (before.failures[k] | operand.fails_after_no)
-    and @fails_after_no[k] == (before.fails_after_no[k] & fails_after_no)
-}
-
-spec fn Ors.has_compared(self, k: Place, before: Ors, reason: u64, answers: Answers) -> Bool {
-  if (reason & answers.known) != 0 and reason.count_ones() < before.length[k] {
-    @shortest[k] == reason
-  } else {
-    @shortest[k] == before.shortest[k] and @length[k] == before.length[k]
-  }
-}
-
-spec fn Ors.gives(self, k: Place, state: State) -> Bool {
-  if @shortest[k] != 0 { return state == State { holds_after_no: @shortest[k] } }
-  if @waiting_on[k] == 0 { return state == State { fails_after_no: @failures[k] } }
-
-  state.waiting_on() == @waiting_on[k]
-    and (state.holds_after_no & ~@waiting_on[k]) == 0
-    and state.fails_after_no == @fails_after_no[k]
-}
-
-spec fn Column.truth(self, k: Place, earlier: [Truth]) -> Truth {
-  truth_at(earlier, @offsets[k] / words_per_state, @negates(k))
 }

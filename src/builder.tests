@@ -1,5 +1,4 @@
-import ./helpers { truths }
-import ./truth { Truth }
+import ./helpers { Truth, truths }
 
 fn ask(question: QuestionId) -> Operand { Operand.asking(question) }
 

@@ -2,14 +2,13 @@
 
 import cpu/simd512
 import ./answers { Answers }
-import ./block { Block, block_stays }
-import ./gate { Gate, one_gate_stays }
+import ./block { Block }
+import ./gate { Gate }
 import ./rule { Rule }
-import ./state { Signal, State, all_show, deliver, padding_gate, words_per_state }
+import ./state {
+  Signal, State, all_show, deliver, delivered_signals_show, padding_gate, words_per_state,
+}
 import ./transpose { width }
-import ./truth { Truth, keeps_settled }
-
-part lemmas/circuit
 
 must only panic explicitly
 
@@ -30,26 +29,29 @@ pub data Circuit {
 
 // Returns the words of each gate's state.
 pub simd fn Circuit.evaluate(self, answers: Answers) -> List<u64> {
+  proved require @rules.size == @gate_count and are_steps_for(@steps, @rules)
   claim result.size == words_per_state * @gate_count
-  claim all_show(result, @truths(answers), answers)
+  claim all_show(result, @gate_count, @rules, answers)
 
   simd512.enable()
   var words = List<u64>()
   words.reserve_exact(words_per_state * (@gate_count + width))
   words.extend(State {}.words())
   for at, step in @steps {
-    invariant all_show(words, truths_of(@steps[..at], answers), answers)
+    invariant all_show(words, gates_before(@steps, at), @rules, answers)
 
-    spec truths = truths_of(@steps[..at], answers)
     match step {
       :block(block) => {
         keep_gates(edit words, block.first_gate)
-        block.evaluate(answers, edit words, proof_only(first(truths, block.first_gate)))
+        block.evaluate(answers, edit words, proof_only(@rules))
       }
-      :single(single) => {
-        keep_gates(edit words, single.position)
-        state = single.gate.state(answers, words, proof_only(first(truths, single.position)))
-        words.extend(state.words())
+      :single(Single { position, gate }) => {
+        keep_gates(edit words, position)
+        prove step.gates()[0] == gate
+        proof delivered_signals_show(
+          gate.inputs, gate.input_rules, @rules, position, words, answers,
+        )
+        words.extend(gate.state(answers, words).words())
       }
     }
   }
@@ -117,28 +119,3 @@ pub proof fn one_more_step(steps: [Step], rules: [Rule], step: Step, added: [Rul
 
   claim are_steps_for(steps + [step], rules + added)
 }
-
-// The value of every gate in three-valued logic.
-pub spec fn Circuit.truths(self, answers: Answers) -> [Truth] {
-  first(truths_of(@steps, answers), @gate_count)
-}
-
-spec fn truths_of(steps: [Step], answers: Answers) -> [Truth] {
-  last = steps.last() else return [:absent]
-  last.applied_to(truths_of(steps[..steps.size - 1], answers), answers)
-}
-
-spec fn Step.applied_to(self, truths: [Truth], answers: Answers) -> [Truth] {
-  match self {
-    :block(block) => {
-      earlier = first(truths, block.first_gate)
-      earlier + block.truths(answers, earlier)
-    }
-    :single(single) => {
-      earlier = first(truths, single.position)
-      earlier + [single.gate.truth(answers, earlier)]
-    }
-  }
-}
-
-spec fn first(truths: [Truth], count: Size) -> [Truth] { truths[..min(count, truths.size)] }

@@ -1,15 +1,11 @@
 // There is one kind of gate: at least so many of its operands hold. Those that need just one are
 // evaluated in blocks, and the rest here.
 
-import ./answers { Answers, agreeing, extending_keeps_bits, max_questions }
+import ./answers { Answers, QuestionId, agreeing, max_questions }
 import ./lanes { at_least }
-import ./literals { literals }
-import ./rule { Rule }
-import ./state {
-  Signal, State, all_show, carry, deliver, gate_of, signal_shows, state_of, truth_of,
-  words_per_state, words_tell_truth,
-}
-import ./truth { Truth, keeps_settled }
+import ./literals { bits_count_literals, literals, questions_split_three_ways }
+import ./rule { Rule, count_settled, count_waiting, counts_give_value }
+import ./state { Signal, State, carry, deliver, gate_of, signals_show, state_of, words_per_state }
 
 part lemmas/gate
 
@@ -28,36 +24,13 @@ pub data Gate {
 
 pub inline fn Gate.questions(self) -> u64 { @wants_yes | @wants_no }
 
-pub inline fn Gate.state(
-  self,
-  answers: Answers,
-  words: [u64],
-  earlier: ProofOnly<[Truth]>,
-) -> State {
-  proved require all_show(words, earlier, answers)
-  proved require every input in @inputs { input < 2 * earlier.size }
-  claim result.shows(@truth(answers, earlier), answers)
+pub inline fn Gate.state(self, answers: Answers, words: [u64]) -> State {
+  proved require signals_show(@inputs, @input_rules, words, answers)
+  claim result.stands_for(@rule(), answers)
 
   holding_questions = @holding_questions(answers)
-  var waiting_on = @questions() & ~answers.known
-  var holding = holding_questions.count_ones(), open = waiting_on.count_ones()
-  var reasons_to_hold = holding_questions, reasons_to_fail = @questions() & ~holding_questions
-  for at, input in @inputs {
-    invariant (waiting_on & answers.known) == 0 and (waiting_on != 0) == (open > 0) and open >= 0
-    invariant holding == holding_questions.count_ones() + count_holding(@inputs[..at], earlier)
-    invariant holding + open
-      == @possible_questions(answers).count_ones() + count_possible(@inputs[..at], earlier)
-
-    part = state_of(input, words)
-    proof signal_shows(input, words, earlier, answers)
-    proof words_tell_truth(part, truth_of(input, earlier), answers)
-    waiting_on |= part.waiting_on()
-    reasons_to_hold |= part.holds_after_no
-    reasons_to_fail |= part.fails_after_no
-    holding += Int(part.reason_to_hold(answers) != 0)
-    open += Int(part.waiting_on() != 0)
-  }
-
+  Census { holding, open, waiting_on, reasons_to_hold, reasons_to_fail } = @census(answers, words)
+  proof counts_give_value(@needed, @parts(), answers)
   (to_hold, to_fail) = (@needed - holding, holding + open - @needed + 1)
   if min(to_hold, to_fail) > 0 { return @open_state(waiting_on, to_hold, to_fail, words) }
 
@@ -77,6 +50,49 @@ pub inline fn Gate.state(
   State.settled(holds, reason, answers)
 }
 
+// How many of a gate's operands hold and are open, and all the questions that they wait on or give
+// as reasons.
+data Census { holding: Int, open: Int, waiting_on: u64, reasons_to_hold: u64, reasons_to_fail: u64 }
+
+inline fn Gate.census(self, answers: Answers, words: [u64]) -> Census {
+  proved require signals_show(@inputs, @input_rules, words, answers)
+  claim result.is_of(@parts(), answers)
+
+  (holding_questions, open_questions) = (@holding_questions(answers), @questions() & ~answers.known)
+  var census = Census {
+    holding: holding_questions.count_ones(),
+    open: open_questions.count_ones(),
+    waiting_on: open_questions,
+    reasons_to_hold: holding_questions,
+    reasons_to_fail: @questions() & ~holding_questions,
+  }
+
+  proof census_of_questions(self, census, answers)
+  for at, input in @inputs {
+    invariant 0 <= census.holding <= max_questions + at and 0 <= census.open <= max_questions + at
+    invariant census.is_of(@first_parts(at), answers)
+
+    part = state_of(input, words)
+    proof census_with_one_more(census, part, @first_parts(at), @input_rules[at], answers)
+    prove @first_parts(at) + [@input_rules[at]] == @first_parts(at + 1)
+    census = census.adding(part, answers)
+  }
+
+  census
+}
+
+inline fn Census.adding(self, part: State, answers: Answers) -> Census {
+  require @holding < 1 << 60, @open < 1 << 60
+
+  Census {
+    holding: @holding + Int(part.reason_to_hold(answers) != 0),
+    open: @open + Int(part.waiting_on() != 0),
+    waiting_on: @waiting_on | part.waiting_on(),
+    reasons_to_hold: @reasons_to_hold | part.holds_after_no,
+    reasons_to_fail: @reasons_to_fail | part.fails_after_no,
+  }
+}
+
 // The gate is settled in the lanes where `to_hold` more operands hold, or `to_fail` more fail.
 inline fn Gate.open_state(
   self,
@@ -86,6 +102,8 @@ inline fn Gate.open_state(
   words: [u64],
 ) -> State {
   proved require every input in @inputs { words_per_state * (gate_of(input) + 1) <= words.size }
+  claim result.waiting_on() == waiting_on
+  claim ((result.holds_after_no | result.fails_after_no) & ~waiting_on) == 0
 
   // Each lane answers one question, so all of the gate's own questions count as a single operand.
   (helped_by_yes, helped_by_no) = (@wants_yes & waiting_on, @wants_no & waiting_on)
@@ -137,9 +155,9 @@ inline fn Gate.holding_questions(self, answers: Answers) -> u64 {
 
 // The definitions from here on are only for claims.
 
-pub spec fn Gate.rule(self) -> Rule {
-  :at_least(@needed, literals(@wants_yes, @wants_no) + @input_rules)
-}
+pub spec fn Gate.rule(self) -> Rule { :at_least(@needed, @parts()) }
+
+spec fn Gate.parts(self) -> [Rule] { literals(@wants_yes, @wants_no) + @input_rules }
 
 pub spec fn Gate.reads(self, rules: [Rule], position: Int) -> Bool {
   deliver(@inputs, @input_rules, rules, position)
@@ -150,29 +168,4 @@ pub spec fn are_wired(gates: [Gate], rules: [Rule]) -> Bool {
   rules.size == gates.size and every at, gate in gates {
     rules[at] == gate.rule() and carry(gate.inputs, gate.input_rules, rules, at)
   }
-}
-
-pub spec fn Gate.truth(self, answers: Answers, earlier: [Truth]) -> Truth {
-  if @holding_count(answers, earlier) >= @needed { return :yes }
-  if @possible_count(answers, earlier) < @needed { :no } else { :open }
-}
-
-spec fn Gate.holding_count(self, answers: Answers, earlier: [Truth]) -> Int {
-  @holding_questions(answers).count_ones() + count_holding(@inputs, earlier)
-}
-
-spec fn Gate.possible_count(self, answers: Answers, earlier: [Truth]) -> Int {
-  @possible_questions(answers).count_ones() + count_possible(@inputs, earlier)
-}
-
-spec fn Gate.possible_questions(self, answers: Answers) -> u64 {
-  @holding_questions(answers) | (@questions() & ~answers.known)
-}
-
-spec fn count_holding(inputs: [Signal], earlier: [Truth]) -> Int {
-  inputs.count(input => truth_of(input, earlier) == :yes)
-}
-
-spec fn count_possible(inputs: [Signal], earlier: [Truth]) -> Int {
-  inputs.count(input => truth_of(input, earlier) is :yes | :open)
 }

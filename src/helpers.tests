@@ -1,7 +1,8 @@
 import ./answers { Answers }
 import ./circuit { Circuit }
 import ./state { state_of }
-import ./truth { Truth }
+
+pub type Truth = yes | no | open
 
 // Reads a letter for each question: y for yes, n for no and ? for not asked.
 pub fn given(letters: Str) -> Answers {

@@ -112,6 +112,20 @@ proof fn low_ones(word: u64, count: QuestionId) {
   }
 }
 
+pub proof fn questions_split_three_ways(wants_yes: u64, wants_no: u64, answers: Answers) {
+  spec (holding, failing) =
+    (agreeing(answers, wants_yes, wants_no), agreeing(answers, wants_no, wants_yes))
+  spec open = (wants_yes | wants_no) & ~answers.known
+
+  require (wants_yes & wants_no) == 0
+
+  claim holding.count_ones() + open.count_ones() + failing.count_ones()
+    == (wants_yes | wants_no).count_ones()
+
+  ones_add_up(holding, open, holding | open)
+  ones_add_up(holding | open, failing, wants_yes | wants_no)
+}
+
 pub proof fn ones_add_up(one: u64, other: u64, both: u64) {
   require (one & other) == 0, both == (one | other)
   claim both.count_ones() == one.count_ones() + other.count_ones()

@@ -1,5 +1,4 @@
-import ./helpers { truths, with_questions }
-import ./truth { Truth }
+import ./helpers { Truth, truths, with_questions }
 
 fn truth_of(condition: Str, letters: Str) -> Truth {
   parsed = parse(with_questions("form f \"F\" when {condition}"))

@@ -1,8 +1,9 @@
 // What the answers so far make of a condition, in four words.
 
-import ./answers { Answers }
+import ./answers { Answers, QuestionId }
 import ./rule { Rule }
-import ./truth { Truth, truth_at }
+
+part lemmas/state
 
 must only panic explicitly
 
@@ -17,7 +18,7 @@ pub data State {
 
 // The reason is those of the questions that are answered.
 pub inline fn State.settled(holds: Bool, questions: u64, answers: Answers) -> State {
-  claim result.shows(if holds { :yes } else { :no }, answers)
+  claim result.is_proper(answers) and result.value() == holds and result != State {}
 
   reason = questions & answers.known
   if reason == 0 { panic("a settled gate has a reason") }
@@ -112,21 +113,52 @@ pub spec fn deliver(signals: [Signal], meant: [Rule], rules: [Rule], position: I
     and every signal in signals { gate_of(signal) != padding_gate }
 }
 
-// Whether this is a proper state for a condition with that truth. An open condition waits on some
-// question and on none that's answered, and a reason has some questions and only answered ones.
-pub spec fn State.shows(self, truth: Truth, answers: Answers) -> Bool {
+// An open condition uses only the lanes that it waits on, and none of those is answered. A settled
+// one has one reason, of only answered questions.
+pub spec fn State.is_proper(self, answers: Answers) -> Bool {
   (waiting_on, holding, failing) = (@waiting_on(), @holds_after_no, @fails_after_no)
-  match truth {
-    :open => waiting_on != 0 and ((waiting_on | holding | failing) & answers.known) == 0
-    :yes => holding != 0 and (waiting_on | failing | (holding & ~answers.known)) == 0
-    :no => failing != 0 and (waiting_on | holding | (failing & ~answers.known)) == 0
-    :absent => (waiting_on | holding | failing) == 0
+  if waiting_on != 0 {
+    (waiting_on & answers.known) == 0 and ((holding | failing) & ~waiting_on) == 0
+  } else {
+    (holding == 0 or failing == 0) and ((holding | failing) & ~answers.known) == 0
   }
 }
 
-pub spec fn all_show(words: [u64], truths: [Truth], answers: Answers) -> Bool {
-  words.size == words_per_state * truths.size and every gate, truth in truths {
-    state_at(words, words_per_state * gate).shows(truth, answers)
+pub spec fn State.value(self) -> Bool? {
+  if @waiting_on() != 0 { none } else { @holds_after_no != 0 }
+}
+
+// Whether all that this state says is true of a rule.
+pub spec fn State.shows(self, rule: Rule, answers: Answers) -> Bool {
+  @is_proper(answers) and @value() == rule.value(answers) and @waits_like(rule, answers)
+}
+
+pub spec fn State.waits_like(self, rule: Rule, answers: Answers) -> Bool {
+  opaque
+  every question: QuestionId {
+    has_bit(@waiting_on(), question) == rule.waits_on(answers, question)
+  }
+}
+
+// Whether the first few gates' states show their rules. Only the padding is blank.
+pub spec fn all_show(words: [u64], count: Int, rules: [Rule], answers: Answers) -> Bool {
+  padding_gate < count <= rules.size
+    and words_per_state * count <= words.size
+    and state_at(words, words_per_state * padding_gate) == State {}
+    and every gate in padding_gate + 1..count {
+      state_at(words, words_per_state * gate).stands_for(rules[gate], answers)
+    }
+}
+
+pub spec fn State.stands_for(self, rule: Rule, answers: Answers) -> Bool {
+  opaque
+  self != State {} and @shows(rule, answers)
+}
+
+pub spec fn signals_show(signals: [Signal], meant: [Rule], words: [u64], answers: Answers) -> Bool {
+  signals.size == meant.size and every at, signal in signals {
+    words_per_state * (gate_of(signal) + 1) <= words.size
+      and signal_state(signal, words).stands_for(meant[at], answers)
   }
 }
 
@@ -137,15 +169,6 @@ pub spec fn state_at(words: [u64], offset: Int) -> State {
     may_fail_after_yes: words.get(offset + 2) else 0,
     fails_after_no: words.get(offset + 3) else 0,
   }
-}
-
-pub spec fn truth_of(signal: Signal, truths: [Truth]) -> Truth {
-  truth_at(truths, gate_of(signal), is_negation(signal))
-}
-
-pub proof fn signal_shows(signal: Signal, words: [u64], truths: [Truth], answers: Answers) {
-  require all_show(words, truths, answers), signal < 2 * truths.size
-  claim signal_state(signal, words).shows(truth_of(signal, truths), answers)
 }
 
 pub spec fn signal_state(signal: Signal, words: [u64]) -> State {
@@ -161,10 +184,4 @@ pub spec fn State.negated_if(self, is_negated: Bool) -> State {
     may_fail_after_yes: @may_hold_after_yes,
     fails_after_no: @holds_after_no,
   }
-}
-
-pub proof fn words_tell_truth(state: State, truth: Truth, answers: Answers) {
-  require state.shows(truth, answers)
-  claim (state.waiting_on() != 0) == (truth == :open) and (state.waiting_on() & answers.known) == 0
-  claim (state.reason_to_hold(answers) != 0) == (truth == :yes)
 }

@@ -1,87 +1,317 @@
-// Why a block's words show its gates' values, and why more answers never unsettle those.
+// Why a block's words show its gates' rules. The vector code is first tied to one gate's steps.
 
 part of block
 
-proof fn operand_shows(column: Column, k: Place, words: [u64], earlier: [Truth], answers: Answers) {
-  require all_show(words, earlier, answers), column.offsets[k] < words.size
-  claim state_at(words, column.offsets[k])
-    .negated_if(column.negates(k))
-    .shows(column.truth(k, earlier), answers)
-
-  gate = column.offsets[k] / words_per_state
-  prove state_at(words, words_per_state * gate).shows(earlier[gate], answers)
+// One place of an `Ors`.
+spec data Or {
+  shortest: u64,
+  length: Int,
+  failures: u64,
+  waiting_on: u64,
+  holds_after_yes: u64,
+  holds_after_no: u64,
+  fails_after_yes: u64,
+  fails_after_no: u64,
 }
 
-proof fn adding_shows_either(
-  before: Ors,
-  after: Ors,
-  k: Place,
-  operand: State,
-  so_far: Truth,
-  next: Truth,
-  answers: Answers,
-) {
-  require after.has_joined(k, before, operand)
-  require after.has_compared(k, before, operand.holds_after_no, answers)
-  require before.shows(k, so_far, answers), operand.shows(next, answers)
-  claim after.shows(k, either(so_far, next), answers)
+spec fn Ors.at(self, k: Place) -> Or {
+  Or {
+    shortest: @shortest[k],
+    length: @length[k],
+    failures: @failures[k],
+    waiting_on: @waiting_on[k],
+    holds_after_yes: @holds_after_yes[k],
+    holds_after_no: @holds_after_no[k],
+    fails_after_yes: @fails_after_yes[k],
+    fails_after_no: @fails_after_no[k],
+  }
+}
 
-  words_tell_truth(operand, next, answers)
-  if so_far != :yes {
-    prove (before.waiting_on[k] & answers.known) == 0
-    prove (after.waiting_on[k] & answers.known) == 0
+spec fn Or.of_questions(wants_yes: u64, wants_no: u64, answers: Answers) -> Or {
+  holding = agreeing(answers, wants_yes, wants_no)
+  open = (wants_yes | wants_no) & ~answers.known
+  last = if open == 0 { all_lanes } else if (open & (open -% 1)) == 0 { open } else { 0 }
+  Or {
+    shortest: holding & (0 -% holding),
+    length: if holding != 0 { 1 } else { max_questions + 1 },
+    failures: wants_yes | wants_no,
+    waiting_on: open,
+    holds_after_yes: wants_yes,
+    holds_after_no: wants_no,
+    fails_after_yes: last & ~(open & wants_yes),
+    fails_after_no: last & ~(open & wants_no),
+  }
+}
+
+spec fn Or.adding(self, operand: State, answers: Answers) -> Or {
+  (waiting_on, reason) = (operand.waiting_on(), operand.holds_after_no)
+  is_shorter = (reason & answers.known) != 0 and reason.count_ones() < @length
+  Or {
+    shortest: if is_shorter { reason } else { @shortest },
+    length: if is_shorter { reason.count_ones() } else { @length },
+    failures: @failures | operand.fails_after_no,
+    waiting_on: @waiting_on | waiting_on,
+    holds_after_yes: @holds_after_yes | (waiting_on & ~operand.may_fail_after_yes),
+    holds_after_no: @holds_after_no | operand.holds_after_no,
+    fails_after_yes: if waiting_on != 0 {
+      @fails_after_yes & (waiting_on & ~operand.may_hold_after_yes)
+    } else {
+      @fails_after_yes
+    },
+    fails_after_no: if waiting_on != 0 {
+      @fails_after_no & operand.fails_after_no
+    } else {
+      @fails_after_no
+    },
+  }
+}
+
+spec fn Or.state(self) -> State {
+  if @shortest != 0 { return State { holds_after_no: @shortest } }
+  if @waiting_on == 0 { return State { fails_after_no: @failures } }
+
+  State {
+    may_hold_after_yes: @waiting_on & (@holds_after_yes | ~@fails_after_yes),
+    holds_after_no: @waiting_on & @holds_after_no,
+    may_fail_after_yes: @waiting_on & ~@holds_after_yes,
+    fails_after_no: @fails_after_no,
+  }
+}
+
+// One gate, as far as its questions and its first few columns go.
+spec fn Block.one_or(self, k: Place, column_count: Int, words: [u64], answers: Answers) -> Or {
+  last =
+    @columns.get(column_count - 1) else return Or.of_questions(@wants_yes[k], @wants_no[k], answers)
+  operand = state_at(words, last.offsets[k]).negated_if(last.negates(k))
+  @one_or(k, column_count - 1, words, answers).adding(operand, answers)
+}
+
+// Whether its state is proper, and the bits which that leaves out can do no harm later.
+spec fn Or.is_tidy(self, answers: Answers) -> Bool {
+  if @shortest != 0 { return (@shortest & ~answers.known) == 0 }
+  if @length <= max_questions or (@waiting_on & answers.known) != 0 { return false }
+  if ((@holds_after_yes | @holds_after_no) & ~answers.known & ~@waiting_on) != 0 { return false }
+  if @waiting_on != 0 {
+    return ((@fails_after_yes | @fails_after_no) & ~@waiting_on) == 0
   }
 
-  // The lanes are intersected, so either open side keeps the answered ones out.
-  if so_far == :open { prove (after.fails_after_no[k] & answers.known) == 0 }
-  if next == :open { prove (after.fails_after_no[k] & answers.known) == 0 }
+  @fails_after_yes == all_lanes
+    and @fails_after_no == all_lanes
+    and (@failures & ~answers.known) == 0
+}
+
+spec fn Or.shows(self, parts: [Rule], answers: Answers) -> Bool {
+  opaque
+  @is_tidy(answers)
+    and @state().shows(any_of(parts), answers)
+    and (parts.is_empty() or @state() != State {})
+}
+
+// Whether a state is that of the `or` of two others.
+spec fn is_either(state: State, one: State, other: State) -> Bool {
+  if one.value() == true or other.value() == true {
+    return state.value() == true and (state == one or state == other)
+  }
+
+  if one.value() == false and other.value() == false {
+    return state == State { fails_after_no: one.fails_after_no | other.fails_after_no }
+  }
+
+  state.waiting_on() == (one.waiting_on() | other.waiting_on())
+}
+
+proof fn tidy_gives_proper(words: Or, answers: Answers) {
+  require words.is_tidy(answers)
+  claim words.state().waiting_on() == if words.shortest == 0 { words.waiting_on } else { 0 }
+  claim words.state().is_proper(answers)
+}
+
+proof fn adding_keeps_tidy(before: Or, operand: State, answers: Answers) {
+  require before.is_tidy(answers), operand.is_proper(answers)
+  claim before.adding(operand, answers).is_tidy(answers) by bits
+}
+
+proof fn adding_gives_either(before: Or, operand: State, after: Or, answers: Answers) {
+  require before.is_tidy(answers),
+    operand.is_proper(answers),
+    after == before.adding(operand, answers)
+  claim after.is_tidy(answers) and after.state().is_proper(answers)
+  claim is_either(after.state(), before.state(), operand)
+
+  adding_keeps_tidy(before, operand, answers)
+  tidy_gives_proper(before, answers)
+  tidy_gives_proper(after, answers)
+  prove operand.holds_after_no.count_ones() <= max_questions
+  prove ((operand.holds_after_no & answers.known) != 0) == (operand.value() == true)
+  if before.shortest != 0 or operand.value() == true {
+    prove after.shortest != 0
+    prove is_either(after.state(), before.state(), operand)
+  } else if after.waiting_on == 0 {
+    prove is_either(after.state(), before.state(), operand)
+  } else {
+    prove after.shortest == 0
+    prove is_either(after.state(), before.state(), operand)
+  }
+}
+
+proof fn or_with_one_more(parts: [Rule], next: Rule, answers: Answers) {
+  spec (one, other) = (any_of(parts).value(answers), next.value(answers))
+  spec whole = any_of(parts + [next]).value(answers)
+
+  claim (whole == true) == (one == true or other == true)
+  claim (whole == false) == (one == false and other == false)
+
+  counts_fit(parts, answers, 0)
+}
+
+proof fn either_shows_or(
+  state: State,
+  one: State,
+  other: State,
+  parts: [Rule],
+  next: Rule,
+  answers: Answers,
+) {
+  spec whole = any_of(parts + [next])
+
+  require one.shows(any_of(parts), answers), other.stands_for(next, answers)
+  require is_either(state, one, other), state.is_proper(answers)
+
+  claim state.shows(whole, answers) and state != State {}
+
+  or_with_one_more(parts, next, answers)
+  prove every question: QuestionId {
+    has_bit(state.waiting_on(), question) == whole.waits_on(answers, question)
+  } by {
+    counts_fit(parts, answers, question)
+    prove has_bit(one.waiting_on(), question) == any_of(parts).waits_on(answers, question)
+    prove has_bit(other.waiting_on(), question) == next.waits_on(answers, question)
+  }
+}
+
+proof fn adding_shows_more(
+  before: Or,
+  operand: State,
+  parts: [Rule],
+  next: Rule,
+  answers: Answers,
+) {
+  require before.shows(parts, answers), operand.stands_for(next, answers)
+  claim before.adding(operand, answers).shows(parts + [next], answers)
+
+  adding_gives_either(before, operand, before.adding(operand, answers), answers)
+  either_shows_or(
+    before.adding(operand, answers).state(),
+    before.state(),
+    operand,
+    parts,
+    next,
+    answers,
+  )
+}
+
+proof fn or_of_literals(wants_yes: u64, wants_no: u64, answers: Answers) {
+  spec value = any_of(literals(wants_yes, wants_no)).value(answers)
+  spec holding = agreeing(answers, wants_yes, wants_no)
+  spec open = (wants_yes | wants_no) & ~answers.known
+
+  require (wants_yes & wants_no) == 0
+
+  claim (value == true) == (holding != 0) and (value == false) == (holding == 0 and open == 0)
+
+  bits_count_literals(wants_yes, wants_no, answers)
+  questions_split_three_ways(wants_yes, wants_no, answers)
+  counts_give_value(1, literals(wants_yes, wants_no), answers)
+  no_ones_is_zero(holding)
+  no_ones_is_zero(open)
+}
+
+proof fn no_ones_is_zero(bits: u64) { claim (bits.count_ones() == 0) == (bits == 0) }
+
+proof fn words_of_questions(wants_yes: u64, wants_no: u64, answers: Answers) {
+  spec own = Or.of_questions(wants_yes, wants_no, answers)
+  spec holding = agreeing(answers, wants_yes, wants_no)
+  spec open = (wants_yes | wants_no) & ~answers.known
+
+  claim own.is_tidy(answers) by bits
+  claim own.state().is_proper(answers) by bits
+  claim (own.shortest == 0) == (holding == 0) and (own.shortest & ~holding) == 0 by bits
+  claim own.state().waiting_on() == if holding == 0 { open } else { 0 } by bits
+}
+
+proof fn questions_show_literals(wants_yes: u64, wants_no: u64, answers: Answers) {
+  require (wants_yes & wants_no) == 0
+  claim Or.of_questions(wants_yes, wants_no, answers).shows(literals(wants_yes, wants_no), answers)
+
+  (state, rule) =
+    (Or.of_questions(wants_yes, wants_no, answers).state(), any_of(literals(wants_yes, wants_no)))
+  words_of_questions(wants_yes, wants_no, answers)
+  or_of_literals(wants_yes, wants_no, answers)
+  prove state.value() == rule.value(answers)
+  bits_count_literals(wants_yes, wants_no, answers)
+  prove state.waits_like(rule, answers)
+}
+
+proof fn first_columns_show(block: Block, k: Place, count: Int, words: [u64], answers: Answers) {
+  spec gate = block.gates[k]
+
+  require block.has_its_gates(), k < block.gates.size, 0 <= count <= block.columns.size
+  require signals_show(gate.inputs, gate.input_rules, words, answers)
+  require state_at(words, words_per_state * padding_gate) == State {}
+
+  claim block.one_or(k, count, words, answers).shows(
+    literals(gate.wants_yes, gate.wants_no) + gate.input_rules[..min(count, gate.inputs.size)],
+    answers,
+  )
+
+  packed = literals(gate.wants_yes, gate.wants_no)
+  if count == 0 {
+    questions_show_literals(gate.wants_yes, gate.wants_no, answers)
+    return
+  }
+
+  first_columns_show(block, k, count - 1, words, answers)
+  before = block.one_or(k, count - 1, words, answers)
+  if count <= gate.inputs.size {
+    (operand, next) = (signal_state(gate.inputs[count - 1], words), gate.input_rules[count - 1])
+    prove block.one_or(k, count, words, answers) == before.adding(operand, answers)
+    adding_shows_more(before, operand, packed + gate.input_rules[..count - 1], next, answers)
+    prove packed + gate.input_rules[..count - 1] + [next] == packed + gate.input_rules[..count]
+  } else {
+    prove block.one_or(k, count, words, answers) == before
+  }
+}
+
+proof fn or_shows_its_gate(block: Block, k: Place, words: [u64], answers: Answers) {
+  spec gate = block.gates[k]
+
+  require block.has_its_gates(), k < block.gates.size
+  require signals_show(gate.inputs, gate.input_rules, words, answers)
+  require state_at(words, words_per_state * padding_gate) == State {}
+
+  claim block.one_or(k, block.columns.size, words, answers).state().stands_for(gate.rule(), answers)
+
+  first_columns_show(block, k, block.columns.size, words, answers)
+  bits_count_literals(gate.wants_yes, gate.wants_no, answers)
 }
 
 proof fn appended_states_show(
   before: [u64],
   after: [u64],
   states: [Words; words_per_state],
-  earlier: [Truth],
-  added: [Truth],
+  first: Size,
+  count: Int,
+  rules: [Rule],
   answers: Answers,
 ) {
-  require all_show(before, earlier, answers), transpose.has_appended(after, before, states)
-  require added.size == width, every k: Place { state_in(states, k).shows(added[k], answers) }
-  claim all_show(after, earlier + added, answers)
-}
+  require before.size == words_per_state * first, all_show(before, first, rules, answers)
+  require transpose.has_appended(after, before, states),
+    0 <= count <= width,
+    first + count <= rules.size
+  require every k in 0..count { state_in(states, k).stands_for(rules[first + k], answers) }
+  claim all_show(after, first + count, rules, answers)
 
-pub proof fn block_stays(
-  block: Block,
-  earlier: Answers,
-  later: Answers,
-  before: [Truth],
-  after: [Truth],
-) {
-  require later.extends(earlier), keeps_settled(before, after)
-  claim keeps_settled(block.truths(earlier, before), block.truths(later, after))
-
-  count = block.columns.size
-  prove every k: Place {
-    stays(block.truth(k, count, earlier, before), block.truth(k, count, later, after))
-  } by {
-    one_or_stays(block, k, count, earlier, later, before, after)
-  }
-}
-
-proof fn one_or_stays(
-  block: Block,
-  k: Place,
-  count: Int,
-  earlier: Answers,
-  later: Answers,
-  before: [Truth],
-  after: [Truth],
-) {
-  require later.extends(earlier), keeps_settled(before, after)
-  claim stays(block.truth(k, count, earlier, before), block.truth(k, count, later, after))
-
-  extending_keeps_bits(earlier, later)
-  if count > 0 {
-    one_or_stays(block, k, count - 1, earlier, later, before, after)
+  prove every gate in first..first + count {
+    state_at(after, words_per_state * gate) == state_in(states, gate - first)
   }
 }

@@ -74,3 +74,12 @@ pub proof fn meaning_carries_over(first: Rule, second: Rule, third: Rule) {
   require first.means(second), second.means(third)
   claim first.means(third)
 }
+
+pub proof fn counts_give_value(needed: Int, parts: [Rule], answers: Answers) {
+  spec value = Rule.at_least(needed, parts).value(answers)
+
+  claim (value == true) == (count_settled(parts, answers, true) >= needed)
+  claim (value == false) == (count_settled(parts, answers, false) > parts.size - needed)
+
+  counts_fit(parts, answers, 0)
+}
