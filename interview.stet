@@ -125,8 +125,10 @@ spec fn all_follow(verdicts: [Verdict], rules: [Rule], answers: Answers) -> Bool
 // Whether this is the verdict that a rule gives.
 spec fn Verdict.follows(self, rule: Rule, answers: Answers) -> Bool {
   match self {
-    :needed(_) => rule.value(answers) == true
-    :not_needed(_) => rule.value(answers) == false
+    :needed(reason) =>
+      rule.value(answers) == true and rule.value(reason) == true and answers.extends(reason)
+    :not_needed(reason) =>
+      rule.value(answers) == false and rule.value(reason) == false and answers.extends(reason)
     :open(questions) => rule.value(answers) is none
       and every question: QuestionId { questions.has(question) == rule.waits_on(answers, question) }
   }

@@ -1,10 +1,13 @@
 // Evaluates eight `or` gates side by side, with no branch that depends on an answer.
 
-import ./answers { Answers, QuestionId, agreeing, max_questions }
+import ./answers { Answers, QuestionId, QuestionSet, agreeing, max_questions }
 import ./gate { Gate }
 import ./lanes { all_lanes }
-import ./literals { bits_count_literals, literals, questions_split_three_ways }
-import ./rule { Rule, any_of, count_settled, count_waiting, counts_fit, counts_give_value }
+import ./literals { bits_count_literals, literals, no_ones_is_zero, questions_split_three_ways }
+import ./rule {
+  Rule, any_of, count_settled, count_waiting, counts_fit, counts_give_value,
+  longer_reason_settles_too,
+}
 import ./state {
   State, all_show, delivered_signals_show, gate_of, is_negation, padding_gate, signal_state,
   signals_show, state_at, words_per_state,

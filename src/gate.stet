@@ -1,13 +1,18 @@
 // There is one kind of gate: at least so many of its operands hold. Those that need just one are
 // evaluated in blocks, and the rest here.
 
-import ./answers { Answers, QuestionId, agreeing, max_questions }
-import ./lanes { at_least }
-import ./literals { bits_count_literals, literals, questions_split_three_ways }
-import ./rule { Rule, count_settled, count_waiting, counts_give_value }
-import ./state { Signal, State, carry, deliver, gate_of, signals_show, state_of, words_per_state }
+import ./answers { Answers, QuestionId, QuestionSet, agreeing, max_questions }
+import ./lanes { all_lanes, at_least }
+import ./literals {
+  bits_count_literals, literals, no_ones_is_zero, ones_add_up, questions_split_three_ways,
+  settled_questions,
+}
+import ./rule { Rule, count_settled, count_waiting, counts_give_value, longer_reason_settles_too }
+import ./state {
+  Signal, State, carry, deliver, gate_of, signal_state, signals_show, state_of, words_per_state,
+}
 
-part lemmas/gate
+part lemmas/gate, lemmas/reason
 
 must only panic explicitly
 
@@ -28,26 +33,28 @@ pub inline fn Gate.state(self, answers: Answers, words: [u64]) -> State {
   proved require signals_show(@inputs, @input_rules, words, answers)
   claim result.stands_for(@rule(), answers)
 
-  holding_questions = @holding_questions(answers)
   Census { holding, open, waiting_on, reasons_to_hold, reasons_to_fail } = @census(answers, words)
   proof counts_give_value(@needed, @parts(), answers)
   (to_hold, to_fail) = (@needed - holding, holding + open - @needed + 1)
   if min(to_hold, to_fail) > 0 { return @open_state(waiting_on, to_hold, to_fail, words) }
 
-  // With no operand to spare, there's no choice of reasons.
-  if to_hold == 0 { return State.settled(true, reasons_to_hold, answers) }
-
-  if to_fail == 0 { return State.settled(false, reasons_to_fail, answers) }
-
   holds = to_hold <= 0
   enough = if holds { @needed } else { @questions().count_ones() + @inputs.size - @needed + 1 }
-  own = if holds { holding_questions } else { @questions() & answers.known & ~holding_questions }
-  reason = @reason(enough, own, input => {
-    part = state_of(input, words)
-    (if holds { part.holds_after_no } else { part.fails_after_no }) & answers.known
-  })
+  own = if holds { @holding_questions(answers) } else { agreeing(answers, @wants_no, @wants_yes) }
+  spec reasons = @input_reasons(holds, words, answers)
+  proof settled_parts_have_reasons(self, holds, words, answers)
 
-  State.settled(holds, reason, answers)
+  // With no operand to spare, there's no choice of reasons.
+  reason = if min(to_hold, to_fail) == 0 {
+    all = if holds { reasons_to_hold } else { reasons_to_fail }
+    proof gathering_ends(self, all, holds, words, answers)
+    all & answers.known
+  } else {
+    @reason(enough, own, holds, words, answers)
+  }
+
+  proof enough_reasons_settle(self, holds, reason, words, answers)
+  State.settled(holds, reason)
 }
 
 // How many of a gate's operands hold and are open, and all the questions that they wait on or give
@@ -56,7 +63,7 @@ data Census { holding: Int, open: Int, waiting_on: u64, reasons_to_hold: u64, re
 
 inline fn Gate.census(self, answers: Answers, words: [u64]) -> Census {
   proved require signals_show(@inputs, @input_rules, words, answers)
-  claim result.is_of(@parts(), answers)
+  claim result.is_of(@parts(), answers) and result.has_reasons(self, @inputs.size, words, answers)
 
   (holding_questions, open_questions) = (@holding_questions(answers), @questions() & ~answers.known)
   var census = Census {
@@ -67,14 +74,22 @@ inline fn Gate.census(self, answers: Answers, words: [u64]) -> Census {
     reasons_to_fail: @questions() & ~holding_questions,
   }
 
+  proof gathering_starts(self, words, answers)
   proof census_of_questions(self, census, answers)
   for at, input in @inputs {
     invariant 0 <= census.holding <= max_questions + at and 0 <= census.open <= max_questions + at
     invariant census.is_of(@first_parts(at), answers)
+    invariant census.has_reasons(self, at, words, answers)
 
     part = state_of(input, words)
     proof census_with_one_more(census, part, @first_parts(at), @input_rules[at], answers)
     prove @first_parts(at) + [@input_rules[at]] == @first_parts(at + 1)
+    proof gathering_goes_on(
+      self, census.reasons_to_hold, part.holds_after_no, true, at, words, answers,
+    )
+    proof gathering_goes_on(
+      self, census.reasons_to_fail, part.fails_after_no, false, at, words, answers,
+    )
     census = census.adding(part, answers)
   }
 
@@ -120,33 +135,74 @@ inline fn Gate.open_state(
 }
 
 // Picks just enough operands to settle the gate, shortest reasons first, and joins their reasons.
-inline fn Gate.reason(self, enough: Int, own: u64, reason_of: pure fn(Signal) -> u64) -> u64 {
+inline fn Gate.reason(
+  self,
+  enough: Int,
+  own: u64,
+  holds: Bool,
+  words: [u64],
+  answers: Answers,
+) -> u64 {
+  spec reasons = @input_reasons(holds, words, answers)
+
+  proved require every input in @inputs { words_per_state * (gate_of(input) + 1) <= words.size }
+  proved require 1 <= enough <= own.count_ones() + count_within(reasons, all_lanes)
+  proved require (own & ~answers.known) == 0
+  claim (result & ~answers.known) == 0
+  claim (own & result).count_ones() + count_within(reasons, result) >= enough
+
   var reason = own, missing = enough - own.count_ones()
-  if missing < 0 {
-    var spare = own
-    for _ in 0..enough { spare &= spare -% 1 }
-    return own & ~spare
-  }
+  if missing < 0 { return lowest_bits(own, enough) }
 
   // A pass for each length that occurs takes the place of a sort, and needs no memory.
   var length = 1
-  while missing > 0 {
-    if length > max_questions { panic("a settled gate has enough settled operands") }
+  spec wanted = missing
+  proof first_pass_has_all_left(reasons)
+  while missing > 0 and length <= max_questions {
+    invariant length >= 1 and (own & ~reason) == 0 and (reason & ~answers.known) == 0
+    invariant 0 <= missing <= count_left(reasons, length, 0)
+    invariant wanted - missing <= count_picked(reasons, length, 0, reason)
 
     var next_length = max_questions + 1
-    for input in @inputs {
-      part = reason_of(input)
+    for at, input in @inputs {
+      invariant length < next_length and (own & ~reason) == 0 and (reason & ~answers.known) == 0
+      invariant 0 <= missing <= count_left(reasons, length, at)
+      invariant wanted - missing <= count_picked(reasons, length, at, reason)
+      invariant every done in 0..at { not length < reasons[done].count_ones() < next_length }
+
+      part = state_of(input, words).reason_to(holds, answers)
       is_picked = (part.count_ones() == length) & (missing > 0)
+      prove part == reasons[at] and (part & ~answers.known) == 0
+      spec before = reason
       reason |= if is_picked { part } else { 0 }
+      proof passing_one_reason(reasons, length, at, before, reason)
       missing -= Int(is_picked)
       next_length =
         min(next_length, if part.count_ones() > length { part.count_ones() } else { next_length })
     }
 
+    proof next_pass_goes_on(reasons, length, next_length, reason)
     length = next_length
   }
 
+  proof passes_end(reasons, length, reason)
+  prove (own & reason) == own
   reason
+}
+
+inline fn lowest_bits(bits: u64, count: Int) -> u64 {
+  proved require 0 <= count <= bits.count_ones()
+  claim (result & ~bits) == 0 and (bits & result).count_ones() == count
+
+  var spare = bits
+  for taken in 0..count {
+    invariant (spare & ~bits) == 0 and spare.count_ones() + taken == bits.count_ones()
+
+    spare &= spare -% 1
+  }
+
+  proof ones_add_up(spare, bits & (bits & ~spare), bits)
+  bits & ~spare
 }
 
 inline fn Gate.holding_questions(self, answers: Answers) -> u64 {

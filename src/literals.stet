@@ -126,6 +126,8 @@ pub proof fn questions_split_three_ways(wants_yes: u64, wants_no: u64, answers: 
   ones_add_up(holding | open, failing, wants_yes | wants_no)
 }
 
+pub proof fn no_ones_is_zero(bits: u64) { claim (bits.count_ones() == 0) == (bits == 0) }
+
 pub proof fn ones_add_up(one: u64, other: u64, both: u64) {
   require (one & other) == 0, both == (one | other)
   claim both.count_ones() == one.count_ones() + other.count_ones()

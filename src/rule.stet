@@ -1,7 +1,7 @@
 // What a firm's rule means, in three-valued logic. This is only for claims, so a rule is a plain
 // tree, in which each name is written out.
 
-import ./answers { Answers, QuestionId }
+import ./answers { Answers, QuestionId, QuestionSet }
 
 part lemmas/rule
 
@@ -28,6 +28,11 @@ pub spec fn Rule.waits_on(self, answers: Answers, question: QuestionId) -> Bool 
     :negation(inner) => inner.waits_on(answers, question)
     :at_least(_, parts) => parts.count(part => part.waits_on(answers, question)) > 0
   }
+}
+
+// Whether the answers to just some of the questions are enough to make the rule hold, or fail.
+pub spec fn Rule.is_settled_by(self, answers: Answers, questions: u64, holds: Bool) -> Bool {
+  @value(answers.only(QuestionSet { bits: questions })) == holds
 }
 
 // Whether two rules always have the same value, and wait on the same questions.

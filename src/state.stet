@@ -16,13 +16,7 @@ pub data State {
   fails_after_no: u64 = 0,
 }
 
-// The reason is those of the questions that are answered.
-pub inline fn State.settled(holds: Bool, questions: u64, answers: Answers) -> State {
-  claim result.is_proper(answers) and result.value() == holds and result != State {}
-
-  reason = questions & answers.known
-  if reason == 0 { panic("a settled gate has a reason") }
-
+pub inline fn State.settled(holds: Bool, reason: u64) -> State {
   reason_to_hold = if holds { reason } else { 0 }
   State { holds_after_no: reason_to_hold, fails_after_no: reason ^ reason_to_hold }
 }
@@ -33,6 +27,11 @@ pub inline fn State.waiting_on(self) -> u64 { @may_hold_after_yes | @may_fail_af
 // Returns the questions whose answers are enough to make it hold, or 0 if it doesn't.
 pub inline fn State.reason_to_hold(self, answers: Answers) -> u64 {
   @holds_after_no & answers.known
+}
+
+// The same, to make it either hold or fail.
+pub inline fn State.reason_to(self, holds: Bool, answers: Answers) -> u64 {
+  (if holds { @holds_after_no } else { @fails_after_no }) & answers.known
 }
 
 // Returns the lanes in which it comes to hold after a yes and after a no, and then those in which
@@ -130,7 +129,18 @@ pub spec fn State.value(self) -> Bool? {
 
 // Whether all that this state says is true of a rule.
 pub spec fn State.shows(self, rule: Rule, answers: Answers) -> Bool {
-  @is_proper(answers) and @value() == rule.value(answers) and @waits_like(rule, answers)
+  @is_proper(answers)
+    and @value() == rule.value(answers)
+    and @waits_like(rule, answers)
+    and @explains(rule, answers)
+}
+
+pub spec fn State.explains(self, rule: Rule, answers: Answers) -> Bool {
+  if @value() is some(holds) {
+    rule.is_settled_by(answers, @holds_after_no | @fails_after_no, holds)
+  } else {
+    true
+  }
 }
 
 pub spec fn State.waits_like(self, rule: Rule, answers: Answers) -> Bool {

@@ -164,6 +164,27 @@ proof fn or_with_one_more(parts: [Rule], next: Rule, answers: Answers) {
   counts_fit(parts, answers, 0)
 }
 
+proof fn either_explains_or(
+  state: State,
+  one: State,
+  other: State,
+  parts: [Rule],
+  next: Rule,
+  answers: Answers,
+) {
+  require one.explains(any_of(parts), answers),
+    other.explains(next, answers),
+    is_either(state, one, other)
+  claim state.explains(any_of(parts + [next]), answers)
+
+  reason = state.holds_after_no | state.fails_after_no
+  or_with_one_more(parts, next, answers.only(QuestionSet { bits: reason }))
+  if one.value() == false and other.value() == false {
+    longer_reason_settles_too(any_of(parts), answers, one.fails_after_no, reason, false)
+    longer_reason_settles_too(next, answers, other.fails_after_no, reason, false)
+  }
+}
+
 proof fn either_shows_or(
   state: State,
   one: State,
@@ -180,6 +201,7 @@ proof fn either_shows_or(
   claim state.shows(whole, answers) and state != State {}
 
   or_with_one_more(parts, next, answers)
+  either_explains_or(state, one, other, parts, next, answers)
   prove every question: QuestionId {
     has_bit(state.waiting_on(), question) == whole.waits_on(answers, question)
   } by {
@@ -226,8 +248,6 @@ proof fn or_of_literals(wants_yes: u64, wants_no: u64, answers: Answers) {
   no_ones_is_zero(open)
 }
 
-proof fn no_ones_is_zero(bits: u64) { claim (bits.count_ones() == 0) == (bits == 0) }
-
 proof fn words_of_questions(wants_yes: u64, wants_no: u64, answers: Answers) {
   spec own = Or.of_questions(wants_yes, wants_no, answers)
   spec holding = agreeing(answers, wants_yes, wants_no)
@@ -237,6 +257,25 @@ proof fn words_of_questions(wants_yes: u64, wants_no: u64, answers: Answers) {
   claim own.state().is_proper(answers) by bits
   claim (own.shortest == 0) == (holding == 0) and (own.shortest & ~holding) == 0 by bits
   claim own.state().waiting_on() == if holding == 0 { open } else { 0 } by bits
+}
+
+proof fn questions_explain_literals(wants_yes: u64, wants_no: u64, answers: Answers) {
+  spec own = Or.of_questions(wants_yes, wants_no, answers)
+
+  require (wants_yes & wants_no) == 0
+
+  claim own.state().explains(any_of(literals(wants_yes, wants_no)), answers)
+
+  words_of_questions(wants_yes, wants_no, answers)
+  if own.shortest != 0 {
+    reason = answers.only(QuestionSet { bits: own.shortest })
+    prove agreeing(reason, wants_yes, wants_no) != 0
+    or_of_literals(wants_yes, wants_no, reason)
+  } else if own.waiting_on == 0 {
+    reason = answers.only(QuestionSet { bits: own.failures })
+    prove agreeing(reason, wants_yes, wants_no) == 0 and (own.failures & ~reason.known) == 0
+    or_of_literals(wants_yes, wants_no, reason)
+  }
 }
 
 proof fn questions_show_literals(wants_yes: u64, wants_no: u64, answers: Answers) {
@@ -250,6 +289,7 @@ proof fn questions_show_literals(wants_yes: u64, wants_no: u64, answers: Answers
   prove state.value() == rule.value(answers)
   bits_count_literals(wants_yes, wants_no, answers)
   prove state.waits_like(rule, answers)
+  questions_explain_literals(wants_yes, wants_no, answers)
 }
 
 proof fn first_columns_show(block: Block, k: Place, count: Int, words: [u64], answers: Answers) {

@@ -20,6 +20,23 @@ pub proof fn settled_rule_stays(rule: Rule, earlier: Answers, later: Answers) {
   }
 }
 
+pub proof fn longer_reason_settles_too(
+  rule: Rule,
+  answers: Answers,
+  short: u64,
+  long: u64,
+  holds: Bool,
+) {
+  require (short & ~long) == 0, rule.is_settled_by(answers, short, holds)
+  claim rule.is_settled_by(answers, long, holds)
+
+  settled_rule_stays(
+    rule,
+    answers.only(QuestionSet { bits: short }),
+    answers.only(QuestionSet { bits: long }),
+  )
+}
+
 pub proof fn awaited_is_unanswered(rule: Rule, answers: Answers, question: QuestionId) {
   claim if rule.waits_on(answers, question) { answers.get(question) is none }
 
