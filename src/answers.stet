@@ -106,8 +106,11 @@ pub inline fn agreeing(answers: Answers, wants_yes: u64, wants_no: u64) -> u64 {
 }
 
 // These answers, after one more call of `set`.
-pub spec fn Answers.supposing(self, question: QuestionId, answer: Bool?) -> Answers {
+pub spec fn Answers.supposing(self, question: QuestionId, answer: Bool) -> Answers {
   opaque
+
+  claim result.known == (@known | bit(question))
+  claim result.yes == if answer { @yes | bit(question) } else { @yes & ~bit(question) }
 
   claim every other: QuestionId {
     result.get(other) == if other == question { answer } else { @get(other) }

@@ -1,6 +1,6 @@
 // Evaluates eight `or` gates side by side, with no branch that depends on an answer.
 
-import ./answers { Answers, QuestionId, QuestionSet, agreeing, max_questions }
+import ./answers { Answers, QuestionId, QuestionSet, agreeing, bit, max_questions }
 import ./gate { Gate }
 import ./lanes { all_lanes }
 import ./literals { bits_count_literals, literals, no_ones_is_zero, questions_split_three_ways }
@@ -10,7 +10,7 @@ import ./rule {
 }
 import ./state {
   State, all_show, delivered_signals_show, gate_of, is_negation, padding_gate, signal_state,
-  signals_show, state_at, words_per_state,
+  signals_show, state_at, value_after_answer, words_per_state,
 }
 import ./transpose { Place, Words, state_in, width }
 

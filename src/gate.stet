@@ -1,15 +1,19 @@
 // There is one kind of gate: at least so many of its operands hold. Those that need just one are
 // evaluated in blocks, and the rest here.
 
-import ./answers { Answers, QuestionId, QuestionSet, agreeing, max_questions }
-import ./lanes { all_lanes, at_least }
+import ./answers { Answers, QuestionId, QuestionSet, agreeing, bit, max_questions }
+import ./lanes { all_lanes, at_least, times_turning }
 import ./literals {
   bits_count_literals, literals, no_ones_is_zero, ones_add_up, questions_split_three_ways,
   settled_questions,
 }
-import ./rule { Rule, count_settled, count_waiting, counts_give_value, longer_reason_settles_too }
+import ./rule {
+  Rule, count_settled, count_waiting, counts_give_value, longer_reason_settles_too,
+  other_answers_change_nothing,
+}
 import ./state {
-  Signal, State, carry, deliver, gate_of, signal_state, signals_show, state_of, words_per_state,
+  Signal, State, carry, deliver, gate_of, signal_state, signals_show, state_of, value_after_answer,
+  word_for, words_per_state,
 }
 
 part lemmas/gate, lemmas/reason
@@ -36,7 +40,9 @@ pub inline fn Gate.state(self, answers: Answers, words: [u64]) -> State {
   Census { holding, open, waiting_on, reasons_to_hold, reasons_to_fail } = @census(answers, words)
   proof counts_give_value(@needed, @parts(), answers)
   (to_hold, to_fail) = (@needed - holding, holding + open - @needed + 1)
-  if min(to_hold, to_fail) > 0 { return @open_state(waiting_on, to_hold, to_fail, words) }
+  if min(to_hold, to_fail) > 0 {
+    return @open_state(waiting_on, to_hold, to_fail, words, proof_only(answers))
+  }
 
   holds = to_hold <= 0
   enough = if holds { @needed } else { @questions().count_ones() + @inputs.size - @needed + 1 }
@@ -115,23 +121,33 @@ inline fn Gate.open_state(
   to_hold: Int,
   to_fail: Int,
   words: [u64],
+  answers: ProofOnly<Answers>,
 ) -> State {
-  proved require every input in @inputs { words_per_state * (gate_of(input) + 1) <= words.size }
-  claim result.waiting_on() == waiting_on
+  proved require signals_show(@inputs, @input_rules, words, answers)
+  proved require to_hold == @enough(true) - count_settled(@parts(), answers, true) and to_hold > 0
+  proved require to_fail == @enough(false) - count_settled(@parts(), answers, false) and to_fail > 0
+  proved require every question: QuestionId {
+    has_bit(waiting_on, question) == @rule().waits_on(answers, question)
+  }
+
+  claim result.waiting_on() == waiting_on and result.foresees(@rule(), answers)
   claim ((result.holds_after_no | result.fails_after_no) & ~waiting_on) == 0
 
   // Each lane answers one question, so all of the gate's own questions count as a single operand.
   (helped_by_yes, helped_by_no) = (@wants_yes & waiting_on, @wants_no & waiting_on)
   own = [helped_by_yes, helped_by_no, helped_by_no, helped_by_yes]
-  [holds_after_yes, holds_after_no, fails_after_yes, fails_after_no] =
-    at_least([to_hold, to_hold, to_fail, to_fail], own, @inputs, words)
-
-  State {
-    may_hold_after_yes: waiting_on & (holds_after_yes | ~fails_after_yes),
-    holds_after_no: waiting_on & holds_after_no,
-    may_fail_after_yes: waiting_on & ~holds_after_yes,
-    fails_after_no: waiting_on & fails_after_no,
+  turning = at_least([to_hold, to_hold, to_fail, to_fail], own, @inputs, words)
+  state = State.open(waiting_on, turning)
+  prove every question: QuestionId, answer: Bool, holds: Bool {
+    is_right_lane(turning, @rule(), answers, question, answer, holds)
+  } by {
+    lane_counts_parts(self, words, answers, question, answer, holds)
+    cases answer, holds
   }
+
+  proof counts_give_value(@needed, @parts(), answers)
+  proof open_state_foresees(waiting_on, turning, @rule(), answers)
+  state
 }
 
 // Picks just enough operands to settle the gate, shortest reasons first, and joins their reasons.

@@ -1,7 +1,7 @@
 // What the answers so far make of a condition, in four words.
 
 import ./answers { Answers, QuestionId }
-import ./rule { Rule }
+import ./rule { Rule, settled_rule_stays }
 
 part lemmas/state
 
@@ -19,6 +19,17 @@ pub data State {
 pub inline fn State.settled(holds: Bool, reason: u64) -> State {
   reason_to_hold = if holds { reason } else { 0 }
   State { holds_after_no: reason_to_hold, fails_after_no: reason ^ reason_to_hold }
+}
+
+// Makes the state of an open condition from the lanes in which it's settled, in `turning`'s order.
+pub inline fn State.open(waiting_on: u64, turning: [u64; 4]) -> State {
+  [holds_after_yes, holds_after_no, fails_after_yes, fails_after_no] = turning
+  State {
+    may_hold_after_yes: waiting_on & (holds_after_yes | ~fails_after_yes),
+    holds_after_no: waiting_on & holds_after_no,
+    may_fail_after_yes: waiting_on & ~holds_after_yes,
+    fails_after_no: waiting_on & fails_after_no,
+  }
 }
 
 // Returns the unanswered questions in a condition's open parts, or 0 if it's settled.
@@ -133,7 +144,43 @@ pub spec fn State.shows(self, rule: Rule, answers: Answers) -> Bool {
     and @value() == rule.value(answers)
     and @waits_like(rule, answers)
     and @explains(rule, answers)
+    and (@waiting_on() == 0 or @foresees(rule, answers))
 }
+
+// Whether each lane says just what its answer would make of the rule.
+pub spec fn State.foresees(self, rule: Rule, answers: Answers) -> Bool {
+  opaque
+  every question: QuestionId, answer: Bool, holds: Bool {
+    @foresees_one(rule, answers, question, answer, holds)
+  }
+}
+
+pub spec fn State.foresees_one(
+  self,
+  rule: Rule,
+  answers: Answers,
+  question: QuestionId,
+  answer: Bool,
+  holds: Bool,
+) -> Bool {
+  opaque
+  answers.get(question) is not none
+    or has_bit(@turns(answer, holds), question)
+      == (rule.value(answers.supposing(question, answer)) == holds)
+}
+
+// The lanes in which an answer makes it hold, or else fail.
+pub spec fn State.turns(self, answer: Bool, holds: Bool) -> u64 {
+  claim result == @turning()[word_for(answer, holds)]
+
+  if answer {
+    @waiting_on() & ~(if holds { @may_fail_after_yes } else { @may_hold_after_yes })
+  } else {
+    @waiting_on() & (if holds { @holds_after_no } else { @fails_after_no })
+  }
+}
+
+pub spec fn word_for(answer: Bool, holds: Bool) -> Int { 2 * Int(not holds) + Int(not answer) }
 
 pub spec fn State.explains(self, rule: Rule, answers: Answers) -> Bool {
   if @value() is some(holds) {

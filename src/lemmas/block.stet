@@ -118,6 +118,57 @@ spec fn is_either(state: State, one: State, other: State) -> Bool {
   }
 
   state.waiting_on() == (one.waiting_on() | other.waiting_on())
+    and has_lanes_of_either(state, one, other, true)
+    and has_lanes_of_either(state, one, other, false)
+}
+
+spec fn has_lanes_of_either(state: State, one: State, other: State, answer: Bool) -> Bool {
+  opaque
+  state.turns(answer, true) == (one.turns(answer, true) | other.turns(answer, true))
+    and state.turns(answer, false) == (failing_lanes(one, answer) & failing_lanes(other, answer))
+}
+
+// For a state that's open or has failed.
+spec fn failing_lanes(state: State, answer: Bool) -> u64 {
+  if state.waiting_on() == 0 { all_lanes } else { state.turns(answer, false) }
+}
+
+proof fn adding_joins_lanes(before: Or, operand: State, answers: Answers) {
+  spec after = before.adding(operand, answers)
+
+  require before.is_tidy(answers),
+    operand.is_proper(answers),
+    before.shortest == 0,
+    after.shortest == 0,
+    after.waiting_on != 0
+
+  claim has_lanes_of_either(after.state(), before.state(), operand, true)
+  claim has_lanes_of_either(after.state(), before.state(), operand, false)
+
+  adding_keeps_tidy(before, operand, answers)
+  lanes_of_tidy(before, answers)
+  lanes_of_tidy(after, answers)
+  prove (operand.holds_after_no & ~operand.waiting_on()) == 0
+  prove operand.waiting_on() == 0 or operand.turns(false, false) == operand.fails_after_no
+  prove after.fails_after_no == (before.fails_after_no & failing_lanes(operand, false))
+  prove (after.waiting_on & after.holds_after_yes)
+    == ((before.waiting_on & before.holds_after_yes) | operand.turns(true, true))
+  prove (after.waiting_on & after.holds_after_no)
+    == ((before.waiting_on & before.holds_after_no) | operand.turns(false, true))
+}
+
+proof fn lanes_of_tidy(words: Or, answers: Answers) {
+  spec state = words.state()
+
+  require words.is_tidy(answers), words.shortest == 0
+
+  claim state.turns(true, true) == (words.waiting_on & words.holds_after_yes)
+  claim state.turns(false, true) == (words.waiting_on & words.holds_after_no)
+  claim failing_lanes(state, true)
+    == (words.fails_after_yes & ~(words.waiting_on & words.holds_after_yes))
+  claim failing_lanes(state, false) == words.fails_after_no
+
+  tidy_gives_proper(words, answers)
 }
 
 proof fn tidy_gives_proper(words: Or, answers: Answers) {
@@ -150,6 +201,7 @@ proof fn adding_gives_either(before: Or, operand: State, after: Or, answers: Ans
     prove is_either(after.state(), before.state(), operand)
   } else {
     prove after.shortest == 0
+    adding_joins_lanes(before, operand, answers)
     prove is_either(after.state(), before.state(), operand)
   }
 }
@@ -185,6 +237,48 @@ proof fn either_explains_or(
   }
 }
 
+proof fn lane_of_either(
+  state: State,
+  one: State,
+  other: State,
+  question: QuestionId,
+  answer: Bool,
+) {
+  require is_either(state, one, other), state.waiting_on() != 0
+  claim one.value() != true and other.value() != true
+  claim has_bit(state.turns(answer, true), question)
+    == (has_bit(one.turns(answer, true), question) or has_bit(other.turns(answer, true), question))
+  claim has_bit(state.turns(answer, false), question)
+    == ((one.value() == false or has_bit(one.turns(answer, false), question))
+      and (other.value() == false or has_bit(other.turns(answer, false), question)))
+
+  prove has_lanes_of_either(state, one, other, answer)
+
+  unfold has_lanes_of_either(state, one, other, answer)
+}
+
+proof fn either_foresees_or(
+  state: State,
+  one: State,
+  other: State,
+  parts: [Rule],
+  next: Rule,
+  answers: Answers,
+  question: QuestionId,
+  answer: Bool,
+  holds: Bool,
+) {
+  require one.shows(any_of(parts), answers), other.shows(next, answers)
+  require is_either(state, one, other), state.waiting_on() != 0
+  claim state.foresees_one(any_of(parts + [next]), answers, question, answer, holds)
+
+  if answers.get(question) is not none { return }
+  value_after_answer(one, any_of(parts), answers, question, answer, holds)
+  value_after_answer(other, next, answers, question, answer, holds)
+  or_with_one_more(parts, next, answers.supposing(question, answer))
+  lane_of_either(state, one, other, question, answer)
+}
+
 proof fn either_shows_or(
   state: State,
   one: State,
@@ -201,7 +295,17 @@ proof fn either_shows_or(
   claim state.shows(whole, answers) and state != State {}
 
   or_with_one_more(parts, next, answers)
+  prove other.shows(next, answers) and state != State {}
+  prove state.value() == whole.value(answers)
   either_explains_or(state, one, other, parts, next, answers)
+  if state.waiting_on() != 0 {
+    prove every question: QuestionId, answer: Bool, holds: Bool {
+      state.foresees_one(whole, answers, question, answer, holds)
+    } by {
+      either_foresees_or(state, one, other, parts, next, answers, question, answer, holds)
+    }
+  }
+
   prove every question: QuestionId {
     has_bit(state.waiting_on(), question) == whole.waits_on(answers, question)
   } by {
@@ -278,6 +382,40 @@ proof fn questions_explain_literals(wants_yes: u64, wants_no: u64, answers: Answ
   }
 }
 
+proof fn lanes_of_questions(
+  wants_yes: u64,
+  wants_no: u64,
+  answers: Answers,
+  question: QuestionId,
+  answer: Bool,
+  later: Answers,
+) {
+  spec state = Or.of_questions(wants_yes, wants_no, answers).state()
+  spec holding = agreeing(later, wants_yes, wants_no)
+  spec open = (wants_yes | wants_no) & ~later.known
+
+  require (wants_yes & wants_no) == 0, state.waiting_on() != 0, not has_bit(answers.known, question)
+  require later.known == (answers.known | bit(question))
+  require later.yes
+    == if answer { answers.yes | bit(question) } else { answers.yes & ~bit(question) }
+
+  claim has_bit(state.turns(answer, true), question) == (holding != 0)
+  claim has_bit(state.turns(answer, false), question) == (holding == 0 and open == 0)
+
+  words_of_questions(wants_yes, wants_no, answers)
+  lanes_of_tidy(Or.of_questions(wants_yes, wants_no, answers), answers)
+  was_open = (wants_yes | wants_no) & ~answers.known
+  only_bit_leaves_none(was_open, question)
+  prove open == (was_open & ~bit(question))
+  prove (holding != 0) == has_bit(if answer { wants_yes } else { wants_no }, question)
+}
+
+proof fn only_bit_leaves_none(bits: u64, question: QuestionId) {
+  require bits != 0
+  claim ((bits & ~bit(question)) == 0)
+    == (has_bit(bits, question) and (bits & (bits -% 1)) == 0) by bits
+}
+
 proof fn questions_show_literals(wants_yes: u64, wants_no: u64, answers: Answers) {
   require (wants_yes & wants_no) == 0
   claim Or.of_questions(wants_yes, wants_no, answers).shows(literals(wants_yes, wants_no), answers)
@@ -290,6 +428,21 @@ proof fn questions_show_literals(wants_yes: u64, wants_no: u64, answers: Answers
   bits_count_literals(wants_yes, wants_no, answers)
   prove state.waits_like(rule, answers)
   questions_explain_literals(wants_yes, wants_no, answers)
+  if state.waiting_on() != 0 {
+    prove every question: QuestionId, answer: Bool, holds: Bool {
+      state.foresees_one(rule, answers, question, answer, holds)
+    } by {
+      lanes_of_questions(
+        wants_yes,
+        wants_no,
+        answers,
+        question,
+        answer,
+        answers.supposing(question, answer),
+      )
+      or_of_literals(wants_yes, wants_no, answers.supposing(question, answer))
+    }
+  }
 }
 
 proof fn first_columns_show(block: Block, k: Place, count: Int, words: [u64], answers: Answers) {

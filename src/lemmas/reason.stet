@@ -250,11 +250,10 @@ proof fn enough_reasons_settle(
 ) {
   spec own = settled_questions(gate.wants_yes, gate.wants_no, answers, holds)
   spec reasons = gate.input_reasons(holds, words, answers)
-  spec enough = if holds { gate.needed } else { gate.parts().size - gate.needed + 1 }
 
   require signals_show(gate.inputs, gate.input_rules, words, answers)
   require gate.rule().value(answers) == holds, (reason & ~answers.known) == 0
-  require (own & reason).count_ones() + count_within(reasons, reason) >= enough
+  require (own & reason).count_ones() + count_within(reasons, reason) >= gate.enough(holds)
 
   claim State.settled(holds, reason).stands_for(gate.rule(), answers)
 

@@ -30,9 +30,48 @@ pub proof fn delivered_signals_show(
 proof fn swapping_halves_negates(state: State, rule: Rule, answers: Answers) {
   require state.stands_for(rule, answers)
   claim state.negated_if(true).stands_for(:negation(rule), answers)
+
+  if state.waiting_on() != 0 {
+    prove every question: QuestionId, answer: Bool, holds: Bool {
+      state.negated_if(true).foresees_one(:negation(rule), answers, question, answer, holds)
+    } by {
+      prove state.foresees_one(rule, answers, question, answer, not holds)
+    }
+  }
 }
 
 proof fn wording_makes_no_difference(state: State, one: Rule, other: Rule, answers: Answers) {
   require state.stands_for(one, answers), one.means(other)
   claim state.stands_for(other, answers)
+
+  if state.waiting_on() != 0 {
+    prove every question: QuestionId, answer: Bool, holds: Bool {
+      state.foresees_one(other, answers, question, answer, holds)
+    } by {
+      prove state.foresees_one(one, answers, question, answer, holds)
+    }
+  }
+}
+
+// What a state says of the next answer, whether it's open or settled.
+pub proof fn value_after_answer(
+  state: State,
+  rule: Rule,
+  answers: Answers,
+  question: QuestionId,
+  answer: Bool,
+  holds: Bool,
+) {
+  spec turns = has_bit(state.turns(answer, holds), question)
+
+  require state.shows(rule, answers), answers.get(question) is none
+
+  claim (rule.value(answers.supposing(question, answer)) == holds)
+    == (turns or state.value() == holds)
+  claim if turns { state.value() is none }
+
+  settled_rule_stays(rule, answers, answers.supposing(question, answer))
+  if state.waiting_on() != 0 {
+    prove state.foresees_one(rule, answers, question, answer, holds)
+  }
 }
