@@ -8,11 +8,14 @@ import ./src/answers as packed
 import ./src/circuit { Circuit }
 import ./src/parser
 import ./src/ranking
-import ./src/rule { Rule, settled_rule_stays }
-import ./src/state { State, delivered_signals_show, gate_of, state_of, words_of }
-import ./src/tally { Batch, Tally, batch_size }
+import ./src/rule { Rule, count_waiting, settled_rule_stays }
+import ./src/state {
+  Signal, State, delivered_signals_show, gate_of, is_negation, signal_state, state_at, state_of,
+  words_of, words_per_state,
+}
+import ./src/tally { Batch, Row, Tally, Word, batch_size, times_set }
 
-part proved
+part proved, src/lemmas/report
 
 must only panic explicitly
 must terminate
@@ -77,6 +80,9 @@ pub simd fn Rules.assess(self, answers: Answers) -> Report {
     any verdict in result.verdicts { verdict.waits_on(next.question) }
   }
 
+  // Its counts are right, and no other question would settle more.
+  claim if result.next is some(next) { ranking.is_best_for(next, @written, answers) }
+
   words = @circuit.evaluate(answers)
   outputs = @circuit.outputs
   proof delivered_signals_show(
@@ -84,30 +90,59 @@ pub simd fn Rules.assess(self, answers: Answers) -> Report {
   )
   var verdicts = List<Verdict>(), remaining = QuestionSet {}, tally = Tally.new(outputs.size)
   verdicts.reserve_exact(outputs.size)
+  spec var rows = List<Row>()
+  proof ranking.no_rules_have_no_rows(answers)
   while verdicts.size < outputs.size {
+    invariant rows.size <= verdicts.size <= outputs.size and outputs.size < 1 << tally.width
+    invariant are_tallied(verdicts, remaining, rows, @written, answers)
+    invariant every word: Word, lane: QuestionId {
+      tally.value(word, lane) == times_set(rows, word, lane)
+    }
+
     decreases outputs.size - verdicts.size
 
     var batch = Batch.new()
-    for form in verdicts.size..min(verdicts.size + batch_size, outputs.size) {
-      invariant verdicts.size == form
-      invariant all_follow(verdicts, @written, answers) and all_matter(remaining, verdicts)
-      invariant (remaining.bits & answers.known) == 0
+    start = verdicts.size
+    for form in start..min(start + batch_size, outputs.size) {
+      invariant verdicts.size == form and rows.size <= form
+      invariant are_tallied(verdicts, remaining, rows, @written, answers)
+      invariant every word: Word, lane: QuestionId {
+        batch.value(word, lane) <= form - start
+          and tally.value(word, lane) + batch.value(word, lane) == times_set(rows, word, lane)
+      }
 
       state = state_of(outputs[form], words)
-      prove state.shows(@written[form], answers)
       if state.waiting_on() == 0 {
+        proof settled_form_is_tallied(verdicts, remaining, rows, @written, answers, state)
         verdicts.push(settled_verdict(state, answers))
       } else {
+        proof open_form_is_tallied(
+          verdicts,
+          remaining,
+          rows,
+          @written,
+          answers,
+          outputs[form],
+          words,
+        )
         verdicts.push(:open(QuestionSet { bits: state.waiting_on() }))
         remaining.bits |= state.waiting_on()
-        batch.add(ranking.row_for(words_of(gate_of(outputs[form]), words)))
+        row = ranking.row_for(words_of(gate_of(outputs[form]), words))
+        batch.add(row)
+        spec rows = rows + [row]
       }
     }
 
     tally.add(batch)
   }
 
-  Report { verdicts, remaining, next: ranking.best(remaining, tally) }
+  next = ranking.best(remaining, tally)
+  proof remaining_are_awaited(verdicts, remaining, rows, @written, answers)
+  proof if next is some(chosen) {
+    ranking.best_candidate_is_best(chosen, remaining, tally, rows, @written, answers)
+  }
+
+  Report { verdicts, remaining, next }
 }
 
 inline fn settled_verdict(state: State, answers: Answers) -> Verdict {

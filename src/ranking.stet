@@ -1,8 +1,11 @@
 // Chooses the question to ask next.
 
-import ./answers { QuestionId, QuestionSet }
-import ./state { words_per_state }
-import ./tally { Row, Tally }
+import ./answers { Answers, QuestionId, QuestionSet }
+import ./rule { Rule, awaited_is_unanswered, count_waiting, other_answers_change_nothing }
+import ./state { State, value_after_answer, words_per_state }
+import ./tally { Row, Tally, Word, digit_in, times_set }
+
+part lemmas/ranking
 
 must only panic explicitly
 
@@ -35,13 +38,7 @@ pub inline fn row_for(state: [u64; words_per_state]) -> Row {
 // Returns the question with the highest merit, and of several, the one that was declared first.
 pub fn best(candidates: QuestionSet, tally: Tally) -> Suggestion? {
   claim (result is none) == (candidates.bits == 0)
-  claim if result is some(chosen) {
-    candidates.has(chosen.question)
-      and chosen == counts_for(chosen.question, tally)
-      and every other: QuestionId {
-        if candidates.has(other) { not counts_for(other, tally).beats(chosen) }
-      }
-  }
+  claim if result is some(chosen) { is_best_among(chosen, candidates, tally) }
 
   leaders = tally.with_highest_sum(settles_if_yes, settles_if_no, among: candidates.bits)
   var best: Suggestion? = none
@@ -72,7 +69,7 @@ pub fn best(candidates: QuestionSet, tally: Tally) -> Suggestion? {
   best
 }
 
-pub fn counts_for(question: QuestionId, tally: Tally) -> Suggestion {
+fn counts_for(question: QuestionId, tally: Tally) -> Suggestion {
   claim result.question == question
     and result.settles_if_yes == tally.value(settles_if_yes, question)
     and result.settles_if_no == tally.value(settles_if_no, question)
@@ -92,8 +89,44 @@ fn Suggestion.merit(self) -> (Int, Int, Int) {
   (@settles_if_yes + @settles_if_no, min(@settles_if_yes, @settles_if_no), @matters_to)
 }
 
-// The order that README.md gives. It's only for claims, and is kept apart from `merit` to check it.
-pub spec fn Suggestion.beats(self, other: Suggestion) -> Bool {
+// The definitions from here on are only for claims.
+
+// Whether these are a question's counts, as trying each answer on each rule would find them.
+spec fn Suggestion.is_true_of(self, rules: [Rule], answers: Answers) -> Bool {
+  answers.get(@question) is none
+    and @settles_if_yes == count_settled_by(rules, answers, @question, true)
+    and @settles_if_no == count_settled_by(rules, answers, @question, false)
+    and @matters_to == count_waiting(rules, answers, @question)
+}
+
+pub spec fn is_best_for(chosen: Suggestion, rules: [Rule], answers: Answers) -> Bool {
+  chosen.is_true_of(rules, answers) and every rival: Suggestion {
+    if rival.is_true_of(rules, answers) { not rival.beats(chosen) }
+  }
+}
+
+pub spec fn count_settled_by(
+  rules: [Rule],
+  answers: Answers,
+  question: QuestionId,
+  answer: Bool,
+) -> Int {
+  rules.count(
+    rule => rule.value(answers) is none
+      and rule.value(answers.supposing(question, answer)) is not none
+  )
+}
+
+pub spec fn is_best_among(chosen: Suggestion, candidates: QuestionSet, tally: Tally) -> Bool {
+  candidates.has(chosen.question)
+    and chosen == counts_for(chosen.question, tally)
+    and every other: QuestionId {
+      if candidates.has(other) { not counts_for(other, tally).beats(chosen) }
+    }
+}
+
+// The order that README.md gives. It's kept apart from `merit`, in order to check that.
+spec fn Suggestion.beats(self, other: Suggestion) -> Bool {
   (yes, no) = (@settles_if_yes, @settles_if_no)
   (other_yes, other_no) = (other.settles_if_yes, other.settles_if_no)
   if yes + no != other_yes + other_no { return yes + no > other_yes + other_no }

@@ -66,6 +66,7 @@ pub inline fn State.words(self) -> [u64; words_per_state] {
 
 pub inline fn words_of(gate: Size, words: [u64]) -> [u64; words_per_state] {
   require words_per_state * (gate + 1) <= words.size
+  claim result == state_at(words, words_per_state * gate).words()
 
   var state = [u64(0); words_per_state]
   for k in 0..words_per_state { state[k] = words[words_per_state * gate + k] }
