@@ -17,8 +17,9 @@ import ./src/tally { Batch, Row, Tally, Word, batch_size, times_set }
 
 part proved, src/lemmas/report
 
-must only panic explicitly
+must not panic
 must terminate
+must be proved
 
 pub type Answers = packed.Answers
 pub type QuestionId = packed.QuestionId
@@ -36,6 +37,7 @@ pub type Rules {
   circuit: Circuit,
   written: ProofOnly<List<Rule>>,  // Each form's rule, as the parser read it.
 }
+  claim @questions.size <= packed.max_questions
   claim @written.size == @forms.size and @circuit.computes(@written)
 
 // A settled form comes with its reason, which is a few of the answers that are enough to settle it.
@@ -61,7 +63,7 @@ pub fn Rules.parse(text: Str) -> Rules fails ParseError {
 
 pub fn Rules.find_question(self, name: Str) -> QuestionId? {
   position = try @questions.find_where(question => question.name == name)
-  QuestionId.of(position) else panic("the parser limits the number of questions")
+  QuestionId(position)
 }
 
 // Returns a form's position in `forms`, which is also its position in a report.

@@ -61,7 +61,9 @@ pub simd fn Circuit.evaluate(self, answers: Answers) -> List<u64> {
 }
 
 inline fn keep_gates(edit words: List<u64>, count: Size) {
-  if words.size < words_per_state * count { panic("the steps leave out no gate") }
+  // This is proved, but testing it once for each step spares a guard on each word that's read.
+  require words_per_state * count <= words.size
+
   words.truncate(words_per_state * count)
 }
 

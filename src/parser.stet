@@ -30,11 +30,13 @@ type Parser {
   conditions: List<Operand> = [],
   builder: Builder,
 }
+  claim @questions.size <= max_questions
   claim @conditions.size == @forms.size and are_among(@conditions, @builder.rules)
   claim every _, operand in @meanings { operand.is_among(@builder.rules) }
   claim every method { (old @builder.rules).is_prefix_of(@builder.rules) }
 
 pub fn parse(text: Str) -> Parsed fails ParseError {
+  claim if succeeds { result.questions.size <= max_questions }
   claim if succeeds {
     result.rules.size == result.forms.size and result.circuit.computes(result.rules)
   }
