@@ -37,7 +37,7 @@ pub data Column { offsets: [Size; width], negations: u8 }
   where every k in 0..width { offsets[k] % words_per_state == 0 }
 
 // Adds the eight gates' states to those of the earlier gates.
-pub inline fn Block.evaluate(
+internal inline fn Block.evaluate(
   self,
   answers: Answers,
   edit words: List<u64>,

@@ -70,7 +70,7 @@ pub type Builder {
 pub fn Builder.new() -> Builder { Builder {} }
 
 // Returns an operand that holds when at least `needed` of these do.
-pub fn Builder.at_least(edit self, needed: Size, operands: [Operand]) -> Operand {
+internal fn Builder.at_least(edit self, needed: Size, operands: [Operand]) -> Operand {
   require 1 <= needed <= operands.size
   proved require are_among(operands, @rules)
   claim result.rule == :at_least(needed, rules_of(operands)) and result.is_among(@rules)
@@ -324,7 +324,7 @@ fn Builder.add(edit self, take gate: Gate) -> Size {
 
 inline fn Builder.is_brief(self, signal: Signal) -> Bool { @may_hold_briefly[signal] }
 
-pub fn Builder.finish(take self, outputs: [Operand]) -> Circuit {
+internal fn Builder.finish(take self, outputs: [Operand]) -> Circuit {
   proved require are_among(outputs, @rules)
   claim result.computes(rules_of(outputs))
 

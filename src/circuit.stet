@@ -20,16 +20,28 @@ pub data Single { position: Size, gate: Gate }
   where every input in gate.inputs { input < 2 * position }
 
 // There's an output for each form, which holds when that's needed.
-pub data Circuit {
-  gate_count: Size,
-  steps: List<Step>,
-  outputs: List<Signal>,
-  rules: ProofOnly<List<Rule>>,
+pub type Circuit {
+  pub readonly gate_count: Size,
+  pub readonly steps: List<Step>,
+  pub readonly outputs: List<Signal>,
+  pub readonly rules: ProofOnly<List<Rule>>,  // Each gate's rule, by its position.
 } where every output in outputs { output < 2 * gate_count }
+  claim @rules.size == @gate_count and are_steps_for(@steps, @rules)
+
+internal fn Circuit.new(
+  gate_count: Size,
+  take steps: List<Step>,
+  take outputs: List<Signal>,
+  rules: ProofOnly<List<Rule>>,
+) -> Circuit {
+  proved require rules.size == gate_count and are_steps_for(steps, rules)
+  proved require every output in outputs { output < 2 * gate_count }
+
+  Circuit { gate_count, steps, outputs, rules }
+}
 
 // Returns the words of each gate's state.
 pub simd fn Circuit.evaluate(self, answers: Answers) -> List<u64> {
-  proved require @rules.size == @gate_count and are_steps_for(@steps, @rules)
   claim result.size == words_per_state * @gate_count
   claim all_show(result, @gate_count, @rules, answers)
 
@@ -69,13 +81,12 @@ inline fn keep_gates(edit words: List<u64>, count: Size) {
 
 // The definitions from here on are only for claims.
 
-// Whether the steps work out every gate in turn, and each output stands for one of these rules.
+// Whether each output stands for its form's rule.
 pub spec fn Circuit.computes(self, meant: [Rule]) -> Bool {
-  @rules.size == @gate_count
-    and are_steps_for(@steps, @rules)
-    and deliver(@outputs, meant, @rules, @gate_count)
+  deliver(@outputs, meant, @rules, @gate_count)
 }
 
+// Whether the steps work out every gate in turn, each from earlier ones.
 pub spec fn are_steps_for(steps: [Step], rules: [Rule]) -> Bool {
   rules.size == gates_before(steps, steps.size) and every at, step in steps {
     step.first_gate() == gates_before(steps, at) and step.is_packed() and step.is_wired(rules)

@@ -33,7 +33,7 @@ pub data Gate {
 
 pub inline fn Gate.questions(self) -> u64 { @wants_yes | @wants_no }
 
-pub inline fn Gate.state(self, answers: Answers, words: [u64]) -> State {
+internal inline fn Gate.state(self, answers: Answers, words: [u64]) -> State {
   proved require signals_show(@inputs, @input_rules, words, answers)
   claim result.stands_for(@rule(), answers)
 

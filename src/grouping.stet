@@ -24,7 +24,7 @@ pub fn kind_of(gate: Gate) -> Kind {
 
 // Groups the gates so that each reads only earlier groups. It works back from the outputs, and
 // leaves a gate until its depth is reached, unless it can fill a group of much the same kind.
-pub fn in_groups(gates: [Gate], outputs: [Signal]) -> List<List<Size>> {
+internal fn in_groups(gates: [Gate], outputs: [Signal]) -> List<List<Size>> {
   proved require are_in_order(gates) and are_of(outputs, gates.size)
   claim every output in outputs { is_placed(result, 0, result.size, gate_of(output)) }
   claim every at, group in result {

@@ -11,7 +11,7 @@ pub const all_lanes = u64.max_value()
 
 // Returns the lanes that are set often enough, among `first` and the rows in which the inputs turn.
 // Each word has its own number of times.
-pub inline fn at_least(needed: [Int; 4], first: Row, inputs: [Signal], words: [u64]) -> Row {
+internal inline fn at_least(needed: [Int; 4], first: Row, inputs: [Signal], words: [u64]) -> Row {
   proved require every input in inputs { words_per_state * (gate_of(input) + 1) <= words.size }
   require every times in needed { times >= 1 }
   claim every word: Word, lane: QuestionId {

@@ -13,7 +13,7 @@ import ./transpose { Place, Words, width }
 must only panic explicitly
 
 // `rules` has each gate's rule, and `meant` has each output's.
-pub fn arrange(
+internal fn arrange(
   gates: [Gate],
   outputs: [Signal],
   rules: ProofOnly<[Rule]>,
@@ -46,12 +46,8 @@ pub fn arrange(
     gate_count += group.size
   }
 
-  Circuit {
-    gate_count,
-    steps,
-    outputs: moved(outputs, positions, proof_only(meant), proof_only(rules), proof_only(placed)),
-    rules: proof_only(placed),
-  }
+  moved_outputs = moved(outputs, positions, meant, rules, proof_only(placed))
+  Circuit.new(gate_count, steps, moved_outputs, proof_only(placed))
 }
 
 // A gate that isn't placed yet is at `padding_gate`.

@@ -92,7 +92,7 @@ pub inline fn negated(signal: Signal) -> Signal { signal ^ 1 }
 
 // Negating a state only swaps its halves.
 pub inline fn state_of(signal: Signal, words: [u64]) -> State {
-  proved require words_per_state * (gate_of(signal) + 1) <= words.size
+  require words_per_state * (gate_of(signal) + 1) <= words.size
   claim result == signal_state(signal, words)
 
   State {

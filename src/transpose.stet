@@ -12,7 +12,7 @@ pub type Place = Int where 0 <= it < width
 // One word of each of eight states.
 pub type Words = [u64; width]
 
-pub inline fn load(words: [u64], offsets: [Size; width]) -> [Words; 4] {
+internal inline fn load(words: [u64], offsets: [Size; width]) -> [Words; 4] {
   proved require every k in 0..width { offsets[k] + 4 <= words.size }
   claim every k: Place { state_in(result, k) == state_at(words, offsets[k]) }
 
