@@ -8,7 +8,7 @@ import ./src/answers as packed
 import ./src/circuit { Circuit }
 import ./src/parser
 import ./src/ranking
-import ./src/rule { Rule, count_waiting, settled_rule_stays }
+import ./src/rule { Rule, awaited_is_declared, count_waiting, settled_rule_stays }
 import ./src/state {
   Signal, State, delivered_signals_show, gate_of, is_negation, signal_state, state_at, state_of,
   words_of, words_per_state,
@@ -38,6 +38,7 @@ pub type Rules {
   written: ProofOnly<List<Rule>>,  // Each form's rule, as the parser read it.
 }
   claim @questions.size <= packed.max_questions
+  claim every rule in @written { rule.asks_only_first(@questions.size) }
   claim @written.size == @forms.size and @circuit.computes(@written)
 
 // A settled form comes with its reason, which is a few of the answers that are enough to settle it.

@@ -16,6 +16,30 @@ pub proof fn settled_forms_stay(rules: Rules, earlier: Answers, later: Answers, 
   settled_rule_stays(rules.written[form], earlier, later)
 }
 
+// Each question that's still to be asked can be looked up in `rules.questions`.
+pub proof fn only_declared_questions_are_asked(
+  rules: Rules,
+  answers: Answers,
+  question: QuestionId,
+) {
+  claim if rules.assess(answers).remaining.has(question) { question < rules.questions.size }
+
+  prove every rule in rules.written {
+    if rule.waits_on(answers, question) { question < rules.questions.size }
+  } by {
+    awaited_is_declared(rule, answers, question, rules.questions.size)
+  }
+}
+
+pub proof fn finished_interview_settles_every_form(rules: Rules, answers: Answers) {
+  require every question in 0..rules.questions.size { answers.get(question) is not none }
+  claim every verdict in rules.assess(answers).verdicts { verdict is not :open(_) }
+
+  if rules.assess(answers).next is some(next) {
+    only_declared_questions_are_asked(rules, answers, next.question)
+  }
+}
+
 // Two interviews that end with the same answers get the same report, however they came to them.
 pub proof fn history_leaves_no_trace(rules: Rules, one: Answers, other: Answers) {
   require every question: QuestionId { one.get(question) == other.get(question) }

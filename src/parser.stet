@@ -2,9 +2,9 @@
 
 import scan { ParseError, Scanner }
 import ./answers { QuestionId, max_questions }
-import ./builder { Builder, Operand, are_among, rules_of }
+import ./builder { Builder, Operand, rules_of }
 import ./circuit { Circuit }
-import ./rule { Rule }
+import ./rule { Rule, declared_stays_declared }
 
 must only panic explicitly
 
@@ -31,12 +31,16 @@ type Parser {
   builder: Builder,
 }
   claim @questions.size <= max_questions
-  claim @conditions.size == @forms.size and are_among(@conditions, @builder.rules)
-  claim every _, operand in @meanings { operand.is_among(@builder.rules) }
+  claim @conditions.size == @forms.size and @scope().has_all(@conditions)
+  claim every _, operand in @meanings { @scope().has(operand) }
   claim every method { (old @builder.rules).is_prefix_of(@builder.rules) }
 
 pub fn parse(text: Str) -> Parsed fails ParseError {
   claim if succeeds { result.questions.size <= max_questions }
+  claim if succeeds {
+    every rule in result.rules { rule.asks_only_first(result.questions.size) }
+  }
+
   claim if succeeds {
     result.rules.size == result.forms.size and result.circuit.computes(result.rules)
   }
@@ -64,6 +68,12 @@ fn Parser.read_declaration(edit self) {
       else fail @input.error("there can be at most {max_questions} questions")
     name = @read_new_name()
     prompt = @read_quoted()
+    prove every rule: Rule {
+      if rule.asks_only_first(id) { rule.asks_only_first(id + 1) }
+    } by {
+      declared_stays_declared(rule, id)
+    }
+
     @meanings[name] = Operand.asking(id)
     @questions.push(Question { name, prompt })
   } else if @eat_keyword("let") {
@@ -97,13 +107,13 @@ data Threshold { needed: Int, offset: Size }
 
 // The groups that enclose the current one are kept in a list, so nesting needs no limit.
 fn Parser.read_condition(edit self) -> Operand {
-  claim if succeeds { result.is_among(@builder.rules) }
+  claim if succeeds { @scope().has(result) }
   claim if succeeds { @input.remaining() <= old @input.remaining() }
 
   var enclosing = List<Group>(), group = Group {}
   loop {
-    invariant (old @builder.rules).is_prefix_of(@builder.rules) and group.is_among(@builder.rules)
-    invariant every outer in enclosing { outer.is_among(@builder.rules) }
+    invariant (old @builder.rules).is_prefix_of(@builder.rules) and @scope().has_group(group)
+    invariant every outer in enclosing { @scope().has_group(outer) }
     decreases @input.remaining()
 
     var is_negated = false
@@ -116,8 +126,8 @@ fn Parser.read_condition(edit self) -> Operand {
 
     group.factors.push(negated_if(is_negated, @read_reference()))
     while not @read_connective(edit group) {
-      invariant (old @builder.rules).is_prefix_of(@builder.rules) and group.is_among(@builder.rules)
-      invariant every each in enclosing { each.is_among(@builder.rules) }
+      invariant (old @builder.rules).is_prefix_of(@builder.rules) and @scope().has_group(group)
+      invariant every each in enclosing { @scope().has_group(each) }
 
       outer = enclosing.pop() else return @finish_group(edit group)
       @input.expect_token(")")
@@ -148,8 +158,8 @@ fn Parser.read_opening(edit self, is_negated: Bool) -> Group? {
 // Reads `and`, `or` or a list's comma, and returns false if none of them comes next.
 fn Parser.read_connective(edit self, edit group: Group) -> Bool {
   require not group.factors.is_empty()
-  proved require group.is_among(@builder.rules)
-  claim group.is_among(@builder.rules)
+  proved require @scope().has_group(group)
+  claim @scope().has_group(group)
   claim @input.remaining() <= old @input.remaining()
   claim result or not group.factors.is_empty()
 
@@ -167,8 +177,8 @@ fn Parser.read_connective(edit self, edit group: Group) -> Bool {
 
 fn Parser.finish_alternative(edit self, edit group: Group) {
   require not group.factors.is_empty()
-  proved require group.is_among(@builder.rules)
-  claim group.is_among(@builder.rules)
+  proved require @scope().has_group(group)
+  claim @scope().has_group(group)
   claim not group.alternatives.is_empty()
 
   group.alternatives.push(@builder.at_least(group.factors.size, group.factors))
@@ -177,8 +187,8 @@ fn Parser.finish_alternative(edit self, edit group: Group) {
 
 fn Parser.finish_item(edit self, edit group: Group) -> Operand {
   require not group.factors.is_empty()
-  proved require group.is_among(@builder.rules)
-  claim group.is_among(@builder.rules) and result.is_among(@builder.rules)
+  proved require @scope().has_group(group)
+  claim @scope().has_group(group) and @scope().has(result)
 
   @finish_alternative(edit group)
   @builder.at_least(1, replace(edit group.alternatives, []))
@@ -186,8 +196,8 @@ fn Parser.finish_item(edit self, edit group: Group) -> Operand {
 
 fn Parser.finish_group(edit self, edit group: Group) -> Operand {
   require not group.factors.is_empty()
-  proved require group.is_among(@builder.rules)
-  claim if succeeds { result.is_among(@builder.rules) }
+  proved require @scope().has_group(group)
+  claim if succeeds { @scope().has(result) }
 
   last = @finish_item(edit group)
   threshold = group.at_least else return negated_if(group.is_negated, last)
@@ -206,7 +216,7 @@ fn negated_if(is_negated: Bool, operand: Operand) -> Operand {
 }
 
 fn Parser.read_reference(edit self) -> Operand {
-  claim if succeeds { result.is_among(@builder.rules) }
+  claim if succeeds { @scope().has(result) }
   claim if succeeds { @input.remaining() < old @input.remaining() }
 
   offset = @token_offset()
@@ -268,6 +278,23 @@ fn Parser.token_offset(edit self) -> Size {
   @input.offset()
 }
 
-spec fn Group.is_among(self, rules: [Rule]) -> Bool {
-  are_among(@items, rules) and are_among(@alternatives, rules) and are_among(@factors, rules)
+// The definitions from here on are only for claims.
+
+// What an operand may refer to: the gates that are built, and the questions that are declared.
+spec data Scope { gate_rules: List<Rule>, question_count: Int }
+
+spec fn Parser.scope(self) -> Scope {
+  Scope { gate_rules: @builder.rules, question_count: @questions.size }
+}
+
+spec fn Scope.has(self, operand: Operand) -> Bool {
+  operand.is_among(@gate_rules) and operand.rule.asks_only_first(@question_count)
+}
+
+spec fn Scope.has_all(self, operands: [Operand]) -> Bool {
+  every operand in operands { @has(operand) }
+}
+
+spec fn Scope.has_group(self, group: Group) -> Bool {
+  @has_all(group.items) and @has_all(group.alternatives) and @has_all(group.factors)
 }

@@ -35,6 +35,14 @@ pub spec fn Rule.is_settled_by(self, answers: Answers, questions: u64, holds: Bo
   @value(answers.only(QuestionSet { bits: questions })) == holds
 }
 
+pub spec fn Rule.asks_only_first(self, question_count: Int) -> Bool {
+  match self {
+    :question(question) => question < question_count
+    :negation(inner) => inner.asks_only_first(question_count)
+    :at_least(_, parts) => parts.count(part => not part.asks_only_first(question_count)) == 0
+  }
+}
+
 // Whether two rules always have the same value, and wait on the same questions.
 pub spec fn Rule.means(self, other: Rule) -> Bool {
   opaque

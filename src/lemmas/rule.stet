@@ -50,6 +50,32 @@ pub proof fn awaited_is_unanswered(rule: Rule, answers: Answers, question: Quest
   }
 }
 
+pub proof fn awaited_is_declared(rule: Rule, answers: Answers, question: QuestionId, count: Int) {
+  claim if rule.asks_only_first(count) and rule.waits_on(answers, question) { question < count }
+
+  if rule is :negation(inner) { awaited_is_declared(inner, answers, question, count) }
+  if rule is :at_least(_, parts) {
+    prove every part in parts {
+      if part.asks_only_first(count) and part.waits_on(answers, question) { question < count }
+    } by {
+      awaited_is_declared(part, answers, question, count)
+    }
+  }
+}
+
+pub proof fn declared_stays_declared(rule: Rule, count: Int) {
+  claim if rule.asks_only_first(count) { rule.asks_only_first(count + 1) }
+
+  if rule is :negation(inner) { declared_stays_declared(inner, count) }
+  if rule is :at_least(_, parts) {
+    prove every part in parts {
+      if part.asks_only_first(count) { part.asks_only_first(count + 1) }
+    } by {
+      declared_stays_declared(part, count)
+    }
+  }
+}
+
 // So a question that a rule doesn't wait on really doesn't matter to it.
 pub proof fn other_answers_change_nothing(
   rule: Rule,
