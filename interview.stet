@@ -8,7 +8,10 @@ import ./src/answers as packed
 import ./src/circuit { Circuit }
 import ./src/parser
 import ./src/ranking
-import ./src/rule { Rule, awaited_is_declared, count_waiting, settled_rule_stays }
+import ./src/rule {
+  Rule, awaited_is_declared, count_waiting, other_answers_change_nothing, settled_rule_is_true,
+  settled_rule_stays,
+}
 import ./src/state {
   Signal, State, delivered_signals_show, gate_of, is_negation, signal_state, state_at, state_of,
   words_of, words_per_state,

@@ -1,4 +1,4 @@
-// The rules that compare one report with another.
+// The rules that a preparer relies on, beyond the claims on `assess`.
 
 part of interview
 
@@ -14,6 +14,51 @@ pub proof fn settled_forms_stay(rules: Rules, earlier: Answers, later: Answers, 
   }
 
   settled_rule_stays(rules.written[form], earlier, later)
+}
+
+// A client who has answered truthfully is never given a form that doesn't apply, or let off one
+// that does. `yes` has the questions to which the truth is yes, whether or not they were asked.
+pub proof fn no_client_gets_a_wrong_form(
+  rules: Rules,
+  answers: Answers,
+  yes: QuestionSet,
+  form: Size,
+) {
+  require form < rules.forms.size
+  require every question: QuestionId { answers.get(question) != (not yes.has(question)) }
+  claim match rules.assess(answers).verdicts[form] {
+    :needed(_) => rules.written[form].is_true_of(yes)
+    :not_needed(_) => not rules.written[form].is_true_of(yes)
+    :open(_) => true
+  }
+
+  settled_rule_is_true(rules.written[form], answers, yes)
+}
+
+pub proof fn suggestion_is_in_an_open_rule(rules: Rules, answers: Answers) {
+  claim if rules.assess(answers).next is some(next) {
+    any rule in rules.written {
+      rule.value(answers) is none and rule.waits_on(answers, next.question)
+    }
+  }
+}
+
+// No answer that would settle a form is missing from its list of questions.
+pub proof fn unlisted_question_leaves_form_open(
+  rules: Rules,
+  answers: Answers,
+  form: Size,
+  question: QuestionId,
+  answer: Bool,
+) {
+  require form < rules.forms.size, answers.get(question) is none
+  claim if rules.assess(answers).verdicts[form] is :open(listed) and not listed.has(question) {
+    rules.assess(answers.supposing(question, answer)).verdicts[form] is :open(_)
+  }
+
+  if not rules.written[form].waits_on(answers, question) {
+    other_answers_change_nothing(rules.written[form], answers, question, answer)
+  }
 }
 
 // Each question that's still to be asked can be looked up in `rules.questions`.

@@ -21,6 +21,16 @@ pub spec fn Rule.value(self, answers: Answers) -> Bool? {
   }
 }
 
+// Whether the rule holds in ordinary logic, for a client whose true answers are these. It shares
+// nothing with `value`, so that a slip in that would show.
+pub spec fn Rule.is_true_of(self, yes: QuestionSet) -> Bool {
+  match self {
+    :question(question) => yes.has(question)
+    :negation(inner) => not inner.is_true_of(yes)
+    :at_least(needed, parts) => parts.count(part => part.is_true_of(yes)) >= needed
+  }
+}
+
 // Whether a question is unanswered, and is mentioned outside all of the rule's settled parts.
 pub spec fn Rule.waits_on(self, answers: Answers, question: QuestionId) -> Bool {
   @value(answers) is none and match self {

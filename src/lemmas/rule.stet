@@ -20,6 +20,24 @@ pub proof fn settled_rule_stays(rule: Rule, earlier: Answers, later: Answers) {
   }
 }
 
+pub proof fn settled_rule_is_true(rule: Rule, answers: Answers, yes: QuestionSet) {
+  require every question: QuestionId { answers.get(question) != (not yes.has(question)) }
+  claim rule.value(answers) is none or rule.value(answers) == rule.is_true_of(yes)
+
+  if rule is :negation(inner) { settled_rule_is_true(inner, answers, yes) }
+  if rule is :at_least(_, parts) {
+    prove every part in parts {
+      part.value(answers) is none or part.value(answers) == part.is_true_of(yes)
+    } by {
+      settled_rule_is_true(part, answers, yes)
+    }
+
+    holding = parts.count(part => part.is_true_of(yes))
+    prove count_settled(parts, answers, true) <= holding
+    prove holding + count_settled(parts, answers, false) <= parts.size
+  }
+}
+
 pub proof fn longer_reason_settles_too(
   rule: Rule,
   answers: Answers,
