@@ -75,6 +75,10 @@ pub fn Rules.find_form(self, name: Str) -> Size? { @forms.find_where(form => for
 
 // Says where an interview stands. Call it again after each answer or correction.
 pub simd fn Rules.assess(self, answers: Answers) -> Report {
+  claim never panics
+  claim terminates
+
+  // Each form has the verdict that its rule gives, and just the open ones' questions remain.
   claim result.verdicts.size == @forms.size
   claim all_follow(result.verdicts, @written, answers)
   claim all_matter(result.remaining, result.verdicts)
@@ -97,10 +101,7 @@ pub simd fn Rules.assess(self, answers: Answers) -> Report {
   var verdicts = List<Verdict>(), remaining = QuestionSet {}, tally = Tally.new(outputs.size)
   verdicts.reserve_exact(outputs.size)
   spec var rows = List<Row>()
-  proof ranking.no_rules_have_no_rows(answers)
   while verdicts.size < outputs.size {
-    invariant rows.size <= verdicts.size <= outputs.size and outputs.size < 1 << tally.width
-    invariant are_tallied(verdicts, remaining, rows, @written, answers)
     invariant every word: Word, lane: QuestionId {
       tally.value(word, lane) == times_set(rows, word, lane)
     }
@@ -110,8 +111,9 @@ pub simd fn Rules.assess(self, answers: Answers) -> Report {
     var batch = Batch.new()
     start = verdicts.size
     for form in start..min(start + batch_size, outputs.size) {
-      invariant verdicts.size == form and rows.size <= form
+      // The verdicts, the remaining questions and the rows are right for the forms so far.
       invariant are_tallied(verdicts, remaining, rows, @written, answers)
+      invariant verdicts.size == form and rows.size <= form
       invariant every word: Word, lane: QuestionId {
         batch.value(word, lane) <= form - start
           and tally.value(word, lane) + batch.value(word, lane) == times_set(rows, word, lane)
@@ -163,7 +165,8 @@ spec fn all_follow(verdicts: [Verdict], rules: [Rule], answers: Answers) -> Bool
     and every form, verdict in verdicts { verdict.follows(rules[form], answers) }
 }
 
-// Whether this is the verdict that a rule gives.
+// Whether this is the verdict that a rule gives. A reason has to give it too, and be some of the
+// client's own answers.
 spec fn Verdict.follows(self, rule: Rule, answers: Answers) -> Bool {
   match self {
     :needed(reason) =>

@@ -132,10 +132,4 @@ pub proof fn extending_keeps_bits(earlier: Answers, later: Answers) {
   require later.extends(earlier)
   claim (later.known & earlier.known) == earlier.known
     and (later.yes & earlier.known) == earlier.yes
-
-  differences = (earlier.known & ~later.known) | ((later.yes & earlier.known) ^ earlier.yes)
-  if differences != 0 {
-    question: QuestionId = differences.trailing_zeros()
-    prove earlier.get(question) is not none and later.get(question) != earlier.get(question)
-  }
 }

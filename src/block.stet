@@ -4,10 +4,7 @@ import ./answers { Answers, QuestionId, QuestionSet, agreeing, bit, max_question
 import ./gate { Gate }
 import ./lanes { all_lanes }
 import ./literals { bits_count_literals, literals, no_ones_is_zero, questions_split_three_ways }
-import ./rule {
-  Rule, any_of, count_settled, count_waiting, counts_fit, counts_give_value,
-  longer_reason_settles_too,
-}
+import ./rule { Rule, any_of, counts_fit, longer_reason_settles_too }
 import ./state {
   State, all_show, delivered_signals_show, gate_of, is_negation, padding_gate, signal_state,
   signals_show, state_at, value_after_answer, words_per_state,
@@ -66,9 +63,7 @@ internal inline fn Block.evaluate(
     or_shows_its_gate(self, k, words, answers)
   }
 
-  spec before = words
   transpose.append(edit words, states)
-  proof appended_states_show(before, words, states, @first_gate, @gates.size, rules, answers)
 }
 
 inline fn Column.negates(self, k: Place) -> Bool { (u64(@negations) & (u64(1) << k)) != 0 }

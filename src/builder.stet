@@ -5,9 +5,7 @@ import ./circuit { Circuit }
 import ./gate { Gate, are_wired }
 import ./grouping { max_or_inputs }
 import ./literals { bits_count_literals, literals, one_bit_is_one_literal, ones_add_up }
-import ./rule {
-  Rule, any_of, count_settled, count_waiting, counts_fit, meaning_carries_over, means_itself,
-}
+import ./rule { Rule, any_of, count_settled, count_waiting, counts_fit, means_itself }
 import ./schedule
 import ./state { Signal, carries, carry, gate_of, is_negation, negated, signal_of }
 
@@ -32,7 +30,6 @@ pub fn Operand.asking(question: QuestionId) -> Operand {
   claim result.rule == :question(question)
   claim every rules: List<Rule> { result.is_among(rules) }
 
-  proof means_itself(:question(question))
   Operand { source: :question(question), rule: proof_only(:question(question)) }
 }
 
@@ -76,11 +73,7 @@ internal fn Builder.at_least(edit self, needed: Size, operands: [Operand]) -> Op
   claim result.rule == :at_least(needed, rules_of(operands)) and result.is_among(@rules)
 
   spec written = Rule.at_least(needed, rules_of(operands))
-  if operands is [only] {
-    proof one_of_one(only.rule)
-    prove rules_of(operands) == [only.rule]
-    return only.written_as(proof_only(written))
-  }
+  if operands is [only] { return only.written_as(proof_only(written)) }
 
   if needed < operands.size { return @combine(needed, operands) }
 
@@ -94,8 +87,6 @@ fn Operand.written_as(self, rule: ProofOnly<Rule>) -> Operand {
   claim result.rule == rule
   claim every rules: List<Rule> {
     if @is_among(rules) { result.is_among(rules) }
-  } by {
-    meaning_carries_over(@source.rule(rules).negated_if(@is_negated), @rule, rule)
   }
 
   Operand { ..self, rule }
@@ -168,6 +159,8 @@ fn Parts.pack(edit self, operands: [Operand]) -> List<Operand> {
   proof no_literals()
   for at, operand in operands {
     invariant (@wants_yes & @wants_no) == 0 and every each in unpacked { operands.has(each) }
+
+    // Packing only changes the order of the operands.
     invariant count_the_same(
       literals(@wants_yes, @wants_no) + rules_of(unpacked),
       rules_of(operands[..at]),
@@ -215,8 +208,6 @@ fn Builder.join(edit self, edit parts: Parts, needed: Size, operand: Operand) {
   } else {
     parts.inputs.push(input)
     parts.input_rules = proof_only(parts.input_rules + [operand.rule])
-    prove parts.rules() == (old parts).rules() + [operand.rule]
-    proof alike_itself(needed, parts.rules())
   }
 }
 
@@ -243,19 +234,14 @@ fn Builder.narrow(edit self, edit parts: Parts) {
   claim parts.are_among(@rules) and are_alike(1, parts.rules(), (old parts).rules())
 
   spec written = parts.input_rules
-  proof alike_itself(1, written)
   while parts.inputs.size > max_or_inputs {
     invariant (old @rules).is_prefix_of(@rules) and parts.are_among(@rules)
-    invariant are_alike(1, parts.input_rules, written)
     decreases parts.inputs.size
 
     wide = parts.inputs.take()
     spec (wide_rules, known) = (parts.input_rules, @rules)
     parts.input_rules = proof_only([])
-    proof alike_itself(1, [])
     for part in 0..wide.size.ceil_div(max_or_inputs) {
-      invariant parts.inputs.size == part
-      invariant known.is_prefix_of(@rules) and parts.are_among(@rules)
       invariant are_alike(1, parts.input_rules, wide_rules[..min(max_or_inputs * part, wide.size)])
 
       (start, end) = (max_or_inputs * part, min(max_or_inputs * (part + 1), wide.size))
@@ -329,13 +315,7 @@ internal fn Builder.finish(take self, outputs: [Operand]) -> Circuit {
   claim result.computes(rules_of(outputs))
 
   var signals = List<Signal>()
-  spec known = @rules
-  for at, output in outputs {
-    invariant known.is_prefix_of(@rules)
-    invariant carry(signals, rules_of(outputs)[..at], @rules, @rules.size)
-
-    signals.push(@signal_for(output))
-  }
+  for output in outputs { signals.push(@signal_for(output)) }
 
   schedule.arrange(@gates, signals, proof_only(@rules), proof_only(rules_of(outputs)))
 }

@@ -89,7 +89,6 @@ inline fn Gate.census(self, answers: Answers, words: [u64]) -> Census {
 
     part = state_of(input, words)
     proof census_with_one_more(census, part, @first_parts(at), @input_rules[at], answers)
-    prove @first_parts(at) + [@input_rules[at]] == @first_parts(at + 1)
     proof gathering_goes_on(
       self, census.reasons_to_hold, part.holds_after_no, true, at, words, answers,
     )
@@ -202,7 +201,6 @@ inline fn Gate.reason(
   }
 
   proof passes_end(reasons, length, reason)
-  prove (own & reason) == own
   reason
 }
 

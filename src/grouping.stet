@@ -51,8 +51,6 @@ internal fn in_groups(gates: [Gate], outputs: [Signal]) -> List<List<Size>> {
         is_placed(groups, 0, groups.size - start, gate)
       }
     }
-  } by {
-    reversing_mirrors_places(backward, groups, start)
   }
 
   groups
@@ -140,14 +138,12 @@ fn Backlog.take_depth(
   claim @completes(groups, outputs) and @is_done_from(depth, 0)
 
   for kind in reverse 0..single + 1 {
+    // All the gates of this depth are ready, and those of the later kinds have been taken.
     invariant @completes(groups, outputs) and @is_ready_for(depth) and @is_done_from(depth, kind)
 
     // Each group takes at least one gate of this kind.
     for left in reverse 0..@ready[kind].size {
       invariant @ready[kind].size <= left
-      invariant @completes(groups, outputs)
-        and @is_ready_for(depth)
-        and @is_done_from(depth, kind + 1)
 
       if @ready[kind].peek()?.depth != depth { break }
       spec before = self
@@ -170,13 +166,7 @@ fn Backlog.take_group(edit self, last: Kind) -> List<Size> {
   @fill(edit group, last, if last == single { 1 } else { width })
   if last == single { return group }
 
-  for kind in reverse 0..last {
-    invariant is_one_step(group, @gates) and @is_without(group, old self)
-    invariant every member in group { @gates[member].needed == 1 }
-    invariant @ready[last].size < (old @ready)[last].size
-
-    @fill(edit group, kind, width)
-  }
+  for kind in reverse 0..last { @fill(edit group, kind, width) }
 
   group
 }
@@ -193,8 +183,6 @@ inline fn Backlog.fill(edit self, edit group: List<Size>, kind: Kind, room: Size
 
   for size in group.size..room {
     invariant group.size == size
-    invariant (old group).is_prefix_of(group) and @is_without(group[old group.size..], old self)
-    invariant every at in old group.size..group.size { kind_of(@gates[group[at]]) == kind }
     invariant every other: Kind {
       @ready[other].size
         == (old @ready)[other].size - if other == kind { group.size - old group.size } else { 0 }
@@ -310,13 +298,7 @@ fn mark(edit is_needed: [Bool], signals: [Signal]) {
     is_marked == ((old is_needed)[gate] or times_read(signals, gate) > 0)
   }
 
-  for at, signal in signals {
-    invariant every gate, is_marked in is_needed {
-      is_marked == ((old is_needed)[gate] or times_read(signals[..at], gate) > 0)
-    }
-
-    is_needed[gate_of(signal)] = true
-  }
+  for signal in signals { is_needed[gate_of(signal)] = true }
 }
 
 fn reader_counts(reads: [Signal], gate_count: Size) -> List<Int> {
@@ -326,8 +308,8 @@ fn reader_counts(reads: [Signal], gate_count: Size) -> List<Int> {
 
   var counts = List.filled(gate_count, 0)
   for at, signal in reads {
+    // So no count can overflow.
     invariant every count in counts { count <= at }
-    invariant every gate, count in counts { count == times_read(reads[..at], gate) }
 
     counts[gate_of(signal)] += 1
   }

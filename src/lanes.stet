@@ -29,11 +29,9 @@ internal inline fn at_least(needed: [Int; 4], first: Row, inputs: [Signal], word
     }
 
     row = state_of(input, words).turning()
-    for k in 0..4 {
-      thrice[k] |= twice[k] & row[k]
-      twice[k] |= once[k] & row[k]
-      once[k] |= row[k]
-    }
+    promote(edit thrice, twice, row)
+    promote(edit twice, once, row)
+    promote(edit once, [all_lanes; 4], row)
   }
 
   // One answer seldom settles several parts of a rule, so there's seldom a need to count further.
@@ -47,6 +45,17 @@ internal inline fn at_least(needed: [Int; 4], first: Row, inputs: [Signal], word
   reached
 }
 
+// Adds the lanes that were one short, and are set in this row.
+inline fn promote(edit reached: Row, one_short: Row, row: Row) {
+  claim every word: Word, lane: QuestionId {
+    has_bit(reached[word], lane)
+      == (has_bit((old reached)[word], lane)
+        or (has_bit(one_short[word], lane) and has_bit(row[word], lane)))
+  }
+
+  for k in 0..4 { reached[k] |= one_short[k] & row[k] }
+}
+
 inline fn all_rows(first: Row, inputs: [Signal], words: [u64]) -> List<Row> {
   proved require every input in inputs { words_per_state * (gate_of(input) + 1) <= words.size }
   claim every word: Word, lane: QuestionId {
@@ -57,14 +66,7 @@ inline fn all_rows(first: Row, inputs: [Signal], words: [u64]) -> List<Row> {
   var rows = List<Row>()
   rows.reserve_exact(inputs.size + 1)
   rows.push(first)
-  for at, input in inputs {
-    invariant every word: Word, lane: QuestionId {
-      times_set(rows, word, lane)
-        == digit_in(first, word, lane) + times_turning(inputs[..at], words, word, lane)
-    }
-
-    rows.push(state_of(input, words).turning())
-  }
+  for input in inputs { rows.push(state_of(input, words).turning()) }
 
   rows
 }

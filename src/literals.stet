@@ -96,21 +96,7 @@ spec fn ones(word: u64, count: Int) -> Int {
   if count <= 0 { 0 } else { ones(word, count - 1) + Int(has_bit(word, count - 1)) }
 }
 
-proof fn all_ones(word: u64) {
-  claim word.count_ones() == ones(word, 64)
-
-  low_ones(word, 63)
-}
-
-proof fn low_ones(word: u64, count: QuestionId) {
-  claim ones(word, count) + (word >> count).count_ones() == word.count_ones()
-
-  if count > 0 {
-    low_ones(word, count - 1)
-    rest = word >> (count - 1)
-    prove word >> count == rest >> 1
-  }
-}
+proof fn all_ones(word: u64) { claim word.count_ones() == ones(word, 64) }
 
 pub proof fn questions_split_three_ways(wants_yes: u64, wants_no: u64, answers: Answers) {
   spec (holding, failing) =
@@ -121,9 +107,6 @@ pub proof fn questions_split_three_ways(wants_yes: u64, wants_no: u64, answers: 
 
   claim holding.count_ones() + open.count_ones() + failing.count_ones()
     == (wants_yes | wants_no).count_ones()
-
-  ones_add_up(holding, open, holding | open)
-  ones_add_up(holding | open, failing, wants_yes | wants_no)
 }
 
 pub proof fn no_ones_is_zero(bits: u64) { claim (bits.count_ones() == 0) == (bits == 0) }

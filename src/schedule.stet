@@ -3,12 +3,12 @@
 import ./block { Block, Column }
 import ./circuit { Circuit, Single, Step, are_steps_for }
 import ./gate { Gate, are_wired }
-import ./grouping { in_groups, is_one_step, is_placed, kind_of, single }
+import ./grouping { in_groups, is_placed, kind_of, single }
 import ./rule { Rule, any_of }
 import ./state {
   Signal, carry, deliver, gate_of, is_negation, padding_gate, signal_of, words_per_state,
 }
-import ./transpose { Place, Words, width }
+import ./transpose { Words, width }
 
 must only panic explicitly
 
@@ -29,9 +29,9 @@ internal fn arrange(
   spec var placed: List<Rule> = [any_of([])]
   steps.reserve_exact(groups.size)
   for at, group in groups {
-    invariant padding_gate < gate_count <= 1 + width * at
-    invariant placed.size == gate_count and are_steps_for(steps, placed)
+    // Moving a gate never changes its rule.
     invariant are_positions(positions, rules, placed)
+    invariant placed.size == gate_count and are_steps_for(steps, placed)
     invariant every gate, position in positions {
       position != padding_gate or not is_placed(groups, 0, at, gate)
     }
@@ -50,7 +50,8 @@ internal fn arrange(
   Circuit.new(gate_count, steps, moved_outputs, proof_only(placed))
 }
 
-// A gate that isn't placed yet is at `padding_gate`.
+// A gate that isn't placed yet is at `padding_gate`. A list has at most 2^48 groups, of 8 gates
+// each.
 type Position = Int where 0 <= it < 1 << 52
 
 fn place(edit positions: [Position], group: [Size], first_gate: Size) {
@@ -58,11 +59,7 @@ fn place(edit positions: [Position], group: [Size], first_gate: Size) {
     and every gate in group { gate < positions.size }
   claim has_placed(positions, old positions, group, first_gate)
 
-  for k, gate in group {
-    invariant has_placed(positions, old positions, group[..k], first_gate)
-
-    positions[gate] = first_gate + k
-  }
+  for k, gate in group { positions[gate] = first_gate + k }
 }
 
 fn moved_gates(
@@ -112,8 +109,6 @@ fn moved(
 
   var after = copy signals
   for at, signal in signals {
-    invariant after.size == signals.size and deliver(after[..at], meant[..at], placed, placed.size)
-
     after[at] = signal_of(positions[gate_of(signal)], is_negation(signal))
   }
 

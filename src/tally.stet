@@ -65,7 +65,6 @@ pub fn Tally.of(rows: [Row]) -> Tally {
 
   var tally = Tally.new(rows.size), start: Size = 0
   while start < rows.size {
-    invariant start <= rows.size < 1 << tally.width
     invariant every word: Word, lane: QuestionId {
       tally.value(word, lane) == times_set(rows[..start], word, lane)
     }
@@ -98,16 +97,12 @@ pub inline fn Tally.add(edit self, batch: Batch) {
 
   var carry: Row = [0; 4]
   for place in 0..batch_width {
-    invariant is_added(@digits, old @digits, batch.digits, place, carry)
-
     spec (before, carried) = (@digits, carry)
     add_digit(edit @digits, place, batch.digits[place], edit carry)
     proof one_more_place(old @digits, batch.digits, before, @digits, place, carried, carry)
   }
 
   for place in batch_width..@width {
-    invariant is_added(@digits, old @digits, batch.digits, place, carry)
-
     spec (before, carried) = (@digits, carry)
     add_digit(edit @digits, place, [0; 4], edit carry)
     proof one_more_place(old @digits, batch.digits, before, @digits, place, carried, carry)

@@ -150,7 +150,6 @@ proof fn adding_joins_lanes(before: Or, operand: State, answers: Answers) {
   lanes_of_tidy(after, answers)
   prove (operand.holds_after_no & ~operand.waiting_on()) == 0
   prove operand.waiting_on() == 0 or operand.turns(false, false) == operand.fails_after_no
-  prove after.fails_after_no == (before.fails_after_no & failing_lanes(operand, false))
   prove (after.waiting_on & after.holds_after_yes)
     == ((before.waiting_on & before.holds_after_yes) | operand.turns(true, true))
   prove (after.waiting_on & after.holds_after_no)
@@ -192,17 +191,9 @@ proof fn adding_gives_either(before: Or, operand: State, after: Or, answers: Ans
   adding_keeps_tidy(before, operand, answers)
   tidy_gives_proper(before, answers)
   tidy_gives_proper(after, answers)
-  prove operand.holds_after_no.count_ones() <= max_questions
   prove ((operand.holds_after_no & answers.known) != 0) == (operand.value() == true)
-  if before.shortest != 0 or operand.value() == true {
-    prove after.shortest != 0
-    prove is_either(after.state(), before.state(), operand)
-  } else if after.waiting_on == 0 {
-    prove is_either(after.state(), before.state(), operand)
-  } else {
-    prove after.shortest == 0
+  if before.shortest != 0 or operand.value() == true {} else if after.waiting_on == 0 {} else {
     adding_joins_lanes(before, operand, answers)
-    prove is_either(after.state(), before.state(), operand)
   }
 }
 
@@ -212,8 +203,6 @@ proof fn or_with_one_more(parts: [Rule], next: Rule, answers: Answers) {
 
   claim (whole == true) == (one == true or other == true)
   claim (whole == false) == (one == false and other == false)
-
-  counts_fit(parts, answers, 0)
 }
 
 proof fn either_explains_or(
@@ -253,8 +242,6 @@ proof fn lane_of_either(
       and (other.value() == false or has_bit(other.turns(answer, false), question)))
 
   prove has_lanes_of_either(state, one, other, answer)
-
-  unfold has_lanes_of_either(state, one, other, answer)
 }
 
 proof fn either_foresees_or(
@@ -310,8 +297,6 @@ proof fn either_shows_or(
     has_bit(state.waiting_on(), question) == whole.waits_on(answers, question)
   } by {
     counts_fit(parts, answers, question)
-    prove has_bit(one.waiting_on(), question) == any_of(parts).waits_on(answers, question)
-    prove has_bit(other.waiting_on(), question) == next.waits_on(answers, question)
   }
 }
 
@@ -347,7 +332,6 @@ proof fn or_of_literals(wants_yes: u64, wants_no: u64, answers: Answers) {
 
   bits_count_literals(wants_yes, wants_no, answers)
   questions_split_three_ways(wants_yes, wants_no, answers)
-  counts_give_value(1, literals(wants_yes, wants_no), answers)
   no_ones_is_zero(holding)
   no_ones_is_zero(open)
 }
@@ -373,11 +357,9 @@ proof fn questions_explain_literals(wants_yes: u64, wants_no: u64, answers: Answ
   words_of_questions(wants_yes, wants_no, answers)
   if own.shortest != 0 {
     reason = answers.only(QuestionSet { bits: own.shortest })
-    prove agreeing(reason, wants_yes, wants_no) != 0
     or_of_literals(wants_yes, wants_no, reason)
   } else if own.waiting_on == 0 {
     reason = answers.only(QuestionSet { bits: own.failures })
-    prove agreeing(reason, wants_yes, wants_no) == 0 and (own.failures & ~reason.known) == 0
     or_of_literals(wants_yes, wants_no, reason)
   }
 }
@@ -467,9 +449,7 @@ proof fn first_columns_show(block: Block, k: Place, count: Int, words: [u64], an
   before = block.one_or(k, count - 1, words, answers)
   if count <= gate.inputs.size {
     (operand, next) = (signal_state(gate.inputs[count - 1], words), gate.input_rules[count - 1])
-    prove block.one_or(k, count, words, answers) == before.adding(operand, answers)
     adding_shows_more(before, operand, packed + gate.input_rules[..count - 1], next, answers)
-    prove packed + gate.input_rules[..count - 1] + [next] == packed + gate.input_rules[..count]
   } else {
     prove block.one_or(k, count, words, answers) == before
   }
@@ -486,25 +466,4 @@ proof fn or_shows_its_gate(block: Block, k: Place, words: [u64], answers: Answer
 
   first_columns_show(block, k, block.columns.size, words, answers)
   bits_count_literals(gate.wants_yes, gate.wants_no, answers)
-}
-
-proof fn appended_states_show(
-  before: [u64],
-  after: [u64],
-  states: [Words; words_per_state],
-  first: Size,
-  count: Int,
-  rules: [Rule],
-  answers: Answers,
-) {
-  require before.size == words_per_state * first, all_show(before, first, rules, answers)
-  require transpose.has_appended(after, before, states),
-    0 <= count <= width,
-    first + count <= rules.size
-  require every k in 0..count { state_in(states, k).stands_for(rules[first + k], answers) }
-  claim all_show(after, first + count, rules, answers)
-
-  prove every gate in first..first + count {
-    state_at(after, words_per_state * gate) == state_in(states, gate - first)
-  }
 }

@@ -89,7 +89,6 @@ proof fn alike_with_one_more(
   require are_alike(needed, before, written), are_alike(needed, after, before + [next])
   claim are_alike(needed, after, written + [next])
 
-  alike_itself(needed, [next])
   alike_joins(needed, before, [next], written, [next])
   alike_carries_over(needed, after, before + [next], written + [next])
 }
@@ -98,7 +97,6 @@ proof fn alike_after_same_start(needed: Size, start: [Rule], one: [Rule], other:
   require are_alike(needed, one, other)
   claim are_alike(needed, start + one, start + other)
 
-  alike_itself(needed, start)
   alike_joins(needed, start, one, start, other)
 }
 
@@ -109,16 +107,7 @@ proof fn alike_means_same(needed: Size, one: [Rule], other: [Rule]) {
 
   claim built.means(written) and (needed <= one.size) == (needed <= other.size)
 
-  prove every answers: Answers { built.value(answers) == written.value(answers) } by {
-    prove counts(one, answers, 0).up_to(needed) == counts(other, answers, 0).up_to(needed)
-  }
-
-  prove every answers: Answers, question: QuestionId {
-    built.waits_on(answers, question) == written.waits_on(answers, question)
-  } by {
-    prove counts(one, answers, question).up_to(needed)
-      == counts(other, answers, question).up_to(needed)
-  }
+  prove every answers: Answers { built.value(answers) == written.value(answers) }
 }
 
 // An `or` inside an `or` may as well be its parts.
@@ -128,17 +117,10 @@ proof fn or_is_like_its_parts(parts: [Rule], whole: Rule) {
 
   prove every answers: Answers, question: QuestionId {
     counts(parts, answers, question).up_to(1) == counts([whole], answers, question).up_to(1)
-  } by {
-    prove any_of(parts).value(answers) == whole.value(answers)
-    prove any_of(parts).waits_on(answers, question) == whole.waits_on(answers, question)
   }
 }
 
-proof fn no_literals() {
-  claim literals(0, 0) == [] and count_the_same([], [])
-
-  bits_count_literals(0, 0, Answers.new())
-}
+proof fn no_literals() { claim literals(0, 0) == [] and count_the_same([], []) }
 
 proof fn literals_join(yes: u64, no: u64, more_yes: u64, more_no: u64) {
   spec joined = literals(yes | more_yes, no | more_no)
@@ -211,7 +193,6 @@ proof fn packing_counts_the_same(
   claim count_the_same(packed + rest, done + [next])
 
   one_bit_is_one_literal(question)
-  same_meaning_counts_the_same(Rule.question(question).negated_if(is_negated), next)
   if is_negated {
     literals_join(yes, no, 0, bit(question))
   } else {
@@ -226,11 +207,6 @@ proof fn packing_counts_the_same(
     done,
     [next],
   )
-}
-
-proof fn same_meaning_counts_the_same(one: Rule, other: Rule) {
-  require one.means(other)
-  claim count_the_same([one], [other])
 }
 
 proof fn moving_counts_the_same(
@@ -272,7 +248,6 @@ proof fn merging_is_alike(outer: Parts, inner: Gate, written: Rule) {
   bits_count_literals(inner.wants_yes, inner.wants_no, Answers.new())
   or_is_like_its_parts(inner_parts, written)
   alike_after_same_start(1, outer.rules(), inner_parts, [written])
-  alike_carries_over(1, merged, outer.rules() + inner_parts, outer.rules() + [written])
 }
 
 proof fn regrouping_counts_the_same(
@@ -293,21 +268,13 @@ proof fn splitting_is_alike(done: [Rule], wide: [Rule], start: Int, end: Int) {
 
   claim are_alike(1, done + [next], wide[..end])
 
-  means_itself(next)
-  or_is_like_its_parts(wide[start..end], next)
   alike_joins(1, done, [next], wide[..start], wide[start..end])
-  prove wide[..start] + wide[start..end] == wide[..end]
-}
-
-proof fn one_of_one(rule: Rule) {
-  claim rule.means(any_of([rule])) and any_of([rule]).means(rule)
 }
 
 proof fn question_alone(question: QuestionId) {
   claim any_of(literals(bit(question), 0)).means(:question(question))
 
   one_bit_is_one_literal(question)
-  one_of_one(:question(question))
 }
 
 proof fn flipping_negates(source: Rule, is_negated: Bool, written: Rule) {

@@ -28,7 +28,6 @@ proof fn census_of_questions(gate: Gate, census: Census, answers: Answers) {
 
   bits_count_literals(gate.wants_yes, gate.wants_no, answers)
   questions_split_three_ways(gate.wants_yes, gate.wants_no, answers)
-  prove gate.first_parts(0) == literals(gate.wants_yes, gate.wants_no)
   prove (open.count_ones() > 0) == (open != 0)
 }
 
@@ -160,7 +159,5 @@ proof fn open_state_foresees(waiting_on: u64, turning: [u64; 4], rule: Rule, ans
     if not has_bit(waiting_on, question) {
       other_answers_change_nothing(rule, answers, question, answer)
     }
-
-    cases answer, holds
   }
 }

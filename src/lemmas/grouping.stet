@@ -144,7 +144,6 @@ proof fn kind_is_done(backlog: Backlog, depth: Size, kind: Kind) {
 
   if not entries.is_empty() {
     prove entries.count_of(entries[0]) > 0
-    prove entries[0].depth < depth
     prove every at in 0..entries.size { entries[at].depth <= entries[0].depth }
   }
 
@@ -167,21 +166,9 @@ proof fn one_more_group(
     is_one_step(group, after.gates)
   claim after.completes(groups + [group], outputs)
 
-  prove (groups + [group])[groups.size] == group
   prove every start: Int, gate: Size {
     if start <= groups.size and before.has_after(groups, start, gate) {
       after.has_after(groups + [group], start, gate)
     }
   }
-}
-
-proof fn reversing_mirrors_places(backward: [List<Size>], forward: [List<Size>], start: Int) {
-  require forward == backward.reversed()
-  claim every gate: Size {
-    if is_placed(backward, start, forward.size, gate) {
-      is_placed(forward, 0, forward.size - start, gate)
-    }
-  }
-
-  prove every at, group in backward { forward[forward.size - 1 - at] == group }
 }

@@ -59,8 +59,6 @@ proof fn row_tells_lane(state: State, rule: Rule, answers: Answers, question: Qu
   claim has_bit(row[matters_to], question) == rule.waits_on(answers, question)
 
   prove row[settles_if_yes] == (state.turns(true, true) ^ state.turns(true, false))
-  prove row[settles_if_no] == (state.turns(false, true) ^ state.turns(false, false))
-  prove row[matters_to] == state.waiting_on()
   value_after_answer(state, rule, answers, question, true, true)
   value_after_answer(state, rule, answers, question, true, false)
   value_after_answer(state, rule, answers, question, false, true)
@@ -99,7 +97,6 @@ pub proof fn best_candidate_is_best(
       prove rival == counts_for(rival.question, tally)
     } else {
       unawaited_settles_nothing(rules, answers, rival.question, true)
-      unawaited_settles_nothing(rules, answers, rival.question, false)
     }
   }
 }

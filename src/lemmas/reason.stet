@@ -56,10 +56,6 @@ proof fn gathering_starts(gate: Gate, words: [u64], answers: Answers) {
     words,
     answers,
   )
-
-  prove (agreeing(answers, gate.wants_no, gate.wants_yes)
-      & ~(gate.questions() & ~gate.holding_questions(answers)))
-    == 0
 }
 
 proof fn gathering_goes_on(
@@ -136,8 +132,6 @@ proof fn passing_one_reason(reasons: [u64], length: Int, at: Size, before: u64, 
     >= count_picked(reasons, length, at, before) + Int(is_reached and (reasons[at] & ~after) == 0)
 
   if reasons.last() is some(last) {
-    no_ones_is_zero(last)
-    prove if is_within(last, before) { is_within(last, after) }
     passing_one_reason(reasons[..reasons.size - 1], length, at, before, after)
   }
 }
@@ -195,9 +189,6 @@ proof fn state_gives_reason(state: State, rule: Rule, holds: Bool, answers: Answ
 
   claim (reason != 0) == (rule.value(answers) == holds)
   claim reason == 0 or rule.is_settled_by(answers, reason, holds)
-
-  prove reason
-    == if state.value() == holds { state.holds_after_no | state.fails_after_no } else { 0 }
 }
 
 proof fn reasons_count_rules(

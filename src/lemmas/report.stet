@@ -30,10 +30,7 @@ proof fn settled_form_is_tallied(
 
   (form, verdict) = (verdicts.size, settled_verdict(state, answers))
   prove verdict.follows(rules[form], answers) and verdict is not :open(_)
-  prove all_follow(verdicts + [verdict], rules, answers)
-  prove all_matter(remaining, verdicts + [verdict])
   ranking.settled_rule_has_no_row(rows, rules[..form], rules[form], answers)
-  prove rules[..form] + [rules[form]] == rules[..form + 1]
 }
 
 proof fn open_form_is_tallied(
@@ -63,8 +60,6 @@ proof fn open_form_is_tallied(
 
   form = verdicts.size
   prove verdict.follows(rules[form], answers)
-  prove all_follow(verdicts + [verdict], rules, answers)
-  prove all_matter(more, verdicts + [verdict])
   ranking.open_rule_has_its_row(
     rows,
     rules[..form],
@@ -73,7 +68,6 @@ proof fn open_form_is_tallied(
     rules[form],
     answers,
   )
-  prove rules[..form] + [rules[form]] == rules[..form + 1]
 }
 
 proof fn remaining_are_awaited(

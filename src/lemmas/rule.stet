@@ -31,10 +31,6 @@ pub proof fn settled_rule_is_true(rule: Rule, answers: Answers, yes: QuestionSet
     } by {
       settled_rule_is_true(part, answers, yes)
     }
-
-    holding = parts.count(part => part.is_true_of(yes))
-    prove count_settled(parts, answers, true) <= holding
-    prove holding + count_settled(parts, answers, false) <= parts.size
   }
 }
 
@@ -116,9 +112,6 @@ pub proof fn other_answers_change_nothing(
     prove every part in parts { part.value(later) == part.value(answers) } by {
       other_answers_change_nothing(part, answers, question, answer)
     }
-
-    prove count_settled(parts, answers, true) == count_settled(parts, later, true)
-    prove count_settled(parts, answers, false) == count_settled(parts, later, false)
   }
 }
 
@@ -141,6 +134,4 @@ pub proof fn counts_give_value(needed: Int, parts: [Rule], answers: Answers) {
 
   claim (value == true) == (count_settled(parts, answers, true) >= needed)
   claim (value == false) == (count_settled(parts, answers, false) > parts.size - needed)
-
-  counts_fit(parts, answers, 0)
 }

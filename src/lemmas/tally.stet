@@ -45,8 +45,6 @@ proof fn small_number_needs_few_places(digits: [Row], places: Size, word: Word, 
 
   if places <= digits.size {
     high_digits_are_zero(digits, places, digits.size, word, lane)
-  } else {
-    missing_digits_are_zero(digits, places, word, lane)
   }
 }
 
@@ -56,9 +54,4 @@ proof fn high_digits_are_zero(digits: [Row], few: Size, many: Int, word: Word, l
     or number(digits, many, word, lane) == number(digits, few, word, lane)
 
   if few < many { high_digits_are_zero(digits, few, many - 1, word, lane) }
-}
-
-proof fn missing_digits_are_zero(digits: [Row], places: Int, word: Word, lane: QuestionId) {
-  require digits.size <= places
-  claim number(digits, places, word, lane) == number(digits, digits.size, word, lane)
 }
