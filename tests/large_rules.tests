@@ -36,3 +36,9 @@ test "a wide or gives the first of its shortest reasons" {
   verdict = with_all_questions("form f \"F\" when {parts}").assess(yes_to_first(64)).verdicts[0]
   expect verdict is :needed(reason) and reason.answered().list() == [5, 6]
 }
+
+test "an or at the end of a wide or doesn't win a tie with a part before it" {
+  parts = "q0 and q1 or ".repeat(each(0, 7, 8, 500)) + "q9 and q9 or (q3 or q4)"
+  verdict = with_all_questions("form f \"F\" when {parts}").assess(yes_to_first(64)).verdicts[0]
+  expect verdict is :needed(reason) and reason.answered().list() == [9]
+}
