@@ -12,6 +12,8 @@
 4. Each verdict is the one that the firm's rule gives.
 5. The answers that I'm given as a form's reason are my own, and are enough to settle it.
 6. While a form is open I'm given a question to ask, and no other question would settle more.
+7. Rules that were accepted never stop or hang my program in the middle of an interview.
+8. Answers that I save come back just as they were.
 
 ## Other rules
 - `at least N of (…)` is refused unless N is from 1 to the number of conditions listed. A condition that's listed twice counts twice.

@@ -85,17 +85,23 @@ With 64 questions, up to 12 mentions in each rule and a named condition for ever
 A season of 5,000 interviews on 300 forms makes 350,000 reports, and takes about 2 s and 0.6 MB (bench/season.stet). These times are with AVX-512. With only AVX2, a season takes about 4 s.
 
 ## What's proved
-For any rules that have been parsed, and any answers:
-- A form that's declared needed or not needed stays that way, however the remaining questions are answered.
+The proofs start from each form's rule as the parser read it: a tree of questions, `not` and `at least`, whose meaning src/rule.stet gives in a few lines. They cover everything from there to the report, including how gates are merged, split and reordered. For any such rules, and any answers:
+- Each verdict is the one that the form's rule gives in three-valued logic. A settled one is also right in ordinary logic, for any client whose answers so far are true.
+- A form that's declared needed or not needed stays that way, however the remaining questions are answered. Answering every question settles every form.
 - The report depends only on the final answers, and not on their order or on corrections. Setting one answer changes no other.
-- The suggested question is never one that's already answered, and is always one that the report lists for an open form. There's a suggestion exactly when some form is open.
-- No index or shift goes out of range.
+- A reason has only answers that the client gave, and those alone settle its form the same way.
+- The questions listed for an open form are just the unanswered ones in the open parts of its rule, and `remaining` is just those of all the open forms. Each is a declared question.
+- There's a suggestion exactly when some form is open. It's never a question that's already answered, or that appears only in settled rules.
+- The suggestion's three counts are right, and no unanswered question comes before it in the order that's given above.
+- Answers that are saved as two words are always restored unchanged. `from_words` refuses only words that mark a question yes but not known.
+
+It's also proved that every call ends, and that none panics, even `Rules.parse` on any text. So no index, shift or count goes out of range. That doesn't cover running out of memory, or say how long a call takes. Passing a question number outside 0 to 63 is a fault in your own code, and panics there.
+
+The claims to read are on `Rules.assess` in interview.stet, in proved.stet and in src/answers.stet. The build still tests some indexes and conditions at run time, and `stet check` warns that three of those run a loop while rules are read. All of them are proved never to fail.
 
 ## What's only tested
-These are compared with a plain version (tests/model.tests), on random rules and answers:
-- Each verdict is the one that the rule's text gives, and a finished interview settles every form.
-- The questions listed for an open form are just the unanswered ones in the open parts of its rule. With the proof above, that's why a question that appears only in settled rules is never suggested.
-- A reason has only answers that were given, settles its form alone, and is made of the parts with the shortest reasons.
-- The suggestion's counts are right, and no question would settle more.
+- **Reading the text.** That the parser makes the right tree for each form, by precedence and by looking up names, is compared with a plain version (tests/model.tests) on random rules. Those are written with and without spare parentheses, and have `let`s, lists of up to 1,200 parts, and 400 names that build on each other. Prompts, titles, comments, what's refused and the error messages are tested on examples.
+- **Which reason is given.** That it's made of the parts with the shortest reasons, and how ties go, is compared with the plain version too.
+- **The small calls:** `find_question`, `find_form`, and a set's `count` and `list`.
 
-test/season.sh checks that the optimized build gives a whole season the reports that the untuned version did. Error messages are tested on examples. A few of the package's own assumptions, such as that a settled gate has enough settled operands to make a reason, or that each gate is placed before those that read it, are checked at run time, and would panic if they broke. The proofs cover the calls that return.
+The same tests compare whole reports with the plain version's. test/season.sh checks that the optimized build gives a whole season the reports that the untuned version did, and test/import.sh that `stet add` warns of no panic, guard or loop.

@@ -1,5 +1,5 @@
 #!/bin/sh
-# A program that adds the package mustn't be warned of unproved guards, or of loops that may not end.
+# A program that adds the package mustn't be warned that it could panic, or loop forever.
 set -eu
 
 package=$PWD
@@ -9,4 +9,4 @@ cd "$scratch"
 stet new program tool empty
 cd program
 stet add "$package" tax/interview > "$scratch/said" 2>&1
-! grep -E 'unproved guard|may not terminate' "$scratch/said"
+! grep -E 'panic|unproved guard|may not terminate' "$scratch/said"
