@@ -42,6 +42,10 @@ test "a file from Windows is read" {
   expect parse("\u{feff}question a \"A?\"\r\nform f \"F\" when a\r\n").forms.size == 1
 }
 
+test "a comment ends with its line in a file from an old Mac" {
+  expect parse("# Our rules.\rquestion a \"A?\"\rform f \"F\" when a\r").forms.size == 1
+}
+
 test "a name may begin with a keyword" {
   expect refusal("let notice = a let at-risk = notice let order = at-risk or b") == "accepted"
 }
