@@ -18,6 +18,7 @@
 ## Other rules
 - `at least N of (…)` is refused unless N is from 1 to the number of conditions listed. A condition that's listed twice counts twice.
 - Questions, lets and forms share one set of case-sensitive names. `question`, `let`, `form`, `when`, `and`, `or`, `not` and `at` can't be names.
+- A line ends in LF, CR LF or CR. A form feed is a space, and also ends a comment. Unicode's other line breaks (U+000B, U+0085, U+2028 and U+2029) are refused outside quotes, even in a comment, since editors disagree on whether they start a new line.
 - Quoted text has to end on the line where it starts.
 - A question in a settled part of an open rule doesn't matter, and isn't suggested: in `a and b or c`, a no to `a` drops `b`.
 - A reason is made of the parts with the shortest reasons. A tie goes to a plain question, in the order declared, and then to the part written first. If a rule mentions a question twice, its reason may have an answer that it could do without. A later answer may change a reason, though never the verdict.

@@ -19,7 +19,7 @@ pub data Parsed {
 }
 
 const name_characters = ascii_set_where(c => c is 'a'..='z' | 'A'..='Z' | '0'..='9' | '_' | '-')
-const quote_or_newline = ascii_set("\"\n")
+const quote_or_newline = ascii_set("\"\r\n")
 const keywords: List<Text> = ["question", "let", "form", "when", "and", "or", "not", "at"]
 
 type Parser {
@@ -46,9 +46,11 @@ pub fn parse(text: Str) -> Parsed fails ParseError {
   }
 
   // Some Windows editors begin a file with a byte order mark.
-  input = scan.new(text.trim_prefix("\u{feff}"), scan.Comments { line: "#" })
-  var parser = Parser { input, builder: Builder.new() }
-  while parser.input.skip_to_token() is not none { parser.read_declaration() }
+  visible = text.trim_prefix("\u{feff}")
+  var parser = Parser { input: scan.new(visible), builder: Builder.new() }
+  while parser.token_offset() < visible.size {
+    parser.read_declaration() catch mistake { fail located(mistake, visible) }
+  }
 
   Parser { questions, forms, conditions, builder, .. } = take parser
   Parsed {
@@ -57,6 +59,13 @@ pub fn parse(text: Str) -> Parsed fails ParseError {
     circuit: builder.finish(conditions),
     rules: proof_only(rules_of(conditions)),
   }
+}
+
+// The scanner counts lines by LF alone, but a lone CR ends one too.
+fn located(take mistake: ParseError, text: Str) -> ParseError {
+  scan.Position { line, column } =
+    scan.position(text.replace("\r\n", " \n").replace("\r", "\n"), mistake.offset)
+  ParseError { ..mistake, line, column }
 }
 
 // A name gets its meaning only after its condition is read, so no rule can depend on itself.
@@ -78,7 +87,7 @@ fn Parser.read_declaration(edit self) {
     @questions.push(Question { name, prompt })
   } else if @eat_keyword("let") {
     name = @read_new_name()
-    @input.expect_token("=")
+    @expect_symbol("=")
     condition = @read_condition()
     @meanings[name] = condition.named()
   } else if @eat_keyword("form") {
@@ -130,7 +139,7 @@ fn Parser.read_condition(edit self) -> Operand {
       invariant every each in enclosing { @scope().has_group(each) }
 
       outer = enclosing.pop() else return @finish_group(edit group)
-      @input.expect_token(")")
+      @expect_symbol(")")
       operand = @finish_group(edit group)
       group = outer
       group.factors.push(operand)
@@ -143,7 +152,7 @@ fn Parser.read_opening(edit self, is_negated: Bool) -> Group? {
   claim @input.remaining() <= old @input.remaining()
   claim if succeeds and result is not none { @input.remaining() < old @input.remaining() }
 
-  if @input.eat_token("(") { return Group { is_negated } }
+  if @eat_symbol("(") { return Group { is_negated } }
   if not @eat_keyword("at") { return none }
 
   @expect_keyword("least")
@@ -151,7 +160,7 @@ fn Parser.read_opening(edit self, is_negated: Bool) -> Group? {
   needed = @input.eat_word(name_characters).to_int()
     else fail @input.error_at(offset, "expected a number of conditions")
   @expect_keyword("of")
-  @input.expect_token("(")
+  @expect_symbol("(")
   Group { is_negated, at_least: Threshold { needed, offset } }
 }
 
@@ -166,7 +175,7 @@ fn Parser.read_connective(edit self, edit group: Group) -> Bool {
   if @eat_keyword("or") {
     @finish_alternative(edit group)
     true
-  } else if group.at_least is not none and @input.eat_token(",") {
+  } else if group.at_least is not none and @eat_symbol(",") {
     item = @finish_item(edit group)
     group.items.push(item)
     true
@@ -248,7 +257,7 @@ fn Parser.read_name(edit self) -> Text {
 fn Parser.read_quoted(edit self) -> Text {
   claim @input.remaining() <= old @input.remaining()
 
-  if not @input.eat_token("\"") { fail @input.error("expected text in double quotes") }
+  if not @eat_symbol("\"") { fail @input.error("expected text in double quotes") }
 
   var text = ""
   loop {
@@ -259,9 +268,23 @@ fn Parser.read_quoted(edit self) -> Text {
   }
 }
 
+fn Parser.eat_symbol(edit self, symbol: Str) -> Bool {
+  claim @input.remaining() <= old @input.remaining() - if result { symbol.size } else { 0 }
+
+  @skip_blanks()
+  @input.eat(symbol)
+}
+
+fn Parser.expect_symbol(edit self, symbol: Str) {
+  claim @input.remaining() <= old @input.remaining()
+
+  if not @eat_symbol(symbol) { fail @input.error("expected `{symbol}`") }
+}
+
 fn Parser.eat_keyword(edit self, keyword: Str) -> Bool {
   claim @input.remaining() <= old @input.remaining() - if result { keyword.size } else { 0 }
 
+  @skip_blanks()
   @input.eat_keyword(keyword, name_characters)
 }
 
@@ -274,8 +297,21 @@ fn Parser.expect_keyword(edit self, keyword: Str) {
 fn Parser.token_offset(edit self) -> Size {
   claim @input.remaining() <= old @input.remaining()
 
-  _ = @input.skip_to_token()
+  @skip_blanks()
   @input.offset()
+}
+
+// Skips spaces and comments. The scanner's own comments would run on past any line break but LF.
+fn Parser.skip_blanks(edit self) {
+  claim @input.remaining() <= old @input.remaining()
+
+  while @input.eat_token("#") { _ = @input.eat_chars_while(c => not is_line_break(c)) }
+}
+
+// Editors disagree on whether the last four start a new line. They aren't spaces, so they're
+// refused after a comment just as between two words.
+fn is_line_break(c: Char) -> Bool {
+  c is '\n' | '\r' | '\u{c}' | '\u{b}' | '\u{85}' | '\u{2028}' | '\u{2029}'
 }
 
 // The definitions from here on are only for claims.
