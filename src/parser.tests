@@ -42,6 +42,10 @@ test "a file from Windows is read" {
   expect parse("\u{feff}question a \"A?\"\r\nform f \"F\" when a\r\n").forms.size == 1
 }
 
+test "a mistake's offset counts the byte order mark" {
+  expect parse("\u{feff}question a \"éé\" oops") fails ParseError { offset: 21, column: 17, .. }
+}
+
 test "a comment ends with its line in a file from an old Mac" {
   expect parse("# Our rules.\rquestion a \"A?\"\rform f \"F\" when a\r").forms.size == 1
 }
