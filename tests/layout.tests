@@ -21,7 +21,8 @@ fn Page.write(edit self, words: Str) {
 }
 
 fn laid_out(firm: Firm, edit rng: random.Rng) -> Page {
-  var page = Page {}, spaced = firm.source()
+  byte_order_mark = if rng.below(2) == 0 { "\u{feff}" } else { "" }
+  var page = Page { text: byte_order_mark }, spaced = firm.source()
   for symbol in ["(", ")", ","] { spaced = spaced.replace(symbol, " {symbol} ") }
   for token in spaced.words() {
     while rng.below(3) == 0 {
