@@ -20,6 +20,7 @@ pub data Parsed {
 
 const name_characters = ascii_set_where(c => c is 'a'..='z' | 'A'..='Z' | '0'..='9' | '_' | '-')
 const quote_or_newline = ascii_set("\"\r\n")
+const byte_order_mark = "\u{feff}"  // Some Windows editors begin a file with this.
 const keywords: List<Text> = ["question", "let", "form", "when", "and", "or", "not", "at"]
 
 type Parser {
@@ -45,11 +46,10 @@ pub fn parse(text: Str) -> Parsed fails ParseError {
     result.rules.size == result.forms.size and result.circuit.computes(result.rules)
   }
 
-  // Some Windows editors begin a file with a byte order mark.
-  visible = text.trim_prefix("\u{feff}")
-  var parser = Parser { input: scan.new(visible), builder: Builder.new() }
-  while parser.token_offset() < visible.size {
-    parser.read_declaration() catch mistake { fail located(mistake, visible) }
+  var parser = Parser { input: scan.new(text), builder: Builder.new() }
+  _ = parser.input.eat(byte_order_mark)
+  while parser.token_offset() < text.size {
+    parser.read_declaration() catch mistake { fail located(mistake, text) }
   }
 
   Parser { questions, forms, conditions, builder, .. } = take parser
@@ -61,11 +61,13 @@ pub fn parse(text: Str) -> Parsed fails ParseError {
   }
 }
 
-// The scanner counts lines by LF alone, but a lone CR ends one too.
+// The scanner counts lines by LF alone, but a lone CR ends one too. It also gives a byte order mark
+// a column, which an editor doesn't.
 fn located(take mistake: ParseError, text: Str) -> ParseError {
   scan.Position { line, column } =
     scan.position(text.replace("\r\n", " \n").replace("\r", "\n"), mistake.offset)
-  ParseError { ..mistake, line, column }
+  is_after_mark = line == 1 and text.starts_with(byte_order_mark)
+  ParseError { ..mistake, line, column: column - Int(is_after_mark) }
 }
 
 // A name gets its meaning only after its condition is read, so no rule can depend on itself.
