@@ -26,3 +26,13 @@ test "a simple return is settled by nine of the thirteen questions" {
   expect transcript("n\n".repeat(9)).lines().last()
     == "Forms needed: none. Correct an answer, or press Ctrl-D to finish."
 }
+
+fn last_word_on(title: Str, shown: Str) -> Text? {
+  line = try shown.lines().last_where(line => line.starts_with("  {title} "))
+  line.trim_prefix("  {title} ")
+}
+
+test "a correction that leaves a form needed for another reason shows the new one" {
+  shown = transcript("self_employed y\nearned_400 y\nfarm y\nself_employed n\n")
+  expect last_word_on("Schedule SE", shown) == "is needed: farm, earned_400"
+}
