@@ -1,3 +1,4 @@
+import random
 import system { FakeStdin, FakeStdout }
 
 fn transcript(typed: Str) -> Text {
@@ -35,4 +36,22 @@ fn last_word_on(title: Str, shown: Str) -> Text? {
 test "a correction that leaves a form needed for another reason shows the new one" {
   shown = transcript("self_employed y\nearned_400 y\nfarm y\nself_employed n\n")
   expect last_word_on("Schedule SE", shown) == "is needed: farm, earned_400"
+}
+
+test "the last reason that's shown for a settled form is its present one" (seed: u32) {
+  rules = Rules.parse(sample)
+  var rng = random.new(seed), answers = Answers.new(), typed = ""
+  for _ in 0..40 {
+    question = rng.below(rules.questions.size)
+    reply = ["y", "n", "?"][rng.below(3)]
+    answers.set(question, if reply == "?" { none } else { reply == "y" })
+    typed.add("{rules.questions[question].name} {reply}\n")
+  }
+
+  shown = transcript(typed)
+  for form, verdict in rules.assess(answers).verdicts {
+    if verdict is :open(_) { continue }
+    expect last_word_on(rules.forms[form].title, shown)
+      == "{label(verdict)}: {details(rules, verdict)}"
+  }
 }
