@@ -30,11 +30,16 @@ fn hold_interview(rules: Rules) {
     answers.set(question, answer)
     before = replace(edit report, rules.assess(answers))
     for form, verdict in report.verdicts {
-      if label(verdict) != label(before.verdicts[form]) {
+      if is_news(verdict, before.verdicts[form]) {
         Console.print("  {rules.forms[form].title} {label(verdict)}: {details(rules, verdict)}")
       }
     }
   }
+}
+
+// A new reason is news too, since the old one may rest on an answer that has been corrected.
+fn is_news(verdict: Verdict, before: Verdict) -> Bool {
+  if verdict is :open(_) { before is not :open(_) } else { verdict != before }
 }
 
 fn prompt(rules: Rules, report: Report) -> Text {
