@@ -94,6 +94,7 @@ The proofs start from each form's rule as the parser read it: a tree of question
 - There's a suggestion exactly when some form is open. It's never a question that's already answered, or that appears only in settled rules.
 - The suggestion's three counts are right, and no unanswered question comes before it in the order that's given above.
 - Answers that are saved as two words are always restored unchanged. `from_words` refuses only words that mark a question yes but not known.
+- `find_question` and `find_form` return the position of an entry with exactly that name, and none only if there isn't one.
 
 It's also proved that every call ends, and that none panics, even `Rules.parse` on any text. So no index, shift or count goes out of range. That doesn't cover running out of memory, or say how long a call takes. Passing a question number outside 0 to 63 is a fault in your own code, and panics there.
 
@@ -102,6 +103,6 @@ The claims to read are on `Rules.assess` in interview.stet, in proved.stet and i
 ## What's only tested
 - **Reading the text.** That the parser makes the right tree for each form, by precedence and by looking up names, is compared with a plain version (tests/model.tests) on random rules. Those are written with and without spare parentheses, and have `let`s, lists of up to 1,200 parts, and 400 names that build on each other. Prompts, titles, comments, what's refused and the error messages are tested on examples.
 - **Which reason is given.** That it's made of the parts with the shortest reasons, and how ties go, is compared with the plain version too.
-- **The small calls:** `find_question`, `find_form`, and a set's `count` and `list`.
+- **The small calls:** a set's `count`, `iter` and `list`.
 
 The same tests compare whole reports with the plain version's. test/season.sh checks that the optimized build gives a whole season the reports that the untuned version did, and test/import.sh that `stet add` warns of no panic, guard or loop.

@@ -66,12 +66,20 @@ pub fn Rules.parse(text: Str) -> Rules fails ParseError {
 }
 
 pub fn Rules.find_question(self, name: Str) -> QuestionId? {
+  claim (result is none) == every question in @questions { question.name != name }
+  claim if result is some(found) { found < @questions.size and @questions[found].name == name }
+
   position = try @questions.find_where(question => question.name == name)
   QuestionId(position)
 }
 
 // Returns a form's position in `forms`, which is also its position in a report.
-pub fn Rules.find_form(self, name: Str) -> Size? { @forms.find_where(form => form.name == name) }
+pub fn Rules.find_form(self, name: Str) -> Size? {
+  claim (result is none) == every form in @forms { form.name != name }
+  claim if result is some(found) { found < @forms.size and @forms[found].name == name }
+
+  @forms.find_where(form => form.name == name)
+}
 
 // Says where an interview stands. Call it again after each answer or correction.
 pub simd fn Rules.assess(self, answers: Answers) -> Report {
