@@ -54,6 +54,25 @@ test "a name may begin with a keyword" {
   expect refusal("let notice = a let at-risk = notice let order = at-risk or b") == "accepted"
 }
 
+test "just the eight keywords can't be names" {
+  for name in ["question", "let", "form", "when", "and", "or", "not", "at"] {
+    expect refusal("let {name} = a") == "2:5 expected a name"
+  }
+
+  for name in ["least", "of", "2", "And", "A"] {
+    expect refusal("let {name} = a let x = at least 2 of ({name}, b)") == "accepted"
+  }
+}
+
+test "quoted text is kept just as it was written" (typed: Text) {
+  line = typed.replace("\r", " ").replace("\n", " ")
+  for text in [line, " {line} "] {
+    quoted = `"` + text.replace(`"`, `""`) + `"`
+    parsed = parse("question a {quoted} form f {quoted} when a")
+    expect parsed.questions[0].prompt == text and parsed.forms[0].title == text
+  }
+}
+
 test "deep nesting needs no stack" {
   expect truth_of("not (b or ".repeat(100_001) + "a" + ")".repeat(100_001), "yn") == :no
 }
