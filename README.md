@@ -102,7 +102,7 @@ The claims to read are on `Rules.assess` in interview.stet, in proved.stet and i
 
 ## What's only tested
 - **Reading the text.** That the parser makes the right tree for each form, by precedence and by looking up names, is compared with a plain version (tests/model.tests) on random rules. Those are written with and without spare parentheses, and have `let`s, lists of up to 1,200 parts, and 400 names that build on each other. Prompts, titles, comments, what's refused and the error messages are tested on examples.
-- **Which reason is given.** That it's made of the parts with the shortest reasons, and how ties go, is compared with the plain version too.
+- **Which reason is given.** That it's made of the parts with the shortest reasons, and how ties go, is compared with the plain version too. The claims alone would let it have any of the client's answers, so it's also only tested that it has none to a question that its rule doesn't mention, or that isn't declared.
 - **The small calls:** a set's `count`, `iter` and `list`.
 
 The same tests compare whole reports with the plain version's. test/season.sh checks that the optimized build gives a whole season the reports that the untuned version did, and test/import.sh that `stet add` warns of no panic, guard or loop.

@@ -57,6 +57,13 @@ test "order and corrections leave no trace" (seed: u32, scale: Scale, shuffle: u
   expect rules.assess(corrected) == report
 }
 
+// A caller looks up a reason's questions in `rules.questions`, so a stray one would panic there.
+test "answers to undeclared questions leave no trace" (seed: u32, scale: Scale, strays: u32) {
+  Case { answers, rules, report, .. } = random_case(seed, scale)
+  var rng = random.new(strays)
+  expect rules.assess(packed(answers + random_answers(edit rng, 64 - answers.size))) == report
+}
+
 test "a reason is made of given answers, and settles its form" (seed: u32, scale: Scale) {
   Case { firm, answers, report, .. } = random_case(seed, scale)
   for form, verdict in report.verdicts {
