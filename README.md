@@ -58,7 +58,7 @@ The logic is three-valued: a condition is settled once enough of its parts are. 
 ## Calls
 | Call | What it does |
 |-|-|
-| `Rules.parse(text)` | Reads rules, or fails with a `ParseError` that has a line and a column. |
+| `Rules.parse(text)` | Reads rules, or fails with a `ParseError` that has a `message`, a `line`, a `column` and a byte `offset` in the text. |
 | `rules.questions`, `rules.forms` | List them as declared. Everything else refers to them by position. |
 | `rules.find_question(name)`, `rules.find_form(name)` | Return that position, or none. |
 | `Answers.new()`, `answers.set(question, answer)`, `answers.get(question)` | An answer is `true`, `false`, or `none` for not asked. To correct one, set it again. |
@@ -101,7 +101,7 @@ It's also proved that every call ends, and that none panics, even `Rules.parse` 
 The claims to read are on `Rules.assess` in interview.stet, in proved.stet and in src/answers.stet. The build still tests some indexes and conditions at run time, and `stet check` warns that three of those run a loop while rules are read. All of them are proved never to fail.
 
 ## What's only tested
-- **Reading the text.** That the parser makes the right tree for each form, by precedence and by looking up names, is compared with a plain version (tests/model.tests) on random rules. Those are written with and without spare parentheses, and have `let`s, lists of up to 1,200 parts, and 400 names that build on each other. Prompts, titles, comments, what's refused and the error messages are tested on examples.
+- **Reading the text.** That the parser makes the right tree for each form, by precedence and by looking up names, is compared with a plain version (tests/model.tests) on random rules. Those are written with and without spare parentheses, and have `let`s, lists of up to 1,200 parts, and 400 names that build on each other. Comments, line endings, prompts, titles and the place of a stray character are tested on random text too. What else is refused, and the error messages, are tested on examples.
 - **Which reason is given.** That it's made of the parts with the shortest reasons, and how ties go, is compared with the plain version too. The claims alone would let it have any of the client's answers, so it's also only tested that it has none to a question that its rule doesn't mention, or that isn't declared.
 - **The small calls:** a set's `count`, `iter` and `list`.
 
