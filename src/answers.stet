@@ -100,6 +100,11 @@ pub fn Answers.only(self, questions: QuestionSet) -> Answers {
   Answers { known: @known & questions.bits, yes: @yes & questions.bits }
 }
 
+// Answers some questions, with yes for those that are also in `yes`, and no for the rest.
+pub inline fn answering(questions: u64, yes: u64) -> Answers {
+  Answers { known: questions, yes: yes & questions }
+}
+
 // Returns those of some questions that have the wanted answer.
 pub inline fn agreeing(answers: Answers, wants_yes: u64, wants_no: u64) -> u64 {
   (wants_yes & answers.yes) | (wants_no & (answers.known & ~answers.yes))
