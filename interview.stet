@@ -61,7 +61,7 @@ pub data Report {
 
 // Reads rules from their text, or fails with the line and column of the first mistake.
 pub fn Rules.parse(text: Str) -> Rules fails ParseError {
-  parser.Parsed { questions, forms, circuit, rules } = parser.parse(text)
+  parser.Parsed { questions, forms, circuit, rules, .. } = parser.parse(text)
   Rules { questions, forms, circuit, written: rules }
 }
 

@@ -1,9 +1,10 @@
 // Reads a firm's rules. README.md describes their syntax.
 
 import scan { ParseError, Scanner }
-import ./answers { QuestionId, max_questions }
+import ./answers { QuestionId, QuestionSet, bit, max_questions }
 import ./builder { Builder, Operand, rules_of }
 import ./circuit { Circuit }
+import ./fact { Fact, FollowUp }
 import ./rule { Rule, declared_stays_declared }
 
 must only panic explicitly
@@ -14,6 +15,7 @@ pub data Form { name: Text, title: Text }
 pub data Parsed {
   questions: List<Question>,
   forms: List<Form>,
+  facts: List<Fact>,
   circuit: Circuit,
   rules: ProofOnly<List<Rule>>,
 }
@@ -28,6 +30,7 @@ type Parser {
   meanings: Map<Text, Operand> = Map(),
   questions: List<Question> = [],
   forms: List<Form> = [],
+  facts: List<Fact> = [],
   conditions: List<Operand> = [],
   builder: Builder,
 }
@@ -52,10 +55,11 @@ pub fn parse(text: Str) -> Parsed fails ParseError {
     parser.read_declaration() catch mistake { fail located(mistake, text) }
   }
 
-  Parser { questions, forms, conditions, builder, .. } = take parser
+  Parser { questions, forms, facts, conditions, builder, .. } = take parser
   Parsed {
     questions,
     forms,
+    facts,
     circuit: builder.finish(conditions),
     rules: proof_only(rules_of(conditions)),
   }
@@ -100,9 +104,83 @@ fn Parser.read_declaration(edit self) {
     @meanings[name] = condition.named()
     @forms.push(Form { name, title })
     @conditions.push(condition)
+  } else if @eat_keyword("fact") {
+    fact = @read_fact()
+    @facts.push(fact)
   } else {
-    fail @input.error("expected `question`, `let` or `form`")
+    fail @input.error("expected `question`, `fact`, `let` or `form`")
   }
+}
+
+fn Parser.read_fact(edit self) -> Fact {
+  claim if succeeds { @input.remaining() <= old @input.remaining() }
+
+  if @eat_keyword("at") {
+    @expect_keyword("most")
+    @expect_keyword("one")
+    return :at_most_one(@read_question_list())
+  }
+
+  // A question may be named `exactly`, so only the next word tells which kind of fact this is.
+  offset = @token_offset()
+  name = @read_name()
+  is_follow_up = @eat_keyword("only")
+  if name == "exactly" and not is_follow_up {
+    @expect_keyword("one")
+    return :exactly_one(@read_question_list())
+  }
+
+  question = @question_named(name, offset)
+  if not is_follow_up { fail @input.error("expected `only`") }
+  @expect_keyword("if")
+  lead_answer = not @eat_keyword("not")
+  lead_offset = @token_offset()
+  lead = @read_other_question(QuestionSet { bits: bit(question) })
+  if lead >= question {
+    fail @input.error_at(lead_offset, "a lead has to be declared before its follow-up, `{name}`")
+  }
+
+  :only_if(FollowUp { question, lead, lead_answer })
+}
+
+// Reads a list such as `of (a, b)`.
+fn Parser.read_question_list(edit self) -> QuestionSet {
+  claim if succeeds { @input.remaining() <= old @input.remaining() }
+
+  @expect_keyword("of")
+  offset = @token_offset()
+  @expect_symbol("(")
+  var listed = QuestionSet {}
+  loop {
+    listed.bits |= bit(@read_other_question(listed))
+    if not @eat_symbol(",") { break }
+  }
+
+  @expect_symbol(")")
+  if listed.count() < 2 {
+    fail @input.error_at(offset, "expected at least two questions")
+  }
+
+  listed
+}
+
+// Reads a question that this fact hasn't named yet.
+fn Parser.read_other_question(edit self, named: QuestionSet) -> QuestionId {
+  claim if succeeds { @input.remaining() < old @input.remaining() }
+
+  offset = @token_offset()
+  name = @read_name()
+  question = @question_named(name, offset)
+  if named.has(question) {
+    fail @input.error_at(offset, "`{name}` is already in this fact")
+  }
+
+  question
+}
+
+fn Parser.question_named(self, name: Str, offset: Size) -> QuestionId {
+  meaning = @meanings.get(name) else fail @input.error_at(offset, "`{name}` isn't declared above")
+  meaning.question() else fail @input.error_at(offset, "`{name}` isn't a question")
 }
 
 // A condition, or a part of one in parentheses, that has been read up to some operand.

@@ -83,7 +83,7 @@ test "a mistake is reported where it is" {
   expect refusal("let a = b") == "2:5 `a` is already declared"
   expect refusal("let or = b") == "2:5 expected a name"
   expect refusal("let x = a and\nlet y = b") == "3:1 expected a name"
-  expect refusal("let x = a b") == "2:11 expected `question`, `let` or `form`"
+  expect refusal("let x = a b") == "2:11 expected `question`, `fact`, `let` or `form`"
   expect refusal("let x = (a, b)") == "2:11 expected `)`"
   expect refusal("let x = at least two of (a, b)") == "2:18 expected a number of conditions"
   expect refusal("let x = at least 3 of (a, b)") == "2:18 expected a number from 1 to 2"
@@ -97,4 +97,58 @@ test "there is room for 64 questions and no more" {
   sixty = List.filled_by(60, n => "question q{n} \"Q?\"\n").join("")
   expect refusal(sixty) == "accepted"
   expect refusal(sixty + `question extra "E?"`) == "62:9 there can be at most 64 questions"
+}
+
+test "every kind of fact is read" {
+  parsed = parse(with_questions("""
+    fact exactly one of (c, a, b)
+    fact at most one of (b, d)
+    form f "F" when a
+    fact d only if a
+    fact c only if not b
+    """))
+
+  expect parsed.facts == [
+    :exactly_one(QuestionSet { bits: 0b0111 }),
+    :at_most_one(QuestionSet { bits: 0b1010 }),
+    :only_if(FollowUp { question: 3, lead: 0, lead_answer: true }),
+    :only_if(FollowUp { question: 2, lead: 1, lead_answer: false }),
+  ]
+}
+
+test "the words of a fact can still be names, even in a fact" {
+  expect refusal(`question fact "F?" question only "O?" form exactly "E" when fact and only`)
+    == "accepted"
+
+  words = ["fact", "exactly", "most", "one", "of", "only", "if"]
+  (lead, follow_up) = (each(words), each(words))
+  if lead == follow_up { return }
+  parsed = parse("""
+    question {lead} "?" question {follow_up} "?"
+    fact {follow_up} only if {lead} fact exactly one of ({lead}, {follow_up})
+    """)
+
+  expect parsed.facts == [
+    :only_if(FollowUp { question: 1, lead: 0, lead_answer: true }),
+    :exactly_one(QuestionSet { bits: 0b11 }),
+  ]
+}
+
+test "a mistake in a fact is reported where it is" {
+  expect refusal("fact exactly one of (a)") == "2:21 expected at least two questions"
+  expect refusal("fact at most one of ()") == "2:22 expected a name"
+  expect refusal("fact at most one of (b, a, b)") == "2:28 `b` is already in this fact"
+  expect refusal("fact b only if not b") == "2:20 `b` is already in this fact"
+  expect refusal("fact a only if b") == "2:16 a lead has to be declared before its follow-up, `a`"
+  expect refusal(`fact e only if a question e "E?"`) == "2:6 `e` isn't declared above"
+  expect refusal("let x = a\nfact b only if x") == "3:16 `x` isn't a question"
+  expect refusal("let x = a or b\nfact exactly one of (c, x)") == "3:25 `x` isn't a question"
+  expect refusal("form f \"F\" when b\nfact f only if a") == "3:6 `f` isn't a question"
+  expect refusal("fact exactly one of (a, not b)") == "2:25 expected a name"
+  expect refusal("fact exactly one of (a or b, c)") == "2:24 expected `)`"
+  expect refusal("fact exactly two of (a, b, c)") == "2:14 expected `one`"
+  expect refusal("fact at least one of (a, b)") == "2:9 expected `most`"
+  expect refusal("fact b if a") == "2:8 expected `only`"
+  expect refusal("fact b only if not not a") == "2:20 expected a name"
+  expect refusal("fact c only if a or b") == "2:18 expected `question`, `fact`, `let` or `form`"
 }
