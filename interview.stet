@@ -6,6 +6,8 @@ pub module
 import scan
 import ./src/answers as packed
 import ./src/circuit { Circuit }
+import ./src/deduction { Deduction, conflict_in, deduce }
+import ./src/fact { Fact }
 import ./src/parser
 import ./src/ranking
 import ./src/rule {
@@ -30,6 +32,7 @@ pub type QuestionSet = packed.QuestionSet
 pub type QuestionIter = packed.QuestionIter
 pub type Question = parser.Question
 pub type Form = parser.Form
+pub type ImpliedAnswer = deduction.ImpliedAnswer
 pub type Suggestion = ranking.Suggestion
 pub type ParseError = scan.ParseError
 
@@ -37,6 +40,7 @@ pub type ParseError = scan.ParseError
 pub type Rules {
   pub readonly questions: List<Question>,
   pub readonly forms: List<Form>,
+  facts: List<Fact>,
   circuit: Circuit,
   written: ProofOnly<List<Rule>>,  // Each form's rule, as the parser read it.
 }
@@ -44,8 +48,8 @@ pub type Rules {
   claim every rule in @written { rule.asks_only_first(@questions.size) }
   claim @written.size == @forms.size and @circuit.computes(@written)
 
-// A settled form comes with its reason, which is a few of the answers that are enough to settle it.
-// An open one comes with the questions that still matter to it.
+// A settled form comes with its reason, which is a few of the client's answers that are enough,
+// with the facts, to settle it. An open one comes with the questions that still matter to it.
 pub type Verdict = needed(Answers) | not_needed(Answers) | open(QuestionSet)
 
 // Returns whether a question still matters to this form.
@@ -54,15 +58,20 @@ pub fn Verdict.waits_on(self, question: QuestionId) -> Bool {
 }
 
 pub data Report {
-  verdicts: List<Verdict>,  // These are in the order of the rules' forms.
-  remaining: QuestionSet,   // These questions still matter to some form.
-  next: Suggestion?,        // This is none when every form is settled.
+  verdicts: List<Verdict>,            // These are in the order of the rules' forms.
+  remaining: QuestionSet,             // These questions still matter to some form.
+  next: Suggestion?,                  // This is none when every form is settled.
+  implied: List<ImpliedAnswer> = [],  // These are in the order of their questions.
 }
+
+// Answers that break a fact get no report. A conflict has some of the client's own answers that
+// conflict by themselves, with none to spare.
+pub type Assessment = report(Report) | conflict(Answers)
 
 // Reads rules from their text, or fails with the line and column of the first mistake.
 pub fn Rules.parse(text: Str) -> Rules fails ParseError {
-  parser.Parsed { questions, forms, circuit, rules, .. } = parser.parse(text)
-  Rules { questions, forms, circuit, written: rules }
+  parser.Parsed { questions, forms, facts, circuit, rules } = parser.parse(text)
+  Rules { questions, forms, facts, circuit, written: rules }
 }
 
 pub fn Rules.find_question(self, name: Str) -> QuestionId? {
@@ -82,10 +91,30 @@ pub fn Rules.find_form(self, name: Str) -> Size? {
 }
 
 // Says where an interview stands. Call it again after each answer or correction.
-pub simd fn Rules.assess(self, answers: Answers) -> Report {
+pub fn Rules.assess(self, answers: Answers) -> Assessment {
   claim never panics
   claim terminates
 
+  // This only saves time.
+  if @facts.is_empty() { return :report(@judge(answers)) }
+
+  deduced = deduce(@facts, answers) else return :conflict(conflict_in(@facts, answers))
+  var report = @judge(deduced.answers)
+  for edit verdict in report.verdicts { verdict = with_given_reason(verdict, deduced) }
+  report.implied = deduced.implied()
+  :report(report)
+}
+
+inline fn with_given_reason(verdict: Verdict, deduced: Deduction) -> Verdict {
+  match verdict {
+    :needed(reason) => :needed(deduced.reason_for(reason.answered()))
+    :not_needed(reason) => :not_needed(deduced.reason_for(reason.answered()))
+    :open(_) => verdict
+  }
+}
+
+// Makes the report for answers that imply no more, as if the client had given them all.
+simd fn Rules.judge(self, answers: Answers) -> Report {
   // Each form has the verdict that its rule gives, and just the open ones' questions remain.
   claim result.verdicts.size == @forms.size
   claim all_follow(result.verdicts, @written, answers)

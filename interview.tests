@@ -1,4 +1,4 @@
-import ./src/helpers { given, with_questions }
+import ./src/helpers { given, report_on, with_questions }
 
 // Makes a form of each condition, named f0, f1 and so on.
 fn rules_for(conditions: [Str]) -> Rules {
@@ -15,19 +15,19 @@ test "questions and forms are found by name" {
 
 test "a half-finished interview settles some forms" {
   rules = rules_for(["a or b", "not a and b", "f0 and c"])
-  expect rules.assess(given("y")).verdicts
+  expect report_on(rules, given("y")).verdicts
     == [:needed(given("y")), :not_needed(given("y")), :open(QuestionSet { bits: 0b100 })]
 }
 
 test "a rule that holds either way is open until its question is answered" {
   rules = rules_for(["a or not a"])
-  expect rules.assess(given("?")).verdicts == [:open(QuestionSet { bits: 0b1 })]
+  expect report_on(rules, given("?")).verdicts == [:open(QuestionSet { bits: 0b1 })]
   answers = given(each("y", "n"))
-  expect rules.assess(answers).verdicts == [:needed(answers)]
+  expect report_on(rules, answers).verdicts == [:needed(answers)]
 }
 
 fn verdict_for(condition: Str, letters: Str) -> Verdict {
-  rules_for([condition]).assess(given(letters)).verdicts[0]
+  report_on(rules_for([condition]), given(letters)).verdicts[0]
 }
 
 test "a reason takes the shortest way to the verdict" {
@@ -38,11 +38,11 @@ test "a reason takes the shortest way to the verdict" {
 }
 
 test "a question in a settled part of an open rule no longer matters" {
-  expect rules_for(["a and b or c"]).assess(given("n")).remaining.list() == [2]
+  expect report_on(rules_for(["a and b or c"]), given("n")).remaining.list() == [2]
 }
 
 fn next_for(conditions: [Str], letters: Str) -> Suggestion? {
-  rules_for(conditions).assess(given(letters)).next
+  report_on(rules_for(conditions), given(letters)).next
 }
 
 test "the suggested question is the one that would settle most" {
@@ -65,5 +65,5 @@ test "nothing is suggested once every form is settled, though questions are left
   expect next_for(["a or b", "not a and c"], "y") is none
 }
 
-expect Rules.parse("").assess(given("yn"))
+expect report_on(Rules.parse(""), given("yn"))
   == Report { verdicts: [], remaining: QuestionSet {}, next: none }

@@ -5,7 +5,7 @@ part of interview
 // A form that's declared needed or not needed stays so, however the rest is answered.
 pub proof fn settled_forms_stay(rules: Rules, earlier: Answers, later: Answers, form: Size) {
   require later.extends(earlier), form < rules.forms.size
-  claim if rules.assess(earlier) returns before and rules.assess(later) returns after {
+  claim if rules.judge(earlier) returns before and rules.judge(later) returns after {
     match before.verdicts[form] {
       :needed(_) => after.verdicts[form] is :needed(_)
       :not_needed(_) => after.verdicts[form] is :not_needed(_)
@@ -26,7 +26,7 @@ pub proof fn no_client_gets_a_wrong_form(
 ) {
   require form < rules.forms.size
   require every question: QuestionId { answers.get(question) != (not yes.has(question)) }
-  claim match rules.assess(answers).verdicts[form] {
+  claim match rules.judge(answers).verdicts[form] {
     :needed(_) => rules.written[form].is_true_of(yes)
     :not_needed(_) => not rules.written[form].is_true_of(yes)
     :open(_) => true
@@ -36,7 +36,7 @@ pub proof fn no_client_gets_a_wrong_form(
 }
 
 pub proof fn suggestion_is_in_an_open_rule(rules: Rules, answers: Answers) {
-  claim if rules.assess(answers).next is some(next) {
+  claim if rules.judge(answers).next is some(next) {
     any rule in rules.written {
       rule.value(answers) is none and rule.waits_on(answers, next.question)
     }
@@ -52,8 +52,8 @@ pub proof fn unlisted_question_leaves_form_open(
   answer: Bool,
 ) {
   require form < rules.forms.size, answers.get(question) is none
-  claim if rules.assess(answers).verdicts[form] is :open(listed) and not listed.has(question) {
-    rules.assess(answers.supposing(question, answer)).verdicts[form] is :open(_)
+  claim if rules.judge(answers).verdicts[form] is :open(listed) and not listed.has(question) {
+    rules.judge(answers.supposing(question, answer)).verdicts[form] is :open(_)
   }
 
   if not rules.written[form].waits_on(answers, question) {
@@ -67,7 +67,7 @@ pub proof fn only_declared_questions_are_asked(
   answers: Answers,
   question: QuestionId,
 ) {
-  claim if rules.assess(answers).remaining.has(question) { question < rules.questions.size }
+  claim if rules.judge(answers).remaining.has(question) { question < rules.questions.size }
 
   prove every rule in rules.written {
     if rule.waits_on(answers, question) { question < rules.questions.size }
@@ -78,9 +78,9 @@ pub proof fn only_declared_questions_are_asked(
 
 pub proof fn finished_interview_settles_every_form(rules: Rules, answers: Answers) {
   require every question in 0..rules.questions.size { answers.get(question) is not none }
-  claim every verdict in rules.assess(answers).verdicts { verdict is not :open(_) }
+  claim every verdict in rules.judge(answers).verdicts { verdict is not :open(_) }
 
-  if rules.assess(answers).next is some(next) {
+  if rules.judge(answers).next is some(next) {
     only_declared_questions_are_asked(rules, answers, next.question)
   }
 }
@@ -88,7 +88,7 @@ pub proof fn finished_interview_settles_every_form(rules: Rules, answers: Answer
 // Two interviews that end with the same answers get the same report, however they came to them.
 pub proof fn history_leaves_no_trace(rules: Rules, one: Answers, other: Answers) {
   require every question: QuestionId { one.get(question) == other.get(question) }
-  claim if rules.assess(one) returns report { rules.assess(other) == report }
+  claim if rules.judge(one) returns report { rules.judge(other) == report }
 
   packed.extending_keeps_bits(one, other)
   packed.extending_keeps_bits(other, one)

@@ -43,7 +43,7 @@ fn next_step(edit rng: random.Rng, answers: Answers, suggested: QuestionId) -> (
 fn hold_interview(rules: Rules, edit rng: random.Rng, edit digest: Digest) {
   var answers = Answers.new()
   loop {
-    report = rules.assess(answers)
+    :report(report) = rules.assess(answers) else panic("these rules have no facts")
     digest.read(report)
     next = report.next else return
     (question, answer) = next_step(edit rng, answers, next.question)

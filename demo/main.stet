@@ -18,21 +18,35 @@ fn main() -> u8 {
 
 fn hold_interview(rules: Rules) {
   Console.print(help)
-  var answers = Answers.new(), report = rules.assess(answers), input = io.stdin()
+  :report(first) = rules.assess(Answers.new()) else panic("it takes an answer to break a fact")
+  var answers = Answers.new(), shown = first, input = io.stdin()
   loop {
-    Console.print(prompt(rules, report))
+    var asked: QuestionId? = none
+    match rules.assess(answers) {
+      :report(report) => {
+        show_news(rules, report, shown)
+        Console.print(prompt(rules, report))
+        asked = report.next?.question
+        shown = report
+      }
+      :conflict(conflict) =>
+        Console.print("Conflict: {listed(rules, conflict)}. Correct one of those answers to go on.")
+    }
+
     line = input.read_line() else return
-    (question, answer) = read_reply(rules, report, line.utf8_lossy()) else {
+    (question, answer) = read_reply(rules, asked, line.utf8_lossy()) else {
       Console.print(help)
       continue
     }
 
     answers.set(question, answer)
-    before = replace(edit report, rules.assess(answers))
-    for form, verdict in report.verdicts {
-      if is_news(verdict, before.verdicts[form]) {
-        Console.print("  {rules.forms[form].title} {label(verdict)}: {details(rules, verdict)}")
-      }
+  }
+}
+
+fn show_news(rules: Rules, report: Report, before: Report) {
+  for form, verdict in report.verdicts {
+    if is_news(verdict, before.verdicts[form]) {
+      Console.print("  {rules.forms[form].title} {label(verdict)}: {details(rules, verdict)}")
     }
   }
 }
@@ -57,9 +71,9 @@ fn prompt(rules: Rules, report: Report) -> Text {
   "Forms needed: {forms}. Correct an answer, or press Ctrl-D to finish."
 }
 
-fn read_reply(rules: Rules, report: Report, line: Str) -> (QuestionId, Bool?)? {
+fn read_reply(rules: Rules, asked: QuestionId?, line: Str) -> (QuestionId, Bool?)? {
   (question, reply) = match line.words().list() {
-    [word] => (try report.next?.question, word)
+    [word] => (try asked, word)
     [name, word] => (try rules.find_question(name), word)
     else => return none
   }
@@ -79,13 +93,17 @@ table label(verdict: Verdict) -> Str {
 }
 
 fn details(rules: Rules, verdict: Verdict) -> Text {
-  parts = match verdict {
-    :open(questions) => questions.iter().map(question => rules.questions[question].name)
-    :needed(reason) | :not_needed(reason) => reason.answered().iter().map(question => {
-      name = rules.questions[question].name
-      if reason.get(question) == true { name } else { "not {name}" }
-    })
+  match verdict {
+    :open(questions) => questions.iter().map(question => rules.questions[question].name).join(", ")
+    :needed(reason) | :not_needed(reason) => listed(rules, reason)
   }
+}
+
+fn listed(rules: Rules, answers: Answers) -> Text {
+  parts = answers.answered().iter().map(question => {
+    name = rules.questions[question].name
+    if answers.get(question) == true { name } else { "not {name}" }
+  })
 
   parts.join(", ")
 }

@@ -1,5 +1,6 @@
 import random
 import system { FakeStdin, FakeStdout }
+import /src/helpers { report_on }
 
 fn transcript(typed: Str) -> Text {
   var stdout = FakeStdout.new()
@@ -49,7 +50,7 @@ test "the last reason that's shown for a settled form is its present one" (seed:
   }
 
   shown = transcript(typed)
-  for form, verdict in rules.assess(answers).verdicts {
+  for form, verdict in report_on(rules, answers).verdicts {
     if verdict is :open(_) { continue }
     expect last_word_on(rules.forms[form].title, shown)
       == "{label(verdict)}: {details(rules, verdict)}"

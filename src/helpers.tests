@@ -1,3 +1,4 @@
+import interview { Report, Rules }
 import ./answers { Answers }
 import ./circuit { Circuit }
 import ./state { state_of }
@@ -27,4 +28,10 @@ pub fn truths(circuit: Circuit, letters: Str) -> List<Truth> {
     if state.waiting_on() != 0 { return Truth.open }
     if state.reason_to_hold(answers) != 0 { :yes } else { :no }
   })
+}
+
+// Returns the report for answers that don't conflict.
+pub fn report_on(rules: Rules, answers: Answers) -> Report {
+  :report(report) = rules.assess(answers) else panic("the answers conflict")
+  report
 }

@@ -4,6 +4,7 @@
 
 import interview { Rules }
 import random
+import /src/helpers { report_on }
 import ./model { Firm, Named, Rule, holds }
 import ./plain_report { packed, plain_suggestion, plain_verdicts }
 
@@ -64,7 +65,7 @@ fn compare_reports(seed: u32, shape: Shape, question_count: Size) {
     if unasked > question_count { break }
     for question in order[..unasked] { answers[question] = none }
 
-    report = rules.assess(packed(answers))
+    report = report_on(rules, packed(answers))
     expect report.verdicts == plain_verdicts(firm, answers)
     expect report.next == plain_suggestion(firm, answers)
   }

@@ -3,6 +3,7 @@
 
 import interview { Rules }
 import random
+import /src/helpers { report_on }
 import ./model { Firm, random_answers, random_firm }
 import ./plain_report { packed, plain_verdicts }
 
@@ -44,7 +45,7 @@ test "layout changes no rule" (seed: u32) {
   rules = Rules.parse(laid_out(firm, edit rng).text)
   for _ in 0..8 {
     answers = random_answers(edit rng, question_count)
-    expect rules.assess(packed(answers)).verdicts == plain_verdicts(firm, answers)
+    expect report_on(rules, packed(answers)).verdicts == plain_verdicts(firm, answers)
   }
 }
 

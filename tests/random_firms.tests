@@ -2,6 +2,7 @@
 
 import interview { QuestionSet, Report, Rules, Verdict }
 import random
+import /src/helpers { report_on }
 import ./model { Firm, random_answers, random_firm }
 import ./plain_report { packed, plain_suggestion, plain_verdicts }
 
@@ -19,7 +20,7 @@ fn random_case(seed: u32, scale: Scale) -> Case {
   firm = random_firm(edit rng, scale.question_count)
   answers = random_answers(edit rng, scale.question_count)
   rules = Rules.parse(firm.source())
-  Case { firm, answers, rules, report: rules.assess(packed(answers)) }
+  Case { firm, answers, rules, report: report_on(rules, packed(answers)) }
 }
 
 fn outcome(verdict: Verdict) -> Bool? {
@@ -40,7 +41,7 @@ test "a settled form stays so however the rest is answered" (seed: u32, scale: S
   var rng = random.new(rest)
   for _ in 0..8 {
     finished = answers.map(answer => answer else (rng.below(2) == 0))
-    final = rules.assess(packed(finished.map(answer => some(answer))))
+    final = report_on(rules, packed(finished.map(answer => some(answer))))
     for form, is_needed in firm.needs(finished) {
       expect outcome(final.verdicts[form]) == is_needed
       if outcome(report.verdicts[form]) is some(declared) { expect declared == is_needed }
@@ -54,14 +55,14 @@ test "order and corrections leave no trace" (seed: u32, scale: Scale, shuffle: u
   rng.shuffle(edit order)
   var corrected = packed(random_answers(edit rng, answers.size))
   for question in order { corrected.set(question, answers[question]) }
-  expect rules.assess(corrected) == report
+  expect report_on(rules, corrected) == report
 }
 
 // A caller looks up a reason's questions in `rules.questions`, so a stray one would panic there.
 test "answers to undeclared questions leave no trace" (seed: u32, scale: Scale, strays: u32) {
   Case { answers, rules, report, .. } = random_case(seed, scale)
   var rng = random.new(strays)
-  expect rules.assess(packed(answers + random_answers(edit rng, 64 - answers.size))) == report
+  expect report_on(rules, packed(answers + random_answers(edit rng, 64 - answers.size))) == report
 }
 
 test "a reason is made of given answers, and settles its form" (seed: u32, scale: Scale) {
@@ -124,7 +125,7 @@ test "verdicts and suggestions are right for a firm with hundreds of forms" {
 
   answered = each(1, 2) * question_count / 3
   answers = List.filled_by(question_count, n => if n < answered { some(n % 3 == 0) } else { none })
-  report = Rules.parse(firm.source()).assess(packed(answers))
+  report = report_on(Rules.parse(firm.source()), packed(answers))
   expect report.verdicts == plain_verdicts(firm, answers)
   expect report.next == plain_suggestion(firm, answers)
 }
@@ -137,7 +138,7 @@ test "an answered question isn't suggested, even if changing it would settle mos
 test "following the suggestions settles every form" (seed: u32, scale: Scale, replies: u32) {
   Case { firm, rules, .. } = random_case(seed, scale)
   var rng = random.new(replies), answers = List<Bool?>.filled(firm.question_count, none)
-  while rules.assess(packed(answers)).next is some(next) {
+  while report_on(rules, packed(answers)).next is some(next) {
     expect answers[next.question] is none
     expect firm.open_mentions(answers).any(questions => questions.has(next.question))
     answers[next.question] = rng.below(2) == 0
@@ -150,6 +151,6 @@ test "leaving out the parentheses that precedence implies changes nothing" {
   scale = each(Scale.all)
   for seed in 0..1_000 {
     Case { firm, answers, report, .. } = random_case(u32(seed), scale)
-    expect Rules.parse(firm.source(:where_needed)).assess(packed(answers)) == report
+    expect report_on(Rules.parse(firm.source(:where_needed)), packed(answers)) == report
   }
 }

@@ -1,0 +1,99 @@
+// Worked examples of rules with facts.
+
+import interview { Answers, ImpliedAnswer, QuestionId, Rules, Suggestion }
+import /src/helpers { given, report_on, with_questions }
+
+const intake: Str = """
+  question single "Single?"
+  question joint "Filing jointly?"
+  question separate "Filing separately?"
+  question self_employed "Self-employed?"
+  question home_office "Home office?"
+  question tuition "Paid tuition?"
+  fact exactly one of (single, joint, separate)
+  fact home_office only if self_employed
+  form c "Schedule C" when self_employed
+  form 8829 "Form 8829" when home_office
+  form 8863 "Form 8863" when tuition and not separate
+  form spouse "Spouse's consent" when joint
+  """
+
+const single = 0
+const joint = 1
+const separate = 2
+const self_employed = 3
+const home_office = 4
+const tuition = 5
+
+test "nothing is implied until a fact leaves no choice" {
+  expect report_on(Rules.parse(intake), given(each("", "n"))).implied.is_empty()
+}
+
+test "one status rules out the others, until it's taken back" {
+  rules = Rules.parse(intake)
+  var answers = given("y????y")
+  report = report_on(rules, answers)
+  expect report.implied == [
+    ImpliedAnswer { question: joint, answer: false, reason: given("y") },
+    ImpliedAnswer { question: separate, answer: false, reason: given("y") },
+  ]
+
+  expect report.verdicts[2..] == [:needed(given("y????y")), :not_needed(given("y"))]
+  expect report.remaining.list() == [self_employed, home_office]
+  expect answers.known == 0b100001 and answers.yes == 0b100001
+
+  answers.set(single, none)
+  after = report_on(rules, answers)
+  expect after.implied.is_empty() and after.verdicts.count(verdict => verdict is :open(_)) == 4
+}
+
+test "two noes imply the third status, but only if there has to be one" {
+  exactly = report_on(Rules.parse(intake), given("n?n"))
+  expect exactly.implied == [ImpliedAnswer { question: joint, answer: true, reason: given("n?n") }]
+  expect exactly.verdicts[3] == :needed(given("n?n"))
+
+  at_most = report_on(Rules.parse(intake.replace("exactly", "at most")), given("n?n"))
+  expect at_most.implied.is_empty() and at_most.verdicts[3] is :open(_)
+}
+
+test "a follow-up and its lead settle each other's forms" {
+  (rules, office, employee) = (Rules.parse(intake), given("????y"), given("???n"))
+  expect report_on(rules, office).verdicts[..2] == [:needed(office), :needed(office)]
+  expect report_on(rules, employee).verdicts[..2] == [:not_needed(employee), :not_needed(employee)]
+}
+
+test "two statuses conflict in any order, can be saved, and can be corrected" {
+  rules = Rules.parse(intake)
+  var answers = Answers.new(), unasked: List<QuestionId> = [single, joint, tuition]
+  while not unasked.is_empty() { answers.set(unasked.remove(each(0..unasked.size)), true) }
+  expect rules.assess(answers) == :conflict(given("yy"))
+  expect Answers.from_words(answers.known, answers.yes) == given("yy???y")
+
+  answers.set(single, false)
+  expect report_on(rules, answers).verdicts[2..] is [:needed(_), :needed(_)]
+}
+
+test "noes to all three statuses conflict" {
+  expect Rules.parse(intake).assess(given(each("nnn", "nnnyyy"))) == :conflict(given("nnn"))
+}
+
+test "a reason is traced back through several facts" {
+  rules = Rules.parse(with_questions(`fact c only if b fact b only if not a form f "F" when a`))
+  report = report_on(rules, given("??y"))
+  expect report.implied.map(implied => (implied.question, implied.answer))
+    == [(0, false), (1, true)]
+  expect report.verdicts == [:not_needed(given("??y"))]
+}
+
+fn refusal(fact: Str) -> Text {
+  _ = Rules.parse("{intake}\n{fact}") catch e { return "{e.line}:{e.column}" }
+  "accepted"
+}
+
+test "a malformed fact is refused with its line and column" {
+  expect refusal("fact exactly one of (single)") == "13:21"
+  expect refusal("fact at most one of (joint, joint)") == "13:29"
+  expect refusal("fact tuition only if spouse") == "13:22"
+  expect refusal("fact tuition only if not tuition") == "13:26"
+  expect refusal("fact single only if tuition") == "13:21"
+}
