@@ -181,7 +181,12 @@ simd fn Rules.judge(self, answers: Answers) -> Report {
     tally.add(batch)
   }
 
-  next = ranking.best(remaining, tally)
+  next = if @facts.is_empty() {
+    ranking.best(remaining, tally)
+  } else {
+    ranking.best_with_facts(remaining, tally, @circuit, @facts, answers)
+  }
+
   proof remaining_are_awaited(verdicts, remaining, rows, @written, answers)
   proof if next is some(chosen) {
     ranking.best_candidate_is_best(chosen, remaining, tally, rows, @written, answers)

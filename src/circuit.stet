@@ -6,7 +6,7 @@ import ./block { Block }
 import ./gate { Gate }
 import ./rule { Rule }
 import ./state {
-  Signal, State, all_show, deliver, delivered_signals_show, padding_gate, words_per_state,
+  Signal, State, all_show, deliver, delivered_signals_show, padding_gate, state_of, words_per_state,
 }
 import ./transpose { width }
 
@@ -70,6 +70,12 @@ pub simd fn Circuit.evaluate(self, answers: Answers) -> List<u64> {
 
   keep_gates(edit words, @gate_count)
   words
+}
+
+// Counts the forms that some answers leave open.
+pub fn Circuit.count_open(self, answers: Answers) -> Size {
+  words = @evaluate(answers)
+  @outputs.count(output => state_of(output, words).waiting_on() != 0)
 }
 
 inline fn keep_gates(edit words: List<u64>, count: Size) {

@@ -1,6 +1,9 @@
 // Chooses the question to ask next.
 
-import ./answers { Answers, QuestionId, QuestionSet }
+import ./answers { Answers, QuestionId, QuestionSet, bit }
+import ./circuit { Circuit }
+import ./deduction { deduce }
+import ./fact { Fact }
 import ./rule { Rule, awaited_is_unanswered, count_waiting, other_answers_change_nothing }
 import ./state { State, value_after_answer, words_per_state }
 import ./tally { Row, Tally, Word, digit_in, times_set }
@@ -67,6 +70,57 @@ pub fn best(candidates: QuestionSet, tally: Tally) -> Suggestion? {
   }
 
   best
+}
+
+// The same for rules with facts. The answers have to include all that they imply.
+pub fn best_with_facts(
+  remaining: QuestionSet,
+  tally: Tally,
+  circuit: Circuit,
+  facts: [Fact],
+  answers: Answers,
+) -> Suggestion? {
+  outlook = Outlook { circuit, facts, answers, open_count: circuit.count_open(answers) }
+  var best: Suggestion? = none
+  for question in without_follow_ups(remaining, facts).iter() {
+    alone = counts_for(question, tally)
+    candidate = Suggestion {
+      ..alone,
+      settles_if_yes: outlook.settled_by(question, true, alone.settles_if_yes),
+      settles_if_no: outlook.settled_by(question, false, alone.settles_if_no),
+    }
+
+    if best is some(leader) and leader.merit() >= candidate.merit() { continue }
+    best = candidate
+  }
+
+  best
+}
+
+// Drops each follow-up that has a lead among these questions. The first question always stays, as a
+// lead is declared before its follow-up.
+fn without_follow_ups(questions: QuestionSet, facts: [Fact]) -> QuestionSet {
+  var kept = questions
+  for fact in facts {
+    if fact is :only_if(follow_up) and questions.has(follow_up.lead) {
+      kept.bits &= ~bit(follow_up.question)
+    }
+  }
+
+  kept
+}
+
+// Where an interview stands, for trying one more answer.
+data Outlook { circuit: read Circuit, facts: [Fact], answers: Answers, open_count: Size }
+
+// Counts the forms that an answer would settle, with all that it implies. The lanes have already
+// counted those that it settles `alone`, so the rules are only evaluated again if it implies more.
+fn Outlook.settled_by(self, question: QuestionId, answer: Bool, alone: Size) -> Size {
+  var supposed = @answers
+  supposed.set(question, answer)
+  deduced = deduce(@facts, supposed) else return 0
+  if deduced.answers == supposed { return alone }
+  @open_count - @circuit.count_open(deduced.answers)
 }
 
 fn counts_for(question: QuestionId, tally: Tally) -> Suggestion {

@@ -85,6 +85,43 @@ test "a reason is traced back through several facts" {
   expect report.verdicts == [:not_needed(given("??y"))]
 }
 
+// Returns the suggested question, with its counts for yes, no and matters to.
+fn next_for(rules: Str, letters: Str) -> [Int; 4]? {
+  next = try report_on(Rules.parse(rules), given(letters)).next
+  [next.question, next.settles_if_yes, next.settles_if_no, next.matters_to]
+}
+
+test "a suggestion counts the forms that its implied answers would settle" {
+  expect next_for(intake, "") == [self_employed, 1, 2, 1]
+  expect next_for(intake, "n") == [joint, 1, 2, 1]
+  expect next_for(intake, each("????y", "???n")) == [joint, 1, 1, 1]
+}
+
+test "a follow-up is passed over only while its lead matters" {
+  start = `question abroad "?" question large "?" fact large only if abroad form f "F" when`
+  expect next_for("{start} abroad and large", "") == [0, 0, 1, 1]
+  expect report_on(Rules.parse("{start} abroad and large"), given("")).remaining.list() == [0, 1]
+  expect next_for("{start} large", "") == [1, 1, 1, 1]
+}
+
+test "a follow-up isn't passed over for its lead's lead" {
+  rules = with_questions(`fact c only if b fact b only if a form f "F" when a and c`)
+  expect next_for(rules, "") == [2, 1, 1, 1]
+}
+
+test "a question that's only in a fact isn't suggested, even if it would settle most" {
+  rules =
+    with_questions(`fact b only if a fact c only if a form f "F" when b or c form g "G" when f`)
+  expect next_for(rules, "") == [1, 2, 0, 2]
+}
+
+test "an answer that would conflict settles nothing" {
+  rules = with_questions(`fact b only if a fact b only if not a form f "F" when b`)
+  expect report_on(Rules.parse(rules), given("")).implied.is_empty()
+  expect next_for(rules, "") == [1, 0, 1, 1]
+  expect Rules.parse(rules).assess(given("?y")) == :conflict(given("?y"))
+}
+
 fn refusal(fact: Str) -> Text {
   _ = Rules.parse("{intake}\n{fact}") catch e { return "{e.line}:{e.column}" }
   "accepted"
