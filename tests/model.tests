@@ -14,7 +14,10 @@ pub type Rule =
 // A form, or else a `let`.
 pub data Named { rule: Rule, is_form: Bool = true }
 
-pub data Firm { question_count: Size, named: List<Named> = [] }
+// A follow-up comes first, then its lead, and then the answer that the lead has to have.
+pub type Fact = exactly_one(List<Size>) | at_most_one(List<Size>) | only_if(Size, Size, Bool)
+
+pub data Firm { question_count: Size, named: List<Named> = [], facts: List<Fact> = [] }
 
 // Works something out for each name in turn, so that a rule can look up those that it mentions.
 fn Firm.for_each_name<T: Owned>(self, work_out: fn(Rule, [T]) -> T) -> List<T> {
@@ -149,13 +152,87 @@ fn Firm.bare_question(self, rule: Rule) -> Int? {
   }
 }
 
-// Counts the open forms that one more answer would settle. Asking a question again adds nothing.
+fn Fact.questions(self) -> List<Size> {
+  match self {
+    :exactly_one(listed) | :at_most_one(listed) => listed
+    :only_if(follow_up, lead, _) => [follow_up, lead]
+  }
+}
+
+fn Fact.is_broken_by(self, answers: [Bool?]) -> Bool {
+  match self {
+    :exactly_one(listed) => listed.count(question => answers[question] == true) > 1
+      or listed.all(question => answers[question] == false)
+    :at_most_one(listed) => listed.count(question => answers[question] == true) > 1
+    :only_if(follow_up, lead, wanted) =>
+      answers[follow_up] == true and answers[lead] == (not wanted)
+  }
+}
+
+pub fn Fact.is_true_of(self, client: [Bool]) -> Bool {
+  match self {
+    :exactly_one(listed) => listed.count(question => client[question]) == 1
+    :at_most_one(listed) => listed.count(question => client[question]) <= 1
+    :only_if(follow_up, lead, wanted) => not client[follow_up] or client[lead] == wanted
+  }
+}
+
+pub fn with_answer(answers: [Bool?], question: Int, answer: Bool?) -> List<Bool?> {
+  var changed = copy answers
+  changed[question] = answer
+  changed
+}
+
+// Returns the answer to an unanswered question whose opposite would break the fact.
+fn Fact.implied_answer(self, answers: [Bool?], question: Size) -> Bool? {
+  if answers[question] is not none { return none }
+  [true, false].first_where(answer => @is_broken_by(with_answer(answers, question, not answer)))
+}
+
+// The given and implied answers together, and for each one, the given ones that it stands for.
+pub data Deduced { answers: List<Bool?>, reasons: List<List<Int>> }
+
+// Returns none if the answers conflict.
+pub fn Firm.deduce(self, given: [Bool?]) -> Deduced? {
+  var answers = copy given, reasons = List<List<Int>>()
+  for question in 0..given.size { reasons.push([question]) }
+
+  loop {
+    if @facts.any(fact => fact.is_broken_by(answers)) { return none }
+    start = copy answers
+    for fact in @facts {
+      before = copy answers
+      for question in fact.questions() {
+        answer = fact.implied_answer(before, question) else continue
+        needed = fact.questions()
+          .filter(other => fact.implied_answer(with_answer(before, other, none), question) is none)
+        answers[question] = answer
+        reasons[question] = Set.of(needed.flat_map(other => reasons[other])).keys()
+      }
+    }
+
+    if answers == start { return Deduced { answers, reasons } }
+  }
+}
+
+pub fn Firm.conflict_in(self, given: [Bool?]) -> List<Bool?> {
+  var conflict = copy given
+  for question in reverse 0..given.size {
+    fewer = with_answer(conflict, question, none)
+    if @deduce(fewer) is none { conflict = fewer }
+  }
+
+  conflict
+}
+
+// Counts the open forms that one more answer would settle, with all that it implies. Asking a
+// question again adds nothing, and nor does an answer that would conflict.
 pub fn Firm.settled_by(self, answers: [Bool?], question: Int, answer: Bool) -> Size {
   if answers[question] is not none { return 0 }
 
-  var supposed = copy answers, settled: Size = 0
-  supposed[question] = answer
-  after = @values(supposed)
+  supposed = @deduce(with_answer(answers, question, answer)) else return 0
+  after = @values(supposed.answers)
+  var settled: Size = 0
   for form, before in @values(answers) {
     if before is none and after[form] is not none { settled += 1 }
   }
@@ -169,12 +246,22 @@ pub type Parentheses = everywhere | where_needed
 pub fn Firm.source(self, parentheses: Parentheses = :everywhere) -> Text {
   var text = ""
   for question in 0..@question_count { text.add("question q{question} \"?\"\n") }
+  for fact in @facts { text.add("fact {fact.source()}\n") }
   for name, named in @named {
     start = if named.is_form { "form n{name} \"F\" when" } else { "let n{name} =" }
     text.add("{start} {written(named.rule, :nothing, parentheses)}\n")
   }
 
   text
+}
+
+fn Fact.source(self) -> Text {
+  names = @questions().map(question => "q{question}")
+  match self {
+    :exactly_one(_) => "exactly one of ({names.join(", ")})"
+    :at_most_one(_) => "at most one of ({names.join(", ")})"
+    :only_if(_, _, wanted) => names.join(if wanted { " only if " } else { " only if not " })
+  }
 }
 
 // What a rule is an operand of, from the loosest to the tightest.
@@ -219,6 +306,18 @@ fn Firm.random_rule(self, edit rng: random.Rng, depth: Int) -> Rule {
     0 => :all_of(parts)
     1 => :any_of(parts)
     else => :at_least(1 + rng.below(parts.size), parts)
+  }
+}
+
+pub fn random_fact(edit rng: random.Rng, question_count: Size) -> Fact {
+  var order = List<Size>.filled_by(question_count, question => question)
+  rng.shuffle(edit order)
+  widest = if rng.below(8) == 0 { question_count } else { min(4, question_count) }
+  listed = order[..2 + rng.below(widest - 1)]
+  match rng.below(4) {
+    0 => :exactly_one(listed)
+    1 => :at_most_one(listed)
+    else => :only_if(max(order[0], order[1]), min(order[0], order[1]), rng.below(3) > 0)
   }
 }
 

@@ -1,12 +1,20 @@
 // Puts the plain version's findings into the package's types, so that the two can be compared.
 
-import interview { Answers, QuestionSet, Suggestion, Verdict }
+import interview { Answers, Assessment, ImpliedAnswer, QuestionSet, Report, Suggestion, Verdict }
 import ./model { Firm }
 
 pub fn packed(list: [Bool?]) -> Answers {
   var answers = Answers.new()
   for question, answer in list { answers.set(question, answer) }
   answers
+}
+
+pub fn outcome(verdict: Verdict) -> Bool? {
+  match verdict {
+    :needed(_) => true
+    :not_needed(_) => false
+    :open(_) => none
+  }
 }
 
 fn set_of(questions: [Int]) -> QuestionSet {
@@ -34,11 +42,43 @@ pub fn plain_suggestion(firm: Firm, answers: [Bool?]) -> Suggestion? {
     matters_to: mentions.count(questions => questions.has(question)),
   })
 
-  options.retain(option => option.settles_if_yes + option.settles_if_no + option.matters_to > 0)
+  options.retain(option => option.matters_to > 0)
+  for fact in firm.facts {
+    if fact is :only_if(follow_up, lead, _) and mentions.any(questions => questions.has(lead)) {
+      options.retain(option => option.question != follow_up)
+    }
+  }
+
   options.sort_by(option => {
     (yes, no) = (option.settles_if_yes, option.settles_if_no)
     (-(yes + no), -min(yes, no), -option.matters_to)
   })
 
   options.first()
+}
+
+pub fn plain_assessment(firm: Firm, given: [Bool?]) -> Assessment {
+  model.Deduced { answers, reasons } =
+    firm.deduce(given) else return :conflict(packed(firm.conflict_in(given)))
+
+  var implied = List<ImpliedAnswer>()
+  for question, deduced in answers {
+    if deduced is some(answer) and given[question] is none {
+      reason = packed(given).only(set_of(reasons[question]))
+      implied.push(ImpliedAnswer { question, answer, reason })
+    }
+  }
+
+  verdicts = plain_verdicts(firm, answers).map(verdict => match verdict {
+    :needed(reason) => Verdict.needed(traced(reason, reasons, given))
+    :not_needed(reason) => :not_needed(traced(reason, reasons, given))
+    :open(_) => verdict
+  })
+
+  remaining = set_of(firm.open_mentions(answers).flat_map(questions => questions.keys()))
+  :report(Report { verdicts, remaining, next: plain_suggestion(firm, answers), implied })
+}
+
+fn traced(reason: Answers, reasons: [List<Int>], given: [Bool?]) -> Answers {
+  packed(given).only(set_of(reason.answered().list().flat_map(question => reasons[question])))
 }

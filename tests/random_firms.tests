@@ -1,10 +1,10 @@
 // Compares the package with the plain version, on random rules and answers.
 
-import interview { QuestionSet, Report, Rules, Verdict }
+import interview { QuestionSet, Report, Rules }
 import random
 import /src/helpers { report_on }
 import ./model { Firm, random_answers, random_firm }
-import ./plain_report { packed, plain_suggestion, plain_verdicts }
+import ./plain_report { outcome, packed, plain_suggestion, plain_verdicts }
 
 // With few questions, rules repeat and share them. With 64, every bit and lane is in use.
 table Scale | question_count: Size {
@@ -21,14 +21,6 @@ fn random_case(seed: u32, scale: Scale) -> Case {
   answers = random_answers(edit rng, scale.question_count)
   rules = Rules.parse(firm.source())
   Case { firm, answers, rules, report: report_on(rules, packed(answers)) }
-}
-
-fn outcome(verdict: Verdict) -> Bool? {
-  match verdict {
-    :needed(_) => true
-    :not_needed(_) => false
-    :open(_) => none
-  }
 }
 
 test "each verdict is the one that the rule gives" (seed: u32, scale: Scale) {
