@@ -24,7 +24,7 @@ fn hold_interview(rules: Rules) {
     var asked: QuestionId? = none
     match rules.assess(answers) {
       :report(report) => {
-        show_news(rules, report, shown)
+        show_news(rules, answers, report, shown)
         Console.print(prompt(rules, report))
         asked = report.next?.question
         shown = report
@@ -43,7 +43,22 @@ fn hold_interview(rules: Rules) {
   }
 }
 
-fn show_news(rules: Rules, report: Report, before: Report) {
+fn show_news(rules: Rules, answers: Answers, report: Report, before: Report) {
+  for earlier in before.implied {
+    is_known = answers.get(earlier.question) is not none
+      or report.implied.any(implied => implied.question == earlier.question)
+    if not is_known {
+      Console.print("  No longer implied: {stated(rules, earlier.question, earlier.answer)}")
+    }
+  }
+
+  for implied in report.implied {
+    if not before.implied.has(implied) {
+      answer = stated(rules, implied.question, implied.answer)
+      Console.print("  Implied by {listed(rules, implied.reason)}: {answer}")
+    }
+  }
+
   for form, verdict in report.verdicts {
     if is_news(verdict, before.verdicts[form]) {
       Console.print("  {rules.forms[form].title} {label(verdict)}: {details(rules, verdict)}")
@@ -100,10 +115,11 @@ fn details(rules: Rules, verdict: Verdict) -> Text {
 }
 
 fn listed(rules: Rules, answers: Answers) -> Text {
-  parts = answers.answered().iter().map(question => {
-    name = rules.questions[question].name
-    if answers.get(question) == true { name } else { "not {name}" }
-  })
+  questions = answers.answered().list()
+  questions.map(question => stated(rules, question, answers.get(question) == true)).join(", ")
+}
 
-  parts.join(", ")
+fn stated(rules: Rules, question: QuestionId, answer: Bool) -> Text {
+  name = rules.questions[question].name
+  if answer { name } else { "not {name}" }
 }

@@ -12,11 +12,13 @@ test "a correction reopens the forms that rested on it" {
   expect transcript("n\nmaybe\nself_employed Yes\n") == """
     {help}
     [self_employed] Did you work for yourself?
+      Implied by not self_employed: not home_office
       Schedule C isn't needed: not self_employed
       Form 8829 isn't needed: not self_employed
     [farm] Did you run a farm?
     {help}
     [farm] Did you run a farm?
+      No longer implied: not home_office
       Schedule C is needed: self_employed
       Form 8829 now depends on: home_office
     [sold_assets] Did you sell shares or other investments?
@@ -24,8 +26,26 @@ test "a correction reopens the forms that rested on it" {
     """
 }
 
-test "a simple return is settled by nine of the thirteen questions" {
-  expect transcript("n\n".repeat(9)).lines().last()
+test "a conflict is named, and nothing is asked until it's corrected" {
+  expect transcript("unmarried y\njoint_return y\ny\nunmarried n\n") == """
+    {help}
+    [self_employed] Did you work for yourself?
+      Implied by unmarried: not separate_return
+      Implied by unmarried: not joint_return
+      Spouse's consent isn't needed: unmarried
+    [self_employed] Did you work for yourself?
+    Conflict: joint_return, unmarried. Correct one of those answers to go on.
+    {help}
+    Conflict: joint_return, unmarried. Correct one of those answers to go on.
+      Implied by joint_return: not separate_return
+      Spouse's consent is needed: joint_return
+    [self_employed] Did you work for yourself?
+
+    """
+}
+
+test "a simple return is settled by ten of the fifteen questions" {
+  expect transcript("n\n".repeat(10)).lines().last()
     == "Forms needed: none. Correct an answer, or press Ctrl-D to finish."
 }
 
@@ -47,6 +67,12 @@ test "the last reason that's shown for a settled form is its present one" (seed:
     reply = ["y", "n", "?"][rng.below(3)]
     answers.set(question, if reply == "?" { none } else { reply == "y" })
     typed.add("{rules.questions[question].name} {reply}\n")
+  }
+
+  while rules.assess(answers) is :conflict(conflict) {
+    question = conflict.answered().list()[0]
+    answers.set(question, none)
+    typed.add("{rules.questions[question].name} ?\n")
   }
 
   shown = transcript(typed)

@@ -13,6 +13,11 @@ question gave_goods      "Did you give away goods worth over $500?"
 question child_care      "Did you pay for child care so that you could work?"
 question tuition         "Did you pay college tuition?"
 question separate_return "Are you married and filing separately?"
+question joint_return    "Are you married and filing jointly?"
+question unmarried       "Are you unmarried?"
+
+fact exactly one of (unmarried, joint_return, separate_return)
+fact home_office only if self_employed
 
 let in_business = self_employed or farm
 
@@ -26,3 +31,4 @@ form schedule_a  "Schedule A"  when at least 2 of (mortgage, large_gifts, medica
 form 8283        "Form 8283"   when schedule_a and gave_goods
 form 2441        "Form 2441"   when child_care and not separate_return
 form 8863        "Form 8863"   when tuition and not separate_return
+form spouse      "Spouse's consent" when joint_return
