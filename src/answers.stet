@@ -110,6 +110,10 @@ pub inline fn agreeing(answers: Answers, wants_yes: u64, wants_no: u64) -> u64 {
   (wants_yes & answers.yes) | (wants_no & (answers.known & ~answers.yes))
 }
 
+pub spec fn QuestionSet.has_only_first(self, question_count: Int) -> Bool {
+  every question: QuestionId { question < question_count or not @has(question) }
+}
+
 // These answers, after one more call of `set`.
 pub spec fn Answers.supposing(self, question: QuestionId, answer: Bool) -> Answers {
   opaque
