@@ -128,7 +128,10 @@ simd fn Rules.judge(self, answers: Answers) -> Report {
   }
 
   // Its counts are right, and no other question would settle more.
-  claim if result.next is some(next) { ranking.is_best_for(next, @written, answers) }
+  claim if result.next is some(next) { ranking.is_best_with(next, @written, @facts, answers) }
+  claim if @facts.is_empty() and result.next is some(next) {
+    ranking.is_best_for(next, @written, answers)
+  }
 
   words = @circuit.evaluate(answers)
   outputs = @circuit.outputs
@@ -181,15 +184,17 @@ simd fn Rules.judge(self, answers: Answers) -> Report {
     tally.add(batch)
   }
 
+  proof remaining_are_awaited(verdicts, remaining, rows, @written, answers)
   next = if @facts.is_empty() {
     ranking.best(remaining, tally)
   } else {
-    ranking.best_with_facts(remaining, tally, @circuit, @facts, answers)
+    proof ranking.rows_make_tally(tally, remaining, rows, @written, answers)
+    ranking.best_with_facts(remaining, tally, @circuit, @facts, answers, @written)
   }
 
-  proof remaining_are_awaited(verdicts, remaining, rows, @written, answers)
-  proof if next is some(chosen) {
+  proof if @facts.is_empty() and next is some(chosen) {
     ranking.best_candidate_is_best(chosen, remaining, tally, rows, @written, answers)
+    ranking.no_facts_change_no_choice(chosen, @written, @facts, answers)
   }
 
   Report { verdicts, remaining, next }

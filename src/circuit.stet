@@ -73,9 +73,23 @@ pub simd fn Circuit.evaluate(self, answers: Answers) -> List<u64> {
 }
 
 // Counts the forms that some answers leave open.
-pub fn Circuit.count_open(self, answers: Answers) -> Size {
+internal fn Circuit.count_open(self, answers: Answers, meant: ProofOnly<[Rule]>) -> Size {
+  proved require @computes(meant)
+  claim result == meant.count(rule => rule.value(answers) is none)
+
   words = @evaluate(answers)
-  @outputs.count(output => state_of(output, words).waiting_on() != 0)
+  proof delivered_signals_show(@outputs, meant, @rules, @gate_count, words, answers)
+  var count: Size = 0
+  for at, output in @outputs {
+    invariant count == meant[..at].count(rule => rule.value(answers) is none)
+
+    state = state_of(output, words)
+    prove state.stands_for(meant[at], answers)
+    prove (state.waiting_on() != 0) == (meant[at].value(answers) is none)
+    count += Int(state.waiting_on() != 0)
+  }
+
+  count
 }
 
 inline fn keep_gates(edit words: List<u64>, count: Size) {

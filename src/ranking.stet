@@ -1,10 +1,13 @@
 // Chooses the question to ask next.
 
-import ./answers { Answers, QuestionId, QuestionSet, bit }
+import ./answers { Answers, QuestionId, QuestionSet, bit, max_questions }
 import ./circuit { Circuit }
+import ./closure { closure_is_closed, closure_of, in_conflict, no_facts_imply_nothing }
 import ./deduction { deduce }
 import ./fact { Fact }
-import ./rule { Rule, awaited_is_unanswered, count_waiting, other_answers_change_nothing }
+import ./rule {
+  Rule, awaited_is_unanswered, count_waiting, other_answers_change_nothing, settled_rule_stays,
+}
 import ./state { State, value_after_answer, words_per_state }
 import ./tally { Row, Tally, Word, digit_in, times_set }
 
@@ -79,17 +82,38 @@ pub fn best_with_facts(
   circuit: Circuit,
   facts: [Fact],
   answers: Answers,
+  rules: ProofOnly<List<Rule>>,
 ) -> Suggestion? {
-  outlook = Outlook { circuit, facts, answers, open_count: circuit.count_open(answers) }
+  proved require circuit.computes(rules) and is_tally_for(tally, remaining, rules, answers)
+  claim (result is none) == (remaining.bits == 0)
+  claim if result is some(chosen) { is_best_with(chosen, rules, facts, answers) }
+
+  outlook = Outlook {
+    circuit,
+    facts,
+    answers,
+    open_count: circuit.count_open(answers, proof_only(rules)),
+  }
+
+  candidates = without_follow_ups(remaining, facts)
+  proof candidates_are_right(candidates, remaining, rules, facts, answers)
   var best: Suggestion? = none
-  for question in without_follow_ups(remaining, facts).iter() {
+  for question in 0..max_questions {
+    invariant if best is some(leader) {
+      leader.question < question and is_best_of_first(leader, question, rules, facts, answers)
+    } else {
+      every other: QuestionId { other >= question or not candidates.has(other) }
+    }
+
+    if not candidates.has(question) { continue }
     alone = counts_for(question, tally)
     candidate = Suggestion {
       ..alone,
-      settles_if_yes: outlook.settled_by(question, true, alone.settles_if_yes),
-      settles_if_no: outlook.settled_by(question, false, alone.settles_if_no),
+      settles_if_yes: outlook.settled_by(question, true, alone.settles_if_yes, proof_only(rules)),
+      settles_if_no: outlook.settled_by(question, false, alone.settles_if_no, proof_only(rules)),
     }
 
+    prove candidate.is_true_with(rules, facts, answers)
     if best is some(leader) and leader.merit() >= candidate.merit() { continue }
     best = candidate
   }
@@ -100,8 +124,18 @@ pub fn best_with_facts(
 // Drops each follow-up that has a lead among these questions. The first question always stays, as a
 // lead is declared before its follow-up.
 fn without_follow_ups(questions: QuestionSet, facts: [Fact]) -> QuestionSet {
+  claim (result.bits == 0) == (questions.bits == 0)
+  claim are_without_follow_ups(result, questions, facts)
+
   var kept = questions
-  for fact in facts {
+  for at, fact in facts {
+    invariant are_without_follow_ups(kept, questions, facts[..at])
+    invariant if questions.bits == 0 {
+      kept.bits == 0
+    } else {
+      has_bit(kept.bits, questions.bits.trailing_zeros())
+    }
+
     if fact is :only_if(follow_up) and questions.has(follow_up.lead) {
       kept.bits &= ~bit(follow_up.question)
     }
@@ -115,12 +149,27 @@ data Outlook { circuit: read Circuit, facts: [Fact], answers: Answers, open_coun
 
 // Counts the forms that an answer would settle, with all that it implies. The lanes have already
 // counted those that it settles `alone`, so the rules are only evaluated again if it implies more.
-fn Outlook.settled_by(self, question: QuestionId, answer: Bool, alone: Size) -> Size {
+fn Outlook.settled_by(
+  self,
+  question: QuestionId,
+  answer: Bool,
+  alone: Size,
+  rules: ProofOnly<[Rule]>,
+) -> Size {
+  proved require @circuit.computes(rules) and @answers.get(question) is none
+  proved require @open_count == rules.count(rule => rule.value(@answers) is none)
+  proved require alone == count_settled_by(rules, @answers, question, answer)
+  claim result == count_settled_with(rules, @facts, @answers, question, answer)
+
   var supposed = @answers
   supposed.set(question, answer)
+  prove supposed == @answers.supposing(question, answer)
   deduced = deduce(@facts, supposed) else return 0
   if deduced.answers == supposed { return alone }
-  @open_count - @circuit.count_open(deduced.answers)
+
+  proof closure_is_closed(@facts, supposed)
+  proof open_rules_only_dwindle(rules, @answers, deduced.answers)
+  @open_count - @circuit.count_open(deduced.answers, rules)
 }
 
 fn counts_for(question: QuestionId, tally: Tally) -> Suggestion {
@@ -169,6 +218,57 @@ pub spec fn count_settled_by(
     rule => rule.value(answers) is none
       and rule.value(answers.supposing(question, answer)) is not none
   )
+}
+
+// The same three with facts, for answers that include all that they imply.
+spec fn Suggestion.is_true_with(self, rules: [Rule], facts: [Fact], answers: Answers) -> Bool {
+  may_be_suggested(@question, rules, facts, answers)
+    and @settles_if_yes == count_settled_with(rules, facts, answers, @question, true)
+    and @settles_if_no == count_settled_with(rules, facts, answers, @question, false)
+    and @matters_to == count_waiting(rules, answers, @question)
+}
+
+pub spec fn is_best_with(
+  chosen: Suggestion,
+  rules: [Rule],
+  facts: [Fact],
+  answers: Answers,
+) -> Bool {
+  chosen.is_true_with(rules, facts, answers) and every rival: Suggestion {
+    if rival.is_true_with(rules, facts, answers) { not rival.beats(chosen) }
+  }
+}
+
+pub spec fn count_settled_with(
+  rules: [Rule],
+  facts: [Fact],
+  answers: Answers,
+  question: QuestionId,
+  answer: Bool,
+) -> Int {
+  opaque
+  supposed = answers.supposing(question, answer)
+  if in_conflict(facts, supposed) { return 0 }
+  later = closure_of(facts, supposed)
+  rules.count(rule => rule.value(answers) is none and rule.value(later) is not none)
+}
+
+// Whether a question still matters, and none of its own leads does.
+spec fn may_be_suggested(
+  question: QuestionId,
+  rules: [Rule],
+  facts: [Fact],
+  answers: Answers,
+) -> Bool {
+  opaque
+
+  claim if result { count_waiting(rules, answers, question) > 0 }
+
+  count_waiting(rules, answers, question) > 0 and every fact in facts {
+    if fact is :only_if(follow_up) and follow_up.question == question {
+      count_waiting(rules, answers, follow_up.lead) == 0
+    }
+  }
 }
 
 pub spec fn is_best_among(chosen: Suggestion, candidates: QuestionSet, tally: Tally) -> Bool {

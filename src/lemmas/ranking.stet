@@ -116,3 +116,123 @@ proof fn unawaited_settles_nothing(
     other_answers_change_nothing(rule, answers, question, answer)
   }
 }
+
+// Whether these are the questions that still matter, and the tally has their counts without facts.
+pub spec fn is_tally_for(
+  tally: Tally,
+  remaining: QuestionSet,
+  rules: [Rule],
+  answers: Answers,
+) -> Bool {
+  every question: QuestionId {
+    remaining.has(question) == (count_waiting(rules, answers, question) > 0)
+      and if remaining.has(question) { counts_for(question, tally).is_true_of(rules, answers) }
+  }
+}
+
+pub proof fn rows_make_tally(
+  tally: Tally,
+  remaining: QuestionSet,
+  rows: [Row],
+  rules: [Rule],
+  answers: Answers,
+) {
+  require are_rows_for(rows, rules, answers)
+  require every word: Word, lane: QuestionId {
+    tally.value(word, lane) == times_set(rows, word, lane)
+  }
+
+  require every question: QuestionId {
+    remaining.has(question) == (count_waiting(rules, answers, question) > 0)
+  }
+
+  claim is_tally_for(tally, remaining, rules, answers)
+
+  prove every question: QuestionId {
+    if remaining.has(question) { counts_for(question, tally).is_true_of(rules, answers) }
+  } by {
+    if rules.first_where(rule => rule.waits_on(answers, question)) is some(waiting) {
+      awaited_is_unanswered(waiting, answers, question)
+    }
+  }
+}
+
+spec fn are_without_follow_ups(kept: QuestionSet, questions: QuestionSet, facts: [Fact]) -> Bool {
+  every question: QuestionId {
+    kept.has(question)
+      == (questions.has(question)
+        and facts.count(fact => holds_back(fact, question, questions)) == 0)
+  }
+}
+
+spec fn holds_back(fact: Fact, question: QuestionId, leads: QuestionSet) -> Bool {
+  fact is :only_if(follow_up) and follow_up.question == question and leads.has(follow_up.lead)
+}
+
+proof fn candidates_are_right(
+  candidates: QuestionSet,
+  remaining: QuestionSet,
+  rules: [Rule],
+  facts: [Fact],
+  answers: Answers,
+) {
+  require are_without_follow_ups(candidates, remaining, facts)
+  require every question: QuestionId {
+    remaining.has(question) == (count_waiting(rules, answers, question) > 0)
+  }
+
+  claim every question: QuestionId {
+    candidates.has(question) == may_be_suggested(question, rules, facts, answers)
+  }
+}
+
+spec fn is_best_of_first(
+  chosen: Suggestion,
+  count: Int,
+  rules: [Rule],
+  facts: [Fact],
+  answers: Answers,
+) -> Bool {
+  chosen.is_true_with(rules, facts, answers) and every rival: Suggestion {
+    if rival.question < count and rival.is_true_with(rules, facts, answers) {
+      not rival.beats(chosen)
+    }
+  }
+}
+
+proof fn open_rules_only_dwindle(rules: [Rule], earlier: Answers, later: Answers) {
+  require later.extends(earlier)
+  claim rules.count(rule => rule.value(earlier) is none)
+    == rules.count(rule => rule.value(later) is none)
+      + rules.count(rule => rule.value(earlier) is none and rule.value(later) is not none)
+
+  prove every rule in rules { rule.value(earlier) is none or rule.value(later) is not none } by {
+    settled_rule_stays(rule, earlier, later)
+  }
+}
+
+pub proof fn no_facts_change_no_choice(
+  chosen: Suggestion,
+  rules: [Rule],
+  facts: [Fact],
+  answers: Answers,
+) {
+  require facts.is_empty(), is_best_for(chosen, rules, answers)
+  require count_waiting(rules, answers, chosen.question) > 0
+  claim is_best_with(chosen, rules, facts, answers)
+
+  prove every question: QuestionId, answer: Bool {
+    count_settled_with(rules, facts, answers, question, answer)
+      == count_settled_by(rules, answers, question, answer)
+  } by {
+    no_facts_imply_nothing(facts, answers.supposing(question, answer))
+  }
+
+  prove every rival: Suggestion {
+    if rival.is_true_with(rules, facts, answers) { rival.is_true_of(rules, answers) }
+  } by {
+    if rules.first_where(rule => rule.waits_on(answers, rival.question)) is some(waiting) {
+      awaited_is_unanswered(waiting, answers, rival.question)
+    }
+  }
+}
