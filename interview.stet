@@ -6,7 +6,11 @@ pub module
 import scan
 import ./src/answers as packed
 import ./src/circuit { Circuit }
-import ./src/deduction { Deduction, conflict_in, deduce }
+import ./src/closure {
+  closure_is_closed, closure_is_declared, closure_of, fewer_imply_less, in_conflict,
+  no_facts_imply_nothing, truth_implies_only_truth, supposing_after_closure,
+}
+import ./src/deduction { Deduction, are_implied, conflict_in, deduce, is_conflict_in }
 import ./src/fact { Fact }
 import ./src/parser
 import ./src/ranking
@@ -46,6 +50,7 @@ pub type Rules {
 }
   claim @questions.size <= packed.max_questions
   claim every rule in @written { rule.asks_only_first(@questions.size) }
+  claim every fact in @facts { fact.asks_only_first(@questions.size) }
   claim @written.size == @forms.size and @circuit.computes(@written)
 
 // A settled form comes with its reason, which is a few of the client's answers that are enough,
@@ -92,17 +97,50 @@ pub fn Rules.find_form(self, name: Str) -> Size? {
 
 // Says where an interview stands. Call it again after each answer or correction.
 pub fn Rules.assess(self, answers: Answers) -> Assessment {
+  spec all = closure_of(@facts, answers)
+
   claim never panics
   claim terminates
 
+  // Just the answers that conflict get a conflict, and it has none to spare.
+  claim (result is :conflict(_)) == in_conflict(@facts, answers)
+  claim if result is :conflict(conflict) { is_conflict_in(conflict, @facts, answers) }
+
+  // Each form has the verdict that its rule gives on the given and implied answers together, and
+  // just the open ones' questions remain.
+  claim if result is :report(report) {
+    are_implied(report.implied, @facts, answers)
+      and report.verdicts.size == @forms.size
+      and (every form, verdict in report.verdicts {
+        verdict.is_right(@written[form], @facts, answers)
+      })
+      and all_matter(report.remaining, report.verdicts)
+  }
+
+  // While any form is open there's a question to ask, which still matters. Its counts are right,
+  // and no other that may be suggested would settle more.
+  claim if result is :report(report) {
+    if report.next is some(next) {
+      report.remaining.has(next.question)
+        and all.get(next.question) is none
+        and ranking.is_best_with(next, @written, @facts, all)
+        and if @facts.is_empty() { ranking.is_best_for(next, @written, answers) }
+    } else {
+      every verdict in report.verdicts { verdict is not :open(_) }
+    }
+  }
+
   // This only saves time.
-  if @facts.is_empty() { return :report(@judge(answers)) }
+  if @facts.is_empty() {
+    proof no_facts_imply_nothing(@facts, answers)
+    return :report(@judge(answers))
+  }
 
   deduced = deduce(@facts, answers) else return :conflict(conflict_in(@facts, answers))
-  var report = @judge(deduced.answers)
-  for edit verdict in report.verdicts { verdict = with_given_reason(verdict, deduced) }
-  report.implied = deduced.implied()
-  :report(report)
+  judged = @judge(deduced.answers)
+  verdicts = judged.verdicts.map(verdict => with_given_reason(verdict, deduced))
+  proof given_reasons_are_enough(verdicts, judged, @written, @facts, deduced)
+  :report(Report { ..judged, verdicts, implied: deduced.implied() })
 }
 
 inline fn with_given_reason(verdict: Verdict, deduced: Deduction) -> Verdict {
@@ -116,7 +154,7 @@ inline fn with_given_reason(verdict: Verdict, deduced: Deduction) -> Verdict {
 // Makes the report for answers that imply no more, as if the client had given them all.
 simd fn Rules.judge(self, answers: Answers) -> Report {
   // Each form has the verdict that its rule gives, and just the open ones' questions remain.
-  claim result.verdicts.size == @forms.size
+  claim result.verdicts.size == @forms.size and result.implied.is_empty()
   claim all_follow(result.verdicts, @written, answers)
   claim all_matter(result.remaining, result.verdicts)
 
@@ -222,6 +260,16 @@ spec fn Verdict.follows(self, rule: Rule, answers: Answers) -> Bool {
       rule.value(answers) == false and rule.value(reason) == false and answers.extends(reason)
     :open(questions) => rule.value(answers) is none
       and every question: QuestionId { questions.has(question) == rule.waits_on(answers, question) }
+  }
+}
+
+// The same with facts. The reason has only given answers, and is judged with all that it implies.
+spec fn Verdict.is_right(self, rule: Rule, facts: [Fact], given: Answers) -> Bool {
+  match self {
+    :needed(reason) | :not_needed(reason) => given.extends(reason)
+      and rule.value(closure_of(facts, given)) == (self is :needed(_))
+      and rule.value(closure_of(facts, reason)) == (self is :needed(_))
+    :open(_) => @follows(rule, closure_of(facts, given))
   }
 }
 

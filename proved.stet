@@ -2,48 +2,113 @@
 
 part of interview
 
-// A form that's declared needed or not needed stays so, however the rest is answered.
+// A form that's declared needed or not needed stays so, however the rest is answered. More answers
+// can only bring a conflict, and never end one.
 pub proof fn settled_forms_stay(rules: Rules, earlier: Answers, later: Answers, form: Size) {
   require later.extends(earlier), form < rules.forms.size
-  claim if rules.judge(earlier) returns before and rules.judge(later) returns after {
-    match before.verdicts[form] {
+  claim if rules.assess(later) is :report(after) {
+    rules.assess(earlier) is :report(before) and match before.verdicts[form] {
       :needed(_) => after.verdicts[form] is :needed(_)
       :not_needed(_) => after.verdicts[form] is :not_needed(_)
       :open(_) => true
     }
   }
 
-  settled_rule_stays(rules.written[form], earlier, later)
+  if in_conflict(rules.facts, later) { return }
+  fewer_imply_less(rules.facts, earlier, later)
+  settled_rule_stays(
+    rules.written[form],
+    closure_of(rules.facts, earlier),
+    closure_of(rules.facts, later),
+  )
 }
 
-// A client who has answered truthfully is never given a form that doesn't apply, or let off one
-// that does. `yes` has the questions to which the truth is yes, whether or not they were asked.
+// Whether a client has answered truthfully, and the facts are true of them. `yes` has the questions
+// to which the truth is yes, whether or not they were asked.
+spec fn is_truthful(rules: Rules, answers: Answers, yes: QuestionSet) -> Bool {
+  (every question: QuestionId { answers.get(question) != (not yes.has(question)) })
+    and every fact in rules.facts { fact.is_true_of(yes) }
+}
+
+pub proof fn no_client_gets_a_false_conflict_or_answer(
+  rules: Rules,
+  answers: Answers,
+  yes: QuestionSet,
+) {
+  require is_truthful(rules, answers, yes)
+  claim rules.assess(answers) is :report(report)
+    and every implied in report.implied { implied.answer == yes.has(implied.question) }
+
+  truth_implies_only_truth(rules.facts, answers, yes)
+}
+
+// Such a client is never given a form that doesn't apply, or let off one that does.
 pub proof fn no_client_gets_a_wrong_form(
   rules: Rules,
   answers: Answers,
   yes: QuestionSet,
   form: Size,
 ) {
-  require form < rules.forms.size
-  require every question: QuestionId { answers.get(question) != (not yes.has(question)) }
-  claim match rules.judge(answers).verdicts[form] {
+  require form < rules.forms.size, is_truthful(rules, answers, yes)
+  claim rules.assess(answers) is :report(report) and match report.verdicts[form] {
     :needed(_) => rules.written[form].is_true_of(yes)
     :not_needed(_) => not rules.written[form].is_true_of(yes)
     :open(_) => true
   }
 
-  settled_rule_is_true(rules.written[form], answers, yes)
+  truth_implies_only_truth(rules.facts, answers, yes)
+  settled_rule_is_true(rules.written[form], closure_of(rules.facts, answers), yes)
 }
 
 pub proof fn suggestion_is_in_an_open_rule(rules: Rules, answers: Answers) {
-  claim if rules.judge(answers).next is some(next) {
+  spec all = closure_of(rules.facts, answers)
+
+  claim if rules.assess(answers) is :report(report) and report.next is some(next) {
     any rule in rules.written {
-      rule.value(answers) is none and rule.waits_on(answers, next.question)
+      rule.value(all) is none and rule.waits_on(all, next.question)
     }
   }
 }
 
-// No answer that would settle a form is missing from its list of questions.
+pub proof fn nothing_known_is_suggested(rules: Rules, answers: Answers) {
+  claim if rules.assess(answers) is :report(report) and report.next is some(next) {
+    answers.get(next.question) is none
+      and every implied in report.implied { implied.question != next.question }
+  }
+
+  closure_is_closed(rules.facts, answers)
+}
+
+// Giving the suggested question an answer settles just as many forms as the suggestion said.
+pub proof fn suggestion_keeps_its_promise(rules: Rules, answers: Answers, answer: Bool) {
+  claim if rules.assess(answers) is :report(before) and before.next is some(next) {
+    promised = if answer { next.settles_if_yes } else { next.settles_if_no }
+    match rules.assess(answers.supposing(next.question, answer)) {
+      :report(after) => promised == count_open(before.verdicts) - count_open(after.verdicts)
+      :conflict(_) => promised == 0
+    }
+  }
+
+  :report(first) = rules.assess(answers) else return
+  chosen = first.next else return
+  later = answers.supposing(chosen.question, answer)
+  supposing_after_closure(rules.facts, answers, chosen.question, answer)
+  :report(second) = rules.assess(later) else return
+  closure_is_closed(rules.facts, answers)
+  fewer_imply_less(rules.facts, answers, later)
+  ranking.open_rules_only_dwindle(
+    rules.written,
+    closure_of(rules.facts, answers),
+    closure_of(rules.facts, later),
+  )
+  open_verdicts_count_open_rules(first.verdicts, rules.written, rules.facts, answers)
+  open_verdicts_count_open_rules(second.verdicts, rules.written, rules.facts, later)
+}
+
+spec fn count_open(verdicts: [Verdict]) -> Int { verdicts.count(verdict => verdict is :open(_)) }
+
+// No answer that would settle a form is missing from its list of questions, unless it settles it by
+// implying others.
 pub proof fn unlisted_question_leaves_form_open(
   rules: Rules,
   answers: Answers,
@@ -51,44 +116,71 @@ pub proof fn unlisted_question_leaves_form_open(
   question: QuestionId,
   answer: Bool,
 ) {
-  require form < rules.forms.size, answers.get(question) is none
-  claim if rules.judge(answers).verdicts[form] is :open(listed) and not listed.has(question) {
-    rules.judge(answers.supposing(question, answer)).verdicts[form] is :open(_)
+  spec (all, later) = (closure_of(rules.facts, answers), answers.supposing(question, answer))
+
+  require form < rules.forms.size, all.get(question) is none
+  require closure_of(rules.facts, later) == all.supposing(question, answer)
+
+  claim if rules.assess(answers) is :report(before) and rules.assess(later) is :report(after) {
+    if before.verdicts[form] is :open(listed) and not listed.has(question) {
+      after.verdicts[form] is :open(_)
+    }
   }
 
-  if not rules.written[form].waits_on(answers, question) {
-    other_answers_change_nothing(rules.written[form], answers, question, answer)
+  if not rules.written[form].waits_on(all, question) {
+    other_answers_change_nothing(rules.written[form], all, question, answer)
   }
 }
 
-// Each question that's still to be asked can be looked up in `rules.questions`.
+// Each question that's still to be asked, or is implied, can be looked up in `rules.questions`.
 pub proof fn only_declared_questions_are_asked(
   rules: Rules,
   answers: Answers,
   question: QuestionId,
 ) {
-  claim if rules.judge(answers).remaining.has(question) { question < rules.questions.size }
-
-  prove every rule in rules.written {
-    if rule.waits_on(answers, question) { question < rules.questions.size }
-  } by {
-    awaited_is_declared(rule, answers, question, rules.questions.size)
+  claim if rules.assess(answers) is :report(report) and report.remaining.has(question) {
+    question < rules.questions.size
   }
+
+  all = closure_of(rules.facts, answers)
+  prove every rule in rules.written {
+    if rule.waits_on(all, question) { question < rules.questions.size }
+  } by {
+    awaited_is_declared(rule, all, question, rules.questions.size)
+  }
+}
+
+pub proof fn only_declared_questions_are_implied(
+  rules: Rules,
+  answers: Answers,
+  question: QuestionId,
+) {
+  require question >= rules.questions.size
+  claim if rules.assess(answers) is :report(report) {
+    every implied in report.implied { implied.question != question }
+  }
+
+  if in_conflict(rules.facts, answers) { return }
+  closure_is_declared(rules.facts, answers, question, rules.questions.size)
 }
 
 pub proof fn finished_interview_settles_every_form(rules: Rules, answers: Answers) {
   require every question in 0..rules.questions.size { answers.get(question) is not none }
-  claim every verdict in rules.judge(answers).verdicts { verdict is not :open(_) }
+  claim if rules.assess(answers) is :report(report) {
+    every verdict in report.verdicts { verdict is not :open(_) }
+  }
 
-  if rules.judge(answers).next is some(next) {
+  if rules.assess(answers) is :report(finished) and finished.next is some(next) {
     only_declared_questions_are_asked(rules, answers, next.question)
+    nothing_known_is_suggested(rules, answers)
   }
 }
 
-// Two interviews that end with the same answers get the same report, however they came to them.
+// Two interviews that end with the same answers get the same report or conflict, however they came
+// to them.
 pub proof fn history_leaves_no_trace(rules: Rules, one: Answers, other: Answers) {
   require every question: QuestionId { one.get(question) == other.get(question) }
-  claim if rules.judge(one) returns report { rules.judge(other) == report }
+  claim if rules.assess(one) returns assessment { rules.assess(other) == assessment }
 
   packed.extending_keeps_bits(one, other)
   packed.extending_keeps_bits(other, one)

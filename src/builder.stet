@@ -46,11 +46,6 @@ pub fn Operand.negated(self) -> Operand {
 
 pub fn Operand.named(self) -> Operand { Operand { ..self, is_named: true } }
 
-// Returns none for a `let` or a form, even one that stands for just a question.
-pub fn Operand.question(self) -> QuestionId? {
-  if @source is :question(question) and not @is_named { question } else { none }
-}
-
 pub type Builder {
   gates: List<Gate> = [],
   pub readonly rules: ProofOnly<List<Rule>> = proof_only([]),

@@ -37,12 +37,17 @@ type Parser {
   claim @questions.size <= max_questions
   claim @conditions.size == @forms.size and @scope().has_all(@conditions)
   claim every _, operand in @meanings { @scope().has(operand) }
+  claim every fact in @facts { fact.asks_only_first(@questions.size) }
   claim every method { (old @builder.rules).is_prefix_of(@builder.rules) }
 
 pub fn parse(text: Str) -> Parsed fails ParseError {
   claim if succeeds { result.questions.size <= max_questions }
   claim if succeeds {
     every rule in result.rules { rule.asks_only_first(result.questions.size) }
+  }
+
+  claim if succeeds {
+    every fact in result.facts { fact.asks_only_first(result.questions.size) }
   }
 
   claim if succeeds {
@@ -113,6 +118,7 @@ fn Parser.read_declaration(edit self) {
 }
 
 fn Parser.read_fact(edit self) -> Fact {
+  claim if succeeds { result.asks_only_first(@questions.size) }
   claim if succeeds { @input.remaining() <= old @input.remaining() }
 
   if @eat_keyword("at") {
@@ -145,6 +151,7 @@ fn Parser.read_fact(edit self) -> Fact {
 
 // Reads a list such as `of (a, b)`.
 fn Parser.read_question_list(edit self) -> QuestionSet {
+  claim if succeeds { result.has_only_first(@questions.size) }
   claim if succeeds { @input.remaining() <= old @input.remaining() }
 
   @expect_keyword("of")
@@ -152,6 +159,8 @@ fn Parser.read_question_list(edit self) -> QuestionSet {
   @expect_symbol("(")
   var listed = QuestionSet {}
   loop {
+    invariant listed.has_only_first(@questions.size)
+
     listed.bits |= bit(@read_other_question(listed))
     if not @eat_symbol(",") { break }
   }
@@ -166,6 +175,7 @@ fn Parser.read_question_list(edit self) -> QuestionSet {
 
 // Reads a question that this fact hasn't named yet.
 fn Parser.read_other_question(edit self, named: QuestionSet) -> QuestionId {
+  claim if succeeds { result < @questions.size }
   claim if succeeds { @input.remaining() < old @input.remaining() }
 
   offset = @token_offset()
@@ -179,8 +189,14 @@ fn Parser.read_other_question(edit self, named: QuestionSet) -> QuestionId {
 }
 
 fn Parser.question_named(self, name: Str, offset: Size) -> QuestionId {
-  meaning = @meanings.get(name) else fail @input.error_at(offset, "`{name}` isn't declared above")
-  meaning.question() else fail @input.error_at(offset, "`{name}` isn't a question")
+  claim if succeeds { result < @questions.size }
+
+  if @questions.find_where(question => question.name == name) is some(position) {
+    return QuestionId(position)
+  }
+
+  problem = if @meanings.has(name) { "isn't a question" } else { "isn't declared above" }
+  fail @input.error_at(offset, "`{name}` {problem}")
 }
 
 // A condition, or a part of one in parentheses, that has been read up to some operand.

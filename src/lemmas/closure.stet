@@ -106,3 +106,29 @@ pub proof fn closure_is_declared(facts: [Fact], given: Answers, stray: QuestionI
     closure_is_declared(facts, given.supposing(question, answer), stray, count)
   }
 }
+
+// So one more answer can be tried on top of the implied ones, as well as on the given ones alone.
+pub proof fn supposing_after_closure(
+  facts: [Fact],
+  given: Answers,
+  question: QuestionId,
+  answer: Bool,
+) {
+  spec all = closure_of(facts, given)
+  spec (few, many) = (given.supposing(question, answer), all.supposing(question, answer))
+
+  require all.get(question) is none
+
+  claim in_conflict(facts, few) == in_conflict(facts, many)
+  claim in_conflict(facts, few) or closure_of(facts, few) == closure_of(facts, many)
+
+  closure_is_closed(facts, given)
+  closure_is_closed(facts, few)
+  if not in_conflict(facts, many) { fewer_imply_less(facts, few, many) }
+  if not in_conflict(facts, few) {
+    fewer_imply_less(facts, given, few)
+    fewer_imply_less(facts, many, few)
+    extending_keeps_bits(closure_of(facts, few), closure_of(facts, many))
+    extending_keeps_bits(closure_of(facts, many), closure_of(facts, few))
+  }
+}

@@ -200,7 +200,7 @@ spec fn is_best_of_first(
   }
 }
 
-proof fn open_rules_only_dwindle(rules: [Rule], earlier: Answers, later: Answers) {
+pub proof fn open_rules_only_dwindle(rules: [Rule], earlier: Answers, later: Answers) {
   require later.extends(earlier)
   claim rules.count(rule => rule.value(earlier) is none)
     == rules.count(rule => rule.value(later) is none)

@@ -88,3 +88,49 @@ proof fn remaining_are_awaited(
     }
   }
 }
+
+proof fn given_reasons_are_enough(
+  verdicts: [Verdict],
+  judged: Report,
+  rules: [Rule],
+  facts: [Fact],
+  deduced: Deduction,
+) {
+  require deduced.is_of(facts, deduced.given), verdicts.size == judged.verdicts.size
+  require all_follow(judged.verdicts, rules, deduced.answers),
+    all_matter(judged.remaining, judged.verdicts)
+  require every form, verdict in judged.verdicts {
+    verdicts[form] == with_given_reason(verdict, deduced)
+  }
+
+  claim every form, verdict in verdicts { verdict.is_right(rules[form], facts, deduced.given) } by {
+    given_reason_is_enough(judged.verdicts[form], rules[form], facts, deduced)
+  }
+
+  claim all_matter(judged.remaining, verdicts)
+}
+
+proof fn given_reason_is_enough(verdict: Verdict, rule: Rule, facts: [Fact], deduced: Deduction) {
+  require deduced.is_of(facts, deduced.given), verdict.follows(rule, deduced.answers)
+  claim with_given_reason(verdict, deduced).is_right(rule, facts, deduced.given)
+
+  if verdict is :needed(reason) | :not_needed(reason) {
+    deduction.reason_is_enough(deduced, facts, reason.answered())
+    settled_rule_stays(rule, reason, closure_of(facts, deduced.reason_for(reason.answered())))
+  }
+}
+
+proof fn open_verdicts_count_open_rules(
+  verdicts: [Verdict],
+  rules: [Rule],
+  facts: [Fact],
+  given: Answers,
+) {
+  require verdicts.size == rules.size
+  require every form, verdict in verdicts { verdict.is_right(rules[form], facts, given) }
+  claim count_open(verdicts) == rules.count(rule => rule.value(closure_of(facts, given)) is none)
+
+  prove every form, verdict in verdicts {
+    (verdict is :open(_)) == (rules[form].value(closure_of(facts, given)) is none)
+  }
+}
