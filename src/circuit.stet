@@ -81,8 +81,6 @@ internal fn Circuit.count_open(self, answers: Answers, meant: ProofOnly<[Rule]>)
   proof delivered_signals_show(@outputs, meant, @rules, @gate_count, words, answers)
   var count: Size = 0
   for at, output in @outputs {
-    invariant count == meant[..at].count(rule => rule.value(answers) is none)
-
     state = state_of(output, words)
     prove state.stands_for(meant[at], answers)
     prove (state.waiting_on() != 0) == (meant[at].value(answers) is none)

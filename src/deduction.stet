@@ -35,7 +35,6 @@ pub fn deduce(facts: [Fact], given: Answers) -> Deduction? {
 
     before = deduction.answers
     for at, fact in facts {
-      invariant deduction.given == given and deduction.is_sound(facts)
       invariant deduction.answers.known > before.known
         or (deduction.answers == before and are_closed(facts[..at], before))
 
@@ -97,8 +96,6 @@ pub fn Deduction.implied(self) -> List<ImpliedAnswer> {
 
   var implied = List<ImpliedAnswer>()
   for question in 0..max_questions {
-    invariant @lists_first(implied, question)
-
     if @given.get(question) is none and @answers.get(question) is some(answer) {
       implied.push(ImpliedAnswer { question, answer, reason: @reason_at(question) })
     }
@@ -124,6 +121,8 @@ pub fn conflict_in(facts: [Fact], given: Answers) -> Answers {
   var conflict = given
   for question in reverse 0..max_questions {
     invariant given.extends(conflict) and in_conflict(facts, conflict)
+
+    // An answer that was kept stays needed, whatever is dropped after it.
     invariant needs_all_from(facts, conflict, question)
 
     var fewer = conflict

@@ -159,8 +159,6 @@ fn Parser.read_question_list(edit self) -> QuestionSet {
   @expect_symbol("(")
   var listed = QuestionSet {}
   loop {
-    invariant listed.has_only_first(@questions.size)
-
     listed.bits |= bit(@read_other_question(listed))
     if not @eat_symbol(",") { break }
   }

@@ -9,14 +9,6 @@ pub proof fn closure_is_closed(facts: [Fact], given: Answers) {
 
   if last_implied(facts, given, max_questions) is some((question, answer)) {
     closure_is_closed(facts, given.supposing(question, answer))
-    prove closure_of(facts, given) == closure_of(facts, given.supposing(question, answer))
-  } else {
-    prove closure_of(facts, given) == given
-    prove every fact in facts { fact.is_broken_by(given) or is_at_rest(fact, given) } by {
-      prove every other: QuestionId, reply: Bool { not fact.implies(given, other, reply) } by {
-        prove not is_implied(facts, given, other, reply)
-      }
-    }
   }
 }
 
@@ -49,9 +41,7 @@ pub proof fn closure_is_least(facts: [Fact], given: Answers, closed: Answers) {
 
     prove closed.get(question) == answer
     closure_is_least(facts, given.supposing(question, answer), closed)
-    prove closure_of(facts, given) == closure_of(facts, given.supposing(question, answer))
   } else {
-    prove closure_of(facts, given) == given
     prove every fact in facts { not fact.is_broken_by(given) } by {
       broken_fact_stays(fact, given, closed)
     }
@@ -82,7 +72,6 @@ pub proof fn truth_implies_only_truth(facts: [Fact], given: Answers, yes: Questi
   }
 
   truth = answering(u64.max_value(), yes.bits)
-  prove every question: QuestionId { truth.get(question) == yes.has(question) }
   prove every fact in facts { is_at_rest(fact, truth) } by { truth_breaks_no_fact(fact, yes) }
   closure_is_least(facts, given, truth)
 }

@@ -35,16 +35,13 @@ pub proof fn reason_is_enough(deduced: Deduction, facts: [Fact], questions: Ques
   claim closure_of(facts, reason).extends(deduced.answers.only(questions))
 
   closure_is_closed(facts, reason)
-  fewer_imply_less(facts, reason, deduced.given)
   prove every question: QuestionId {
     if questions.has(question) and deduced.answers.get(question) is not none {
       closure_of(facts, reason).get(question) == deduced.answers.get(question)
     }
   } by {
     if deduced.given.get(question) is none {
-      prove deduced.explains(facts, question) and deduced.implied_among(questions).has(question)
       prove (deduced.reasons[question] & deduced.given.known & ~reason.known) == 0
-      prove reason.extends(deduced.reason_at(question))
       fewer_imply_less(facts, deduced.reason_at(question), reason)
     } else {
       prove reason.get(question) == deduced.answers.get(question)
@@ -81,16 +78,7 @@ proof fn inference_is_sound(deduced: Deduction, facts: [Fact], at: Size, inferen
 
   prove every question: QuestionId {
     inference.implied.get(question) is none or deduced.answers.get(question) is none
-  } by {
-    prove inference.is_right(
-      facts[at],
-      deduced.answers,
-      question,
-      inference.implied.get(question) == true,
-    )
   }
-
-  prove (inference.implied.known & deduced.answers.known) == 0
 
   if in_conflict(facts, deduced.given) { return }
 
@@ -104,7 +92,6 @@ proof fn inference_is_sound(deduced: Deduction, facts: [Fact], at: Size, inferen
       or closure_of(facts, reason).get(question) == inference.implied.get(question)
   } by {
     if inference.implied.get(question) is some(answer) {
-      prove inference.is_right(facts[at], deduced.answers, question, answer)
       resting_fact_has_implied(facts[at], grounds, closure_of(facts, reason), question, answer)
     }
   }
@@ -138,11 +125,7 @@ proof fn adding_keeps_sound(
 
   fewer_imply_less(facts, reason, before.given)
   extending_keeps_bits(reason, before.given)
-  prove every question: QuestionId { after.explains(facts, question) } by {
-    prove before.explains(facts, question)
-    prove after.reason_at(question)
-      == if implied.get(question) is none { before.reason_at(question) } else { reason }
-  }
+  prove every question: QuestionId { after.explains(facts, question) }
 }
 
 proof fn closed_deduction_is_done(deduced: Deduction, facts: [Fact]) {
@@ -210,7 +193,6 @@ proof fn one_more_is_needed_or_dropped(
       fewer.get(question) == kept.get(question)
     }
   } by {
-    prove conflict.extends(fewer)
     if fewer.get(last) is none and not in_conflict(facts, dropped) {
       fewer_imply_less(facts, fewer, dropped)
     }
@@ -223,8 +205,5 @@ proof fn none_is_spare(facts: [Fact], conflict: Answers) {
 
   prove every fewer: Answers {
     if conflict.extends(fewer) and in_conflict(facts, fewer) { fewer == conflict }
-  } by {
-    extending_keeps_bits(fewer, conflict)
-    extending_keeps_bits(conflict, fewer)
   }
 }

@@ -95,10 +95,6 @@ proof fn inference_is_right(inference: Inference, fact: Fact, answers: Answers) 
   options_tell_implied(fact, answers)
   grounds_are_enough(options, needs_one, answers)
   options_tell_implied(fact, grounds)
-  prove every question: QuestionId {
-    implied.get(question) is none
-      or implied_by(options, needs_one, grounds).get(question) == implied.get(question)
-  }
 }
 
 proof fn grounds_are_enough(options: Answers, needs_one: Bool, answers: Answers) {
@@ -153,7 +149,6 @@ pub proof fn implied_is_declared(
   options_tell_broken(fact, answers)
   options_tell_implied(fact, answers)
   prove implied_by(fact.options(), fact is :exactly_one(_), answers).get(question) == answer
-  prove has_bit(fact.options().known, question)
 }
 
 pub proof fn truth_breaks_no_fact(fact: Fact, yes: QuestionSet) {

@@ -129,8 +129,4 @@ proof fn open_verdicts_count_open_rules(
   require verdicts.size == rules.size
   require every form, verdict in verdicts { verdict.is_right(rules[form], facts, given) }
   claim count_open(verdicts) == rules.count(rule => rule.value(closure_of(facts, given)) is none)
-
-  prove every form, verdict in verdicts {
-    (verdict is :open(_)) == (rules[form].value(closure_of(facts, given)) is none)
-  }
 }
