@@ -1,6 +1,6 @@
 # Yes, No or Not Asked
 
-A Stet package that tells a tax preparer what to ask next. Give it a firm's rules and the answers so far. It returns the forms that are settled and why, the questions that still matter, and the one that would settle most.
+A Stet package that tells a tax preparer what to ask next. Give it a firm's rules and the answers so far. It returns the forms that are settled and why, the answers that are implied, the questions that still matter, and the one that would settle most. If the answers contradict each other, it says which.
 
 Add it to a program with `stet add PATH_TO_THIS_FOLDER tax/interview`. It uses no ports.
 
@@ -9,25 +9,36 @@ import tax/interview { Answers, Rules }
 
 fn main() {
   rules = Rules.parse("""
-    question home_office   "Do you have a home office?"
     question self_employed "Did you work for yourself?"
+    question home_office   "Do you have a home office?"
+
+    fact home_office only if self_employed
 
     form schedule_c "Schedule C" when self_employed
-    form 8829       "Form 8829"  when schedule_c and home_office
+    form 8829       "Form 8829"  when home_office
     """)
 
   var answers = Answers.new()
-  while rules.assess(answers).next is some(next) {
+  loop {
+    report = match rules.assess(answers) {
+      :report(report) => report
+      :conflict(conflict) => return Console.print("Correct one of {names(rules, conflict)}")
+    }
+
+    for form, verdict in report.verdicts {
+      if verdict is :not_needed(reason) {
+        Console.print("No {rules.forms[form].title}, given the answer to {names(rules, reason)}")
+      }
+    }
+
+    next = report.next else return
     Console.print(rules.questions[next.question].prompt)
     answers.set(next.question, false)  // This client says no to everything.
   }
+}
 
-  for form, verdict in rules.assess(answers).verdicts {
-    if verdict is :not_needed(reason) {
-      names = reason.answered().iter().map(question => rules.questions[question].name)
-      Console.print("No {rules.forms[form].title}, given the answer to {names.join(", ")}")
-    }
-  }
+fn names(rules: Rules, answers: Answers) -> Text {
+  answers.answered().iter().map(question => rules.questions[question].name).join(", ")
 }
 ```
 ```text
@@ -55,6 +66,22 @@ form receipts   "Receipts"   when schedule_a and (gifts or own_bills)
 
 The logic is three-valued: a condition is settled once enough of its parts are. So `a or not a` stays open until `a` is answered.
 
+## Facts
+The rules may state any number of facts, about questions that are declared above them:
+```text
+fact exactly one of (single, joint, separate)
+fact at most one of (renter, owner)
+fact home_office only if self_employed
+fact head only if not married
+```
+A fact names two or more different questions. With `only if`, the first is a *follow-up* and the second is its *lead*, which has to be declared before it.
+
+A fact *implies* an answer to an unanswered question when the other answer would break it. Implied answers imply others in turn, and forms are judged on the given and implied answers together. An implied answer is never put in the client's `Answers`, so it isn't saved, and it goes when what implied it is taken back.
+
+Answers *conflict* when they, with all that they imply, break a fact. They can still be set and saved, but there's no report until they're corrected.
+
+**There's no reasoning by cases across facts.** With `b only if a` and `b only if not a`, `b` can't be yes whatever `a` is, but a no is implied only once `a` is known. So `b` may be asked, and a yes is a conflict by itself. In the same way, answers that no truthful client could give may pass without a conflict until more are given.
+
 ## Calls
 | Call | What it does |
 |-|-|
@@ -63,11 +90,14 @@ The logic is three-valued: a condition is settled once enough of its parts are. 
 | `rules.find_question(name)`, `rules.find_form(name)` | Return that position, or none. |
 | `Answers.new()`, `answers.set(question, answer)`, `answers.get(question)` | An answer is `true`, `false`, or `none` for not asked. To correct one, set it again. |
 | `answers.known`, `answers.yes`, `Answers.from_words(known, yes)` | Save and restore an interview. Bits follow the order of the questions, so add new questions at the end, or else save answers by name. |
-| `rules.assess(answers)` | Returns a `Report`. |
-| `report.verdicts` | For each form, `:needed(reason)`, `:not_needed(reason)` or `:open(questions)`. A reason is an `Answers` with a few of the client's answers that settle the form. |
+| `rules.assess(answers)` | Returns `:report(report)`, or else `:conflict(answers)` with some of the client's answers that conflict by themselves, and none to spare. Correct one of those and call it again, which may show another conflict. |
+| `report.verdicts` | For each form, `:needed(reason)`, `:not_needed(reason)` or `:open(questions)`. A reason is an `Answers` with a few of the client's answers that, with the facts, settle the form. |
+| `report.implied` | Each implied answer's `question`, `answer` and `reason`, in the order of the questions. |
 | `verdict.waits_on(question)` | Says whether a question still matters to that form. |
 | `report.remaining` | The questions that still matter. It has `has`, `count`, `iter` and `list`. |
 | `report.next` | The `question` to ask, with the number of forms that it `settles_if_yes`, `settles_if_no` and `matters_to`. It's none when every form is settled. |
+
+The suggestion is one of the questions that still matter, but not a follow-up while one of its own leads still matters. Being in a fact doesn't make a question matter. An answer's count includes the forms that are settled by what it would imply, and is 0 if it would conflict.
 
 The suggested question has the highest `settles_if_yes + settles_if_no`. A tie goes to the one that settles more on its worse answer, then to the one that matters to more forms, and then to the one declared first.
 
@@ -84,15 +114,20 @@ With 64 questions, up to 12 mentions in each rule and a named condition for ever
 
 A season of 5,000 interviews on 300 forms makes 350,000 reports, and takes about 2 s and 0.6 MB (bench/season.stet). These times are with AVX-512. With only AVX2, a season takes about 4 s.
 
+Facts cost more, since a lane supposes only one answer. For each next answer that would imply others, the rules are evaluated again, which is at most 128 times. With 300 forms and 30 facts, an interview's first report takes 0.2 ms for a mix of facts, and 0.6 ms if nearly every answer implies another. With only AVX2, those take 0.5 and 1.4 ms. The time also grows with the number of facts, to about 0.15 s for 10,000 that chain all 64 questions. Rules without facts pay nothing for this.
+
 ## What's proved
-The proofs start from each form's rule as the parser read it: a tree of questions, `not` and `at least`, whose meaning src/rule.stet gives in a few lines. They cover everything from there to the report, including how gates are merged, split and reordered. For any such rules, and any answers:
-- Each verdict is the one that the form's rule gives in three-valued logic. A settled one is also right in ordinary logic, for any client whose answers so far are true.
-- A form that's declared needed or not needed stays that way, however the remaining questions are answered. Answering every question settles every form.
-- The report depends only on the final answers, and not on their order or on corrections. Setting one answer changes no other.
-- A reason has only answers that the client gave, and those alone settle its form the same way.
-- The questions listed for an open form are just the unanswered ones in the open parts of its rule, and `remaining` is just those of all the open forms. Each is a declared question.
-- There's a suggestion exactly when some form is open. It's never a question that's already answered, or that appears only in settled rules.
-- The suggestion's three counts are right, and no unanswered question comes before it in the order that's given above.
+The proofs start from the rules and facts as the parser read them. A form's rule is a tree of questions, `not` and `at least`, whose meaning src/rule.stet gives in a few lines. src/fact.stet and src/closure.stet do the same for what's implied and what conflicts. The proofs cover everything from there to the report, including how gates are merged, split and reordered. For any such rules and facts, and any answers:
+- A truthful client, of whom the facts are true, never gets a conflict, a false implied answer or a verdict that's wrong in ordinary logic.
+- There's a conflict exactly when the answers, with all that they imply, break a fact. It has only answers that the client gave, those conflict by themselves, and none can be spared.
+- The report lists just the implied answers, in order. Each is to a declared question that the client hasn't answered.
+- Each verdict is the one that the form's rule gives in three-valued logic, on the given and implied answers together.
+- A form that's declared needed or not needed stays that way, however the remaining questions are answered, unless the answers come to conflict. More answers never end a conflict. Answering every question without one settles every form.
+- A report or a conflict depends only on the final answers, and not on their order or on corrections. Setting one answer changes no other.
+- A reason has only answers that the client gave. Those alone, with the facts, settle its form the same way, or imply the same answer.
+- The questions listed for an open form are just those in the open parts of its rule that are neither answered nor implied, and `remaining` is just those of all the open forms. Each is a declared question.
+- A report has a suggestion exactly when some form is open. It's always a question that still matters, so never one that's answered or implied, and it's never a follow-up whose lead still matters.
+- The suggestion's three counts are right, and no other question that could be suggested comes before it in the order that's given above. Either answer then settles just as many forms as it said. Without facts, no unanswered question at all comes before it.
 - Answers that are saved as two words are always restored unchanged. `from_words` refuses only words that mark a question yes but not known.
 - `find_question` and `find_form` return the position of an entry with exactly that name, and none only if there isn't one.
 
@@ -101,8 +136,9 @@ It's also proved that every call ends, and that none panics, even `Rules.parse` 
 The claims to read are on `Rules.assess` in interview.stet, in proved.stet and in src/answers.stet. The build still tests some indexes and conditions at run time, and `stet check` warns that three of those run a loop while rules are read. All of them are proved never to fail.
 
 ## What's only tested
-- **Reading the text.** That the parser makes the right tree for each form, by precedence and by looking up names, is compared with a plain version (tests/model.tests) on random rules. Those are written with and without spare parentheses, and have `let`s, lists of up to 1,200 parts, and 400 names that build on each other. Comments, line endings, prompts, titles and the place of a stray character are tested on random text too. What else is refused, and the error messages, are tested on examples.
-- **Which reason is given.** That it's made of the parts with the shortest reasons, and how ties go, is compared with the plain version too. The claims alone would let it have any of the client's answers, so it's also only tested that it has none to a question that its rule doesn't mention, or that isn't declared.
+- **Reading the text.** That the parser makes the right tree for each form, by precedence and by looking up names, is compared with a plain version (tests/model.tests) on random rules. Those are written with and without spare parentheses, and have `let`s, lists of up to 1,200 parts, and 400 names that build on each other. Random facts are compared in the same way. Comments, line endings, prompts, titles and the place of a stray character are tested on random text too. What else is refused, and the error messages, are tested on examples.
+- **Which reason is given.** That it's made of the parts with the shortest reasons, and how ties go, is compared with the plain version too. The claims alone would let it have any of the client's answers, so it's also only tested that it has none but those that its rule mentions and the reasons for the implied ones, and that a given answer stands for itself.
+- **Which conflict is given,** if there are several. It's also only tested that no conflict or reason has an answer to a question that isn't declared.
 - **The small calls:** a set's `count`, `iter` and `list`.
 
 The same tests compare whole reports with the plain version's. test/season.sh checks that the optimized build gives a whole season the reports that the untuned version did, and test/import.sh that `stet add` warns of no panic, guard or loop.
