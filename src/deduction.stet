@@ -44,7 +44,8 @@ pub fn deduce(facts: [Fact], given: Answers) -> Deduction? {
       if inference.implied.known != 0 { deduction.add(inference, proof_only(facts)) }
     }
 
-    if deduction.answers == before {
+    // A pass only ever adds bits. With `<=`, `stet add` sees that the loop ends without a proof.
+    if deduction.answers.known <= before.known {
       proof closed_deduction_is_done(deduction, facts)
       return deduction
     }
