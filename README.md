@@ -141,4 +141,4 @@ The claims to read are on `Rules.assess` in interview.stet, in proved.stet and i
 - **Which conflict is given,** if there are several. It's also only tested that no conflict or reason has an answer to a question that isn't declared.
 - **The small calls:** a set's `count`, `iter` and `list`.
 
-The same tests compare whole reports with the plain version's. test/season.sh checks that the optimized build gives a whole season the reports that the untuned version did, and test/import.sh that `stet add` warns of no panic, guard or loop.
+The same tests compare whole reports with the plain version's. test/season.sh checks that the optimized build gives a whole season the reports that the untuned version did, and slow/import.sh that `stet add` warns of no panic, guard or loop. Run that one by hand, with `sh slow/import.sh`, since a first `stet add` takes about 90 s.
