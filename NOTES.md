@@ -1,7 +1,7 @@
 # Notes
 
 ## Open questions
-- **Should facts that are true of no client be refused?** The ticket doesn't list them among its refusals, and finding them takes reasoning by cases, so they're accepted. With `exactly one of` each of `(a, b)`, `(b, c)` and `(a, c)`, either answer to `a` is a conflict, and a form that waits on it can never be settled.
+- **What should be suggested once every question that could be is put off?** The ticket has those passed over, but rule 6 promises a question while a form is open, and callers take no suggestion to mean a finished interview. So the rule is kept, and the suggestion is the one that would be made with nothing put off. If only a lead that's put off and its follow-up remain, that's the lead.
 
 ## Rules that must always hold
 1. A form that I'm told is needed, or not needed, stays that way however I answer the remaining questions. More answers can only bring a conflict.
@@ -9,11 +9,13 @@
 3. I'm never told to ask a question that's already answered or implied, or that appears only in settled rules and in facts.
 4. Each verdict is the one that the firm's rule gives, on my answers and all that they imply.
 5. The answers that I'm given as the reason for a form, or for an implied answer, are my own, and with the facts they're enough to settle it.
-6. While a form is open and my answers don't conflict, I'm given a question to ask. No other that still matters would settle more, except a follow-up whose lead still matters.
+6. While a form is open and my answers don't conflict, I'm given a question to ask. No other that still matters would settle more, except one that I've put off, or a follow-up whose lead still matters.
 7. Rules that were accepted never stop or hang my program in the middle of an interview.
 8. Answers that I save come back just as they were, as long as the questions keep their positions. An implied answer is never saved as mine.
 9. If I answer truthfully, and the facts are true of me, I never get a conflict, a false implied answer or a wrong verdict.
 10. If my answers conflict, I get no verdicts and no suggestion, and nothing that looks like a finished interview. I get some of my own answers that conflict by themselves, with none to spare.
+11. Putting questions off changes nothing but the suggestion: no verdict, reason, implied answer, conflict or list of questions that matter.
+12. Once I stop putting a question off, the report is as if I never had.
 
 ## Other rules
 - `at least N of (…)` is refused unless N is from 1 to the number of conditions listed. A condition that's listed twice counts twice.
@@ -28,3 +30,4 @@
 - Of several conflicts, the one that's given is what's left after dropping each answer that can be spared, from the last question to the first.
 - A follow-up is passed over only for its own leads, and not for their leads.
 - An answer to a question that no rule or fact mentions, or that isn't declared, is ignored.
+- In the demo, `later` can be in any case, as `y` and `n` can. A `?` without a name doesn't end a question's being put off.
