@@ -12,10 +12,28 @@ pub fn bit(question: QuestionId) -> u64 { u64(1) << question }
 
 pub data QuestionSet { bits: u64 = 0 }
 
+pub fn QuestionSet.new() -> QuestionSet {
+  claim every question: QuestionId { not result.has(question) }
+
+  QuestionSet {}
+}
+
 pub fn QuestionSet.has(self, question: QuestionId) -> Bool {
   claim result == has_bit(@bits, question)
 
   (@bits & bit(question)) != 0
+}
+
+pub fn QuestionSet.add(edit self, question: QuestionId) {
+  claim every other: QuestionId { @has(other) == (other == question or (old self).has(other)) }
+
+  @bits |= bit(question)
+}
+
+pub fn QuestionSet.remove(edit self, question: QuestionId) {
+  claim every other: QuestionId { @has(other) == (other != question and (old self).has(other)) }
+
+  @bits &= ~bit(question)
 }
 
 pub fn QuestionSet.count(self) -> Int { @bits.count_ones() }

@@ -16,6 +16,17 @@ test "answers are restored from their two words" (answers: Answers) {
 
 expect Answers.from_words(0b01, 0b10) is none
 
+test "a question can be added to a set and removed, and twice is the same as once" {
+  question: QuestionId = each(1, 31, 32, 63)
+  times = each(1, 2)
+  var set = QuestionSet.new()
+  set.add(0)
+  for _ in 0..times { set.add(question) }
+  expect set.list() == [0, question]
+  for _ in 0..times { set.remove(question) }
+  expect set.list() == [0]
+}
+
 test "a set lists its questions in order" (set: QuestionSet) {
   var expected = List<QuestionId>()
   for question in 0..max_questions {
