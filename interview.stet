@@ -95,8 +95,9 @@ pub fn Rules.find_form(self, name: Str) -> Size? {
   @forms.find_where(form => form.name == name)
 }
 
-// Says where an interview stands. Call it again after each answer or correction.
-pub fn Rules.assess(self, answers: Answers) -> Assessment {
+// Says where an interview stands. Call it again after each answer or correction. A question
+// that's put off is suggested only if no other can be.
+pub fn Rules.assess(self, answers: Answers, put_off: QuestionSet = QuestionSet {}) -> Assessment {
   spec all = closure_of(@facts, answers)
 
   claim never panics
@@ -133,11 +134,11 @@ pub fn Rules.assess(self, answers: Answers) -> Assessment {
   // This only saves time.
   if @facts.is_empty() {
     proof no_facts_imply_nothing(@facts, answers)
-    return :report(@judge(answers))
+    return :report(@judge(answers, put_off))
   }
 
   deduced = deduce(@facts, answers) else return :conflict(conflict_in(@facts, answers))
-  judged = @judge(deduced.answers)
+  judged = @judge(deduced.answers, put_off)
   verdicts = judged.verdicts.map(verdict => with_given_reason(verdict, deduced))
   proof given_reasons_are_enough(verdicts, judged, @written, @facts, deduced)
   :report(Report { ..judged, verdicts, implied: deduced.implied() })
@@ -152,7 +153,7 @@ inline fn with_given_reason(verdict: Verdict, deduced: Deduction) -> Verdict {
 }
 
 // Makes the report for answers that imply no more, as if the client had given them all.
-simd fn Rules.judge(self, answers: Answers) -> Report {
+simd fn Rules.judge(self, answers: Answers, put_off: QuestionSet) -> Report {
   // Each form has the verdict that its rule gives, and just the open ones' questions remain.
   claim result.verdicts.size == @forms.size and result.implied.is_empty()
   claim all_follow(result.verdicts, @written, answers)
@@ -224,10 +225,10 @@ simd fn Rules.judge(self, answers: Answers) -> Report {
 
   proof remaining_are_awaited(verdicts, remaining, rows, @written, answers)
   next = if @facts.is_empty() {
-    ranking.best(remaining, tally)
+    ranking.best(ranking.passing_over(remaining, put_off), tally)
   } else {
     proof ranking.rows_make_tally(tally, remaining, rows, @written, answers)
-    ranking.best_with_facts(remaining, tally, @circuit, @facts, answers, @written)
+    ranking.best_with_facts(remaining, put_off, tally, @circuit, @facts, answers, @written)
   }
 
   proof if @facts.is_empty() and next is some(chosen) {

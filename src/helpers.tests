@@ -1,5 +1,5 @@
 import interview { Report, Rules }
-import ./answers { Answers }
+import ./answers { Answers, QuestionSet }
 import ./circuit { Circuit }
 import ./state { state_of }
 
@@ -13,6 +13,12 @@ pub fn given(letters: Str) -> Answers {
   }
 
   answers
+}
+
+pub fn set_of(questions: [Int]) -> QuestionSet {
+  var set = QuestionSet {}
+  for question in questions { set.bits |= u64(1) << question }
+  set
 }
 
 // Declares the questions a, b, c and d on the line before some rules.
@@ -31,7 +37,7 @@ pub fn truths(circuit: Circuit, letters: Str) -> List<Truth> {
 }
 
 // Returns the report for answers that don't conflict.
-pub fn report_on(rules: Rules, answers: Answers) -> Report {
-  :report(report) = rules.assess(answers) else panic("the answers conflict")
+pub fn report_on(rules: Rules, answers: Answers, put_off: [Int] = []) -> Report {
+  :report(report) = rules.assess(answers, set_of(put_off)) else panic("the answers conflict")
   report
 }

@@ -78,6 +78,7 @@ pub fn best(candidates: QuestionSet, tally: Tally) -> Suggestion? {
 // The same for rules with facts. The answers have to include all that they imply.
 pub fn best_with_facts(
   remaining: QuestionSet,
+  put_off: QuestionSet,
   tally: Tally,
   circuit: Circuit,
   facts: [Fact],
@@ -95,8 +96,10 @@ pub fn best_with_facts(
     open_count: circuit.count_open(answers, proof_only(rules)),
   }
 
-  candidates = without_follow_ups(remaining, facts)
-  proof candidates_are_right(candidates, remaining, rules, facts, answers)
+  // Follow-ups are dropped first, since a lead that's put off still holds them back.
+  eligible = without_follow_ups(remaining, facts)
+  proof candidates_are_right(eligible, remaining, rules, facts, answers)
+  candidates = passing_over(eligible, put_off)
   var best: Suggestion? = none
   for question in 0..max_questions {
     invariant if best is some(leader) {
@@ -119,6 +122,13 @@ pub fn best_with_facts(
   }
 
   best
+}
+
+// Drops the questions that are put off, unless that would leave none. A report without a suggestion
+// would look like a finished interview.
+pub inline fn passing_over(questions: QuestionSet, put_off: QuestionSet) -> QuestionSet {
+  rest = QuestionSet { bits: questions.bits & ~put_off.bits }
+  if rest.bits == 0 { questions } else { rest }
 }
 
 // Drops each follow-up that has a lead among these questions. The first question always stays, as a

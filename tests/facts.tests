@@ -3,7 +3,7 @@
 import interview { Answers, ImpliedAnswer, QuestionId, Rules, Suggestion }
 import /src/helpers { given, report_on, with_questions }
 
-const intake: Str = """
+pub const intake: Str = """
   question single "Single?"
   question joint "Filing jointly?"
   question separate "Filing separately?"
@@ -18,12 +18,12 @@ const intake: Str = """
   form spouse "Spouse's consent" when joint
   """
 
-const single = 0
-const joint = 1
-const separate = 2
-const self_employed = 3
-const home_office = 4
-const tuition = 5
+pub const single = 0
+pub const joint = 1
+pub const separate = 2
+pub const self_employed = 3
+pub const home_office = 4
+pub const tuition = 5
 
 test "nothing is implied until a fact leaves no choice" {
   expect report_on(Rules.parse(intake), given(each("", "n"))).implied.is_empty()
@@ -86,8 +86,8 @@ test "a reason is traced back through several facts" {
 }
 
 // Returns the suggested question, with its counts for yes, no and matters to.
-fn next_for(rules: Str, letters: Str) -> [Int; 4]? {
-  next = try report_on(Rules.parse(rules), given(letters)).next
+pub fn next_for(rules: Str, letters: Str, put_off: [Int] = []) -> [Int; 4]? {
+  next = try report_on(Rules.parse(rules), given(letters), put_off).next
   [next.question, next.settles_if_yes, next.settles_if_no, next.matters_to]
 }
 

@@ -1,6 +1,7 @@
 // Puts the plain version's findings into the package's types, so that the two can be compared.
 
-import interview { Answers, Assessment, ImpliedAnswer, QuestionSet, Report, Suggestion, Verdict }
+import interview { Answers, Assessment, ImpliedAnswer, Report, Suggestion, Verdict }
+import /src/helpers { set_of }
 import ./model { Firm }
 
 pub fn packed(list: [Bool?]) -> Answers {
@@ -15,12 +16,6 @@ pub fn outcome(verdict: Verdict) -> Bool? {
     :not_needed(_) => false
     :open(_) => none
   }
-}
-
-fn set_of(questions: [Int]) -> QuestionSet {
-  var set = QuestionSet {}
-  for question in questions { set.bits |= u64(1) << question }
-  set
 }
 
 pub fn plain_verdicts(firm: Firm, answers: [Bool?]) -> List<Verdict> {
