@@ -28,7 +28,7 @@ pub fn plain_verdicts(firm: Firm, answers: [Bool?]) -> List<Verdict> {
   })
 }
 
-pub fn plain_suggestion(firm: Firm, answers: [Bool?]) -> Suggestion? {
+pub fn plain_suggestion(firm: Firm, answers: [Bool?], put_off: [Int] = []) -> Suggestion? {
   mentions = firm.open_mentions(answers)
   var options = List.filled_by(answers.size, question => Suggestion {
     question,
@@ -44,15 +44,16 @@ pub fn plain_suggestion(firm: Firm, answers: [Bool?]) -> Suggestion? {
     }
   }
 
+  // Those that are put off come last, so one is suggested only if there's no other.
   options.sort_by(option => {
     (yes, no) = (option.settles_if_yes, option.settles_if_no)
-    (-(yes + no), -min(yes, no), -option.matters_to)
+    (put_off.has(option.question), -(yes + no), -min(yes, no), -option.matters_to)
   })
 
   options.first()
 }
 
-pub fn plain_assessment(firm: Firm, given: [Bool?]) -> Assessment {
+pub fn plain_assessment(firm: Firm, given: [Bool?], put_off: [Int] = []) -> Assessment {
   model.Deduced { answers, reasons } =
     firm.deduce(given) else return :conflict(packed(firm.conflict_in(given)))
 
@@ -71,7 +72,7 @@ pub fn plain_assessment(firm: Firm, given: [Bool?]) -> Assessment {
   })
 
   remaining = set_of(firm.open_mentions(answers).flat_map(questions => questions.keys()))
-  :report(Report { verdicts, remaining, next: plain_suggestion(firm, answers), implied })
+  :report(Report { verdicts, remaining, next: plain_suggestion(firm, answers, put_off), implied })
 }
 
 fn traced(reason: Answers, reasons: [List<Int>], given: [Bool?]) -> Answers {

@@ -1,8 +1,8 @@
 // Tries random rules with facts. Each firm is made up around a client of whom its facts are true.
 
-import interview { Answers, Rules }
+import interview { Answers, QuestionSet, Report, Rules }
 import random
-import /src/helpers { report_on }
+import /src/helpers { report_on, set_of }
 import ./model { Firm, random_answers, random_fact, random_firm }
 import ./plain_report { outcome, packed, plain_assessment }
 
@@ -130,4 +130,48 @@ test "more answers keep each verdict, or bring a conflict with none to spare" (
       expect before[form] is none or outcome(verdict) == before[form]
     }
   }
+}
+
+// Random questions would seldom include the best, so the first few suggestions are put off too.
+test "with questions put off, each report and conflict is the plain version's" {
+  (scale, has_facts) = (each(Scale.all), each(true, false))
+  for seed in 0..scale.firm_count / 2 {
+    var rng = random.new(u32(seed))
+    case = random_case(edit rng, scale)
+    firm = if has_facts { case.firm } else { Firm { ..case.firm, facts: [] } }
+    rules = Rules.parse(firm.source())
+    for answers in [
+      case.truthful_answers(edit rng),
+      random_answers(edit rng, scale.question_count),
+    ] {
+      var put_off = List<Int>.filled_by(rng.below(32), _ => rng.below(64))
+      for _ in 0..4 {
+        assessment = rules.assess(packed(answers), set_of(put_off))
+        expect assessment == plain_assessment(firm, answers, put_off)
+
+        :report(report) = assessment else break
+        next = report.next else break
+        put_off.push(next.question)
+      }
+    }
+  }
+}
+
+test "a client who keeps putting questions off still gets just the right forms" (
+  seed: u32,
+  scale: Scale,
+) {
+  var rng = random.new(seed), answers = Answers.new(), put_off = QuestionSet.new()
+  Case { firm, rules, client } = random_case(edit rng, scale)
+  while rules.assess(answers, put_off) is :report(report) and report.next is some(next) {
+    expect report == Report { ..report_on(rules, answers), next }
+    if rng.below(4) == 0 {
+      answers.set(next.question, client[next.question])
+    } else {
+      put_off.add(next.question)
+    }
+  }
+
+  expect rules.assess(answers, put_off) is :report(last)
+    and last.verdicts.map(outcome) == firm.needs(client).map(is_needed => some(is_needed))
 }
