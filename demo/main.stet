@@ -1,10 +1,14 @@
 // Holds an interview in the terminal, on the sample rules or on a file that's named as an argument.
 
-import interview { Answers, QuestionId, Report, Rules, Verdict }
+import interview { Answers, QuestionId, QuestionSet, Report, Rules, Verdict }
 import io
 
 const sample: Str = embed "sample.rules"
-const help = "Answer y or n. To correct an answer, type its name and then y, n or ? for not asked."
+
+const help = "Answer y or n, or later to put the question off. "
+  + "To correct an answer, type its name and then y, n or ? for not asked."
+
+type Reply = answer(QuestionId, Bool?) | answer_by_name(QuestionId, Bool?) | later(QuestionId)
 
 fn main() -> u8 {
   match Env.args() {
@@ -19,10 +23,10 @@ fn main() -> u8 {
 fn hold_interview(rules: Rules) {
   Console.print(help)
   :report(first) = rules.assess(Answers.new()) else panic("it takes an answer to break a fact")
-  var answers = Answers.new(), shown = first, input = io.stdin()
+  var answers = Answers.new(), put_off = QuestionSet.new(), shown = first, input = io.stdin()
   loop {
     var asked: QuestionId? = none
-    match rules.assess(answers) {
+    match rules.assess(answers, put_off) {
       :report(report) => {
         show_news(rules, answers, report, shown)
         Console.print(prompt(rules, report))
@@ -34,12 +38,19 @@ fn hold_interview(rules: Rules) {
     }
 
     line = input.read_line() else return
-    (question, answer) = read_reply(rules, asked, line.utf8_lossy()) else {
+    reply = read_reply(rules, asked, line.utf8_lossy()) else {
       Console.print(help)
       continue
     }
 
-    answers.set(question, answer)
+    match reply {
+      :answer(question, answer) => answers.set(question, answer)
+      :answer_by_name(question, answer) => {
+        answers.set(question, answer)
+        put_off.remove(question)
+      }
+      :later(question) => put_off.add(question)
+    }
   }
 }
 
@@ -86,17 +97,20 @@ fn prompt(rules: Rules, report: Report) -> Text {
   "Forms needed: {forms}. Correct an answer, or press Ctrl-D to finish."
 }
 
-fn read_reply(rules: Rules, asked: QuestionId?, line: Str) -> (QuestionId, Bool?)? {
-  (question, reply) = match line.words().list() {
-    [word] => (try asked, word)
-    [name, word] => (try rules.find_question(name), word)
-    else => return none
+fn read_reply(rules: Rules, asked: QuestionId?, line: Str) -> Reply? {
+  match line.words().list() {
+    [word] if word.lower_ascii() == "later" => :later(try asked)
+    [word] => :answer(try asked, try read_answer(word))
+    [name, word] => :answer_by_name(try rules.find_question(name), try read_answer(word))
+    else => none
   }
+}
 
-  match reply.lower_ascii() {
-    "y" | "yes" => (question, true)
-    "n" | "no" => (question, false)
-    "?" => (question, none)
+fn read_answer(word: Str) -> Bool?? {
+  match word.lower_ascii() {
+    "y" | "yes" => some(true)
+    "n" | "no" => some(false)
+    "?" => some(none)
     else => none
   }
 }

@@ -82,3 +82,52 @@ test "the last reason that's shown for a settled form is its present one" (seed:
       == "{label(verdict)}: {details(rules, verdict)}"
   }
 }
+
+fn questions_asked(typed: Str) -> Text {
+  shown = transcript(typed)
+  shown.lines().filter_map(line => line.cut(']').0.strip_prefix("[")).join(" ")
+}
+
+test "later puts a question off, until it's given by name" {
+  expect transcript("later\n{each("later", " Later ")}\nself_employed ?\n") == """
+    {help}
+    [self_employed] Did you work for yourself?
+    [sold_assets] Did you sell shares or other investments?
+    [separate_return] Are you married and filing separately?
+    [self_employed] Did you work for yourself?
+
+    """
+}
+
+test "later prints the help if no question is being asked" {
+  typed = each("n\n".repeat(10), "unmarried y\njoint_return y\n")
+  before = transcript(typed)
+  last = before.lines().last() else panic("the demo always prints something")
+  expect transcript("{typed}later\n") == "{before}{help}\n{last}\n"
+  expect help.contains("later")
+}
+
+test "putting every question off doesn't finish the interview" {
+  shown = transcript("later\n".repeat(20))
+  expect not shown.contains("Forms needed")
+  expect shown.lines().last() == "[self_employed] Did you work for yourself?"
+}
+
+// It takes ten others, since `earned_400` matters while `self_employed` is open.
+test "a question that's put off is asked again after the rest" {
+  typed = "later\n" + "n\n".repeat(10)
+  expect questions_asked(typed).count("self_employed") == 2
+  expect questions_asked(typed).ends_with(" self_employed")
+  expect transcript("{typed}n\n").contains("Forms needed: none.")
+}
+
+test "a ? without a name leaves the question put off" {
+  typed = "later\n".repeat(20)
+  expect questions_asked("{typed}?\nfarm ?\n").ends_with(" farm")
+  expect questions_asked("{typed}self_employed ?\nfarm ?\n").ends_with(" self_employed")
+}
+
+test "a question that's named later can still be answered by name" {
+  rules = Rules.parse(`question later "?" form f "F" when later`)
+  expect read_reply(rules, 0, "later y") == :answer_by_name(0, true)
+}
