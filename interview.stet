@@ -119,13 +119,13 @@ pub fn Rules.assess(self, answers: Answers, put_off: QuestionSet = QuestionSet {
   }
 
   // While any form is open there's a question to ask, which still matters. Its counts are right,
-  // and no other that may be suggested would settle more.
+  // and it's the best that may be suggested, with those that are put off coming last.
   claim if result is :report(report) {
     if report.next is some(next) {
       report.remaining.has(next.question)
         and all.get(next.question) is none
-        and ranking.is_best_with(next, @written, @facts, all)
-        and if @facts.is_empty() { ranking.is_best_for(next, @written, answers) }
+        and ranking.is_best_with(next, put_off, @written, @facts, all)
+        and if @facts.is_empty() { ranking.is_best_for(next, put_off, @written, answers) }
     } else {
       every verdict in report.verdicts { verdict is not :open(_) }
     }
@@ -166,10 +166,13 @@ simd fn Rules.judge(self, answers: Answers, put_off: QuestionSet) -> Report {
     any verdict in result.verdicts { verdict.waits_on(next.question) }
   }
 
-  // Its counts are right, and no other question would settle more.
-  claim if result.next is some(next) { ranking.is_best_with(next, @written, @facts, answers) }
+  // Its counts are right, and no other question comes before it.
+  claim if result.next is some(next) {
+    ranking.is_best_with(next, put_off, @written, @facts, answers)
+  }
+
   claim if @facts.is_empty() and result.next is some(next) {
-    ranking.is_best_for(next, @written, answers)
+    ranking.is_best_for(next, put_off, @written, answers)
   }
 
   words = @circuit.evaluate(answers)
@@ -232,8 +235,8 @@ simd fn Rules.judge(self, answers: Answers, put_off: QuestionSet) -> Report {
   }
 
   proof if @facts.is_empty() and next is some(chosen) {
-    ranking.best_candidate_is_best(chosen, remaining, tally, rows, @written, answers)
-    ranking.no_facts_change_no_choice(chosen, @written, @facts, answers)
+    ranking.best_candidate_is_best(chosen, remaining, put_off, tally, rows, @written, answers)
+    ranking.no_facts_change_no_choice(chosen, put_off, @written, @facts, answers)
   }
 
   Report { verdicts, remaining, next }

@@ -60,18 +60,18 @@ pub proof fn no_client_gets_a_wrong_form(
   settled_rule_is_true(rules.written[form], closure_of(rules.facts, answers), yes)
 }
 
-pub proof fn suggestion_is_in_an_open_rule(rules: Rules, answers: Answers) {
+pub proof fn suggestion_is_in_an_open_rule(rules: Rules, answers: Answers, put_off: QuestionSet) {
   spec all = closure_of(rules.facts, answers)
 
-  claim if rules.assess(answers) is :report(report) and report.next is some(next) {
+  claim if rules.assess(answers, put_off) is :report(report) and report.next is some(next) {
     any rule in rules.written {
       rule.value(all) is none and rule.waits_on(all, next.question)
     }
   }
 }
 
-pub proof fn nothing_known_is_suggested(rules: Rules, answers: Answers) {
-  claim if rules.assess(answers) is :report(report) and report.next is some(next) {
+pub proof fn nothing_known_is_suggested(rules: Rules, answers: Answers, put_off: QuestionSet) {
+  claim if rules.assess(answers, put_off) is :report(report) and report.next is some(next) {
     answers.get(next.question) is none
       and every implied in report.implied { implied.question != next.question }
   }
@@ -80,20 +80,25 @@ pub proof fn nothing_known_is_suggested(rules: Rules, answers: Answers) {
 }
 
 // Giving the suggested question an answer settles just as many forms as the suggestion said.
-pub proof fn suggestion_keeps_its_promise(rules: Rules, answers: Answers, answer: Bool) {
-  claim if rules.assess(answers) is :report(before) and before.next is some(next) {
+pub proof fn suggestion_keeps_its_promise(
+  rules: Rules,
+  answers: Answers,
+  put_off: QuestionSet,
+  answer: Bool,
+) {
+  claim if rules.assess(answers, put_off) is :report(before) and before.next is some(next) {
     promised = if answer { next.settles_if_yes } else { next.settles_if_no }
-    match rules.assess(answers.supposing(next.question, answer)) {
+    match rules.assess(answers.supposing(next.question, answer), put_off) {
       :report(after) => promised == count_open(before.verdicts) - count_open(after.verdicts)
       :conflict(_) => promised == 0
     }
   }
 
-  :report(first) = rules.assess(answers) else return
+  :report(first) = rules.assess(answers, put_off) else return
   chosen = first.next else return
   later = answers.supposing(chosen.question, answer)
   supposing_after_closure(rules.facts, answers, chosen.question, answer)
-  :report(second) = rules.assess(later) else return
+  :report(second) = rules.assess(later, put_off) else return
   closure_is_closed(rules.facts, answers)
   fewer_imply_less(rules.facts, answers, later)
   ranking.open_rules_only_dwindle(
@@ -172,7 +177,7 @@ pub proof fn finished_interview_settles_every_form(rules: Rules, answers: Answer
 
   if rules.assess(answers) is :report(finished) and finished.next is some(next) {
     only_declared_questions_are_asked(rules, answers, next.question)
-    nothing_known_is_suggested(rules, answers)
+    nothing_known_is_suggested(rules, answers, QuestionSet {})
   }
 }
 

@@ -87,7 +87,7 @@ pub fn best_with_facts(
 ) -> Suggestion? {
   proved require circuit.computes(rules) and is_tally_for(tally, remaining, rules, answers)
   claim (result is none) == (remaining.bits == 0)
-  claim if result is some(chosen) { is_best_with(chosen, rules, facts, answers) }
+  claim if result is some(chosen) { is_best_with(chosen, put_off, rules, facts, answers) }
 
   outlook = Outlook {
     circuit,
@@ -103,7 +103,8 @@ pub fn best_with_facts(
   var best: Suggestion? = none
   for question in 0..max_questions {
     invariant if best is some(leader) {
-      leader.question < question and is_best_of_first(leader, question, rules, facts, answers)
+      leader.question < question
+        and is_best_of_first(leader, question, candidates, rules, facts, answers)
     } else {
       every other: QuestionId { other >= question or not candidates.has(other) }
     }
@@ -127,6 +128,9 @@ pub fn best_with_facts(
 // Drops the questions that are put off, unless that would leave none. A report without a suggestion
 // would look like a finished interview.
 pub inline fn passing_over(questions: QuestionSet, put_off: QuestionSet) -> QuestionSet {
+  claim (result.bits == 0) == (questions.bits == 0)
+  claim are_passing_over(result, questions, put_off)
+
   rest = QuestionSet { bits: questions.bits & ~put_off.bits }
   if rest.bits == 0 { questions } else { rest }
 }
@@ -212,9 +216,22 @@ spec fn Suggestion.is_true_of(self, rules: [Rule], answers: Answers) -> Bool {
     and @matters_to == count_waiting(rules, answers, @question)
 }
 
-pub spec fn is_best_for(chosen: Suggestion, rules: [Rule], answers: Answers) -> Bool {
+// Every unanswered question is a rival, but only one that matters can stand in for one that's put
+// off.
+pub spec fn is_best_for(
+  chosen: Suggestion,
+  put_off: QuestionSet,
+  rules: [Rule],
+  answers: Answers,
+) -> Bool {
   chosen.is_true_of(rules, answers) and every rival: Suggestion {
-    if rival.is_true_of(rules, answers) { not rival.beats(chosen) }
+    if rival.is_true_of(rules, answers) {
+      if rival.matters_to > 0 {
+        not rival.comes_before(chosen, put_off)
+      } else {
+        not rival.beats(chosen)
+      }
+    }
   }
 }
 
@@ -240,12 +257,13 @@ spec fn Suggestion.is_true_with(self, rules: [Rule], facts: [Fact], answers: Ans
 
 pub spec fn is_best_with(
   chosen: Suggestion,
+  put_off: QuestionSet,
   rules: [Rule],
   facts: [Fact],
   answers: Answers,
 ) -> Bool {
   chosen.is_true_with(rules, facts, answers) and every rival: Suggestion {
-    if rival.is_true_with(rules, facts, answers) { not rival.beats(chosen) }
+    if rival.is_true_with(rules, facts, answers) { not rival.comes_before(chosen, put_off) }
   }
 }
 
@@ -287,6 +305,12 @@ pub spec fn is_best_among(chosen: Suggestion, candidates: QuestionSet, tally: Ta
     and every other: QuestionId {
       if candidates.has(other) { not counts_for(other, tally).beats(chosen) }
     }
+}
+
+// A question that's put off comes after every one that isn't, whatever their counts.
+spec fn Suggestion.comes_before(self, other: Suggestion, put_off: QuestionSet) -> Bool {
+  if put_off.has(@question) == put_off.has(other.question) { return @beats(other) }
+  put_off.has(other.question)
 }
 
 // The order that README.md gives. It's kept apart from `merit`, in order to check that.

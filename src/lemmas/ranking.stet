@@ -68,22 +68,25 @@ proof fn row_tells_lane(state: State, rule: Rule, answers: Answers, question: Qu
 // A question that no rule waits on would settle nothing, so the best of the others is best of all.
 pub proof fn best_candidate_is_best(
   chosen: Suggestion,
-  candidates: QuestionSet,
+  remaining: QuestionSet,
+  put_off: QuestionSet,
   tally: Tally,
   rows: [Row],
   rules: [Rule],
   answers: Answers,
 ) {
+  spec candidates = passing_over(remaining, put_off)
+
   require are_rows_for(rows, rules, answers), is_best_among(chosen, candidates, tally)
   require every word: Word, lane: QuestionId {
     tally.value(word, lane) == times_set(rows, word, lane)
   }
 
   require every question: QuestionId {
-    candidates.has(question) == (count_waiting(rules, answers, question) > 0)
+    remaining.has(question) == (count_waiting(rules, answers, question) > 0)
   }
 
-  claim is_best_for(chosen, rules, answers)
+  claim is_best_for(chosen, put_off, rules, answers)
 
   if rules.first_where(rule => rule.waits_on(answers, chosen.question)) is some(waiting) {
     awaited_is_unanswered(waiting, answers, chosen.question)
@@ -91,9 +94,15 @@ pub proof fn best_candidate_is_best(
 
   prove chosen.is_true_of(rules, answers)
   prove every rival: Suggestion {
-    if rival.is_true_of(rules, answers) { not rival.beats(chosen) }
+    if rival.is_true_of(rules, answers) {
+      if rival.matters_to > 0 {
+        not rival.comes_before(chosen, put_off)
+      } else {
+        not rival.beats(chosen)
+      }
+    }
   } by {
-    if candidates.has(rival.question) {
+    if remaining.has(rival.question) {
       prove rival == counts_for(rival.question, tally)
     } else {
       unawaited_settles_nothing(rules, answers, rival.question, true)
@@ -157,6 +166,15 @@ pub proof fn rows_make_tally(
   }
 }
 
+spec fn are_passing_over(kept: QuestionSet, questions: QuestionSet, put_off: QuestionSet) -> Bool {
+  (every question: QuestionId {
+    kept.has(question) == (questions.has(question) and not put_off.has(question))
+  })
+    or (kept == questions and every question: QuestionId {
+      if questions.has(question) { put_off.has(question) }
+    })
+}
+
 spec fn are_without_follow_ups(kept: QuestionSet, questions: QuestionSet, facts: [Fact]) -> Bool {
   every question: QuestionId {
     kept.has(question)
@@ -189,15 +207,20 @@ proof fn candidates_are_right(
 spec fn is_best_of_first(
   chosen: Suggestion,
   count: Int,
+  candidates: QuestionSet,
   rules: [Rule],
   facts: [Fact],
   answers: Answers,
 ) -> Bool {
-  chosen.is_true_with(rules, facts, answers) and every rival: Suggestion {
-    if rival.question < count and rival.is_true_with(rules, facts, answers) {
-      not rival.beats(chosen)
+  candidates.has(chosen.question)
+    and chosen.is_true_with(rules, facts, answers)
+    and every rival: Suggestion {
+      if rival.question < count
+          and candidates.has(rival.question)
+          and rival.is_true_with(rules, facts, answers) {
+        not rival.beats(chosen)
+      }
     }
-  }
 }
 
 pub proof fn open_rules_only_dwindle(rules: [Rule], earlier: Answers, later: Answers) {
@@ -213,13 +236,14 @@ pub proof fn open_rules_only_dwindle(rules: [Rule], earlier: Answers, later: Ans
 
 pub proof fn no_facts_change_no_choice(
   chosen: Suggestion,
+  put_off: QuestionSet,
   rules: [Rule],
   facts: [Fact],
   answers: Answers,
 ) {
-  require facts.is_empty(), is_best_for(chosen, rules, answers)
+  require facts.is_empty(), is_best_for(chosen, put_off, rules, answers)
   require count_waiting(rules, answers, chosen.question) > 0
-  claim is_best_with(chosen, rules, facts, answers)
+  claim is_best_with(chosen, put_off, rules, facts, answers)
 
   prove every question: QuestionId, answer: Bool {
     count_settled_with(rules, facts, answers, question, answer)
