@@ -175,6 +175,43 @@ simd fn Rules.judge(self, answers: Answers, put_off: QuestionSet) -> Report {
     ranking.is_best_for(next, put_off, @written, answers)
   }
 
+  Findings { verdicts, remaining, tally, rows } = @judge_forms(answers)
+  next = if @facts.is_empty() {
+    ranking.best(ranking.passing_over(remaining, put_off), tally)
+  } else {
+    proof ranking.rows_make_tally(tally, remaining, rows, @written, answers)
+    ranking.best_with_facts(remaining, put_off, tally, @circuit, @facts, answers, @written)
+  }
+
+  proof if @facts.is_empty() and next is some(chosen) {
+    ranking.best_candidate_is_best(chosen, remaining, put_off, tally, rows, @written, answers)
+    ranking.no_facts_change_no_choice(chosen, put_off, @written, @facts, answers)
+  }
+
+  Report { verdicts, remaining, next }
+}
+
+// The tally counts the rows, of which each open form has one.
+data Findings {
+  verdicts: List<Verdict>,
+  remaining: QuestionSet,
+  tally: Tally,
+  rows: ProofOnly<List<Row>>,
+}
+
+// This isn't told which questions are put off, so they can't change a verdict or a reason.
+inline fn Rules.judge_forms(self, answers: Answers) -> Findings {
+  claim result.verdicts.size == @forms.size and all_follow(result.verdicts, @written, answers)
+  claim all_matter(result.remaining, result.verdicts)
+  claim every question: QuestionId {
+    result.remaining.has(question) == (count_waiting(@written, answers, question) > 0)
+  }
+
+  claim ranking.are_rows_for(result.rows, @written, answers)
+  claim every word: Word, lane: QuestionId {
+    result.tally.value(word, lane) == times_set(result.rows, word, lane)
+  }
+
   words = @circuit.evaluate(answers)
   outputs = @circuit.outputs
   proof delivered_signals_show(
@@ -227,19 +264,7 @@ simd fn Rules.judge(self, answers: Answers, put_off: QuestionSet) -> Report {
   }
 
   proof remaining_are_awaited(verdicts, remaining, rows, @written, answers)
-  next = if @facts.is_empty() {
-    ranking.best(ranking.passing_over(remaining, put_off), tally)
-  } else {
-    proof ranking.rows_make_tally(tally, remaining, rows, @written, answers)
-    ranking.best_with_facts(remaining, put_off, tally, @circuit, @facts, answers, @written)
-  }
-
-  proof if @facts.is_empty() and next is some(chosen) {
-    ranking.best_candidate_is_best(chosen, remaining, put_off, tally, rows, @written, answers)
-    ranking.no_facts_change_no_choice(chosen, put_off, @written, @facts, answers)
-  }
-
-  Report { verdicts, remaining, next }
+  Findings { verdicts, remaining, tally, rows: proof_only(rows) }
 }
 
 inline fn settled_verdict(state: State, answers: Answers) -> Verdict {

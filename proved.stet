@@ -213,3 +213,15 @@ fn with_answer(take answers: Answers, question: QuestionId, answer: Bool?) -> An
   answers.set(question, answer)
   answers
 }
+
+pub proof fn putting_off_changes_only_the_suggestion(
+  rules: Rules,
+  answers: Answers,
+  put_off: QuestionSet,
+) {
+  claim match rules.assess(answers) {
+    :report(usual) => rules.assess(answers, put_off) is :report(report)
+      and report == Report { ..usual, next: report.next }
+    :conflict(conflict) => rules.assess(answers, put_off) == :conflict(conflict)
+  }
+}
