@@ -214,6 +214,7 @@ fn with_answer(take answers: Answers, question: QuestionId, answer: Bool?) -> An
   answers
 }
 
+// So all that's said above of verdicts, implied answers and conflicts holds whatever is put off.
 pub proof fn putting_off_changes_only_the_suggestion(
   rules: Rules,
   answers: Answers,
@@ -224,4 +225,80 @@ pub proof fn putting_off_changes_only_the_suggestion(
       and report == Report { ..usual, next: report.next }
     :conflict(conflict) => rules.assess(answers, put_off) == :conflict(conflict)
   }
+}
+
+pub proof fn putting_off_can_be_undone(
+  rules: Rules,
+  answers: Answers,
+  put_off: QuestionSet,
+  question: QuestionId,
+) {
+  require not put_off.has(question)
+  claim rules.assess(answers, added_and_removed(put_off, question))
+    == rules.assess(answers, put_off)
+}
+
+fn added_and_removed(take questions: QuestionSet, question: QuestionId) -> QuestionSet {
+  questions.add(question)
+  questions.remove(question)
+  questions
+}
+
+// All that counts is which of the remaining questions are put off now. Those that were before make
+// no difference, and nor do those that are answered, implied or undeclared, or don't matter.
+pub proof fn only_remaining_questions_are_put_off(
+  rules: Rules,
+  answers: Answers,
+  one: QuestionSet,
+  other: QuestionSet,
+) {
+  claim if rules.assess(answers, one) is :report(report) {
+    agree = every question: QuestionId {
+      if report.remaining.has(question) { one.has(question) == other.has(question) }
+    }
+
+    if agree { rules.assess(answers, other) == :report(report) }
+  }
+}
+
+// An interview never looks finished while a form is open, however much is put off.
+pub proof fn putting_off_never_ends_an_interview(
+  rules: Rules,
+  answers: Answers,
+  put_off: QuestionSet,
+) {
+  claim if rules.assess(answers, put_off) is :report(report) {
+    (report.next is none) == (count_open(report.verdicts) == 0)
+  }
+}
+
+// A client isn't asked again what they've put off, while there's anything else to ask.
+pub proof fn put_off_question_waits_for_the_rest(
+  rules: Rules,
+  answers: Answers,
+  put_off: QuestionSet,
+  other: QuestionId,
+) {
+  claim if rules.assess(answers, put_off) is :report(report) and report.next is some(next) {
+    if put_off.has(next.question) and report.remaining.has(other) and not put_off.has(other) {
+      any fact in rules.facts {
+        fact is :only_if(follow_up)
+          and follow_up.question == other
+          and report.remaining.has(follow_up.lead)
+      }
+    }
+  }
+
+  :report(found) = rules.assess(answers, put_off) else return
+  chosen = found.next else return
+  all = closure_of(rules.facts, answers)
+  prove every question: QuestionId {
+    found.remaining.has(question) == (count_waiting(rules.written, all, question) > 0)
+  } by {
+    prove every form, rule in rules.written {
+      found.verdicts[form].waits_on(question) == rule.waits_on(all, question)
+    }
+  }
+
+  ranking.put_off_is_last_resort(chosen, put_off, other, rules.written, rules.facts, all)
 }

@@ -260,3 +260,26 @@ pub proof fn no_facts_change_no_choice(
     }
   }
 }
+
+pub proof fn put_off_is_last_resort(
+  chosen: Suggestion,
+  put_off: QuestionSet,
+  other: QuestionId,
+  rules: [Rule],
+  facts: [Fact],
+  answers: Answers,
+) {
+  require is_best_with(chosen, put_off, rules, facts, answers), rules.size <= 1 << 56
+  claim if put_off.has(chosen.question) and may_be_suggested(other, rules, facts, answers) {
+    put_off.has(other)
+  }
+
+  rival = Suggestion {
+    question: other,
+    settles_if_yes: count_settled_with(rules, facts, answers, other, true),
+    settles_if_no: count_settled_with(rules, facts, answers, other, false),
+    matters_to: count_waiting(rules, answers, other),
+  }
+
+  prove rival.is_true_with(rules, facts, answers) == may_be_suggested(other, rules, facts, answers)
+}
