@@ -47,7 +47,7 @@ No Schedule C, given the answer to self_employed
 No Form 8829, given the answer to self_employed
 ```
 
-For a whole interview in the terminal, with corrections, run `stet build demo/main.stet -o tmp/demo && tmp/demo`. It uses demo/sample.rules, or a file that you name.
+For a whole interview in the terminal, with corrections, run `stet build demo/main.stet -o tmp/demo && tmp/demo`. It uses demo/sample.rules, or a file that you name. There, `later` puts off the question that's being asked, until you give it `y`, `n` or `?` by its name.
 
 ## Rules
 ```text
@@ -82,6 +82,8 @@ Answers *conflict* when they, with all that they imply, break a fact. They can s
 
 **There's no reasoning by cases across facts.** With `b only if a` and `b only if not a`, `b` can't be yes whatever `a` is, but a no is implied only once `a` is known. So `b` may be asked, and a yes is a conflict by itself. In the same way, answers that no truthful client could give may pass without a conflict until more are given.
 
+**So facts that are true of no client are accepted.** With `exactly one of` each of `(a, b)`, `(b, c)` and `(a, c)`, either answer to `a` is a conflict, and a form that depends on that answer can never be settled.
+
 ## Calls
 | Call | What it does |
 |-|-|
@@ -91,15 +93,24 @@ Answers *conflict* when they, with all that they imply, break a fact. They can s
 | `Answers.new()`, `answers.set(question, answer)`, `answers.get(question)` | An answer is `true`, `false`, or `none` for not asked. To correct one, set it again. |
 | `answers.known`, `answers.yes`, `Answers.from_words(known, yes)` | Save and restore an interview. Bits follow the order of the questions, so add new questions at the end, or else save answers by name. |
 | `rules.assess(answers)` | Returns `:report(report)`, or else `:conflict(answers)` with some of the client's answers that conflict by themselves, and none to spare. Correct one of those and call it again, which may show another conflict. |
+| `rules.assess(answers, put_off)` | The same, but the suggestion passes over a set of questions that are put off. |
+| `QuestionSet.new()`, `put_off.add(question)`, `put_off.remove(question)` | Keep that set, which begins empty. |
 | `report.verdicts` | For each form, `:needed(reason)`, `:not_needed(reason)` or `:open(questions)`. A reason is an `Answers` with a few of the client's answers that, with the facts, settle the form. |
 | `report.implied` | Each implied answer's `question`, `answer` and `reason`, in the order of the questions. |
 | `verdict.waits_on(question)` | Says whether a question still matters to that form. |
 | `report.remaining` | The questions that still matter. It has `has`, `count`, `iter` and `list`. |
-| `report.next` | The `question` to ask, with the number of forms that it `settles_if_yes`, `settles_if_no` and `matters_to`. It's none when every form is settled. |
+| `report.next` | The `question` to ask, with the number of forms that it `settles_if_yes`, `settles_if_no` and `matters_to`. It's none only when every form is settled. |
 
 The suggestion is one of the questions that still matter, but not a follow-up while one of its own leads still matters. Being in a fact doesn't make a question matter. An answer's count includes the forms that are settled by what it would imply, and is 0 if it would conflict.
 
 The suggested question has the highest `settles_if_yes + settles_if_no`. A tie goes to the one that settles more on its worse answer, then to the one that matters to more forms, and then to the one declared first.
+
+## Putting a question off
+If a client can't answer yet, add the question to a `QuestionSet`, and pass that to `assess`. The suggestion is then the best of the rest, even if one that's put off would settle more. The set is yours to keep, and isn't in the two saved words.
+
+Putting off isn't answering. The question still matters and is still listed, it still holds back its follow-ups, and it can be answered or implied at any time.
+
+**Once every question that could be suggested is put off, the best of those is suggested anyway,** so that an interview with an open form never looks finished. `put_off.has(next.question)` tells you that there's nothing else to ask. Test it if you put questions off in a loop, which wouldn't end otherwise.
 
 ## Speed
 Each `and` and `or` becomes an `or` gate (src/builder.stet), which reads all of its questions at once from the two words. Vector instructions evaluate eight of those at a time (src/block.stet), and only a real threshold, such as 2 of 3, counts its operands (src/gate.stet). The same pass tries the next answer in 64 bit lanes: lane q supposes that question q is answered, with one word for yes and one for no.
@@ -117,17 +128,19 @@ A season of 5,000 interviews on 300 forms makes 350,000 reports, and takes about
 Facts cost more, since a lane supposes only one answer. For each next answer that would imply others, the rules are evaluated again, which is at most 128 times. With 300 forms and 30 facts, an interview's first report takes 0.2 ms for a mix of facts, and 0.6 ms if nearly every answer implies another. With only AVX2, those take 0.5 and 1.4 ms. The time also grows with the number of facts, to about 0.15 s for 10,000 that chain all 64 questions. Rules without facts pay nothing for this.
 
 ## What's proved
-The proofs start from the rules and facts as the parser read them. A form's rule is a tree of questions, `not` and `at least`, whose meaning src/rule.stet gives in a few lines. src/fact.stet and src/closure.stet do the same for what's implied and what conflicts. The proofs cover everything from there to the report, including how gates are merged, split and reordered. For any such rules and facts, and any answers:
+The proofs start from the rules and facts as the parser read them. A form's rule is a tree of questions, `not` and `at least`, whose meaning src/rule.stet gives in a few lines. src/fact.stet and src/closure.stet do the same for what's implied and what conflicts. The proofs cover everything from there to the report, including how gates are merged, split and reordered. For any such rules and facts, any answers, and any questions that are put off:
 - A truthful client, of whom the facts are true, never gets a conflict, a false implied answer or a verdict that's wrong in ordinary logic.
 - There's a conflict exactly when the answers, with all that they imply, break a fact. It has only answers that the client gave, those conflict by themselves, and none can be spared.
 - The report lists just the implied answers, in order. Each is to a declared question that the client hasn't answered.
 - Each verdict is the one that the form's rule gives in three-valued logic, on the given and implied answers together.
 - A form that's declared needed or not needed stays that way, however the remaining questions are answered, unless the answers come to conflict. More answers never end a conflict. Answering every question without one settles every form.
-- A report or a conflict depends only on the final answers, and not on their order or on corrections. Setting one answer changes no other.
+- A report or a conflict depends only on the final answers and on what's put off now, and not on the order of answering or on corrections. Setting one answer changes no other.
 - A reason has only answers that the client gave. Those alone, with the facts, settle its form the same way, or imply the same answer.
 - The questions listed for an open form are just those in the open parts of its rule that are neither answered nor implied, and `remaining` is just those of all the open forms. Each is a declared question.
 - A report has a suggestion exactly when some form is open. It's always a question that still matters, so never one that's answered or implied, and it's never a follow-up whose lead still matters.
-- The suggestion's three counts are right, and no other question that could be suggested comes before it in the order that's given above. Either answer then settles just as many forms as it said. Without facts, no unanswered question at all comes before it.
+- The suggestion's three counts are right, and no other question that could be suggested comes before it in the order that's given above, with those that are put off coming last. Either answer then settles just as many forms as it said. Without facts, no unanswered question at all has better counts, unless it's put off.
+- A question that's put off is suggested only if each other that matters is put off too, or is a follow-up whose lead still matters.
+- Putting questions off changes nothing but the suggestion, and putting off one that isn't in `remaining` changes nothing at all. Once a question is no longer put off, the report is as if it never had been. Adding one to a set, or removing it, changes no other.
 - Answers that are saved as two words are always restored unchanged. `from_words` refuses only words that mark a question yes but not known.
 - `find_question` and `find_form` return the position of an entry with exactly that name, and none only if there isn't one.
 
@@ -141,4 +154,4 @@ The claims to read are on `Rules.assess` in interview.stet, in proved.stet and i
 - **Which conflict is given,** if there are several. It's also only tested that no conflict or reason has an answer to a question that isn't declared.
 - **The small calls:** a set's `count`, `iter` and `list`.
 
-The same tests compare whole reports with the plain version's. test/season.sh checks that the optimized build gives a whole season the reports that the untuned version did, and slow/import.sh that `stet add` warns of no panic, guard or loop. Run that one by hand, with `sh slow/import.sh`, since a first `stet add` takes about 90 s.
+The same tests compare whole reports with the plain version's, with and without questions put off. test/season.sh checks that the optimized build gives a whole season the reports that the untuned version did, and slow/import.sh that `stet add` warns of no panic, guard or loop. Run that one by hand, with `sh slow/import.sh`, since a first `stet add` takes about 90 s.
