@@ -128,20 +128,23 @@ A season of 5,000 interviews on 300 forms makes 350,000 reports, and takes about
 Facts cost more, since a lane supposes only one answer. For each next answer that would imply others, the rules are evaluated again, which is at most 128 times. With 300 forms and 30 facts, an interview's first report takes 0.2 ms for a mix of facts, and 0.6 ms if nearly every answer implies another. With only AVX2, those take 0.5 and 1.4 ms. The time also grows with the number of facts, to about 0.15 s for 10,000 that chain all 64 questions. Rules without facts pay nothing for this.
 
 ## What's proved
-The proofs start from the rules and facts as the parser read them. A form's rule is a tree of questions, `not` and `at least`, whose meaning src/rule.stet gives in a few lines. src/fact.stet and src/closure.stet do the same for what's implied and what conflicts. The proofs cover everything from there to the report, including how gates are merged, split and reordered. For any such rules and facts, any answers, and any questions that are put off:
+The proofs start from the rules and facts as the parser read them, and cover everything from there to the report. That it reads them correctly is only tested. For any such rules and facts, any answers, and any questions that are put off:
 - A truthful client, of whom the facts are true, never gets a conflict, a false implied answer or a verdict that's wrong in ordinary logic.
-- There's a conflict exactly when the answers, with all that they imply, break a fact. It has only answers that the client gave, those conflict by themselves, and none can be spared.
+- There's a conflict exactly when the answers, with all that they imply, break a fact. Since there's no reasoning by cases, an interview can still finish without one on answers that can't all be true.
+- A conflict has only answers that the client gave. Those conflict by themselves, and none can be spared.
 - The report lists just the implied answers, in order. Each is to a declared question that the client hasn't answered.
 - Each verdict is the one that the form's rule gives in three-valued logic, on the given and implied answers together.
-- A form that's declared needed or not needed stays that way, however the remaining questions are answered, unless the answers come to conflict. More answers never end a conflict. Answering every question without one settles every form.
+- A form that's declared needed or not needed stays that way, however the remaining questions are answered, unless the answers come to conflict. More answers never end a conflict.
+- Once every question is answered without a conflict, every form is settled.
 - A report or a conflict depends only on the final answers and on what's put off now, and not on the order of answering or on corrections. Setting one answer changes no other.
 - A reason has only answers that the client gave. Those alone, with the facts, settle its form the same way, or imply the same answer.
 - The questions listed for an open form are just those in the open parts of its rule that are neither answered nor implied, and `remaining` is just those of all the open forms. Each is a declared question.
 - A report has a suggestion exactly when some form is open. It's always a question that still matters, so never one that's answered or implied, and it's never a follow-up whose lead still matters.
-- The suggestion's three counts are right, and no other question that could be suggested comes before it in the order that's given above, with those that are put off coming last. Either answer then settles just as many forms as it said. Without facts, no unanswered question at all has better counts, unless it's put off.
-- A question that's put off is suggested only if each other that matters is put off too, or is a follow-up whose lead still matters.
-- Putting questions off changes nothing but the suggestion, and putting off one that isn't in `remaining` changes nothing at all. Once a question is no longer put off, the report is as if it never had been. Adding one to a set, or removing it, changes no other.
-- Answers that are saved as two words are always restored unchanged. `from_words` refuses only words that mark a question yes but not known.
+- The suggestion's three counts are right. A yes or a no then settles just as many forms as it said, which is none for an answer that would conflict.
+- The suggestion is the best of the questions that could be suggested, by the order under [Calls](#calls), except that those that are put off come last. So one that's put off is suggested only if all the others are put off too.
+- Without facts, no unanswered question has better counts than the suggestion, unless it's put off. With facts, one that can't be suggested may have, such as a question that's only in a fact.
+- Putting questions off changes nothing but the suggestion, and putting off one that isn't in `remaining` changes nothing at all. Once a question is no longer put off, the report is as if it never had been. Adding a question to a `QuestionSet`, or removing it, leaves the rest of the set as it was.
+- Answers that are saved as two words are always restored unchanged, by position. Nothing checks that the questions still have the same positions. `from_words` refuses only words that mark a question yes but not known.
 - `find_question` and `find_form` return the position of an entry with exactly that name, and none only if there isn't one.
 
 It's also proved that every call ends, and that none panics, even `Rules.parse` on any text. So no index, shift or count goes out of range. That doesn't cover running out of memory, or say how long a call takes. Passing a question number outside 0 to 63 is a fault in your own code, and panics there.
