@@ -1,0 +1,43 @@
+// Worked examples of rules that would mislead a preparer, and of others that only look like them.
+
+import interview { Rules }
+import /src/helpers { given, report_on }
+import ./plain_report { outcome }
+
+// Declares a, b and c on the three lines before some rules, in which a / stands for a line break.
+fn after_questions(rules: Str, line_ending: Str = "\n") -> Text {
+  (`question a "A?"/question b "B?"/question c "C?"/` + "{rules}/").replace("/", line_ending)
+}
+
+fn refusal_of_text(text: Str) -> Text {
+  _ = Rules.parse(text) catch e { return "{e.line}:{e.column} {e.message}" }
+  "accepted"
+}
+
+fn refusal(rules: Str, line_ending: Str = "\n") -> Text {
+  refusal_of_text(after_questions(rules, line_ending))
+}
+
+// Returns whether each form is needed, given a yes to a and a no to c.
+fn needs(rules: Str) -> List<Bool?> {
+  report_on(Rules.parse(after_questions(rules)), given("y?n")).verdicts.map(outcome)
+}
+
+const carries_on = "a declaration can't carry on past a commented-out `form` or `let`"
+
+test "the rest of a form that's commented out doesn't join the one above" {
+  ending = each("\n", "\r\n", "\r")
+  expect refusal(`form f "F" when a/#form g "G" when b/  and c`, ending) == "6:3 {carries_on}"
+  expect refusal(`form f "F" when a/  ## let x = b/# or a//  or c`, ending) == "8:3 {carries_on}"
+  expect refusal(`form f "F" when a and/# form g "G" when b and/  c`, ending) == "6:3 {carries_on}"
+}
+
+test "a whole form can be commented out" {
+  expect needs(`form f "F" when a/#form g "G" when b/#  and c`) == [true]
+  expect needs(`form f "F" when a/#form g "Old" when a/form g "G" when b/  and c`) == [true, false]
+}
+
+test "other comments can stand inside a form" {
+  expect needs(`form f "F" when a/# form 8829 needs this too/#  and b/  and c`) == [false]
+  expect needs(`form f "F" when a # let x = b/  and c`) == [false]
+}
