@@ -16,12 +16,15 @@
 10. If my answers conflict, I get no verdicts and no suggestion, and nothing that looks like a finished interview. I get some of my own answers that conflict by themselves, with none to spare.
 11. Putting questions off changes nothing but the suggestion: no verdict, reason, implied answer, conflict or list of questions that matter.
 12. Once I stop putting a question off, the report is as if I never had.
+13. In rules that are accepted, no declaration carries on past a commented-out start.
 
 ## Other rules
 - `at least N of (…)` is refused unless N is from 1 to the number of conditions listed. A condition that's listed twice counts twice.
 - Questions, lets and forms share one set of case-sensitive names. `question`, `let`, `form`, `when`, `and`, `or`, `not` and `at` can't be names. The other words of a fact can, even in a fact: `fact exactly only if one` is about two questions.
 - A fact can't name a `let`, even one that stands for just a question, and a lead takes at most one `not`. A fact may repeat or overlap another.
 - A line ends in LF, CR LF or CR. A form feed is a space, and also ends a comment. Unicode's other line breaks (U+000B, U+0085, U+2028 and U+2029) are refused outside quotes, even in a comment, since editors disagree on whether they start a new line.
+- A comment isn't a commented-out start if its name is a keyword, as in `# let not = a`, or if a form feed ends it and rules follow on its line. A line of comments with form feeds between them is judged by the first.
+- If a declaration carries on past a commented-out start, and another mistake is found at or before that place, the other is reported.
 - Quoted text has to end on the line where it starts.
 - A question in a settled part of an open rule doesn't matter, and isn't suggested: in `a and b or c`, a no to `a` drops `b`.
 - A reason is made of the parts with the shortest reasons. A tie goes to a plain question, in the order declared, and then to the part written first. Only a question's first mention in a list counts as plain, so two yeses to `not a or b or a` give `b`. A later answer may change a reason, though never the verdict.

@@ -66,6 +66,14 @@ form receipts   "Receipts"   when schedule_a and (gifts or own_bills)
 
 The logic is three-valued: a condition is settled once enough of its parts are. So `a or not a` stays open until `a` is answered.
 
+**No declaration may carry on past a commented-out start.** That's a line that holds only a comment which, after any `#`s, spaces and tabs, begins with `form`, a name and a quote, or with `let`, a name and `=`. So these rules are refused at `and`, which would otherwise become part of `f`:
+```text
+form f "F" when a
+#form g "G" when b
+  and c
+```
+Other comments may stand anywhere. A first line that's deleted, and not commented out, isn't noticed.
+
 ## Facts
 The rules may state any number of facts, about questions that are declared above them:
 ```text

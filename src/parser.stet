@@ -22,6 +22,8 @@ pub data Parsed {
 
 const name_characters = ascii_set_where(c => c is 'a'..='z' | 'A'..='Z' | '0'..='9' | '_' | '-')
 const quote_or_newline = ascii_set("\"\r\n")
+const line_ends = ascii_set("\r\n")
+const comment_padding = ascii_set("# \t")
 const byte_order_mark = "\u{feff}"  // Some Windows editors begin a file with this.
 const keywords: List<Text> = ["question", "let", "form", "when", "and", "or", "not", "at"]
 
@@ -33,6 +35,10 @@ type Parser {
   facts: List<Fact> = [],
   conditions: List<Operand> = [],
   builder: Builder,
+
+  // The declaration that's being read has to end before the token at this offset, which is the
+  // first after a commented-out start.
+  cutoff: Size? = none,
 }
   claim @questions.size <= max_questions
   claim @conditions.size == @forms.size and @scope().has_all(@conditions)
@@ -57,7 +63,7 @@ pub fn parse(text: Str) -> Parsed fails ParseError {
   var parser = Parser { input: scan.new(text), builder: Builder.new() }
   _ = parser.input.eat(byte_order_mark)
   while parser.token_offset() < text.size {
-    parser.read_declaration() catch mistake { fail located(mistake, text) }
+    parser.read_unbroken_declaration() catch mistake { fail located(mistake, text) }
   }
 
   Parser { questions, forms, facts, conditions, builder, .. } = take parser
@@ -77,6 +83,29 @@ fn located(take mistake: ParseError, text: Str) -> ParseError {
     scan.position(text.replace("\r\n", " \n").replace("\r", "\n"), mistake.offset)
   is_after_mark = line == 1 and text.starts_with(byte_order_mark)
   ParseError { ..mistake, line, column: column - Int(is_after_mark) }
+}
+
+// What follows a commented-out start may be the rest of that form or `let`, which would silently
+// change this declaration. Any mistake that's found beyond the cutoff comes second.
+fn Parser.read_unbroken_declaration(edit self) {
+  claim if succeeds { @input.remaining() < old @input.remaining() }
+
+  @cutoff = none
+  @read_declaration() catch mistake {
+    @expect_no_cutoff_before(mistake.offset)
+    fail mistake
+  }
+
+  @expect_no_cutoff_before(@input.offset())
+}
+
+fn Parser.expect_no_cutoff_before(self, offset: Size) {
+  if @cutoff is some(cutoff) and cutoff < offset {
+    fail @input.error_at(
+      cutoff,
+      "a declaration can't carry on past a commented-out `form` or `let`",
+    )
+  }
 }
 
 // A name gets its meaning only after its condition is read, so no rule can depend on itself.
@@ -342,9 +371,11 @@ fn Parser.read_name(edit self) -> Text {
 
   offset = @token_offset()
   name: Text = @input.eat_word(name_characters)
-  if name.is_empty() or keywords.has(name) { fail @input.error_at(offset, "expected a name") }
+  if not is_name(name) { fail @input.error_at(offset, "expected a name") }
   name
 }
+
+fn is_name(word: Str) -> Bool { not word.is_empty() and not keywords.has(word) }
 
 // Reads text in double quotes, in which two quotes stand for one. It has to end on its own line,
 // or a forgotten quote could swallow the declarations that follow.
@@ -399,7 +430,36 @@ fn Parser.token_offset(edit self) -> Size {
 fn Parser.skip_blanks(edit self) {
   claim @input.remaining() <= old @input.remaining()
 
+  start = @input.offset()
+  if @input.skip_to_token() != '#' { return }
   while @input.eat_token("#") { _ = @input.eat_chars_while(c => not is_line_break(c)) }
+  if @cutoff is none and has_commented_out_start(@input.text_since(start)) {
+    @cutoff = @input.offset()
+  }
+}
+
+// Takes all that lies between two tokens. Its first and last lines don't count, since they hold
+// those tokens too.
+fn has_commented_out_start(blanks: Str) -> Bool {
+  var rest = blanks.cut_in(line_ends).1 else return false
+  while rest.cut_in(line_ends) is (line, some(after)) {
+    if is_commented_out_start(line) { return true }
+    rest = after
+  }
+
+  false
+}
+
+// Takes a line that has no token.
+fn is_commented_out_start(line: Str) -> Bool {
+  var comment = scan.new(line.trim_start().trim_start_chars(comment_padding))
+  symbol = match comment.eat_while(name_characters) {
+    "form" => "\""
+    "let" => "="
+    else => return false
+  }
+
+  is_name(comment.eat_word(name_characters)) and comment.eat_token(symbol)
 }
 
 // Editors disagree on whether the last four start a new line. They aren't spaces, so they're

@@ -41,3 +41,14 @@ test "other comments can stand inside a form" {
   expect needs(`form f "F" when a/# form 8829 needs this too/#  and b/  and c`) == [false]
   expect needs(`form f "F" when a # let x = b/  and c`) == [false]
 }
+
+test "of carrying on and another mistake, the first is reported" {
+  expect refusal(`form f "F" when a/#let x = b/  and x`) == "6:3 {carries_on}"
+  expect refusal(`form f "F" when a/#let x = (b/  or c)`) == "6:3 {carries_on}"
+  expect refusal(`form f "F" when a/#let x = b/  or c/#let y = b/  or c`) == "6:3 {carries_on}"
+  expect refusal(`form f "F" when x/#let x = b/  and c`) == "4:17 `x` isn't declared above"
+  expect refusal(`form f "F" when a and/#let x = b/let y = c`) == "6:1 expected a name"
+  expect refusal(`form f "F" when a and/#let x = b`) == "6:1 expected a name"
+  expect refusal(`form f "F" when a/#let x =/  b`)
+    == "6:3 expected `question`, `fact`, `let` or `form`"
+}
