@@ -52,3 +52,17 @@ test "of carrying on and another mistake, the first is reported" {
   expect refusal(`form f "F" when a/#let x =/  b`)
     == "6:3 expected `question`, `fact`, `let` or `form`"
 }
+
+const no_form = "the rules declare no form"
+
+test "rules without a form are refused at their end" {
+  expect refusal_of_text(each("", "\u{feff}")) == "1:1 {no_form}"
+  expect refusal_of_text("# To do") == "1:8 {no_form}"
+  expect refusal_of_text(after_questions("").trim_suffix("\n")) == "4:1 {no_form}"
+  expect refusal("fact b only if a/let x = a", each("\n", "\r\n", "\r")) == "6:1 {no_form}"
+}
+
+test "any other mistake comes before the lack of a form" {
+  expect refusal("let x =") == "5:1 expected a name"
+  expect refusal(`let x = a/#form g "G" when b/  and c`) == "6:3 {carries_on}"
+}
