@@ -49,6 +49,7 @@ pub type Rules {
   written: ProofOnly<List<Rule>>,  // Each form's rule, as the parser read it.
 }
   claim @questions.size <= packed.max_questions
+  claim not @forms.is_empty()
   claim every rule in @written { rule.asks_only_first(@questions.size) }
   claim every fact in @facts { fact.asks_only_first(@questions.size) }
   claim @written.size == @forms.size and @circuit.computes(@written)

@@ -48,6 +48,7 @@ type Parser {
 
 pub fn parse(text: Str) -> Parsed fails ParseError {
   claim if succeeds { result.questions.size <= max_questions }
+  claim if succeeds { not result.forms.is_empty() }
   claim if succeeds {
     every rule in result.rules { rule.asks_only_first(result.questions.size) }
   }
