@@ -16,7 +16,7 @@
 10. If my answers conflict, I get no verdicts and no suggestion, and nothing that looks like a finished interview. I get some of my own answers that conflict by themselves, with none to spare.
 11. Putting questions off changes nothing but the suggestion: no verdict, reason, implied answer, conflict or list of questions that matter.
 12. Once I stop putting a question off, the report is as if I never had.
-13. In rules that are accepted, no declaration carries on past a commented-out start.
+13. Rules that are accepted have a form, and no declaration in them carries on past a commented-out start.
 
 ## Other rules
 - `at least N of (…)` is refused unless N is from 1 to the number of conditions listed. A condition that's listed twice counts twice.

@@ -62,7 +62,7 @@ let own_bills = medical and not insured
 form schedule_a "Schedule A" when at least 2 of (mortgage, gifts, own_bills)
 form receipts   "Receipts"   when schedule_a and (gifts or own_bills)
 ```
-`not` binds tightest, then `and`, then `or`. A condition may span lines, and may name any question, `let` or form that's declared above it. A name is made of ASCII letters, digits, `_` and `-`. There can be 64 questions, since the answers are two words, and any number of forms.
+`not` binds tightest, then `and`, then `or`. A condition may span lines, and may name any question, `let` or form that's declared above it. A name is made of ASCII letters, digits, `_` and `-`. There can be 64 questions, since the answers are two words, and any number of forms, but at least one. Rules that declare no form are refused at the end of the text. Rules that are cut short later may still be accepted, with forms missing or a condition shortened.
 
 The logic is three-valued: a condition is settled once enough of its parts are. So `a or not a` stays open until `a` is answered.
 

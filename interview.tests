@@ -64,6 +64,3 @@ test "one answer can settle many parts of a rule" {
 test "nothing is suggested once every form is settled, though questions are left" {
   expect next_for(["a or b", "not a and c"], "y") is none
 }
-
-expect report_on(Rules.parse(""), given("yn"))
-  == Report { verdicts: [], remaining: QuestionSet {}, next: none }

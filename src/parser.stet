@@ -67,6 +67,11 @@ pub fn parse(text: Str) -> Parsed fails ParseError {
     parser.read_unbroken_declaration() catch mistake { fail located(mistake, text) }
   }
 
+  // An empty file, or one that's cut short, would otherwise tell every client that they need none.
+  if parser.forms.is_empty() {
+    fail located(parser.input.error("the rules declare no form"), text)
+  }
+
   Parser { questions, forms, facts, conditions, builder, .. } = take parser
   Parsed {
     questions,

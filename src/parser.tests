@@ -1,5 +1,7 @@
 import ./helpers { Truth, truths, with_questions }
 
+const a_form = `form f "F" when a`
+
 fn truth_of(condition: Str, letters: Str) -> Truth {
   parsed = parse(with_questions("form f \"F\" when {condition}"))
   truths(parsed.circuit, letters)[0]
@@ -51,7 +53,8 @@ test "a comment ends with its line in a file from an old Mac" {
 }
 
 test "a name may begin with a keyword" {
-  expect refusal("let notice = a let at-risk = notice let order = at-risk or b") == "accepted"
+  expect refusal("let notice = a let at-risk = notice let order = at-risk or b {a_form}")
+    == "accepted"
 }
 
 test "just the eight keywords can't be names" {
@@ -60,7 +63,7 @@ test "just the eight keywords can't be names" {
   }
 
   for name in ["least", "of", "2", "And", "A"] {
-    expect refusal("let {name} = a let x = at least 2 of ({name}, b)") == "accepted"
+    expect refusal("let {name} = a let x = at least 2 of ({name}, b) {a_form}") == "accepted"
   }
 }
 
@@ -95,7 +98,7 @@ test "a mistake is reported where it is" {
 
 test "there is room for 64 questions and no more" {
   sixty = List.filled_by(60, n => "question q{n} \"Q?\"\n").join("")
-  expect refusal(sixty) == "accepted"
+  expect refusal(sixty + a_form) == "accepted"
   expect refusal(sixty + `question extra "E?"`) == "62:9 there can be at most 64 questions"
 }
 
@@ -126,6 +129,7 @@ test "the words of a fact can still be names, even in a fact" {
   parsed = parse("""
     question {lead} "?" question {follow_up} "?"
     fact {follow_up} only if {lead} fact exactly one of ({lead}, {follow_up})
+    form f "F" when {lead}
     """)
 
   expect parsed.facts == [

@@ -179,11 +179,11 @@ test "commenting out a declaration's first lines never changes another form" (se
 test "a comment hides nothing that an editor may show on the next line" {
   for code in 0..0x2100 {
     character = Char.of(u32(code)) else panic("the surrogates come later")
-    text = "question a \"A?\" # Note{character}form f \"F\" when a"
+    text = "question a \"A?\" # Note{character}form f \"F\" when a\nform g \"G\" when a"
     match character {
-      '\n' | '\r' | '\u{c}' => expect Rules.parse(text).forms.size == 1
+      '\n' | '\r' | '\u{c}' => expect Rules.parse(text).forms.size == 2
       '\u{b}' | '\u{85}' | '\u{2028}' | '\u{2029}' => expect refused_at(text)?.column == 23
-      else => expect Rules.parse(text).forms.is_empty()
+      else => expect Rules.parse(text).forms.map(form => form.name) == ["g"]
     }
   }
 }
