@@ -11,7 +11,7 @@
 5. The answers that I'm given as the reason for a form, or for an implied answer, are my own, and with the facts they're enough to settle it.
 6. While a form is open and my answers don't conflict, I'm given a question to ask. No other that still matters would settle more, except one that I've put off, or a follow-up whose lead still matters.
 7. Rules that were accepted never stop or hang my program in the middle of an interview.
-8. Answers that I save come back just as they were, as long as the questions keep their positions. An implied answer is never saved as mine.
+8. Answers that I save come back just as they were, as long as I keep all 64 bits of each word and the questions keep their positions. An implied answer is never saved as mine.
 9. If I answer truthfully, and the facts are true of me, I never get a conflict, a false implied answer or a wrong verdict.
 10. If my answers conflict, I get no verdicts and no suggestion, and nothing that looks like a finished interview. I get some of my own answers that conflict by themselves, with none to spare.
 11. Putting questions off changes nothing but the suggestion: no verdict, reason, implied answer, conflict or list of questions that matter.

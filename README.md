@@ -99,7 +99,7 @@ Answers *conflict* when they, with all that they imply, break a fact. They can s
 | `rules.questions`, `rules.forms` | List them as declared. Everything else refers to them by position. |
 | `rules.find_question(name)`, `rules.find_form(name)` | Return that position, or none. |
 | `Answers.new()`, `answers.set(question, answer)`, `answers.get(question)` | An answer is `true`, `false`, or `none` for not asked. To correct one, set it again. |
-| `answers.known`, `answers.yes`, `Answers.from_words(known, yes)` | Save and restore an interview. Bits follow the order of the questions, so add new questions at the end, or else save answers by name. |
+| `answers.known`, `answers.yes`, `Answers.from_words(known, yes)` | Save and restore an interview. [Keep all 64 bits of each word.](#saving-an-interview) Bits follow the order of the questions, so add new questions at the end, or else save answers by name. |
 | `rules.assess(answers)` | Returns `:report(report)`, or else `:conflict(answers)` with some of the client's answers that conflict by themselves, and none to spare. Correct one of those and call it again, which may show another conflict. |
 | `rules.assess(answers, put_off)` | The same, but the suggestion passes over a set of questions that are put off. |
 | `QuestionSet.new()`, `put_off.add(question)`, `put_off.remove(question)` | Keep that set, which begins empty. |
@@ -112,6 +112,18 @@ Answers *conflict* when they, with all that they imply, break a fact. They can s
 The suggestion is one of the questions that still matter, but not a follow-up while one of its own leads still matters. Being in a fact doesn't make a question matter. An answer's count includes the forms that are settled by what it would imply, and is 0 if it would conflict.
 
 The suggested question has the highest `settles_if_yes + settles_if_no`. A tie goes to the one that settles more on its worse answer, then to the one that matters to more forms, and then to the one declared first.
+
+## Saving an interview
+**All 64 bits of `known` and `yes` must be kept.** A store that keeps numbers as floating point, as many readers of JSON do, can round them once there are over 53 questions. `from_words` may accept the rounded words, with some answers lost or changed, and others that were never given. Storing each word as decimal text is safe:
+```stet
+data Saved { known: Text, yes: Text }
+
+fn save(answers: Answers) -> Saved { Saved { known: "{answers.known}", yes: "{answers.yes}" } }
+
+fn restore(saved: Saved) -> Answers? {
+  Answers.from_words(try saved.known.to_u64(), try saved.yes.to_u64())
+}
+```
 
 ## Putting a question off
 If a client can't answer yet, add the question to a `QuestionSet`, and pass that to `assess`. The suggestion is then the best of the rest, even if one that's put off would settle more. The set is yours to keep, and isn't in the two saved words.
