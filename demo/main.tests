@@ -2,9 +2,9 @@ import random
 import system { FakeStdin, FakeStdout }
 import /src/helpers { report_on }
 
-fn transcript(typed: Str) -> Text {
+fn transcript(typed: Str, rules: Str = sample) -> Text {
   var stdout = FakeStdout.new()
-  with Console = edit stdout, Stdin = FakeStdin.new(typed) { hold_interview(Rules.parse(sample)) }
+  with Console = edit stdout, Stdin = FakeStdin.new(typed) { hold_interview(Rules.parse(rules)) }
   stdout.out.utf8_lossy()
 }
 
@@ -130,4 +130,35 @@ test "a ? without a name leaves the question put off" {
 test "a question that's named later can still be answered by name" {
   rules = Rules.parse(`question later "?" form f "F" when later`)
   expect read_reply(rules, 0, "later y") == :answer_by_name(0, true)
+}
+
+test "the demo says when only questions that were put off are left" {
+  rules = """
+    question a "A?"
+    question b "B?"
+    question c "C?"
+    fact b only if a
+    form f "F" when a
+    form g "G" when b
+    form h "H" when c
+
+    """
+
+  expect transcript("later\nlater\nlater\ny\nn\nn\n", rules) == """
+    {help}
+    [a] A?
+    [c] C?
+      Only questions that were put off are left to ask: a, c
+    [a] A?
+      Only questions that were put off are left to ask: a, c
+    [a] A?
+      F is needed: a
+    [b] B?
+      G isn't needed: not b
+      Only questions that were put off are left to ask: c
+    [c] C?
+      H isn't needed: not c
+    Forms needed: F. Correct an answer, or press Ctrl-D to finish.
+
+    """
 }
