@@ -1,6 +1,6 @@
 import random
 import system { FakeStdin, FakeStdout }
-import /src/helpers { report_on }
+import /src/helpers { report_on, set_of }
 
 fn transcript(typed: Str, rules: Str = sample) -> Text {
   var stdout = FakeStdout.new()
@@ -161,4 +161,47 @@ test "the demo says when only questions that were put off are left" {
     Forms needed: F. Correct an answer, or press Ctrl-D to finish.
 
     """
+}
+
+test "just the questions that are put off are asked with a list of what's left" (seed: u32) {
+  rules = Rules.parse(sample)
+  names = rules.questions.map(question => question.name)
+  var rng = random.new(seed), answers = Answers.new(), put_off = List<Int>()
+  var typed = "", expected = List<Text>()
+  for step in 0..=60 {
+    var asked: QuestionId? = none
+    if rules.assess(answers, set_of(put_off)) is :report(report) and report.next is some(next) {
+      asked = next.question
+      if put_off.has(next.question) {
+        left = put_off.sorted().filter(question => report.remaining.has(question))
+        list = left.map(question => names[question]).join(", ")
+        expected.push("  Only questions that were put off are left to ask: {list}")
+      }
+
+      expected.push(prompt(rules, report))
+    }
+
+    if step == 60 { break }
+    match rng.below(8) {
+      0 => typed.add("pardon\n")
+      1 => {
+        (question, reply) = (rng.below(names.size), ["y", "n", "?"][rng.below(3)])
+        typed.add("{names[question]} {reply}\n")
+        answers.set(question, if reply == "?" { none } else { reply == "y" })
+        put_off.retain(other => other != question)
+      }
+      2 => {
+        typed.add("n\n")
+        if asked is some(question) { answers.set(question, false) }
+      }
+      else => {
+        typed.add("later\n")
+        if asked is some(question) { put_off.push_unique(question) }
+      }
+    }
+  }
+
+  shown = transcript(typed)
+  asking = shown.lines().filter(line => line.starts_with("[") or line.contains("left to ask"))
+  expect asking.join("\n") == expected.join("\n")
 }
