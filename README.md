@@ -47,7 +47,7 @@ No Schedule C, given the answer to self_employed
 No Form 8829, given the answer to self_employed
 ```
 
-For a whole interview in the terminal, with corrections, run `stet build demo/main.stet -o tmp/demo && tmp/demo`. It uses demo/sample.rules, or a file that you name. There, `later` puts off the question that's being asked, until you give it `y`, `n` or `?` by its name.
+For a whole interview in the terminal, with corrections, run `stet build demo/main.stet -o tmp/demo && tmp/demo`. It uses demo/sample.rules, or a file that you name. There, `later` puts off the question that's being asked, until you give it `y`, `n` or `?` by its name. Before it asks a question that's put off, it lists all those that are put off and still matter.
 
 ## Rules
 ```text

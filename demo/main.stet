@@ -29,6 +29,7 @@ fn hold_interview(rules: Rules) {
     match rules.assess(answers, put_off) {
       :report(report) => {
         show_news(rules, answers, report, shown)
+        show_what_is_left(rules, report, put_off)
         Console.print(prompt(rules, report))
         asked = report.next?.question
         shown = report
@@ -82,6 +83,14 @@ fn is_news(verdict: Verdict, before: Verdict) -> Bool {
   if verdict is :open(_) { before is not :open(_) } else { verdict != before }
 }
 
+// A question that's put off is suggested only when there's nothing else to ask.
+fn show_what_is_left(rules: Rules, report: Report, put_off: QuestionSet) {
+  if report.next is some(next) and put_off.has(next.question) {
+    left = report.remaining.list().filter(question => put_off.has(question))
+    Console.print("  Only questions that were put off are left to ask: {names_of(rules, left)}")
+  }
+}
+
 fn prompt(rules: Rules, report: Report) -> Text {
   if report.next is some(next) {
     question = rules.questions[next.question]
@@ -123,9 +132,13 @@ table label(verdict: Verdict) -> Str {
 
 fn details(rules: Rules, verdict: Verdict) -> Text {
   match verdict {
-    :open(questions) => questions.iter().map(question => rules.questions[question].name).join(", ")
+    :open(questions) => names_of(rules, questions.list())
     :needed(reason) | :not_needed(reason) => listed(rules, reason)
   }
+}
+
+fn names_of(rules: Rules, questions: [QuestionId]) -> Text {
+  questions.map(question => rules.questions[question].name).join(", ")
 }
 
 fn listed(rules: Rules, answers: Answers) -> Text {
