@@ -66,3 +66,21 @@ test "any other mistake comes before the lack of a form" {
   expect refusal("let x =") == "5:1 expected a name"
   expect refusal(`let x = a/#form g "G" when b/  and c`) == "6:3 {carries_on}"
 }
+
+const has_control = "a prompt or a title can't hold a control character other than a tab"
+
+test "a control character in a prompt or a title is refused where it is" {
+  control = each("\u{1b}", "\u{8}", "\u{7f}", "\u{9b}")
+  expect refusal("form f \"F{control}\" when a") == "4:10 {has_control}"
+  expect refusal("question d \"\"\"ü\"\"{control}[2J{control}\"") == "4:18 {has_control}"
+}
+
+test "a quote that isn't closed is reported, and not a control character after it" {
+  expect refusal("form f \"F\u{1b} when a") == "4:18 expected a closing quote"
+  expect refusal("form f \"F\u{1b}\"\" when a") == "4:20 expected a closing quote"
+}
+
+test "a title keeps a tab, or a character outside ASCII" {
+  title = "F{each("\t", "\u{a0}", "ü")}"
+  expect Rules.parse(after_questions("form f \"{title}\" when a")).forms[0].title == title
+}
