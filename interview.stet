@@ -50,6 +50,7 @@ pub type Rules {
 }
   claim @questions.size <= packed.max_questions
   claim not @forms.is_empty()
+  claim parser.are_printable(@questions, @forms)
   claim every rule in @written { rule.asks_only_first(@questions.size) }
   claim every fact in @facts { fact.asks_only_first(@questions.size) }
   claim @written.size == @forms.size and @circuit.computes(@written)

@@ -41,6 +41,7 @@ type Parser {
   cutoff: Size? = none,
 }
   claim @questions.size <= max_questions
+  claim are_printable(@questions, @forms)
   claim @conditions.size == @forms.size and @scope().has_all(@conditions)
   claim every _, operand in @meanings { @scope().has(operand) }
   claim every fact in @facts { fact.asks_only_first(@questions.size) }
@@ -49,6 +50,7 @@ type Parser {
 pub fn parse(text: Str) -> Parsed fails ParseError {
   claim if succeeds { result.questions.size <= max_questions }
   claim if succeeds { not result.forms.is_empty() }
+  claim if succeeds { are_printable(result.questions, result.forms) }
   claim if succeeds {
     every rule in result.rules { rule.asks_only_first(result.questions.size) }
   }
@@ -386,6 +388,7 @@ fn is_name(word: Str) -> Bool { not word.is_empty() and not keywords.has(word) }
 // Reads text in double quotes, in which two quotes stand for one. It has to end on its own line,
 // or a forgotten quote could swallow the declarations that follow.
 fn Parser.read_quoted(edit self) -> Text {
+  claim if succeeds { is_printable(result) }
   claim @input.remaining() <= old @input.remaining()
 
   if not @eat_symbol("\"") { fail @input.error("expected text in double quotes") }
@@ -475,6 +478,16 @@ fn is_line_break(c: Char) -> Bool {
 }
 
 // The definitions from here on are only for claims.
+
+// Whether no prompt or title has a control character other than a tab.
+pub spec fn are_printable(questions: [Question], forms: [Form]) -> Bool {
+  (every question in questions { is_printable(question.prompt) })
+    and every form in forms { is_printable(form.title) }
+}
+
+spec fn is_printable(text: Str) -> Bool {
+  every code in utf8_chars(text) { code == 0x09 or 0x20 <= code <= 0x7e or code >= 0xa0 }
+}
 
 // What an operand may refer to: the gates that are built, and the questions that are declared.
 spec data Scope { gate_rules: List<Rule>, question_count: Int }
