@@ -17,6 +17,7 @@
 11. Putting questions off changes nothing but the suggestion: no verdict, reason, implied answer, conflict or list of questions that matter.
 12. Once I stop putting a question off, the report is as if I never had.
 13. Rules that are accepted have a form, and no declaration in them carries on past a commented-out start.
+14. No prompt or title that I'm given holds a control character other than a tab.
 
 ## Other rules
 - `at least N of (…)` is refused unless N is from 1 to the number of conditions listed. A condition that's listed twice counts twice.

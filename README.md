@@ -64,6 +64,8 @@ form receipts   "Receipts"   when schedule_a and (gifts or own_bills)
 ```
 `not` binds tightest, then `and`, then `or`. A condition may span lines, and may name any question, `let` or form that's declared above it. A name is made of ASCII letters, digits, `_` and `-`. There can be 64 questions, since the answers are two words, and any number of forms, but at least one. Rules that declare no form are refused at the end of the text. Rules that are cut short later may still be accepted, with forms missing or a condition shortened.
 
+A prompt or a title can't hold a control character (U+0000 to U+001F, or U+007F to U+009F) other than a tab. Rules that have one are refused at that character.
+
 The logic is three-valued: a condition is settled once enough of its parts are. So `a or not a` stays open until `a` is answered.
 
 **No declaration may carry on past a commented-out start.** That's a line that holds only a comment which, after any `#`s, spaces and tabs, begins with `form`, a name and a quote, or with `let`, a name and `=`. So these rules are refused at `and`, which would otherwise become part of `f`:

@@ -393,13 +393,26 @@ fn Parser.read_quoted(edit self) -> Text {
 
   if not @eat_symbol("\"") { fail @input.error("expected text in double quotes") }
 
-  var text = ""
+  var text = "", from_start = copy @input
   loop {
     text.add(@input.eat_until_one_of(quote_or_newline))
     if not @input.eat("\"") { fail @input.error("expected a closing quote") }
-    if not @input.eat("\"") { return text }
+    if not @input.eat("\"") { break }
     text.push('"')
   }
+
+  if text.chars.any(is_barred_control) {
+    _ = from_start.eat_chars_while(c => not is_barred_control(c))
+    fail from_start.error("a prompt or a title can't hold a control character other than a tab")
+  }
+
+  prove every c in text.char_list() { not is_barred_control(c) }
+  text
+}
+
+// Printed in a terminal, these could clear the screen or overwrite a verdict.
+fn is_barred_control(c: Char) -> Bool {
+  c != '\t' and c is '\u{0}'..='\u{1f}' | '\u{7f}'..='\u{9f}'
 }
 
 fn Parser.eat_symbol(edit self, symbol: Str) -> Bool {

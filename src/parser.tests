@@ -68,7 +68,11 @@ test "just the eight keywords can't be names" {
 }
 
 test "quoted text is kept just as it was written" (typed: Text) {
-  line = typed.replace("\r", " ").replace("\n", " ")
+  var line = ""
+  for c in typed.chars {
+    line.push_char(if "{c}".has_controls() { '\t' } else { c })
+  }
+
   for text in [line, " {line} "] {
     quoted = `"` + text.replace(`"`, `""`) + `"`
     parsed = parse("question a {quoted} form f {quoted} when a")

@@ -191,3 +191,16 @@ test "a comment hides nothing that an editor may show on the next line" {
 test "quoted text can't run past the end of its line" {
   expect refused_at("question a \"A?{each(line_endings)}\"")?.column == 15
 }
+
+test "quoted text can hold a tab, and any character that isn't a control" {
+  (before, after) =
+    each((`question a "A`, `?" form f "F" when a`), (`question a "A?" form f "F`, `" when a`))
+
+  for code in 0..0x2100 {
+    character = Char.of(u32(code)) else panic("the surrogates come later")
+    if character == '"' { continue }
+    is_refused = character != '\t' and "{character}".has_controls()
+    expect refused_at("{before}{character}{after}")?.offset
+      == if is_refused { before.size } else { none }
+  }
+}
