@@ -383,7 +383,7 @@ fn Parser.read_name(edit self) -> Text {
   name
 }
 
-fn is_name(word: Str) -> Bool { not word.is_empty() and not keywords.has(word) }
+inline fn is_name(word: Str) -> Bool { not word.is_empty() and not keywords.has(word) }
 
 // Reads text in double quotes, in which two quotes stand for one. It has to end on its own line,
 // or a forgotten quote could swallow the declarations that follow.
@@ -401,7 +401,8 @@ fn Parser.read_quoted(edit self) -> Text {
     text.push('"')
   }
 
-  if text.chars.any(is_barred_control) {
+  // The first test only saves time.
+  if text.has_controls() and text.chars.any(is_barred_control) {
     _ = from_start.eat_chars_while(c => not is_barred_control(c))
     fail from_start.error("a prompt or a title can't hold a control character other than a tab")
   }
@@ -448,14 +449,20 @@ fn Parser.token_offset(edit self) -> Size {
   @input.offset()
 }
 
-// Skips spaces and comments. The scanner's own comments would run on past any line break but LF.
-fn Parser.skip_blanks(edit self) {
+// Skips spaces and comments. It runs several times for each token, so it's kept small.
+inline fn Parser.skip_blanks(edit self) {
   claim @input.remaining() <= old @input.remaining()
 
-  start = @input.offset()
-  if @input.skip_to_token() != '#' { return }
+  token_end = @input.offset()
+  if @input.skip_to_token() == '#' { @skip_comments(token_end) }
+}
+
+// The scanner's own comments would run on past any line break but LF.
+fn Parser.skip_comments(edit self, token_end: Size) {
+  claim @input.remaining() <= old @input.remaining()
+
   while @input.eat_token("#") { _ = @input.eat_chars_while(c => not is_line_break(c)) }
-  if @cutoff is none and has_commented_out_start(@input.text_since(start)) {
+  if @cutoff is none and has_commented_out_start(@input.text_since(token_end)) {
     @cutoff = @input.offset()
   }
 }
