@@ -1,7 +1,7 @@
 # Notes
 
 ## Open questions
-- **What should be suggested once every question that could be is put off?** The ticket has those passed over, but rule 6 promises a question while a form is open, and callers take no suggestion to mean a finished interview. So the rule is kept, and the suggestion is the one that would be made with nothing put off. If only a lead that's put off and its follow-up remain, that's the lead.
+None.
 
 ## Rules that must always hold
 1. A form that I'm told is needed, or not needed, stays that way however I answer the remaining questions. More answers can only bring a conflict.
@@ -32,6 +32,5 @@
 - While a form's reason is chosen, an implied answer counts as one answer, like a given one. It's replaced by its own reason afterward.
 - The facts are applied in the order written, over and over, and an implied answer gets its reason from the first that implies it.
 - Of several conflicts, the one that's given is what's left after dropping each answer that can be spared, from the last question to the first.
-- A follow-up is passed over only for its own leads, and not for their leads.
 - An answer to a question that no rule or fact mentions, or that isn't declared, is ignored.
 - In the demo, `later` can be in any case, as `y` and `n` can. A `?` without a name doesn't end a question's being put off.

@@ -111,7 +111,7 @@ Answers *conflict* when they, with all that they imply, break a fact. They can s
 | `report.remaining` | The questions that still matter. It has `has`, `count`, `iter` and `list`. |
 | `report.next` | The `question` to ask, with the number of forms that it `settles_if_yes`, `settles_if_no` and `matters_to`. It's none only when every form is settled. |
 
-The suggestion is one of the questions that still matter, but not a follow-up while one of its own leads still matters. Being in a fact doesn't make a question matter. An answer's count includes the forms that are settled by what it would imply, and is 0 if it would conflict.
+The suggestion is one of the questions that still matter, but not a follow-up while one of its own leads still matters. A follow-up doesn't wait for its lead's lead: with `b only if a`, `c only if b` and one form when `a and c`, `c` is asked first. Being in a fact doesn't make a question matter. An answer's count includes the forms that are settled by what it would imply, and is 0 if it would conflict.
 
 The suggested question has the highest `settles_if_yes + settles_if_no`. A tie goes to the one that settles more on its worse answer, then to the one that matters to more forms, and then to the one declared first.
 
@@ -132,7 +132,7 @@ If a client can't answer yet, add the question to a `QuestionSet`, and pass that
 
 Putting off isn't answering. The question still matters and is still listed, it still holds back its follow-ups, and it can be answered or implied at any time.
 
-**Once every question that could be suggested is put off, the best of those is suggested anyway,** so that an interview with an open form never looks finished. `put_off.has(next.question)` tells you that there's nothing else to ask. Test it if you put questions off in a loop, which wouldn't end otherwise.
+**Once every question that could be suggested is put off, the best of those is suggested anyway,** even a lead, so that an interview with an open form never looks finished. `put_off.has(next.question)` tells you that there's nothing else to ask. Test it if you put questions off in a loop, which wouldn't end otherwise.
 
 ## Speed
 Each `and` and `or` becomes an `or` gate (src/builder.stet), which reads all of its questions at once from the two words. Vector instructions evaluate eight of those at a time (src/block.stet), and only a real threshold, such as 2 of 3, counts its operands (src/gate.stet). The same pass tries the next answer in 64 bit lanes: lane q supposes that question q is answered, with one word for yes and one for no.
@@ -147,7 +147,7 @@ With 64 questions, up to 12 mentions in each rule and a named condition for ever
 
 A season of 5,000 interviews on 300 forms makes 350,000 reports, and takes about 2 s and 0.6 MB (bench/season.stet). These times are with AVX-512. With only AVX2, a season takes about 4 s.
 
-Facts cost more, since a lane supposes only one answer. For each next answer that would imply others, the rules are evaluated again, which is at most 128 times. With 300 forms and 30 facts, an interview's first report takes 0.2 ms for a mix of facts, and 0.6 ms if nearly every answer implies another. With only AVX2, those take 0.5 and 1.4 ms. The time also grows with the number of facts, to about 0.15 s for 10,000 that chain all 64 questions. Rules without facts pay nothing for this.
+Facts cost more, since a lane supposes only one answer. For each next answer that would imply others, the rules are evaluated again, which is at most 128 times. With 300 forms and 30 facts, an interview's first report takes 0.2 ms for a mix of facts, and 0.6 ms if nearly every answer implies another. With only AVX2, those take 0.5 and 1.4 ms. Thresholds cost more, so 300 forms of nested thresholds with 30 facts can take 2 to 3 ms a report. The time also grows with the number of facts, to about 0.15 s for 10,000 that chain all 64 questions. Rules without facts pay nothing for this.
 
 ## What's proved
 The proofs start from the rules and facts as the parser read them, and cover everything from there to the report. That it reads them correctly is only tested. For any such rules and facts, any answers, and any questions that are put off:
@@ -169,14 +169,18 @@ The proofs start from the rules and facts as the parser read them, and cover eve
 - Answers that are saved as two words are always restored unchanged, by position. Nothing checks that the questions still have the same positions. `from_words` refuses only words that mark a question yes but not known.
 - `find_question` and `find_form` return the position of an entry with exactly that name, and none only if there isn't one.
 
+For any text at all, it's proved that rules that are accepted have a form, and that none of their prompts or titles holds a control character other than a tab. That those refusals are at the right place, and catch no other rules, is only tested.
+
 It's also proved that every call ends, and that none panics, even `Rules.parse` on any text. So no index, shift or count goes out of range. That doesn't cover running out of memory, or say how long a call takes. Passing a question number outside 0 to 63 is a fault in your own code, and panics there.
 
 The claims to read are on `Rules.assess` in interview.stet, in proved.stet and in src/answers.stet. The build still tests some indexes and conditions at run time, and `stet check` warns that three of those run a loop while rules are read. All of them are proved never to fail.
 
 ## What's only tested
 - **Reading the text.** That the parser makes the right tree for each form, by precedence and by looking up names, is compared with a plain version (tests/model.tests) on random rules. Those are written with and without spare parentheses, and have `let`s, lists of up to 1,200 parts, and 400 names that build on each other. Random facts are compared in the same way. Comments, line endings, prompts, titles and the place of a stray character are tested on random text too. What else is refused, and the error messages, are tested on examples.
+- **That no declaration carries on past a commented-out start.** One is put before every token of random rules, and comments that only look like one have to change nothing. Commenting out the first lines of any form or `let` has to be refused, or leave the other forms' verdicts as they were.
 - **Which reason is given.** That it's made of the parts with the shortest reasons, and how ties go, is compared with the plain version too. The claims alone would let it have any of the client's answers, so it's also only tested that it has none but those that its rule mentions and the reasons for the implied ones, and that a given answer stands for itself.
 - **Which conflict is given,** if there are several. It's also only tested that no conflict or reason has an answer to a question that isn't declared.
 - **The small calls:** a set's `count`, `iter` and `list`.
+- **Saving the two words as text,** and what the demo prints.
 
 The same tests compare whole reports with the plain version's, with and without questions put off. test/season.sh checks that the optimized build gives a whole season the reports that the untuned version did, and slow/import.sh that `stet add` warns of no panic, guard or loop. Run that one by hand, with `sh slow/import.sh`, since a first `stet add` takes about 90 s.

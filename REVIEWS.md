@@ -1,4 +1,5 @@
 # Reviews
+The owner has since settled all that these two reviews of 2027-01-08 left to decide. README.md says what holds now.
 
 ## 2027-01-08, at 391cc42
 **No bug found.**
