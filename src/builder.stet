@@ -158,6 +158,7 @@ fn Parts.pack(edit self, operands: [Operand]) -> List<Operand> {
   var unpacked = List<Operand>()
   proof no_literals()
   for at, operand in operands {
+    // No question is packed with both answers, and what's left over came from the operands.
     invariant (@wants_yes & @wants_no) == 0 and every each in unpacked { operands.has(each) }
 
     // Packing only changes the order of the operands.
@@ -268,7 +269,6 @@ fn Builder.add_or(edit self, inputs: [Signal], input_rules: ProofOnly<List<Rule>
   claim carries(result, any_of(input_rules), @rules)
 
   proof no_literals()
-  proof means_itself(any_of(input_rules))
   signal_of(@add(Gate { needed: 1, inputs, input_rules }))
 }
 

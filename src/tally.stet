@@ -65,6 +65,7 @@ pub fn Tally.of(rows: [Row]) -> Tally {
 
   var tally = Tally.new(rows.size), start: Size = 0
   while start < rows.size {
+    // The tally counts the rows so far.
     invariant every word: Word, lane: QuestionId {
       tally.value(word, lane) == times_set(rows[..start], word, lane)
     }
