@@ -173,7 +173,7 @@ For any text at all, it's proved that rules that are accepted have a form, and t
 
 It's also proved that every call ends, and that none panics, even `Rules.parse` on any text. So no index, shift or count goes out of range. That doesn't cover running out of memory, or say how long a call takes. Passing a question number outside 0 to 63 is a fault in your own code, and panics there.
 
-The claims to read are on `Rules.assess` in interview.stet, in proved.stet and in src/answers.stet. The build still tests some indexes and conditions at run time, and `stet check` warns that three of those run a loop while rules are read. All of them are proved never to fail.
+The claims to read are on `Rules` and `Rules.assess` in interview.stet, in proved.stet and in src/answers.stet. The build still tests some indexes and conditions at run time, and `stet check` warns that three of those run a loop while rules are read. All of them are proved never to fail.
 
 ## What's only tested
 - **Reading the text.** That the parser makes the right tree for each form, by precedence and by looking up names, is compared with a plain version (tests/model.tests) on random rules. Those are written with and without spare parentheses, and have `let`s, lists of up to 1,200 parts, and 400 names that build on each other. Random facts are compared in the same way. Comments, line endings, prompts, titles and the place of a stray character are tested on random text too. What else is refused, and the error messages, are tested on examples.
