@@ -37,6 +37,10 @@ test "a reason takes the shortest way to the verdict" {
   expect verdict_for("at least 2 of (a, b, c, d)", "nnnn") == :not_needed(given("nnn"))
 }
 
+test "only a question's first mention in a list wins a tie for the reason" {
+  expect verdict_for("not a or b or a", "yy") == :needed(given("?y"))
+}
+
 test "a question in a settled part of an open rule no longer matters" {
   expect report_on(rules_for(["a and b or c"]), given("n")).remaining.list() == [2]
 }

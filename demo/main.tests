@@ -1,6 +1,6 @@
 import random
 import system { FakeStdin, FakeStdout }
-import /src/helpers { report_on, set_of }
+import /src/helpers { report_on, set_of, with_questions }
 
 fn transcript(typed: Str, rules: Str = sample) -> Text {
   var stdout = FakeStdout.new()
@@ -22,6 +22,24 @@ test "a correction reopens the forms that rested on it" {
       Schedule C is needed: self_employed
       Form 8829 now depends on: home_office
     [sold_assets] Did you sell shares or other investments?
+
+    """
+}
+
+test "a reply can be in any case or end in CR LF, and an unknown name gets the help" {
+  rules = with_questions(`form f "F" when a and b`)
+  expect transcript("YES\r\nyes\nb No\nb ?\nzz y\n", rules) == """
+    {help}
+    [a] A?
+    [b] B?
+      F is needed: a, b
+    Forms needed: F. Correct an answer, or press Ctrl-D to finish.
+      F isn't needed: not b
+    Forms needed: none. Correct an answer, or press Ctrl-D to finish.
+      F now depends on: b
+    [b] B?
+    {help}
+    [b] B?
 
     """
 }

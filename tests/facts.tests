@@ -85,6 +85,19 @@ test "a reason is traced back through several facts" {
   expect report.verdicts == [:not_needed(given("??y"))]
 }
 
+test "an implied answer gets its reason from the first fact that implies it" {
+  (first, second, reason) = each(("b", "a", given("?n")), ("a", "b", given("n")))
+  rules = with_questions("fact c only if {first} fact c only if {second} form f \"F\" when c")
+  report = report_on(Rules.parse(rules), given("nn"))
+  expect report.implied == [ImpliedAnswer { question: 2, answer: false, reason }]
+  expect report.verdicts == [:not_needed(reason)]
+}
+
+test "an implied answer counts as one while a reason is chosen" {
+  rules = Rules.parse(with_questions(`fact exactly one of (a, b, c) form f "F" when c or d`))
+  expect report_on(rules, given("nn?y")).verdicts == [:needed(given("nn"))]
+}
+
 // Returns the suggested question, with its counts for yes, no and matters to.
 pub fn next_for(rules: Str, letters: Str, put_off: [Int] = []) -> [Int; 4]? {
   next = try report_on(Rules.parse(rules), given(letters), put_off).next
@@ -104,6 +117,20 @@ test "a follow-up is passed over only while its lead matters" {
   expect next_for("{start} large", "") == [1, 1, 1, 1]
 }
 
+test "a follow-up waits for each of its leads, even one that's put off" {
+  rules = with_questions("""
+    fact c only if a
+    fact c only if b
+    form f "F" when a and b and c
+    form g "G" when c
+    """)
+
+  expect next_for(rules, "") == [0, 0, 2, 1]
+  expect next_for(rules, "y") == [1, 0, 2, 1]
+  expect next_for(rules, "y", put_off: [1]) == [1, 0, 2, 1]
+  expect next_for(rules, "yy") == [2, 2, 2, 2]
+}
+
 test "a follow-up isn't passed over for its lead's lead" {
   rules = with_questions(`fact c only if b fact b only if a form f "F" when a and c`)
   expect next_for(rules, "") == [2, 1, 1, 1]
@@ -120,6 +147,33 @@ test "an answer that would conflict settles nothing" {
   expect report_on(Rules.parse(rules), given("")).implied.is_empty()
   expect next_for(rules, "") == [1, 0, 1, 1]
   expect Rules.parse(rules).assess(given("?y")) == :conflict(given("?y"))
+}
+
+test "facts that are true of no client are accepted, and either answer conflicts" {
+  rules = with_questions("""
+    fact exactly one of (a, b)
+    fact exactly one of (b, c)
+    fact exactly one of (a, c)
+    form f "F" when a
+    """)
+
+  expect next_for(rules, "") == [0, 0, 0, 1]
+  answers = given(each("y", "n"))
+  expect Rules.parse(rules).assess(answers) == :conflict(answers)
+}
+
+test "an interview can finish on an answer that no truthful client could give" {
+  rules = Rules.parse(with_questions("""
+    fact exactly one of (a, b, d)
+    fact exactly one of (b, c)
+    fact exactly one of (a, c)
+    form f "F" when d
+    """))
+
+  report = report_on(rules, given("???n"))
+  expect report.verdicts == [:not_needed(given("???n"))] and report.next is none
+  expect rules.assess(given("y??n")) == :conflict(given("y"))
+  expect rules.assess(given("n??n")) == :conflict(given("n??n"))
 }
 
 fn refusal(fact: Str) -> Text {

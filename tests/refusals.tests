@@ -80,6 +80,12 @@ test "a quote that isn't closed is reported, and not a control character after i
   expect refusal("form f \"F\u{1b}\"\" when a") == "4:20 expected a closing quote"
 }
 
+test "of carrying on and a control character, the first is reported" {
+  (d, title) = (`question d "D?"`, "\"F\u{1b}\"")
+  expect refusal("{d}/form f/#let x = b/  {title} when a") == "7:3 {carries_on}"
+  expect refusal("{d}/form f {title}/#let x = b/  when a") == "5:10 {has_control}"
+}
+
 test "a title keeps a tab, or a character outside ASCII" {
   title = "F{each("\t", "\u{a0}", "ü")}"
   expect Rules.parse(after_questions("form f \"{title}\" when a")).forms[0].title == title
