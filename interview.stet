@@ -126,8 +126,10 @@ pub fn Rules.assess(self, answers: Answers, put_off: QuestionSet = QuestionSet {
     if report.next is some(next) {
       report.remaining.has(next.question)
         and all.get(next.question) is none
-        and ranking.is_best_with(next, put_off, @written, @facts, all)
-        and if @facts.is_empty() { ranking.is_best_for(next, put_off, @written, answers) }
+        and ranking.is_best_suggestion(next, put_off, @written, @facts, all)
+        and if @facts.is_empty() {
+          ranking.outranks_every_question(next, put_off, @written, answers)
+        }
     } else {
       every verdict in report.verdicts { verdict is not :open(_) }
     }
@@ -170,11 +172,11 @@ simd fn Rules.judge(self, answers: Answers, put_off: QuestionSet) -> Report {
 
   // Its counts are right, and no other question comes before it.
   claim if result.next is some(next) {
-    ranking.is_best_with(next, put_off, @written, @facts, answers)
+    ranking.is_best_suggestion(next, put_off, @written, @facts, answers)
   }
 
   claim if @facts.is_empty() and result.next is some(next) {
-    ranking.is_best_for(next, put_off, @written, answers)
+    ranking.outranks_every_question(next, put_off, @written, answers)
   }
 
   Findings { verdicts, remaining, tally, rows } = @judge_forms(answers)

@@ -44,7 +44,7 @@ pub inline fn row_for(state: [u64; words_per_state]) -> Row {
 // Returns the question with the highest merit, and of several, the one that was declared first.
 pub fn best(candidates: QuestionSet, tally: Tally) -> Suggestion? {
   claim (result is none) == (candidates.bits == 0)
-  claim if result is some(chosen) { is_best_among(chosen, candidates, tally) }
+  claim if result is some(chosen) { tops_the_tally(chosen, candidates, tally) }
 
   leaders = tally.with_highest_sum(settles_if_yes, settles_if_no, among: candidates.bits)
   var best: Suggestion? = none
@@ -87,7 +87,7 @@ pub fn best_with_facts(
 ) -> Suggestion? {
   proved require circuit.computes(rules) and is_tally_for(tally, remaining, rules, answers)
   claim (result is none) == (remaining.bits == 0)
-  claim if result is some(chosen) { is_best_with(chosen, put_off, rules, facts, answers) }
+  claim if result is some(chosen) { is_best_suggestion(chosen, put_off, rules, facts, answers) }
 
   outlook = Outlook {
     circuit,
@@ -104,7 +104,7 @@ pub fn best_with_facts(
   for question in 0..max_questions {
     invariant if best is some(leader) {
       leader.question < question
-        and is_best_of_first(leader, question, candidates, rules, facts, answers)
+        and is_ahead_so_far(leader, question, candidates, rules, facts, answers)
     } else {
       every other: QuestionId { other >= question or not candidates.has(other) }
     }
@@ -117,7 +117,7 @@ pub fn best_with_facts(
       settles_if_no: outlook.settled_by(question, false, alone.settles_if_no, proof_only(rules)),
     }
 
-    prove candidate.is_true_with(rules, facts, answers)
+    prove candidate.is_contender(rules, facts, answers)
     if best is some(leader) and leader.merit() >= candidate.merit() { continue }
     best = candidate
   }
@@ -172,8 +172,8 @@ fn Outlook.settled_by(
 ) -> Size {
   proved require @circuit.computes(rules) and @answers.get(question) is none
   proved require @open_count == rules.count(rule => rule.value(@answers) is none)
-  proved require alone == count_settled_by(rules, @answers, question, answer)
-  claim result == count_settled_with(rules, @facts, @answers, question, answer)
+  proved require alone == direct_gain(rules, @answers, question, answer)
+  claim result == total_gain(rules, @facts, @answers, question, answer)
 
   var supposed = @answers
   supposed.set(question, answer)
@@ -206,79 +206,27 @@ fn Suggestion.merit(self) -> (Int, Int, Int) {
   (@settles_if_yes + @settles_if_no, min(@settles_if_yes, @settles_if_no), @matters_to)
 }
 
-// The definitions from here on are only for claims.
+// The definitions from here on are only for claims. Their answers include all that they imply.
 
-// Whether these are a question's counts, as trying each answer on each rule would find them.
-spec fn Suggestion.is_true_of(self, rules: [Rule], answers: Answers) -> Bool {
-  answers.get(@question) is none
-    and @settles_if_yes == count_settled_by(rules, answers, @question, true)
-    and @settles_if_no == count_settled_by(rules, answers, @question, false)
-    and @matters_to == count_waiting(rules, answers, @question)
-}
-
-// Every unanswered question is a rival, but only one that matters can stand in for one that's put
-// off.
-pub spec fn is_best_for(
+// Whether this is the contender that comes first.
+pub spec fn is_best_suggestion(
   chosen: Suggestion,
   put_off: QuestionSet,
   rules: [Rule],
+  facts: [Fact],
   answers: Answers,
 ) -> Bool {
-  chosen.is_true_of(rules, answers) and every rival: Suggestion {
-    if rival.is_true_of(rules, answers) {
-      if rival.matters_to > 0 {
-        not rival.comes_before(chosen, put_off)
-      } else {
-        not rival.beats(chosen)
-      }
-    }
+  chosen.is_contender(rules, facts, answers) and every rival: Suggestion {
+    if rival.is_contender(rules, facts, answers) { not rival.comes_before(chosen, put_off) }
   }
 }
 
-pub spec fn count_settled_by(
-  rules: [Rule],
-  answers: Answers,
-  question: QuestionId,
-  answer: Bool,
-) -> Int {
-  rules.count(
-    rule => rule.value(answers) is none
-      and rule.value(answers.supposing(question, answer)) is not none
-  )
-}
-
-// The same three with facts, for answers that include all that they imply.
-spec fn Suggestion.is_true_with(self, rules: [Rule], facts: [Fact], answers: Answers) -> Bool {
+// Whether this is a question that may be suggested, with the counts that a report should give it.
+spec fn Suggestion.is_contender(self, rules: [Rule], facts: [Fact], answers: Answers) -> Bool {
   may_be_suggested(@question, rules, facts, answers)
-    and @settles_if_yes == count_settled_with(rules, facts, answers, @question, true)
-    and @settles_if_no == count_settled_with(rules, facts, answers, @question, false)
+    and @settles_if_yes == total_gain(rules, facts, answers, @question, true)
+    and @settles_if_no == total_gain(rules, facts, answers, @question, false)
     and @matters_to == count_waiting(rules, answers, @question)
-}
-
-pub spec fn is_best_with(
-  chosen: Suggestion,
-  put_off: QuestionSet,
-  rules: [Rule],
-  facts: [Fact],
-  answers: Answers,
-) -> Bool {
-  chosen.is_true_with(rules, facts, answers) and every rival: Suggestion {
-    if rival.is_true_with(rules, facts, answers) { not rival.comes_before(chosen, put_off) }
-  }
-}
-
-pub spec fn count_settled_with(
-  rules: [Rule],
-  facts: [Fact],
-  answers: Answers,
-  question: QuestionId,
-  answer: Bool,
-) -> Int {
-  opaque
-  supposed = answers.supposing(question, answer)
-  if in_conflict(facts, supposed) { return 0 }
-  later = closure_of(facts, supposed)
-  rules.count(rule => rule.value(answers) is none and rule.value(later) is not none)
 }
 
 // Whether a question still matters, and none of its own leads does.
@@ -299,12 +247,19 @@ spec fn may_be_suggested(
   }
 }
 
-pub spec fn is_best_among(chosen: Suggestion, candidates: QuestionSet, tally: Tally) -> Bool {
-  candidates.has(chosen.question)
-    and chosen == counts_for(chosen.question, tally)
-    and every other: QuestionId {
-      if candidates.has(other) { not counts_for(other, tally).beats(chosen) }
-    }
+// The number of open forms that an answer would settle, together with all that it implies.
+pub spec fn total_gain(
+  rules: [Rule],
+  facts: [Fact],
+  answers: Answers,
+  question: QuestionId,
+  answer: Bool,
+) -> Int {
+  opaque
+  supposed = answers.supposing(question, answer)
+  if in_conflict(facts, supposed) { return 0 }
+  later = closure_of(facts, supposed)
+  rules.count(rule => rule.value(answers) is none and rule.value(later) is not none)
 }
 
 // A question that's put off comes after every one that isn't, whatever their counts.
@@ -321,4 +276,53 @@ spec fn Suggestion.beats(self, other: Suggestion) -> Bool {
   if min(yes, no) != min(other_yes, other_no) { return min(yes, no) > min(other_yes, other_no) }
   if @matters_to != other.matters_to { return @matters_to > other.matters_to }
   @question < other.question
+}
+
+// The number of open forms that an answer would settle by itself, which is what the lanes count.
+pub spec fn direct_gain(
+  rules: [Rule],
+  answers: Answers,
+  question: QuestionId,
+  answer: Bool,
+) -> Int {
+  rules.count(
+    rule => rule.value(answers) is none
+      and rule.value(answers.supposing(question, answer)) is not none
+  )
+}
+
+// Whether this is an unanswered question, with the counts that it would have without facts.
+spec fn Suggestion.has_direct_counts(self, rules: [Rule], answers: Answers) -> Bool {
+  answers.get(@question) is none
+    and @settles_if_yes == direct_gain(rules, answers, @question, true)
+    and @settles_if_no == direct_gain(rules, answers, @question, false)
+    and @matters_to == count_waiting(rules, answers, @question)
+}
+
+// Here every unanswered question is a rival, and not just the contenders. But only one that matters
+// can stand in for one that's put off.
+pub spec fn outranks_every_question(
+  chosen: Suggestion,
+  put_off: QuestionSet,
+  rules: [Rule],
+  answers: Answers,
+) -> Bool {
+  chosen.has_direct_counts(rules, answers) and every rival: Suggestion {
+    if rival.has_direct_counts(rules, answers) {
+      if rival.matters_to > 0 {
+        not rival.comes_before(chosen, put_off)
+      } else {
+        not rival.beats(chosen)
+      }
+    }
+  }
+}
+
+// Whether no candidate beats this one, going by the tally's counts.
+pub spec fn tops_the_tally(chosen: Suggestion, candidates: QuestionSet, tally: Tally) -> Bool {
+  candidates.has(chosen.question)
+    and chosen == counts_for(chosen.question, tally)
+    and every other: QuestionId {
+      if candidates.has(other) { not counts_for(other, tally).beats(chosen) }
+    }
 }

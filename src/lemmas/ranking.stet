@@ -6,9 +6,8 @@ pub spec fn are_rows_for(rows: [Row], rules: [Rule], answers: Answers) -> Bool {
   opaque
   every question: QuestionId {
     if answers.get(question) is none {
-      times_set(rows, settles_if_yes, question) == count_settled_by(rules, answers, question, true)
-        and times_set(rows, settles_if_no, question)
-          == count_settled_by(rules, answers, question, false)
+      times_set(rows, settles_if_yes, question) == direct_gain(rules, answers, question, true)
+        and times_set(rows, settles_if_no, question) == direct_gain(rules, answers, question, false)
         and times_set(rows, matters_to, question) == count_waiting(rules, answers, question)
     }
   }
@@ -37,9 +36,8 @@ pub proof fn open_rule_has_its_row(
   prove row == row_for(state.words())
   prove every question: QuestionId {
     if answers.get(question) is none {
-      digit_in(row, settles_if_yes, question) == count_settled_by([next], answers, question, true)
-        and digit_in(row, settles_if_no, question)
-          == count_settled_by([next], answers, question, false)
+      digit_in(row, settles_if_yes, question) == direct_gain([next], answers, question, true)
+        and digit_in(row, settles_if_no, question) == direct_gain([next], answers, question, false)
         and digit_in(row, matters_to, question) == count_waiting([next], answers, question)
     }
   } by {
@@ -77,7 +75,7 @@ pub proof fn best_candidate_is_best(
 ) {
   spec candidates = passing_over(remaining, put_off)
 
-  require are_rows_for(rows, rules, answers), is_best_among(chosen, candidates, tally)
+  require are_rows_for(rows, rules, answers), tops_the_tally(chosen, candidates, tally)
   require every word: Word, lane: QuestionId {
     tally.value(word, lane) == times_set(rows, word, lane)
   }
@@ -86,15 +84,15 @@ pub proof fn best_candidate_is_best(
     remaining.has(question) == (count_waiting(rules, answers, question) > 0)
   }
 
-  claim is_best_for(chosen, put_off, rules, answers)
+  claim outranks_every_question(chosen, put_off, rules, answers)
 
   if rules.first_where(rule => rule.waits_on(answers, chosen.question)) is some(waiting) {
     awaited_is_unanswered(waiting, answers, chosen.question)
   }
 
-  prove chosen.is_true_of(rules, answers)
+  prove chosen.has_direct_counts(rules, answers)
   prove every rival: Suggestion {
-    if rival.is_true_of(rules, answers) {
+    if rival.has_direct_counts(rules, answers) {
       if rival.matters_to > 0 {
         not rival.comes_before(chosen, put_off)
       } else {
@@ -117,7 +115,7 @@ proof fn unawaited_settles_nothing(
   answer: Bool,
 ) {
   require answers.get(question) is none, count_waiting(rules, answers, question) == 0
-  claim count_settled_by(rules, answers, question, answer) == 0
+  claim direct_gain(rules, answers, question, answer) == 0
 
   prove every rule in rules {
     rule.value(answers.supposing(question, answer)) == rule.value(answers)
@@ -135,7 +133,9 @@ pub spec fn is_tally_for(
 ) -> Bool {
   every question: QuestionId {
     remaining.has(question) == (count_waiting(rules, answers, question) > 0)
-      and if remaining.has(question) { counts_for(question, tally).is_true_of(rules, answers) }
+      and if remaining.has(question) {
+        counts_for(question, tally).has_direct_counts(rules, answers)
+      }
   }
 }
 
@@ -158,7 +158,9 @@ pub proof fn rows_make_tally(
   claim is_tally_for(tally, remaining, rules, answers)
 
   prove every question: QuestionId {
-    if remaining.has(question) { counts_for(question, tally).is_true_of(rules, answers) }
+    if remaining.has(question) {
+      counts_for(question, tally).has_direct_counts(rules, answers)
+    }
   } by {
     if rules.first_where(rule => rule.waits_on(answers, question)) is some(waiting) {
       awaited_is_unanswered(waiting, answers, question)
@@ -204,7 +206,7 @@ proof fn candidates_are_right(
   }
 }
 
-spec fn is_best_of_first(
+spec fn is_ahead_so_far(
   chosen: Suggestion,
   count: Int,
   candidates: QuestionSet,
@@ -213,11 +215,11 @@ spec fn is_best_of_first(
   answers: Answers,
 ) -> Bool {
   candidates.has(chosen.question)
-    and chosen.is_true_with(rules, facts, answers)
+    and chosen.is_contender(rules, facts, answers)
     and every rival: Suggestion {
       if rival.question < count
           and candidates.has(rival.question)
-          and rival.is_true_with(rules, facts, answers) {
+          and rival.is_contender(rules, facts, answers) {
         not rival.beats(chosen)
       }
     }
@@ -241,19 +243,19 @@ pub proof fn no_facts_change_no_choice(
   facts: [Fact],
   answers: Answers,
 ) {
-  require facts.is_empty(), is_best_for(chosen, put_off, rules, answers)
+  require facts.is_empty(), outranks_every_question(chosen, put_off, rules, answers)
   require count_waiting(rules, answers, chosen.question) > 0
-  claim is_best_with(chosen, put_off, rules, facts, answers)
+  claim is_best_suggestion(chosen, put_off, rules, facts, answers)
 
   prove every question: QuestionId, answer: Bool {
-    count_settled_with(rules, facts, answers, question, answer)
-      == count_settled_by(rules, answers, question, answer)
+    total_gain(rules, facts, answers, question, answer)
+      == direct_gain(rules, answers, question, answer)
   } by {
     no_facts_imply_nothing(facts, answers.supposing(question, answer))
   }
 
   prove every rival: Suggestion {
-    if rival.is_true_with(rules, facts, answers) { rival.is_true_of(rules, answers) }
+    if rival.is_contender(rules, facts, answers) { rival.has_direct_counts(rules, answers) }
   } by {
     if rules.first_where(rule => rule.waits_on(answers, rival.question)) is some(waiting) {
       awaited_is_unanswered(waiting, answers, rival.question)
@@ -269,17 +271,17 @@ pub proof fn put_off_is_last_resort(
   facts: [Fact],
   answers: Answers,
 ) {
-  require is_best_with(chosen, put_off, rules, facts, answers), rules.size <= 1 << 56
+  require is_best_suggestion(chosen, put_off, rules, facts, answers), rules.size <= 1 << 56
   claim if put_off.has(chosen.question) and may_be_suggested(other, rules, facts, answers) {
     put_off.has(other)
   }
 
   rival = Suggestion {
     question: other,
-    settles_if_yes: count_settled_with(rules, facts, answers, other, true),
-    settles_if_no: count_settled_with(rules, facts, answers, other, false),
+    settles_if_yes: total_gain(rules, facts, answers, other, true),
+    settles_if_no: total_gain(rules, facts, answers, other, false),
     matters_to: count_waiting(rules, answers, other),
   }
 
-  prove rival.is_true_with(rules, facts, answers) == may_be_suggested(other, rules, facts, answers)
+  prove rival.is_contender(rules, facts, answers) == may_be_suggested(other, rules, facts, answers)
 }
