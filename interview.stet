@@ -15,7 +15,7 @@ import ./src/fact { Fact }
 import ./src/parser
 import ./src/ranking
 import ./src/rule {
-  Rule, awaited_is_declared, count_waiting, other_answers_change_nothing, settled_rule_is_true,
+  Rule, are_awaited, awaited_is_declared, other_answers_change_nothing, settled_rule_is_true,
   settled_rule_stays,
 }
 import ./src/state {
@@ -207,9 +207,7 @@ data Findings {
 inline fn Rules.judge_forms(self, answers: Answers) -> Findings {
   claim result.verdicts.size == @forms.size and all_follow(result.verdicts, @written, answers)
   claim all_matter(result.remaining, result.verdicts)
-  claim every question: QuestionId {
-    result.remaining.has(question) == (count_waiting(@written, answers, question) > 0)
-  }
+  claim are_awaited(result.remaining, @written, answers)
 
   claim ranking.are_rows_for(result.rows, @written, answers)
   claim every word: Word, lane: QuestionId {

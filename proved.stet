@@ -292,13 +292,6 @@ pub proof fn put_off_question_waits_for_the_rest(
   :report(found) = rules.assess(answers, put_off) else return
   chosen = found.next else return
   all = closure_of(rules.facts, answers)
-  prove every question: QuestionId {
-    found.remaining.has(question) == (count_waiting(rules.written, all, question) > 0)
-  } by {
-    prove every form, rule in rules.written {
-      found.verdicts[form].waits_on(question) == rule.waits_on(all, question)
-    }
-  }
-
+  listed_questions_are_awaited(found.remaining, found.verdicts, rules.written, all)
   ranking.put_off_is_last_resort(chosen, put_off, other, rules.written, rules.facts, all)
 }

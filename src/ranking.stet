@@ -6,7 +6,8 @@ import ./closure { closure_is_closed, closure_of, in_conflict, no_facts_imply_no
 import ./deduction { deduce }
 import ./fact { Fact }
 import ./rule {
-  Rule, awaited_is_unanswered, count_waiting, other_answers_change_nothing, settled_rule_stays,
+  Rule, are_awaited, awaited_is_unanswered, count_waiting, other_answers_change_nothing,
+  settled_rule_stays,
 }
 import ./state { State, value_after_answer, words_per_state }
 import ./tally { Row, Tally, Word, digit_in, times_set }

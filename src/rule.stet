@@ -75,3 +75,10 @@ pub spec fn count_settled(parts: [Rule], answers: Answers, holds: Bool) -> Int {
 pub spec fn count_waiting(parts: [Rule], answers: Answers, question: QuestionId) -> Int {
   parts.count(part => part.waits_on(answers, question))
 }
+
+// Whether these are just the questions that some rule waits on, which are those that still matter.
+pub spec fn are_awaited(questions: QuestionSet, rules: [Rule], answers: Answers) -> Bool {
+  every question: QuestionId {
+    questions.has(question) == (count_waiting(rules, answers, question) > 0)
+  }
+}

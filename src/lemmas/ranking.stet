@@ -80,9 +80,7 @@ pub proof fn best_candidate_is_best(
     tally.value(word, lane) == times_set(rows, word, lane)
   }
 
-  require every question: QuestionId {
-    remaining.has(question) == (count_waiting(rules, answers, question) > 0)
-  }
+  require are_awaited(remaining, rules, answers)
 
   claim outranks_every_question(chosen, put_off, rules, answers)
 
@@ -131,11 +129,10 @@ pub spec fn is_tally_for(
   rules: [Rule],
   answers: Answers,
 ) -> Bool {
-  every question: QuestionId {
-    remaining.has(question) == (count_waiting(rules, answers, question) > 0)
-      and if remaining.has(question) {
-        counts_for(question, tally).has_direct_counts(rules, answers)
-      }
+  are_awaited(remaining, rules, answers) and every question: QuestionId {
+    if remaining.has(question) {
+      counts_for(question, tally).has_direct_counts(rules, answers)
+    }
   }
 }
 
@@ -151,9 +148,7 @@ pub proof fn rows_make_tally(
     tally.value(word, lane) == times_set(rows, word, lane)
   }
 
-  require every question: QuestionId {
-    remaining.has(question) == (count_waiting(rules, answers, question) > 0)
-  }
+  require are_awaited(remaining, rules, answers)
 
   claim is_tally_for(tally, remaining, rules, answers)
 
@@ -197,9 +192,7 @@ proof fn candidates_are_right(
   answers: Answers,
 ) {
   require are_without_follow_ups(candidates, remaining, facts)
-  require every question: QuestionId {
-    remaining.has(question) == (count_waiting(rules, answers, question) > 0)
-  }
+  require are_awaited(remaining, rules, answers)
 
   claim every question: QuestionId {
     candidates.has(question) == may_be_suggested(question, rules, facts, answers)

@@ -80,13 +80,25 @@ proof fn remaining_are_awaited(
   require are_tallied(verdicts, remaining, rows, rules, answers), verdicts.size == rules.size
   claim all_follow(verdicts, rules, answers) and all_matter(remaining, verdicts)
   claim ranking.are_rows_for(rows, rules, answers)
-  claim every question: QuestionId {
-    remaining.has(question) == (count_waiting(rules, answers, question) > 0)
-  } by {
-    prove every form, rule in rules {
+  claim are_awaited(remaining, rules, answers)
+
+  listed_questions_are_awaited(remaining, verdicts, rules, answers)
+}
+
+proof fn listed_questions_are_awaited(
+  remaining: QuestionSet,
+  verdicts: [Verdict],
+  rules: [Rule],
+  answers: Answers,
+) {
+  require all_matter(remaining, verdicts), verdicts.size == rules.size
+  require every form, rule in rules {
+    every question: QuestionId {
       verdicts[form].waits_on(question) == rule.waits_on(answers, question)
     }
   }
+
+  claim are_awaited(remaining, rules, answers)
 }
 
 proof fn given_reasons_are_enough(
