@@ -127,15 +127,12 @@ pub fn Rules.assess(self, answers: Answers, put_off: QuestionSet = QuestionSet {
       report.remaining.has(next.question)
         and all.get(next.question) is none
         and ranking.is_best_suggestion(next, put_off, @written, @facts, all)
-        and if @facts.is_empty() {
-          ranking.outranks_every_question(next, put_off, @written, answers)
-        }
     } else {
       every verdict in report.verdicts { verdict is not :open(_) }
     }
   }
 
-  // This only saves time.
+  // This only saves time, since without facts there's nothing to deduce and no reason to trace.
   if @facts.is_empty() {
     proof no_facts_imply_nothing(@facts, answers)
     return :report(@judge(answers, put_off))
@@ -175,24 +172,18 @@ simd fn Rules.judge(self, answers: Answers, put_off: QuestionSet) -> Report {
     ranking.is_best_suggestion(next, put_off, @written, @facts, answers)
   }
 
-  claim if @facts.is_empty() and result.next is some(next) {
-    ranking.outranks_every_question(next, put_off, @written, answers)
-  }
-
   Findings { verdicts, remaining, tally, rows } = @judge_forms(answers)
-  next = if @facts.is_empty() {
-    ranking.best(ranking.passing_over(remaining, put_off), tally)
-  } else {
-    proof ranking.rows_make_tally(tally, remaining, rows, @written, answers)
-    ranking.best_with_facts(remaining, put_off, tally, @circuit, @facts, answers, @written)
+  outlook = ranking.Outlook {
+    circuit: @circuit,
+    facts: @facts,
+    answers,
+    remaining,
+    tally,
+    rules: @written,
   }
 
-  proof if @facts.is_empty() and next is some(chosen) {
-    ranking.best_candidate_is_best(chosen, remaining, put_off, tally, rows, @written, answers)
-    ranking.no_facts_change_no_choice(chosen, put_off, @written, @facts, answers)
-  }
-
-  Report { verdicts, remaining, next }
+  proof ranking.rows_make_outlook(outlook, rows)
+  Report { verdicts, remaining, next: outlook.suggestion(put_off) }
 }
 
 // The tally counts the rows, of which each open form has one.

@@ -112,6 +112,25 @@ pub proof fn suggestion_keeps_its_promise(
 
 spec fn count_open(verdicts: [Verdict]) -> Int { verdicts.count(verdict => verdict is :open(_)) }
 
+// `assess` claims that its suggestion is the best of the questions that may be suggested. Without
+// facts, no other unanswered question is better either. With facts, one that's only in a fact can
+// be.
+pub proof fn without_facts_no_question_is_better(
+  rules: Rules,
+  answers: Answers,
+  put_off: QuestionSet,
+) {
+  require rules.facts.is_empty()
+  claim if rules.assess(answers, put_off) is :report(report) and report.next is some(next) {
+    ranking.outranks_every_question(next, put_off, rules.written, answers)
+  }
+
+  :report(found) = rules.assess(answers, put_off) else return
+  chosen = found.next else return
+  no_facts_imply_nothing(rules.facts, answers)
+  ranking.best_contender_outranks_all(chosen, put_off, rules.written, rules.facts, answers)
+}
+
 // No answer that would settle a form is missing from its list of questions, unless it settles it by
 // implying others.
 pub proof fn unlisted_question_leaves_form_open(

@@ -42,8 +42,134 @@ pub inline fn row_for(state: [u64; words_per_state]) -> Row {
   row
 }
 
-// Returns the question with the highest merit, and of several, the one that was declared first.
-pub fn best(candidates: QuestionSet, tally: Tally) -> Suggestion? {
+// Where an interview stands once its forms are judged.
+pub data Outlook {
+  circuit: read Circuit,
+  facts: [Fact],
+  answers: Answers,  // These include all that they imply.
+  remaining: QuestionSet,
+  tally: read Tally,  // This has counted a row for each open form.
+  rules: ProofOnly<List<Rule>>,
+}
+
+// Returns the question to ask next, or none if no question remains.
+pub inline fn Outlook.suggestion(self, put_off: QuestionSet) -> Suggestion? {
+  proved require @is_accurate()
+  claim (result is none) == (@remaining.bits == 0)
+  claim if result is some(chosen) {
+    is_best_suggestion(chosen, put_off, @rules, @facts, @answers)
+  }
+
+  // Follow-ups are dropped first, since a lead that's put off still holds them back.
+  eligible = without_follow_ups(@remaining, @facts)
+  proof candidates_are_right(eligible, @remaining, @rules, @facts, @answers)
+  candidates = passing_over(eligible, put_off)
+  if not @facts.is_empty() { return best_after_trials(candidates, self) }
+
+  proof tally_has_the_contenders(self)
+  top_of_tally(candidates, @tally)
+}
+
+// Drops each follow-up that has a lead among these questions. The first question always stays, as a
+// lead is declared before its follow-up.
+inline fn without_follow_ups(questions: QuestionSet, facts: [Fact]) -> QuestionSet {
+  claim (result.bits == 0) == (questions.bits == 0)
+  claim are_without_follow_ups(result, questions, facts)
+
+  var kept = questions
+  for at, fact in facts {
+    invariant are_without_follow_ups(kept, questions, facts[..at])
+    invariant if questions.bits == 0 {
+      kept.bits == 0
+    } else {
+      has_bit(kept.bits, questions.bits.trailing_zeros())
+    }
+
+    if fact is :only_if(follow_up) and questions.has(follow_up.lead) {
+      kept.bits &= ~bit(follow_up.question)
+    }
+  }
+
+  kept
+}
+
+// Drops the questions that are put off, unless that would leave none. A report without a suggestion
+// would look like a finished interview.
+inline fn passing_over(questions: QuestionSet, put_off: QuestionSet) -> QuestionSet {
+  claim (result.bits == 0) == (questions.bits == 0)
+  claim are_passing_over(result, questions, put_off)
+
+  rest = QuestionSet { bits: questions.bits & ~put_off.bits }
+  if rest.bits == 0 { questions } else { rest }
+}
+
+// Tries both answers to each candidate, and returns the one with the highest merit. Of several, it
+// returns the one that was declared first.
+fn best_after_trials(candidates: QuestionSet, outlook: Outlook) -> Suggestion? {
+  proved require outlook.is_accurate()
+  proved require every question: QuestionId {
+    if candidates.has(question) {
+      may_be_suggested(question, outlook.rules, outlook.facts, outlook.answers)
+    }
+  }
+
+  claim (result is none) == (candidates.bits == 0)
+  claim if result is some(chosen) { is_ahead_so_far(chosen, max_questions, candidates, outlook) }
+
+  open_count = outlook.circuit.count_open(outlook.answers, proof_only(outlook.rules))
+  var best: Suggestion? = none
+  for question in 0..max_questions {
+    invariant if best is some(leader) {
+      leader.question < question and is_ahead_so_far(leader, question, candidates, outlook)
+    } else {
+      every other: QuestionId { other >= question or not candidates.has(other) }
+    }
+
+    if not candidates.has(question) { continue }
+    direct = counts_for(question, outlook.tally)
+    candidate = Suggestion {
+      ..direct,
+      settles_if_yes: outlook.try_answer(question, true, direct.settles_if_yes, open_count),
+      settles_if_no: outlook.try_answer(question, false, direct.settles_if_no, open_count),
+    }
+
+    prove candidate.is_contender(outlook.rules, outlook.facts, outlook.answers)
+    if best is some(leader) and leader.merit() >= candidate.merit() { continue }
+    best = candidate
+  }
+
+  best
+}
+
+// Counts the forms that an answer would settle, with all that it implies. The lanes have already
+// counted its `direct` gain, so the rules are only evaluated again if it implies more.
+fn Outlook.try_answer(
+  self,
+  question: QuestionId,
+  answer: Bool,
+  direct: Size,
+  open_count: Size,
+) -> Size {
+  proved require @circuit.computes(@rules) and @answers.get(question) is none
+  proved require open_count == @rules.count(rule => rule.value(@answers) is none)
+  proved require direct == direct_gain(@rules, @answers, question, answer)
+  claim result == total_gain(@rules, @facts, @answers, question, answer)
+
+  var supposed = @answers
+  supposed.set(question, answer)
+  prove supposed == @answers.supposing(question, answer)
+  deduced = deduce(@facts, supposed) else return 0
+  if deduced.answers == supposed { return direct }
+
+  proof closure_is_closed(@facts, supposed)
+  proof open_rules_only_dwindle(@rules, @answers, deduced.answers)
+  open_count - @circuit.count_open(deduced.answers, proof_only(@rules))
+}
+
+// Without facts an answer implies nothing, so the tally already has each candidate's counts. This
+// repeats the search in `best_after_trials` for speed: it compares all the candidates at once, and
+// reads the counts of just those that tie for the highest sum.
+fn top_of_tally(candidates: QuestionSet, tally: Tally) -> Suggestion? {
   claim (result is none) == (candidates.bits == 0)
   claim if result is some(chosen) { tops_the_tally(chosen, candidates, tally) }
 
@@ -74,117 +200,6 @@ pub fn best(candidates: QuestionSet, tally: Tally) -> Suggestion? {
   }
 
   best
-}
-
-// The same for rules with facts. The answers have to include all that they imply.
-pub fn best_with_facts(
-  remaining: QuestionSet,
-  put_off: QuestionSet,
-  tally: Tally,
-  circuit: Circuit,
-  facts: [Fact],
-  answers: Answers,
-  rules: ProofOnly<List<Rule>>,
-) -> Suggestion? {
-  proved require circuit.computes(rules) and is_tally_for(tally, remaining, rules, answers)
-  claim (result is none) == (remaining.bits == 0)
-  claim if result is some(chosen) { is_best_suggestion(chosen, put_off, rules, facts, answers) }
-
-  outlook = Outlook {
-    circuit,
-    facts,
-    answers,
-    open_count: circuit.count_open(answers, proof_only(rules)),
-  }
-
-  // Follow-ups are dropped first, since a lead that's put off still holds them back.
-  eligible = without_follow_ups(remaining, facts)
-  proof candidates_are_right(eligible, remaining, rules, facts, answers)
-  candidates = passing_over(eligible, put_off)
-  var best: Suggestion? = none
-  for question in 0..max_questions {
-    invariant if best is some(leader) {
-      leader.question < question
-        and is_ahead_so_far(leader, question, candidates, rules, facts, answers)
-    } else {
-      every other: QuestionId { other >= question or not candidates.has(other) }
-    }
-
-    if not candidates.has(question) { continue }
-    alone = counts_for(question, tally)
-    candidate = Suggestion {
-      ..alone,
-      settles_if_yes: outlook.settled_by(question, true, alone.settles_if_yes, proof_only(rules)),
-      settles_if_no: outlook.settled_by(question, false, alone.settles_if_no, proof_only(rules)),
-    }
-
-    prove candidate.is_contender(rules, facts, answers)
-    if best is some(leader) and leader.merit() >= candidate.merit() { continue }
-    best = candidate
-  }
-
-  best
-}
-
-// Drops the questions that are put off, unless that would leave none. A report without a suggestion
-// would look like a finished interview.
-pub inline fn passing_over(questions: QuestionSet, put_off: QuestionSet) -> QuestionSet {
-  claim (result.bits == 0) == (questions.bits == 0)
-  claim are_passing_over(result, questions, put_off)
-
-  rest = QuestionSet { bits: questions.bits & ~put_off.bits }
-  if rest.bits == 0 { questions } else { rest }
-}
-
-// Drops each follow-up that has a lead among these questions. The first question always stays, as a
-// lead is declared before its follow-up.
-fn without_follow_ups(questions: QuestionSet, facts: [Fact]) -> QuestionSet {
-  claim (result.bits == 0) == (questions.bits == 0)
-  claim are_without_follow_ups(result, questions, facts)
-
-  var kept = questions
-  for at, fact in facts {
-    invariant are_without_follow_ups(kept, questions, facts[..at])
-    invariant if questions.bits == 0 {
-      kept.bits == 0
-    } else {
-      has_bit(kept.bits, questions.bits.trailing_zeros())
-    }
-
-    if fact is :only_if(follow_up) and questions.has(follow_up.lead) {
-      kept.bits &= ~bit(follow_up.question)
-    }
-  }
-
-  kept
-}
-
-// Where an interview stands, for trying one more answer.
-data Outlook { circuit: read Circuit, facts: [Fact], answers: Answers, open_count: Size }
-
-// Counts the forms that an answer would settle, with all that it implies. The lanes have already
-// counted those that it settles `alone`, so the rules are only evaluated again if it implies more.
-fn Outlook.settled_by(
-  self,
-  question: QuestionId,
-  answer: Bool,
-  alone: Size,
-  rules: ProofOnly<[Rule]>,
-) -> Size {
-  proved require @circuit.computes(rules) and @answers.get(question) is none
-  proved require @open_count == rules.count(rule => rule.value(@answers) is none)
-  proved require alone == direct_gain(rules, @answers, question, answer)
-  claim result == total_gain(rules, @facts, @answers, question, answer)
-
-  var supposed = @answers
-  supposed.set(question, answer)
-  prove supposed == @answers.supposing(question, answer)
-  deduced = deduce(@facts, supposed) else return 0
-  if deduced.answers == supposed { return alone }
-
-  proof closure_is_closed(@facts, supposed)
-  proof open_rules_only_dwindle(rules, @answers, deduced.answers)
-  @open_count - @circuit.count_open(deduced.answers, rules)
 }
 
 fn counts_for(question: QuestionId, tally: Tally) -> Suggestion {
@@ -317,13 +332,4 @@ pub spec fn outranks_every_question(
       }
     }
   }
-}
-
-// Whether no candidate beats this one, going by the tally's counts.
-pub spec fn tops_the_tally(chosen: Suggestion, candidates: QuestionSet, tally: Tally) -> Bool {
-  candidates.has(chosen.question)
-    and chosen == counts_for(chosen.question, tally)
-    and every other: QuestionId {
-      if candidates.has(other) { not counts_for(other, tally).beats(chosen) }
-    }
 }

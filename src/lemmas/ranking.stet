@@ -63,32 +63,19 @@ proof fn row_tells_lane(state: State, rule: Rule, answers: Answers, question: Qu
   value_after_answer(state, rule, answers, question, false, false)
 }
 
-// A question that no rule waits on would settle nothing, so the best of the others is best of all.
-pub proof fn best_candidate_is_best(
+// Without facts, each question that matters is a contender, and any other would settle nothing.
+pub proof fn best_contender_outranks_all(
   chosen: Suggestion,
-  remaining: QuestionSet,
   put_off: QuestionSet,
-  tally: Tally,
-  rows: [Row],
   rules: [Rule],
+  facts: [Fact],
   answers: Answers,
 ) {
-  spec candidates = passing_over(remaining, put_off)
-
-  require are_rows_for(rows, rules, answers), tops_the_tally(chosen, candidates, tally)
-  require every word: Word, lane: QuestionId {
-    tally.value(word, lane) == times_set(rows, word, lane)
-  }
-
-  require are_awaited(remaining, rules, answers)
-
+  require facts.is_empty(), is_best_suggestion(chosen, put_off, rules, facts, answers)
+  require answers.get(chosen.question) is none
   claim outranks_every_question(chosen, put_off, rules, answers)
 
-  if rules.first_where(rule => rule.waits_on(answers, chosen.question)) is some(waiting) {
-    awaited_is_unanswered(waiting, answers, chosen.question)
-  }
-
-  prove chosen.has_direct_counts(rules, answers)
+  no_facts_add_no_gain(rules, facts, answers)
   prove every rival: Suggestion {
     if rival.has_direct_counts(rules, answers) {
       if rival.matters_to > 0 {
@@ -98,10 +85,11 @@ pub proof fn best_candidate_is_best(
       }
     }
   } by {
-    if remaining.has(rival.question) {
-      prove rival == counts_for(rival.question, tally)
+    if rival.matters_to > 0 {
+      prove rival.is_contender(rules, facts, answers)
     } else {
       unawaited_settles_nothing(rules, answers, rival.question, true)
+      unawaited_settles_nothing(rules, answers, rival.question, false)
     }
   }
 }
@@ -122,38 +110,31 @@ proof fn unawaited_settles_nothing(
   }
 }
 
-// Whether these are the questions that still matter, and the tally has their counts without facts.
-pub spec fn is_tally_for(
-  tally: Tally,
-  remaining: QuestionSet,
-  rules: [Rule],
-  answers: Answers,
-) -> Bool {
-  are_awaited(remaining, rules, answers) and every question: QuestionId {
-    if remaining.has(question) {
-      counts_for(question, tally).has_direct_counts(rules, answers)
+// Whether the circuit and the remaining questions are those of the rules, and the tally has those
+// questions' direct counts.
+pub spec fn Outlook.is_accurate(self) -> Bool {
+  @circuit.computes(@rules)
+    and are_awaited(@remaining, @rules, @answers)
+    and every question: QuestionId {
+      if @remaining.has(question) {
+        counts_for(question, @tally).has_direct_counts(@rules, @answers)
+      }
     }
-  }
 }
 
-pub proof fn rows_make_tally(
-  tally: Tally,
-  remaining: QuestionSet,
-  rows: [Row],
-  rules: [Rule],
-  answers: Answers,
-) {
+pub proof fn rows_make_outlook(outlook: Outlook, rows: [Row]) {
+  spec (tally, rules, answers) = (outlook.tally, outlook.rules, outlook.answers)
+
+  require outlook.circuit.computes(rules), are_awaited(outlook.remaining, rules, answers)
   require are_rows_for(rows, rules, answers)
   require every word: Word, lane: QuestionId {
     tally.value(word, lane) == times_set(rows, word, lane)
   }
 
-  require are_awaited(remaining, rules, answers)
-
-  claim is_tally_for(tally, remaining, rules, answers)
+  claim outlook.is_accurate()
 
   prove every question: QuestionId {
-    if remaining.has(question) {
+    if outlook.remaining.has(question) {
       counts_for(question, tally).has_direct_counts(rules, answers)
     }
   } by {
@@ -199,14 +180,14 @@ proof fn candidates_are_right(
   }
 }
 
+// Whether no candidate among the first few questions beats this one.
 spec fn is_ahead_so_far(
   chosen: Suggestion,
   count: Int,
   candidates: QuestionSet,
-  rules: [Rule],
-  facts: [Fact],
-  answers: Answers,
+  outlook: Outlook,
 ) -> Bool {
+  Outlook { rules, facts, answers, .. } = outlook
   candidates.has(chosen.question)
     and chosen.is_contender(rules, facts, answers)
     and every rival: Suggestion {
@@ -215,6 +196,15 @@ spec fn is_ahead_so_far(
           and rival.is_contender(rules, facts, answers) {
         not rival.beats(chosen)
       }
+    }
+}
+
+// Whether no candidate beats this one, going by the tally's counts.
+spec fn tops_the_tally(chosen: Suggestion, candidates: QuestionSet, tally: Tally) -> Bool {
+  candidates.has(chosen.question)
+    and chosen == counts_for(chosen.question, tally)
+    and every other: QuestionId {
+      if candidates.has(other) { not counts_for(other, tally).beats(chosen) }
     }
 }
 
@@ -229,31 +219,28 @@ pub proof fn open_rules_only_dwindle(rules: [Rule], earlier: Answers, later: Ans
   }
 }
 
-pub proof fn no_facts_change_no_choice(
-  chosen: Suggestion,
-  put_off: QuestionSet,
-  rules: [Rule],
-  facts: [Fact],
-  answers: Answers,
-) {
-  require facts.is_empty(), outranks_every_question(chosen, put_off, rules, answers)
-  require count_waiting(rules, answers, chosen.question) > 0
-  claim is_best_suggestion(chosen, put_off, rules, facts, answers)
-
-  prove every question: QuestionId, answer: Bool {
+proof fn no_facts_add_no_gain(rules: [Rule], facts: [Fact], answers: Answers) {
+  require facts.is_empty()
+  claim every question: QuestionId, answer: Bool {
     total_gain(rules, facts, answers, question, answer)
       == direct_gain(rules, answers, question, answer)
   } by {
     no_facts_imply_nothing(facts, answers.supposing(question, answer))
   }
+}
 
-  prove every rival: Suggestion {
-    if rival.is_contender(rules, facts, answers) { rival.has_direct_counts(rules, answers) }
-  } by {
-    if rules.first_where(rule => rule.waits_on(answers, rival.question)) is some(waiting) {
-      awaited_is_unanswered(waiting, answers, rival.question)
-    }
+proof fn tally_has_the_contenders(outlook: Outlook) {
+  spec (rules, facts, answers) = (outlook.rules, outlook.facts, outlook.answers)
+
+  require outlook.is_accurate(), facts.is_empty()
+
+  claim every rival: Suggestion {
+    rival.is_contender(rules, facts, answers)
+      == (outlook.remaining.has(rival.question)
+        and rival == counts_for(rival.question, outlook.tally))
   }
+
+  no_facts_add_no_gain(rules, facts, answers)
 }
 
 pub proof fn put_off_is_last_resort(
