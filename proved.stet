@@ -2,6 +2,14 @@
 
 part of interview
 
+import ./src/closure {
+  closure_is_closed, closure_is_declared, fewer_imply_less, supposing_after_closure,
+  truth_implies_only_truth,
+}
+import ./src/rule {
+  awaited_is_declared, other_answers_change_nothing, settled_rule_is_true, settled_rule_stays,
+}
+
 // A form that's declared needed or not needed stays so, however the rest is answered. More answers
 // can only bring a conflict, and never end one.
 pub proof fn settled_forms_stay(rules: Rules, earlier: Answers, later: Answers, form: Size) {

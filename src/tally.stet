@@ -57,7 +57,8 @@ pub inline fn Tally.new(max_count: Size) -> Tally {
   Tally { digits: [[0; 4]; 64], width: u64(max_count).bit_width() }
 }
 
-// Counts how many of the rows each lane is set in.
+// Counts how many of the rows each lane is set in. For speed, `Rules.judge_forms` has its own copy
+// of these loops, which needs no list of rows.
 pub fn Tally.of(rows: [Row]) -> Tally {
   claim every word: Word, lane: QuestionId {
     result.value(word, lane) == times_set(rows, word, lane)
