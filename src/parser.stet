@@ -5,6 +5,7 @@ import ./answers { QuestionId, QuestionSet, bit, max_questions }
 import ./builder { Builder, Operand, rules_of }
 import ./circuit { Circuit }
 import ./fact { Fact, FollowUp }
+import ./lines { byte_order_mark, line_ends, mistake_at }
 import ./rule { Rule, declared_stays_declared }
 
 must only panic explicitly
@@ -21,10 +22,8 @@ pub data Parsed {
 }
 
 const name_characters = ascii_set_where(c => c is 'a'..='z' | 'A'..='Z' | '0'..='9' | '_' | '-')
-const quote_or_newline = ascii_set("\"\r\n")
-const line_ends = ascii_set("\r\n")
+const quote_or_line_end = ascii_set_where(c => c == '"' or line_ends.has(c))
 const comment_padding = ascii_set("# \t")
-const byte_order_mark = "\u{feff}"  // Some Windows editors begin a file with this.
 const keywords: List<Text> = ["question", "let", "form", "when", "and", "or", "not", "at"]
 
 type Parser {
@@ -66,12 +65,14 @@ pub fn parse(text: Str) -> Parsed fails ParseError {
   var parser = Parser { input: scan.new(text), builder: Builder.new() }
   _ = parser.input.eat(byte_order_mark)
   while parser.token_offset() < text.size {
-    parser.read_unbroken_declaration() catch mistake { fail located(mistake, text) }
+    parser.read_unbroken_declaration() catch mistake {
+      fail mistake_at(text, mistake.offset, mistake.message)
+    }
   }
 
   // An empty file, or one that's cut short, would otherwise tell every client that they need none.
   if parser.forms.is_empty() {
-    fail located(parser.input.error("the rules declare no form"), text)
+    fail mistake_at(text, text.size, "the rules declare no form")
   }
 
   Parser { questions, forms, facts, conditions, builder, .. } = take parser
@@ -82,15 +83,6 @@ pub fn parse(text: Str) -> Parsed fails ParseError {
     circuit: builder.finish(conditions),
     rules: proof_only(rules_of(conditions)),
   }
-}
-
-// The scanner counts lines by LF alone, but a lone CR ends one too. It also gives a byte order mark
-// a column, which an editor doesn't.
-fn located(take mistake: ParseError, text: Str) -> ParseError {
-  scan.Position { line, column } =
-    scan.position(text.replace("\r\n", " \n").replace("\r", "\n"), mistake.offset)
-  is_after_mark = line == 1 and text.starts_with(byte_order_mark)
-  ParseError { ..mistake, line, column: column - Int(is_after_mark) }
 }
 
 // What follows a commented-out start may be the rest of that form or `let`, which would silently
@@ -395,7 +387,7 @@ fn Parser.read_quoted(edit self) -> Text {
 
   var text = "", from_start = copy @input
   loop {
-    text.add(@input.eat_until_one_of(quote_or_newline))
+    text.add(@input.eat_until_one_of(quote_or_line_end))
     if not @input.eat("\"") { fail @input.error("expected a closing quote") }
     if not @input.eat("\"") { break }
     text.push('"')
