@@ -5,7 +5,8 @@ import scan { ParseError }
 must only panic explicitly
 
 // A line ends in LF or CR, and the pair CR LF ends just one.
-pub const line_ends = ascii_set("\r\n")
+pub inline fn is_line_end(c: Char) -> Bool { c is '\n' | '\r' }
+pub const line_ends = ascii_set_where(byte => is_line_end(Char(byte)))
 const paired_line_end = "\r\n"
 
 // Some Windows editors begin a file with this, and don't show it.
