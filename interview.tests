@@ -1,11 +1,13 @@
-import ./src/helpers { given, report_on, with_questions }
+import ./src/helpers { given, next_for, report_on, with_questions }
 
 // Makes a form of each condition, named f0, f1 and so on.
-fn rules_for(conditions: [Str]) -> Rules {
+fn forms_when(conditions: [Str]) -> Text {
   var text = ""
   for form, condition in conditions { text.add("form f{form} \"F\" when {condition}\n") }
-  Rules.parse(with_questions(text))
+  with_questions(text)
 }
+
+fn rules_for(conditions: [Str]) -> Rules { Rules.parse(forms_when(conditions)) }
 
 test "questions and forms are found by name" {
   rules = rules_for(["a", "b"])
@@ -45,26 +47,22 @@ test "a question in a settled part of an open rule no longer matters" {
   expect report_on(rules_for(["a and b or c"]), given("n")).remaining.list() == [2]
 }
 
-fn next_for(conditions: [Str], letters: Str) -> Suggestion? {
-  report_on(rules_for(conditions), given(letters)).next
-}
-
 test "the suggested question is the one that would settle most" {
-  expect next_for(["a and c", "b and c", "c or d", "a and b or c and d"], "")
-    == Suggestion { question: 2, settles_if_yes: 1, settles_if_no: 2, matters_to: 4 }
+  expect next_for(forms_when(["a and c", "b and c", "c or d", "a and b or c and d"]), "")
+    == [2, 1, 2, 4]
 }
 
 test "a tie goes to the surer gain, then to the wider reach, and then to the first declared" {
-  expect next_for(["a and b", "a and c", "d"], "")?.question == 3
-  expect next_for(["a and b or c and d", "at least 2 of (b, c, d)"], "")?.question == 1
-  expect next_for(["d or c"], "")?.question == 2
+  expect next_for(forms_when(["a and b", "a and c", "d"]), "") == [3, 1, 1, 1]
+  expect next_for(forms_when(["a and b or c and d", "at least 2 of (b, c, d)"]), "") == [1, 0, 0, 2]
+  expect next_for(forms_when(["d or c"]), "") == [2, 1, 0, 1]
 }
 
 test "one answer can settle many parts of a rule" {
-  expect next_for(["at least 4 of (a or d, b or d, c or d, d, a and b)"], "")
-    == Suggestion { question: 3, settles_if_yes: 1, settles_if_no: 0, matters_to: 1 }
+  expect next_for(forms_when(["at least 4 of (a or d, b or d, c or d, d, a and b)"]), "")
+    == [3, 1, 0, 1]
 }
 
 test "nothing is suggested once every form is settled, though questions are left" {
-  expect next_for(["a or b", "not a and c"], "y") is none
+  expect next_for(forms_when(["a or b", "not a and c"]), "y") is none
 }

@@ -1,5 +1,7 @@
+// Helpers for any test. Those that use the plain version are in tests/.
+
 import interview { Report, Rules }
-import ./answers { Answers, QuestionSet }
+import ./answers { Answers, QuestionId, QuestionSet }
 import ./circuit { Circuit }
 import ./state { state_of }
 
@@ -41,3 +43,11 @@ pub fn report_on(rules: Rules, answers: Answers, put_off: [Int] = []) -> Report 
   :report(report) = rules.assess(answers, set_of(put_off)) else panic("the answers conflict")
   report
 }
+
+// Returns the suggested question, with its counts for yes, no and matters to.
+pub fn next_for(rules: Str, letters: Str, put_off: [Int] = []) -> [Int; 4]? {
+  next = try report_on(Rules.parse(rules), given(letters), put_off).next
+  [next.question, next.settles_if_yes, next.settles_if_no, next.matters_to]
+}
+
+pub fn has_lane(word: u64, lane: QuestionId) -> Bool { ((word >> lane) & 1) == 1 }

@@ -1,7 +1,5 @@
-import ./answers { QuestionId }
+import ./helpers { has_lane }
 import ./state { State, signal_of }
-
-fn has_lane(word: u64, lane: QuestionId) -> Bool { ((word >> lane) & 1) == 1 }
 
 test "at_least agrees with counting one lane at a time" (first: Row, rest: List<State>) {
   words = rest.flat_map(state => copy state.words()[..])

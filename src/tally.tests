@@ -1,6 +1,5 @@
 import random
-
-fn has_lane(word: u64, lane: QuestionId) -> Bool { ((word >> lane) & 1) == 1 }
+import ./helpers { has_lane }
 
 test "a tally counts each lane apart" (rows: List<Row>, word: Word) {
   tally = Tally.of(rows)

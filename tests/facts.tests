@@ -1,29 +1,8 @@
 // Worked examples of rules with facts.
 
-import interview { Answers, ImpliedAnswer, QuestionId, Rules, Suggestion }
-import /src/helpers { given, report_on, with_questions }
-
-pub const intake: Str = """
-  question single "Single?"
-  question joint "Filing jointly?"
-  question separate "Filing separately?"
-  question self_employed "Self-employed?"
-  question home_office "Home office?"
-  question tuition "Paid tuition?"
-  fact exactly one of (single, joint, separate)
-  fact home_office only if self_employed
-  form c "Schedule C" when self_employed
-  form 8829 "Form 8829" when home_office
-  form 8863 "Form 8863" when tuition and not separate
-  form spouse "Spouse's consent" when joint
-  """
-
-pub const single = 0
-pub const joint = 1
-pub const separate = 2
-pub const self_employed = 3
-pub const home_office = 4
-pub const tuition = 5
+import interview { Answers, ImpliedAnswer, QuestionId, Rules }
+import /src/helpers { given, next_for, report_on, with_questions }
+import ./sample { home_office, intake, joint, self_employed, separate, single, tuition }
 
 test "nothing is implied until a fact leaves no choice" {
   expect report_on(Rules.parse(intake), given(each("", "n"))).implied.is_empty()
@@ -96,12 +75,6 @@ test "an implied answer gets its reason from the first fact that implies it" {
 test "an implied answer counts as one while a reason is chosen" {
   rules = Rules.parse(with_questions(`fact exactly one of (a, b, c) form f "F" when c or d`))
   expect report_on(rules, given("nn?y")).verdicts == [:needed(given("nn"))]
-}
-
-// Returns the suggested question, with its counts for yes, no and matters to.
-pub fn next_for(rules: Str, letters: Str, put_off: [Int] = []) -> [Int; 4]? {
-  next = try report_on(Rules.parse(rules), given(letters), put_off).next
-  [next.question, next.settles_if_yes, next.settles_if_no, next.matters_to]
 }
 
 test "a suggestion counts the forms that its implied answers would settle" {

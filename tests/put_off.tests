@@ -1,8 +1,8 @@
 // Worked examples of putting questions off.
 
 import interview { Answers, ImpliedAnswer, QuestionSet, Rules }
-import /src/helpers { given, report_on, set_of }
-import ./facts { home_office, intake, joint, next_for, self_employed, separate, single, tuition }
+import /src/helpers { given, next_for, report_on, set_of }
+import ./sample { home_office, intake, joint, self_employed, separate, single, tuition }
 
 fn without_facts(rules: Str) -> Text {
   rules.lines().filter(line => not line.starts_with("fact ")).join("\n")
