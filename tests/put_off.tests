@@ -1,7 +1,11 @@
-// Worked examples of putting questions off.
+// Putting questions off, in worked examples and then on random firms.
 
-import interview { Answers, ImpliedAnswer, QuestionSet, Rules }
+import interview { Answers, ImpliedAnswer, QuestionSet, Report, Rules }
+import random
 import /src/helpers { given, next_for, report_on, set_of }
+import ./cases { Case, Scale, case_with_facts }
+import ./model { Firm, random_answers }
+import ./plain_report { outcome, packed, plain_assessment }
 import ./sample { home_office, intake, joint, self_employed, separate, single, tuition }
 
 fn without_facts(rules: Str) -> Text {
@@ -66,4 +70,45 @@ test "once all that matter are put off, the best of them is suggested" {
 
 test "a lead that's put off is suggested if only its follow-up is left" {
   expect next_for(intake, "??y", put_off: [self_employed]) == [self_employed, 1, 2, 1]
+}
+
+// Random questions would seldom include the best, so the first few suggestions are put off too.
+test "with questions put off, each report and conflict is the plain version's" {
+  (scale, has_facts) = (each(Scale.all), each(true, false))
+  for seed in 0..scale.firms_with_facts / 2 {
+    var rng = random.new(u32(seed))
+    case = case_with_facts(edit rng, scale)
+    firm = if has_facts { case.firm } else { Firm { ..case.firm, facts: [] } }
+    rules = Rules.parse(firm.source())
+    for answers in [case.answers, random_answers(edit rng, scale.question_count)] {
+      var put_off = List<Int>.filled_by(rng.below(32), _ => rng.below(64))
+      for _ in 0..4 {
+        assessment = rules.assess(packed(answers), set_of(put_off))
+        expect assessment == plain_assessment(firm, answers, put_off)
+
+        :report(report) = assessment else break
+        next = report.next else break
+        put_off.push(next.question)
+      }
+    }
+  }
+}
+
+test "a client who keeps putting questions off still gets just the right forms" (
+  seed: u32,
+  scale: Scale,
+) {
+  var rng = random.new(seed), answers = Answers.new(), put_off = QuestionSet.new()
+  Case { firm, rules, client, .. } = case_with_facts(edit rng, scale)
+  while rules.assess(answers, put_off) is :report(report) and report.next is some(next) {
+    expect report == Report { ..report_on(rules, answers), next }
+    if rng.below(4) == 0 {
+      answers.set(next.question, client[next.question])
+    } else {
+      put_off.add(next.question)
+    }
+  }
+
+  expect rules.assess(answers, put_off) is :report(last)
+    and last.verdicts.map(outcome) == firm.needs(client).map(is_needed => some(is_needed))
 }

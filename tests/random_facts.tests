@@ -1,44 +1,18 @@
 // Tries random rules with facts. Each firm is made up around a client of whom its facts are true.
 
-import interview { Answers, QuestionSet, Report, Rules }
+import interview { Answers, Rules }
 import random
-import /src/helpers { report_on, set_of }
-import ./model { Firm, random_answers, random_fact, random_firm }
+import /src/helpers { report_on }
+import ./cases { Case, Scale, case_with_facts }
+import ./model { random_answers, random_fact, random_firm }
 import ./plain_report { outcome, packed, plain_assessment }
-
-table Scale | question_count: Size | fact_draws: Size | firm_count: Size {
-  tiny      | 3                    | 6                | 1_000
-  small     | 8                    | 16               | 1_000
-  full      | 64                   | 120              | 100
-}
-
-data Case { firm: Firm, rules: Rules, client: List<Bool> }
-
-fn random_case(edit rng: random.Rng, scale: Scale) -> Case {
-  client = List.filled_by(scale.question_count, _ => rng.below(3) == 0)
-  var firm = random_firm(edit rng, scale.question_count)
-  for _ in 0..=rng.below(scale.fact_draws) {
-    fact = random_fact(edit rng, scale.question_count)
-    if fact.is_true_of(client) { firm.facts.push(fact) }
-  }
-
-  Case { firm, rules: Rules.parse(firm.source()), client }
-}
-
-fn Case.truthful_answers(self, edit rng: random.Rng) -> List<Bool?> {
-  eighths_asked = rng.below(9)
-  @client.map(answer => if rng.below(8) < eighths_asked { some(answer) } else { none })
-}
 
 test "each report and conflict is exactly the plain version's" {
   scale = each(Scale.all)
-  for seed in 0..scale.firm_count {
+  for seed in 0..scale.firms_with_facts {
     var rng = random.new(u32(seed))
-    case = random_case(edit rng, scale)
-    for answers in [
-      case.truthful_answers(edit rng),
-      random_answers(edit rng, scale.question_count),
-    ] {
+    case = case_with_facts(edit rng, scale)
+    for answers in [case.answers, random_answers(edit rng, scale.question_count)] {
       expected = plain_assessment(case.firm, answers)
       expect case.rules.assess(packed(answers)) == expected
 
@@ -67,7 +41,7 @@ test "a truthful client who follows the suggestions is told only the truth" (
   scale: Scale,
 ) {
   var rng = random.new(seed), answers = Answers.new()
-  Case { firm, rules, client } = random_case(edit rng, scale)
+  Case { firm, rules, client, .. } = case_with_facts(edit rng, scale)
   needs = firm.needs(client)
   loop {
     report = report_on(rules, answers)
@@ -85,9 +59,8 @@ test "a truthful client who follows the suggestions is told only the truth" (
 
 test "a reason has only given answers, which are enough" (seed: u32, scale: Scale) {
   var rng = random.new(seed)
-  case = random_case(edit rng, scale)
-  answers = packed(case.truthful_answers(edit rng))
-  report = report_on(case.rules, answers)
+  case = case_with_facts(edit rng, scale)
+  (answers, report) = (packed(case.answers), case.report)
   for form, verdict in report.verdicts {
     if verdict is :needed(reason) | :not_needed(reason) {
       expect answers.only(reason.answered()) == reason
@@ -107,7 +80,7 @@ test "more answers keep each verdict, or bring a conflict with none to spare" (
   scale: Scale,
 ) {
   var rng = random.new(seed), answers = Answers.new()
-  Case { rules, client, .. } = random_case(edit rng, scale)
+  Case { rules, client, .. } = case_with_facts(edit rng, scale)
   var order = List.filled_by(client.size, question => question)
   rng.shuffle(edit order)
   for question in order {
@@ -130,48 +103,4 @@ test "more answers keep each verdict, or bring a conflict with none to spare" (
       expect before[form] is none or outcome(verdict) == before[form]
     }
   }
-}
-
-// Random questions would seldom include the best, so the first few suggestions are put off too.
-test "with questions put off, each report and conflict is the plain version's" {
-  (scale, has_facts) = (each(Scale.all), each(true, false))
-  for seed in 0..scale.firm_count / 2 {
-    var rng = random.new(u32(seed))
-    case = random_case(edit rng, scale)
-    firm = if has_facts { case.firm } else { Firm { ..case.firm, facts: [] } }
-    rules = Rules.parse(firm.source())
-    for answers in [
-      case.truthful_answers(edit rng),
-      random_answers(edit rng, scale.question_count),
-    ] {
-      var put_off = List<Int>.filled_by(rng.below(32), _ => rng.below(64))
-      for _ in 0..4 {
-        assessment = rules.assess(packed(answers), set_of(put_off))
-        expect assessment == plain_assessment(firm, answers, put_off)
-
-        :report(report) = assessment else break
-        next = report.next else break
-        put_off.push(next.question)
-      }
-    }
-  }
-}
-
-test "a client who keeps putting questions off still gets just the right forms" (
-  seed: u32,
-  scale: Scale,
-) {
-  var rng = random.new(seed), answers = Answers.new(), put_off = QuestionSet.new()
-  Case { firm, rules, client } = random_case(edit rng, scale)
-  while rules.assess(answers, put_off) is :report(report) and report.next is some(next) {
-    expect report == Report { ..report_on(rules, answers), next }
-    if rng.below(4) == 0 {
-      answers.set(next.question, client[next.question])
-    } else {
-      put_off.add(next.question)
-    }
-  }
-
-  expect rules.assess(answers, put_off) is :report(last)
-    and last.verdicts.map(outcome) == firm.needs(client).map(is_needed => some(is_needed))
 }

@@ -1,35 +1,19 @@
 // Compares the package with the plain version, on random rules and answers.
 
-import interview { QuestionSet, Report, Rules }
+import interview { QuestionSet, Rules }
 import random
 import /src/helpers { report_on }
+import ./cases { Case, Scale, case_without_facts }
 import ./model { Firm, random_answers, random_firm }
 import ./plain_report { outcome, packed, plain_suggestion, plain_verdicts }
 
-// With few questions, rules repeat and share them. With 64, every bit and lane is in use.
-table Scale | question_count: Size {
-  tiny      | 3
-  small     | 10
-  full      | 64
-}
-
-data Case { firm: Firm, answers: List<Bool?>, rules: Rules, report: Report }
-
-fn random_case(seed: u32, scale: Scale) -> Case {
-  var rng = random.new(seed)
-  firm = random_firm(edit rng, scale.question_count)
-  answers = random_answers(edit rng, scale.question_count)
-  rules = Rules.parse(firm.source())
-  Case { firm, answers, rules, report: report_on(rules, packed(answers)) }
-}
-
 test "each verdict is the one that the rule gives" (seed: u32, scale: Scale) {
-  Case { firm, answers, report, .. } = random_case(seed, scale)
+  Case { firm, answers, report, .. } = case_without_facts(seed, scale)
   expect report.verdicts.map(outcome) == firm.values(answers)
 }
 
 test "a settled form stays so however the rest is answered" (seed: u32, scale: Scale, rest: u32) {
-  Case { firm, answers, rules, report } = random_case(seed, scale)
+  Case { firm, answers, rules, report, .. } = case_without_facts(seed, scale)
   var rng = random.new(rest)
   for _ in 0..8 {
     finished = answers.map(answer => answer else (rng.below(2) == 0))
@@ -42,7 +26,7 @@ test "a settled form stays so however the rest is answered" (seed: u32, scale: S
 }
 
 test "order and corrections leave no trace" (seed: u32, scale: Scale, shuffle: u32) {
-  Case { answers, rules, report, .. } = random_case(seed, scale)
+  Case { answers, rules, report, .. } = case_without_facts(seed, scale)
   var rng = random.new(shuffle), order = List.filled_by(answers.size, question => question)
   rng.shuffle(edit order)
   var corrected = packed(random_answers(edit rng, answers.size))
@@ -52,13 +36,13 @@ test "order and corrections leave no trace" (seed: u32, scale: Scale, shuffle: u
 
 // A caller looks up a reason's questions in `rules.questions`, so a stray one would panic there.
 test "answers to undeclared questions leave no trace" (seed: u32, scale: Scale, strays: u32) {
-  Case { answers, rules, report, .. } = random_case(seed, scale)
+  Case { answers, rules, report, .. } = case_without_facts(seed, scale)
   var rng = random.new(strays)
   expect report_on(rules, packed(answers + random_answers(edit rng, 64 - answers.size))) == report
 }
 
 test "a reason is made of given answers, and settles its form" (seed: u32, scale: Scale) {
-  Case { firm, answers, report, .. } = random_case(seed, scale)
+  Case { firm, answers, report, .. } = case_without_facts(seed, scale)
   for form, verdict in report.verdicts {
     reason = match verdict {
       :needed(reason) | :not_needed(reason) => reason
@@ -74,7 +58,7 @@ test "a reason is made of given answers, and settles its form" (seed: u32, scale
 fn members(set: QuestionSet) -> Set<Int> { Set.of(set.iter().map(question => Int(question))) }
 
 test "the questions that matter are those in open parts of rules" (seed: u32, scale: Scale) {
-  Case { firm, answers, report, .. } = random_case(seed, scale)
+  Case { firm, answers, report, .. } = case_without_facts(seed, scale)
   mentions = firm.open_mentions(answers)
   for form, questions in mentions {
     if report.verdicts[form] is :open(waiting_on) { expect members(waiting_on) == questions }
@@ -86,13 +70,13 @@ test "the questions that matter are those in open parts of rules" (seed: u32, sc
 test "each reason is exactly the plain version's, for thousands of different firms" {
   scale = each(Scale.all)
   for seed in 0..1_000 {
-    Case { firm, answers, report, .. } = random_case(u32(seed), scale)
+    Case { firm, answers, report, .. } = case_without_facts(u32(seed), scale)
     expect report.verdicts == plain_verdicts(firm, answers)
   }
 }
 
 test "the suggestion is the best of trying each question in turn" (seed: u32, scale: Scale) {
-  Case { firm, answers, report, .. } = random_case(seed, scale)
+  Case { firm, answers, report, .. } = case_without_facts(seed, scale)
   expect report.next == plain_suggestion(firm, answers)
 }
 
@@ -100,7 +84,7 @@ test "the suggestion is the best of trying each question in turn" (seed: u32, sc
 test "verdicts and suggestions are right for thousands of different firms" {
   scale = each(Scale.all)
   for seed in 0..3_000 {
-    Case { firm, answers, report, .. } = random_case(u32(seed), scale)
+    Case { firm, answers, report, .. } = case_without_facts(u32(seed), scale)
     expect report.verdicts.map(outcome) == firm.values(answers)
     expect report.next == plain_suggestion(firm, answers)
   }
@@ -123,12 +107,12 @@ test "verdicts and suggestions are right for a firm with hundreds of forms" {
 }
 
 test "an answered question isn't suggested, even if changing it would settle most" {
-  Case { firm, answers, report, .. } = random_case(1684238665, :full)
+  Case { firm, answers, report, .. } = case_without_facts(1684238665, :full)
   expect report.next == plain_suggestion(firm, answers) and report.next?.question == 3
 }
 
 test "following the suggestions settles every form" (seed: u32, scale: Scale, replies: u32) {
-  Case { firm, rules, .. } = random_case(seed, scale)
+  Case { firm, rules, .. } = case_without_facts(seed, scale)
   var rng = random.new(replies), answers = List<Bool?>.filled(firm.question_count, none)
   while report_on(rules, packed(answers)).next is some(next) {
     expect answers[next.question] is none
@@ -142,7 +126,7 @@ test "following the suggestions settles every form" (seed: u32, scale: Scale, re
 test "leaving out the parentheses that precedence implies changes nothing" {
   scale = each(Scale.all)
   for seed in 0..1_000 {
-    Case { firm, answers, report, .. } = random_case(u32(seed), scale)
+    Case { firm, answers, report, .. } = case_without_facts(u32(seed), scale)
     expect report_on(Rules.parse(firm.source(:where_needed)), packed(answers)) == report
   }
 }
