@@ -1,6 +1,6 @@
 // Helpers for any test. Those that use the plain version are in tests/.
 
-import interview { Report, Rules }
+import interview { ParseError, Report, Rules }
 import ./answers { Answers, QuestionId, QuestionSet }
 import ./circuit { Circuit }
 import ./state { state_of }
@@ -23,9 +23,21 @@ pub fn set_of(questions: [Int]) -> QuestionSet {
   set
 }
 
-// Declares the questions a, b, c and d on the line before some rules.
-pub fn with_questions(rules: Str) -> Text {
-  `question a "A?" question b "B?" question c "C?" question d "D?"` + "\n{rules}"
+// Declares a, b, c and d on the four lines before some rules, in which a / stands for a line break.
+pub fn with_questions(rules: Str, line_ending: Str = "\n") -> Text {
+  questions = `question a "A?"/question b "B?"/question c "C?"/question d "D?"/`
+  "{questions}{rules}".replace("/", line_ending)
+}
+
+pub fn mistake_in(text: Str) -> ParseError? {
+  _ = Rules.parse(text) catch mistake { return mistake }
+  none
+}
+
+// Says where and why some rules are refused, when they come after those four questions.
+pub fn refusal(rules: Str, line_ending: Str = "\n") -> Text {
+  mistake = mistake_in(with_questions(rules, line_ending)) else return "accepted"
+  "{mistake.line}:{mistake.column} {mistake.message}"
 }
 
 pub fn truths(circuit: Circuit, letters: Str) -> List<Truth> {

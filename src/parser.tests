@@ -1,15 +1,10 @@
-import ./helpers { Truth, truths, with_questions }
+import ./helpers { Truth, refusal, truths, with_questions }
 
 const a_form = `form f "F" when a`
 
 fn truth_of(condition: Str, letters: Str) -> Truth {
   parsed = parse(with_questions("form f \"F\" when {condition}"))
   truths(parsed.circuit, letters)[0]
-}
-
-fn refusal(rules: Str) -> Text {
-  _ = parse(with_questions(rules)) catch e { return "{e.line}:{e.column} {e.message}" }
-  "accepted"
 }
 
 test "every kind of declaration is read" {
@@ -59,7 +54,7 @@ test "a name may begin with a keyword" {
 
 test "just the eight keywords can't be names" {
   for name in ["question", "let", "form", "when", "and", "or", "not", "at"] {
-    expect refusal("let {name} = a") == "2:5 expected a name"
+    expect refusal("let {name} = a") == "5:5 expected a name"
   }
 
   for name in ["least", "of", "2", "And", "A"] {
@@ -85,25 +80,25 @@ test "deep nesting needs no stack" {
 }
 
 test "a mistake is reported where it is" {
-  expect refusal("let x = e") == "2:9 `e` isn't declared above"
-  expect refusal("let x = not x") == "2:13 `x` isn't declared above"
-  expect refusal("let a = b") == "2:5 `a` is already declared"
-  expect refusal("let or = b") == "2:5 expected a name"
-  expect refusal("let x = a and\nlet y = b") == "3:1 expected a name"
-  expect refusal("let x = a b") == "2:11 expected `question`, `fact`, `let` or `form`"
-  expect refusal("let x = (a, b)") == "2:11 expected `)`"
-  expect refusal("let x = at least two of (a, b)") == "2:18 expected a number of conditions"
-  expect refusal("let x = at least 3 of (a, b)") == "2:18 expected a number from 1 to 2"
-  expect refusal("let x = at least 0 of (a, b)") == "2:18 expected a number from 1 to 2"
-  expect refusal(`form f "F" a`) == "2:12 expected `when`"
-  expect refusal("form f when a") == "2:8 expected text in double quotes"
-  expect refusal("question e \"E?\nquestion f \"F?\"") == "2:15 expected a closing quote"
+  expect refusal("let x = e") == "5:9 `e` isn't declared above"
+  expect refusal("let x = not x") == "5:13 `x` isn't declared above"
+  expect refusal("let a = b") == "5:5 `a` is already declared"
+  expect refusal("let or = b") == "5:5 expected a name"
+  expect refusal("let x = a and\nlet y = b") == "6:1 expected a name"
+  expect refusal("let x = a b") == "5:11 expected `question`, `fact`, `let` or `form`"
+  expect refusal("let x = (a, b)") == "5:11 expected `)`"
+  expect refusal("let x = at least two of (a, b)") == "5:18 expected a number of conditions"
+  expect refusal("let x = at least 3 of (a, b)") == "5:18 expected a number from 1 to 2"
+  expect refusal("let x = at least 0 of (a, b)") == "5:18 expected a number from 1 to 2"
+  expect refusal(`form f "F" a`) == "5:12 expected `when`"
+  expect refusal("form f when a") == "5:8 expected text in double quotes"
+  expect refusal("question e \"E?\nquestion f \"F?\"") == "5:15 expected a closing quote"
 }
 
 test "there is room for 64 questions and no more" {
   sixty = List.filled_by(60, n => "question q{n} \"Q?\"\n").join("")
   expect refusal(sixty + a_form) == "accepted"
-  expect refusal(sixty + `question extra "E?"`) == "62:9 there can be at most 64 questions"
+  expect refusal(sixty + `question extra "E?"`) == "65:9 there can be at most 64 questions"
 }
 
 test "every kind of fact is read" {
@@ -143,20 +138,20 @@ test "the words of a fact can still be names, even in a fact" {
 }
 
 test "a mistake in a fact is reported where it is" {
-  expect refusal("fact exactly one of (a)") == "2:21 expected at least two questions"
-  expect refusal("fact at most one of ()") == "2:22 expected a name"
-  expect refusal("fact at most one of (b, a, b)") == "2:28 `b` is already in this fact"
-  expect refusal("fact b only if not b") == "2:20 `b` is already in this fact"
-  expect refusal("fact a only if b") == "2:16 a lead has to be declared before its follow-up, `a`"
-  expect refusal(`fact e only if a question e "E?"`) == "2:6 `e` isn't declared above"
-  expect refusal("let x = a\nfact b only if x") == "3:16 `x` isn't a question"
-  expect refusal("let x = a or b\nfact exactly one of (c, x)") == "3:25 `x` isn't a question"
-  expect refusal("form f \"F\" when b\nfact f only if a") == "3:6 `f` isn't a question"
-  expect refusal("fact exactly one of (a, not b)") == "2:25 expected a name"
-  expect refusal("fact exactly one of (a or b, c)") == "2:24 expected `)`"
-  expect refusal("fact exactly two of (a, b, c)") == "2:14 expected `one`"
-  expect refusal("fact at least one of (a, b)") == "2:9 expected `most`"
-  expect refusal("fact b if a") == "2:8 expected `only`"
-  expect refusal("fact b only if not not a") == "2:20 expected a name"
-  expect refusal("fact c only if a or b") == "2:18 expected `question`, `fact`, `let` or `form`"
+  expect refusal("fact exactly one of (a)") == "5:21 expected at least two questions"
+  expect refusal("fact at most one of ()") == "5:22 expected a name"
+  expect refusal("fact at most one of (b, a, b)") == "5:28 `b` is already in this fact"
+  expect refusal("fact b only if not b") == "5:20 `b` is already in this fact"
+  expect refusal("fact a only if b") == "5:16 a lead has to be declared before its follow-up, `a`"
+  expect refusal(`fact e only if a question e "E?"`) == "5:6 `e` isn't declared above"
+  expect refusal("let x = a\nfact b only if x") == "6:16 `x` isn't a question"
+  expect refusal("let x = a or b\nfact exactly one of (c, x)") == "6:25 `x` isn't a question"
+  expect refusal("form f \"F\" when b\nfact f only if a") == "6:6 `f` isn't a question"
+  expect refusal("fact exactly one of (a, not b)") == "5:25 expected a name"
+  expect refusal("fact exactly one of (a or b, c)") == "5:24 expected `)`"
+  expect refusal("fact exactly two of (a, b, c)") == "5:14 expected `one`"
+  expect refusal("fact at least one of (a, b)") == "5:9 expected `most`"
+  expect refusal("fact b if a") == "5:8 expected `only`"
+  expect refusal("fact b only if not not a") == "5:20 expected a name"
+  expect refusal("fact c only if a or b") == "5:18 expected `question`, `fact`, `let` or `form`"
 }

@@ -1,7 +1,7 @@
 // Worked examples of rules with facts.
 
 import interview { Answers, ImpliedAnswer, QuestionId, Rules }
-import /src/helpers { given, next_for, report_on, with_questions }
+import /src/helpers { given, mistake_in, next_for, report_on, with_questions }
 import ./sample { home_office, intake, joint, self_employed, separate, single, tuition }
 
 test "nothing is implied until a fact leaves no choice" {
@@ -149,15 +149,15 @@ test "an interview can finish on an answer that no truthful client could give" {
   expect rules.assess(given("n??n")) == :conflict(given("n??n"))
 }
 
-fn refusal(fact: Str) -> Text {
-  _ = Rules.parse("{intake}\n{fact}") catch e { return "{e.line}:{e.column}" }
-  "accepted"
-}
-
 test "a malformed fact is refused with its line and column" {
-  expect refusal("fact exactly one of (single)") == "13:21"
-  expect refusal("fact at most one of (joint, joint)") == "13:29"
-  expect refusal("fact tuition only if spouse") == "13:22"
-  expect refusal("fact tuition only if not tuition") == "13:26"
-  expect refusal("fact single only if tuition") == "13:21"
+  (fact, column) = each(
+    ("fact exactly one of (single)", 21),
+    ("fact at most one of (joint, joint)", 29),
+    ("fact tuition only if spouse", 22),
+    ("fact tuition only if not tuition", 26),
+    ("fact single only if tuition", 21),
+  )
+
+  mistake = mistake_in("{intake}\n{fact}")
+  expect mistake?.line == 13 and mistake?.column == column
 }

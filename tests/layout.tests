@@ -3,7 +3,7 @@
 
 import interview { Rules }
 import random
-import /src/helpers { report_on }
+import /src/helpers { mistake_in, report_on }
 import ./model { Firm, random_answers, random_fact, random_firm }
 import ./plain_report { packed, plain_verdicts }
 
@@ -57,20 +57,13 @@ test "layout changes no rule" (seed: u32) {
   }
 }
 
-fn refused_at(text: Str) -> Place? {
-  _ = Rules.parse(text) catch e {
-    return Place { offset: e.offset, line: e.line, column: e.column }
-  }
-
-  none
-}
-
 test "a stray character is reported where it is" (seed: u32) {
   var rng = random.new(seed)
   firm = random_firm(edit rng, question_count)
   Page { text, places, .. } = laid_out(firm, edit rng)
   place = places[rng.below(places.size)]
-  expect refused_at("{text[..place.offset]}§{text[place.offset..]}") == place
+  expect mistake_in("{text[..place.offset]}§{text[place.offset..]}") is some(mistake)
+    and Place { offset: mistake.offset, line: mistake.line, column: mistake.column } == place
 }
 
 const commented_out_starts: List<Text> = [
@@ -127,7 +120,7 @@ test "a commented-out start can stand between declarations, and nowhere inside o
   page = laid_out(firm_with_lets_and_facts(edit rng), edit rng)
   for place in page.places {
     lines = on_its_own(commented_out_starts[rng.below(commented_out_starts.size)], edit rng)
-    expect refused_at(page.with_inserted(place, lines))?.offset
+    expect mistake_in(page.with_inserted(place, lines))?.offset
       == if page.declarations.has(place) { none } else { place.offset + lines.size }
   }
 }
@@ -182,14 +175,14 @@ test "a comment hides nothing that an editor may show on the next line" {
     text = "question a \"A?\" # Note{character}form f \"F\" when a\nform g \"G\" when a"
     match character {
       '\n' | '\r' | '\u{c}' => expect Rules.parse(text).forms.size == 2
-      '\u{b}' | '\u{85}' | '\u{2028}' | '\u{2029}' => expect refused_at(text)?.column == 23
+      '\u{b}' | '\u{85}' | '\u{2028}' | '\u{2029}' => expect mistake_in(text)?.column == 23
       else => expect Rules.parse(text).forms.map(form => form.name) == ["g"]
     }
   }
 }
 
 test "quoted text can't run past the end of its line" {
-  expect refused_at("question a \"A?{each(line_endings)}\"")?.column == 15
+  expect mistake_in("question a \"A?{each(line_endings)}\"")?.column == 15
 }
 
 test "quoted text can hold a tab, and any character that isn't a control" {
@@ -200,7 +193,7 @@ test "quoted text can hold a tab, and any character that isn't a control" {
     character = Char.of(u32(code)) else panic("the surrogates come later")
     if character == '"' { continue }
     is_refused = character != '\t' and "{character}".has_controls()
-    expect refused_at("{before}{character}{after}")?.offset
+    expect mistake_in("{before}{character}{after}")?.offset
       == if is_refused { before.size } else { none }
   }
 }
