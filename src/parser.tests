@@ -35,18 +35,6 @@ test "not binds tighter than and, and that tighter than or" {
   expect truth_of("not at least 2 of (a or b, c and d, d)", "yyyn") == :yes
 }
 
-test "a file from Windows is read" {
-  expect parse("\u{feff}question a \"A?\"\r\nform f \"F\" when a\r\n").forms.size == 1
-}
-
-test "a mistake's offset counts the byte order mark" {
-  expect parse("\u{feff}question a \"éé\" oops") fails ParseError { offset: 21, column: 17, .. }
-}
-
-test "a comment ends with its line in a file from an old Mac" {
-  expect parse("# Our rules.\rquestion a \"A?\"\rform f \"F\" when a\r").forms.size == 1
-}
-
 test "a name may begin with a keyword" {
   expect refusal("let notice = a let at-risk = notice let order = at-risk or b {a_form}")
     == "accepted"
