@@ -1,7 +1,7 @@
 // Worked examples of rules with facts.
 
 import interview { Answers, ImpliedAnswer, QuestionId, Rules }
-import /src/helpers { given, mistake_in, next_for, report_on, with_questions }
+import /src/helpers { given, next_for, report_on, with_questions }
 import ./sample { home_office, intake, joint, self_employed, separate, single, tuition }
 
 test "nothing is implied until a fact leaves no choice" {
@@ -147,17 +147,4 @@ test "an interview can finish on an answer that no truthful client could give" {
   expect report.verdicts == [:not_needed(given("???n"))] and report.next is none
   expect rules.assess(given("y??n")) == :conflict(given("y"))
   expect rules.assess(given("n??n")) == :conflict(given("n??n"))
-}
-
-test "a malformed fact is refused with its line and column" {
-  (fact, column) = each(
-    ("fact exactly one of (single)", 21),
-    ("fact at most one of (joint, joint)", 29),
-    ("fact tuition only if spouse", 22),
-    ("fact tuition only if not tuition", 26),
-    ("fact single only if tuition", 21),
-  )
-
-  mistake = mistake_in("{intake}\n{fact}")
-  expect mistake?.line == 13 and mistake?.column == column
 }

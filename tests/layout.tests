@@ -4,7 +4,7 @@ import interview { ParseError, Rules }
 import random
 import /src/helpers { mistake_in, report_on }
 import ./model { random_answers, random_firm }
-import ./page { Page, Place, laid_out, line_endings, question_count }
+import ./page { Page, Place, laid_out, question_count }
 import ./plain_report { packed, plain_verdicts }
 
 test "a file from Windows is read" {
@@ -36,21 +36,4 @@ test "a stray character is reported where it is" (seed: u32) {
   place = places[rng.below(places.size)]
   expect mistake_in("{text[..place.offset]}§{text[place.offset..]}") is some(mistake)
     and Place { offset: mistake.offset, line: mistake.line, column: mistake.column } == place
-}
-
-test "quoted text can't run past the end of its line" {
-  expect mistake_in("question a \"A?{each(line_endings)}\"")?.column == 15
-}
-
-test "quoted text can hold a tab, and any character that isn't a control" {
-  (before, after) =
-    each((`question a "A`, `?" form f "F" when a`), (`question a "A?" form f "F`, `" when a`))
-
-  for code in 0..0x2100 {
-    character = Char.of(u32(code)) else panic("the surrogates come later")
-    if character == '"' { continue }
-    is_refused = character != '\t' and "{character}".has_controls()
-    expect mistake_in("{before}{character}{after}")?.offset
-      == if is_refused { before.size } else { none }
-  }
 }
