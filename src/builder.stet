@@ -5,7 +5,7 @@ import ./circuit { Circuit }
 import ./gate { Gate, are_wired }
 import ./grouping { max_or_inputs }
 import ./literals { bits_count_literals, literals, one_bit_is_one_literal, ones_add_up }
-import ./rule { Rule, any_of, count_settled, count_waiting, counts_fit, means_itself }
+import ./rule { Rule, any_of, count_settled, count_waiting, counts_fit }
 import ./schedule
 import ./state { Signal, carries, carry, gate_of, is_negation, negated, signal_of }
 

@@ -153,18 +153,6 @@ spec fn Deduction.lists_first(self, implied: [ImpliedAnswer], count: Int) -> Boo
     }
 }
 
-pub proof fn listed_answers_are_implied(
-  deduced: Deduction,
-  facts: [Fact],
-  implied: [ImpliedAnswer],
-) {
-  require deduced.is_of(facts, deduced.given), deduced.lists_first(implied, max_questions)
-  claim are_implied(implied, facts, deduced.given)
-
-  prove deduced.answers.extends(deduced.given)
-  prove every entry in implied { deduced.explains(facts, entry.question) }
-}
-
 // Whether any part of a conflict that still conflicts has all of its answers from some question on.
 spec fn needs_all_from(facts: [Fact], conflict: Answers, first: Int) -> Bool {
   opaque

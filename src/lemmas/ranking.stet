@@ -13,8 +13,6 @@ pub spec fn are_rows_for(rows: [Row], rules: [Rule], answers: Answers) -> Bool {
   }
 }
 
-pub proof fn no_rules_have_no_rows(answers: Answers) { claim are_rows_for([], [], answers) }
-
 pub proof fn settled_rule_has_no_row(rows: [Row], rules: [Rule], next: Rule, answers: Answers) {
   require are_rows_for(rows, rules, answers), next.value(answers) is not none
   claim are_rows_for(rows, rules + [next], answers)

@@ -122,13 +122,6 @@ pub proof fn counts_fit(parts: [Rule], answers: Answers, question: QuestionId) {
     <= parts.size
 }
 
-pub proof fn means_itself(rule: Rule) { claim rule.means(rule) }
-
-pub proof fn meaning_carries_over(first: Rule, second: Rule, third: Rule) {
-  require first.means(second), second.means(third)
-  claim first.means(third)
-}
-
 pub proof fn counts_give_value(needed: Int, parts: [Rule], answers: Answers) {
   spec value = Rule.at_least(needed, parts).value(answers)
 
