@@ -19,7 +19,7 @@ pub fn given(letters: Str) -> Answers {
 
 pub fn set_of(questions: [Int]) -> QuestionSet {
   var set = QuestionSet {}
-  for question in questions { set.bits |= u64(1) << question }
+  for question in questions { set.add(question) }
   set
 }
 

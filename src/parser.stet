@@ -158,7 +158,7 @@ fn Parser.read_question_list(edit self) -> QuestionSet {
   @tokens.expect_symbol("(")
   var listed = QuestionSet {}
   loop {
-    listed.bits |= bit(@read_other_question(listed))
+    listed.add(@read_other_question(listed))
     if not @tokens.eat_symbol(",") { break }
   }
 

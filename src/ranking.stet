@@ -1,6 +1,6 @@
 // Chooses the question to ask next.
 
-import ./answers { Answers, QuestionId, QuestionSet, bit, max_questions }
+import ./answers { Answers, QuestionId, QuestionSet, max_questions }
 import ./circuit { Circuit }
 import ./closure { closure_is_closed, closure_of, in_conflict, no_facts_imply_nothing }
 import ./deduction { deduce }
@@ -86,7 +86,7 @@ inline fn without_follow_ups(questions: QuestionSet, facts: [Fact]) -> QuestionS
     }
 
     if fact is :only_if(follow_up) and questions.has(follow_up.lead) {
-      kept.bits &= ~bit(follow_up.question)
+      kept.remove(follow_up.question)
     }
   }
 
