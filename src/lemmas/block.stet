@@ -192,7 +192,9 @@ proof fn adding_gives_either(before: Or, operand: State, after: Or, answers: Ans
   tidy_gives_proper(before, answers)
   tidy_gives_proper(after, answers)
   prove ((operand.holds_after_no & answers.known) != 0) == (operand.value() == true)
-  if before.shortest != 0 or operand.value() == true {} else if after.waiting_on == 0 {} else {
+
+  // Only an `or` that's still open has lanes, so neither side holds, and one is still waiting.
+  if before.shortest == 0 and operand.value() != true and after.waiting_on != 0 {
     adding_joins_lanes(before, operand, answers)
   }
 }
