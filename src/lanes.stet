@@ -3,7 +3,7 @@
 
 import ./answers { QuestionId }
 import ./state { Signal, gate_of, signal_state, state_of, words_per_state }
-import ./tally { Row, Tally, Word, digit_in, is_blank, times_set }
+import ./tally { Row, Tally, WordIndex, digit_in, is_blank, times_set }
 
 must only panic explicitly
 
@@ -14,14 +14,14 @@ pub const all_lanes = u64.max_value()
 internal inline fn at_least(needed: [Int; 4], first: Row, inputs: [Signal], words: [u64]) -> Row {
   proved require every input in inputs { words_per_state * (gate_of(input) + 1) <= words.size }
   require every times in needed { times >= 1 }
-  claim every word: Word, lane: QuestionId {
+  claim every word: WordIndex, lane: QuestionId {
     times = digit_in(first, word, lane) + times_turning(inputs, words, word, lane)
     has_bit(result[word], lane) == (times >= needed[word])
   }
 
   var once = copy first, twice: Row = [0; 4], thrice: Row = [0; 4]
   for at, input in inputs {
-    invariant every word: Word, lane: QuestionId {
+    invariant every word: WordIndex, lane: QuestionId {
       times = digit_in(first, word, lane) + times_turning(inputs[..at], words, word, lane)
       has_bit(once[word], lane) == (times >= 1)
         and has_bit(twice[word], lane) == (times >= 2)
@@ -47,7 +47,7 @@ internal inline fn at_least(needed: [Int; 4], first: Row, inputs: [Signal], word
 
 // Adds the lanes that were one short, and are set in this row.
 inline fn promote(edit reached: Row, one_short: Row, row: Row) {
-  claim every word: Word, lane: QuestionId {
+  claim every word: WordIndex, lane: QuestionId {
     has_bit(reached[word], lane)
       == (has_bit((old reached)[word], lane)
         or (has_bit(one_short[word], lane) and has_bit(row[word], lane)))
@@ -58,7 +58,7 @@ inline fn promote(edit reached: Row, one_short: Row, row: Row) {
 
 inline fn all_rows(first: Row, inputs: [Signal], words: [u64]) -> List<Row> {
   proved require every input in inputs { words_per_state * (gate_of(input) + 1) <= words.size }
-  claim every word: Word, lane: QuestionId {
+  claim every word: WordIndex, lane: QuestionId {
     times_set(result, word, lane)
       == digit_in(first, word, lane) + times_turning(inputs, words, word, lane)
   }
@@ -73,7 +73,7 @@ inline fn all_rows(first: Row, inputs: [Signal], words: [u64]) -> List<Row> {
 
 fn counted(needed: [Int; 4], rows: [Row]) -> Row {
   require every times in needed { times >= 1 }
-  claim every word: Word, lane: QuestionId {
+  claim every word: WordIndex, lane: QuestionId {
     has_bit(result[word], lane) == (times_set(rows, word, lane) >= needed[word])
   }
 
@@ -83,6 +83,11 @@ fn counted(needed: [Int; 4], rows: [Row]) -> Row {
   reached
 }
 
-pub spec fn times_turning(inputs: [Signal], words: [u64], word: Word, lane: QuestionId) -> Int {
+pub spec fn times_turning(
+  inputs: [Signal],
+  words: [u64],
+  word: WordIndex,
+  lane: QuestionId,
+) -> Int {
   inputs.count(input => has_bit(signal_state(input, words).turning()[word], lane))
 }

@@ -10,7 +10,7 @@ import ./rule {
   settled_rule_stays,
 }
 import ./state { State, value_after_answer, words_per_state }
-import ./tally { Row, Tally, Word, digit_in, times_set }
+import ./tally { Row, Tally, WordIndex, digit_in, times_set }
 
 part lemmas/ranking
 

@@ -7,7 +7,7 @@ import ./state {
   Signal, State, delivered_signals_show, gate_of, is_negation, signal_state, state_at, state_of,
   words_of, words_per_state,
 }
-import ./tally { Batch, Row, Tally, Word, batch_size, times_set }
+import ./tally { Batch, Row, Tally, WordIndex, batch_size, times_set }
 
 // Makes the report for answers that imply no more, as if the client had given them all.
 simd fn Rules.judge(self, answers: Answers, put_off: QuestionSet) -> Report {
@@ -57,7 +57,7 @@ inline fn Rules.judge_forms(self, answers: Answers) -> Findings {
   claim are_awaited(result.remaining, @written, answers)
 
   claim ranking.are_rows_for(result.rows, @written, answers)
-  claim every word: Word, lane: QuestionId {
+  claim every word: WordIndex, lane: QuestionId {
     result.tally.value(word, lane) == times_set(result.rows, word, lane)
   }
 
@@ -73,7 +73,7 @@ inline fn Rules.judge_forms(self, answers: Answers) -> Findings {
   // These loops repeat the batching in `Tally.of` for speed. They count each row as it's made,
   // where that would need them stored in a list, which makes bench/season.stet about 7% slower.
   while verdicts.size < outputs.size {
-    invariant every word: Word, lane: QuestionId {
+    invariant every word: WordIndex, lane: QuestionId {
       tally.value(word, lane) == times_set(rows, word, lane)
     }
 
@@ -85,7 +85,7 @@ inline fn Rules.judge_forms(self, answers: Answers) -> Findings {
       // The verdicts, the remaining questions and the rows are right for the forms so far.
       invariant are_tallied(verdicts, remaining, rows, @written, answers)
       invariant verdicts.size == form and rows.size <= form
-      invariant every word: Word, lane: QuestionId {
+      invariant every word: WordIndex, lane: QuestionId {
         batch.value(word, lane) <= form - start
           and tally.value(word, lane) + batch.value(word, lane) == times_set(rows, word, lane)
       }

@@ -8,7 +8,9 @@ must only panic explicitly
 
 // Four words of 64 lanes, which fit one vector register.
 pub type Row = [u64; 4]
-pub type Word = Int where 0 <= it < 4
+
+// A word's position in a row.
+pub type WordIndex = Int where 0 <= it < 4
 
 // A binary counter for each lane. Each row has one digit of all the counters, and only the first
 // `width` rows are in use.
@@ -25,14 +27,14 @@ pub const batch_size = (1 << batch_width) - 1
 pub type Batch { digits: [Row; batch_width] }
 
 pub inline fn Batch.new() -> Batch {
-  claim every word: Word, lane: QuestionId { result.value(word, lane) == 0 }
+  claim every word: WordIndex, lane: QuestionId { result.value(word, lane) == 0 }
 
   Batch { digits: [[0; 4]; batch_width] }
 }
 
 // Adds one to the counter of each lane that's set. There's room for `batch_size` calls.
 pub inline fn Batch.add(edit self, lanes: Row) {
-  claim every word: Word, lane: QuestionId {
+  claim every word: WordIndex, lane: QuestionId {
     before = (old self).value(word, lane)
     if before < batch_size { @value(word, lane) == before + digit_in(lanes, word, lane) }
   }
@@ -40,7 +42,7 @@ pub inline fn Batch.add(edit self, lanes: Row) {
   var carry = copy lanes
   for place in 0..batch_width {
     invariant every later in place..batch_width { @digits[later] == (old @digits)[later] }
-    invariant every word: Word, lane: QuestionId {
+    invariant every word: WordIndex, lane: QuestionId {
       number(@digits, place, word, lane) + worth(carry, place, word, lane)
         == number(old @digits, place, word, lane) + digit_in(lanes, word, lane)
     }
@@ -52,7 +54,7 @@ pub inline fn Batch.add(edit self, lanes: Row) {
 pub inline fn Tally.new(max_count: Size) -> Tally {
   require max_count < 1 << max_width
   claim max_count < 1 << result.width
-  claim every word: Word, lane: QuestionId { result.value(word, lane) == 0 }
+  claim every word: WordIndex, lane: QuestionId { result.value(word, lane) == 0 }
 
   Tally { digits: [[0; 4]; 64], width: u64(max_count).bit_width() }
 }
@@ -60,21 +62,21 @@ pub inline fn Tally.new(max_count: Size) -> Tally {
 // Counts how many of the rows each lane is set in. For speed, `Rules.judge_forms` has its own copy
 // of these loops, which needs no list of rows.
 pub fn Tally.of(rows: [Row]) -> Tally {
-  claim every word: Word, lane: QuestionId {
+  claim every word: WordIndex, lane: QuestionId {
     result.value(word, lane) == times_set(rows, word, lane)
   }
 
   var tally = Tally.new(rows.size), start: Size = 0
   while start < rows.size {
     // The tally counts the rows so far.
-    invariant every word: Word, lane: QuestionId {
+    invariant every word: WordIndex, lane: QuestionId {
       tally.value(word, lane) == times_set(rows[..start], word, lane)
     }
 
     end = min(start + batch_size, rows.size)
     var batch = Batch.new()
     for at in start..end {
-      invariant every word: Word, lane: QuestionId {
+      invariant every word: WordIndex, lane: QuestionId {
         batch.value(word, lane) <= at - start
           and tally.value(word, lane) + batch.value(word, lane) == times_set(rows[..at], word, lane)
       }
@@ -90,7 +92,7 @@ pub fn Tally.of(rows: [Row]) -> Tally {
 }
 
 pub inline fn Tally.add(edit self, batch: Batch) {
-  claim every word: Word, lane: QuestionId {
+  claim every word: WordIndex, lane: QuestionId {
     sum = (old self).value(word, lane) + batch.value(word, lane)
     if sum < 1 << @width { @value(word, lane) == sum }
   } by {
@@ -114,7 +116,7 @@ pub inline fn Tally.add(edit self, batch: Batch) {
 inline fn add_digit(edit digits: [Row], place: Size, other: Row, edit carry: Row) {
   require place < digits.size
   claim digits == (old digits).with_item_at(place, digits[place])
-  claim every word: Word, lane: QuestionId {
+  claim every word: WordIndex, lane: QuestionId {
     digit_in(digits[place], word, lane) + 2 * digit_in(carry, word, lane)
       == digit_in((old digits)[place], word, lane)
         + digit_in(other, word, lane)
@@ -130,7 +132,7 @@ inline fn add_digit(edit digits: [Row], place: Size, other: Row, edit carry: Row
 
 pub inline fn is_blank(row: Row) -> Bool {
   claim if result {
-    every word: Word { row[word] == 0 }
+    every word: WordIndex { row[word] == 0 }
   }
 
   var set: u64 = 0
@@ -138,7 +140,7 @@ pub inline fn is_blank(row: Row) -> Bool {
   set == 0
 }
 
-pub fn Tally.count(self, word: Word, lane: QuestionId) -> Size {
+pub fn Tally.count(self, word: WordIndex, lane: QuestionId) -> Size {
   claim result == @value(word, lane)
 
   var count: u64 = 0
@@ -153,7 +155,7 @@ pub fn Tally.count(self, word: Word, lane: QuestionId) -> Size {
 }
 
 // Returns the lanes of a word whose counter is at least `needed`.
-pub fn Tally.reaching(self, word: Word, needed: u64) -> u64 {
+pub fn Tally.reaching(self, word: WordIndex, needed: u64) -> u64 {
   claim every lane: QuestionId { has_bit(result, lane) == (@value(word, lane) >= needed) }
 
   if needed.bit_width() > @width { return 0 }
@@ -173,7 +175,7 @@ pub fn Tally.reaching(self, word: Word, needed: u64) -> u64 {
 }
 
 // Returns those of some lanes in which two words' counters have the highest sum.
-pub fn Tally.with_highest_sum(self, one: Word, other: Word, among: u64) -> u64 {
+pub fn Tally.with_highest_sum(self, one: WordIndex, other: WordIndex, among: u64) -> u64 {
   claim (result & ~among) == 0 and (result == 0) == (among == 0)
   claim every leader: QuestionId, lane: QuestionId {
     if has_bit(result, leader) and has_bit(among, lane) and not has_bit(result, lane) {
@@ -216,24 +218,24 @@ pub fn Tally.with_highest_sum(self, one: Word, other: Word, among: u64) -> u64 {
 
 // The definitions from here on are only for claims.
 
-pub spec fn Tally.value(self, word: Word, lane: QuestionId) -> Int {
+pub spec fn Tally.value(self, word: WordIndex, lane: QuestionId) -> Int {
   number(@digits, @width, word, lane)
 }
 
-pub spec fn Batch.value(self, word: Word, lane: QuestionId) -> Int {
+pub spec fn Batch.value(self, word: WordIndex, lane: QuestionId) -> Int {
   number(@digits, batch_width, word, lane)
 }
 
-pub spec fn times_set(rows: [Row], word: Word, lane: QuestionId) -> Int {
+pub spec fn times_set(rows: [Row], word: WordIndex, lane: QuestionId) -> Int {
   rows.count(row => has_bit(row[word], lane))
 }
 
-pub spec fn digit_in(row: Row, word: Word, lane: QuestionId) -> Int {
+pub spec fn digit_in(row: Row, word: WordIndex, lane: QuestionId) -> Int {
   Int(has_bit(row[word], lane))
 }
 
 // The number that a counter's lowest few digits make.
-spec fn number(digits: [Row], places: Int, word: Word, lane: QuestionId) -> Int {
+spec fn number(digits: [Row], places: Int, word: WordIndex, lane: QuestionId) -> Int {
   claim 0 <= result < 1 << max(places, 0)
 
   if places <= 0 { return 0 }
@@ -242,13 +244,13 @@ spec fn number(digits: [Row], places: Int, word: Word, lane: QuestionId) -> Int 
 
 spec fn row_at(digits: [Row], place: Int) -> Row { digits.get(place) else [0; 4] }
 
-spec fn worth(row: Row, place: Int, word: Word, lane: QuestionId) -> Int {
+spec fn worth(row: Row, place: Int, word: WordIndex, lane: QuestionId) -> Int {
   require place >= 0
 
   if has_bit(row[word], lane) { 1 << place } else { 0 }
 }
 
-spec fn Tally.upper_part(self, place: Int, word: Word, lane: QuestionId) -> Int {
+spec fn Tally.upper_part(self, place: Int, word: WordIndex, lane: QuestionId) -> Int {
   @value(word, lane) - number(@digits, place, word, lane)
 }
 
@@ -264,11 +266,11 @@ spec fn low_bits(n: u64, places: Int) -> Int {
 spec fn is_added(sum: [Row], one: [Row], other: [Row], places: Size, carry: Row) -> Bool {
   sum.size == one.size
     and (every later in places..sum.size { sum[later] == one[later] })
-    and (every word: Word, lane: QuestionId {
+    and (every word: WordIndex, lane: QuestionId {
       number(sum, places, word, lane) + worth(carry, places, word, lane)
         == number(one, places, word, lane) + number(other, places, word, lane)
     })
-    and every fewer: Size, word: Word, lane: QuestionId {
+    and every fewer: Size, word: WordIndex, lane: QuestionId {
       exact = number(one, fewer, word, lane) + number(other, fewer, word, lane)
       if fewer <= places and exact < 1 << fewer { number(sum, fewer, word, lane) == exact }
     }

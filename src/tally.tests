@@ -1,7 +1,7 @@
 import random
 import ./helpers { has_lane }
 
-test "a tally counts each lane apart" (rows: List<Row>, word: Word) {
+test "a tally counts each lane apart" (rows: List<Row>, word: WordIndex) {
   tally = Tally.of(rows)
   for lane in 0..64 {
     expect tally.count(word, lane) == rows.count(row => has_lane(row[word], lane))

@@ -1,7 +1,7 @@
 // Turns eight states into a vector for each of their four words, and back. The steps are spelled
 // out so that each becomes one instruction.
 
-import ./state { State, state_at }
+import ./state { State, state_at, words_per_state }
 
 must only panic explicitly
 
@@ -12,8 +12,8 @@ pub type Place = Int where 0 <= it < width
 // One word of each of eight states.
 pub type Words = [u64; width]
 
-internal inline fn load(words: [u64], offsets: [Size; width]) -> [Words; 4] {
-  proved require every k in 0..width { offsets[k] + 4 <= words.size }
+internal inline fn load(words: [u64], offsets: [Size; width]) -> [Words; words_per_state] {
+  proved require every k in 0..width { offsets[k] + words_per_state <= words.size }
   claim every k: Place { state_in(result, k) == state_at(words, offsets[k]) }
 
   (low_even, low_odd) =
@@ -21,7 +21,7 @@ internal inline fn load(words: [u64], offsets: [Size; width]) -> [Words; 4] {
   (high_even, high_odd) =
     (load_two(words, offsets[4], offsets[6]), load_two(words, offsets[5], offsets[7]))
 
-  var rows: [Words; 4] = [[0; width]; 4]
+  var rows: [Words; words_per_state] = [[0; width]; words_per_state]
   for parity in 0..2 {
     (low, high) = (zipped(low_even, low_odd, parity), zipped(high_even, high_odd, parity))
     rows[parity] = alternate_pairs(low, high, 0)
@@ -31,7 +31,7 @@ internal inline fn load(words: [u64], offsets: [Size; width]) -> [Words; 4] {
   rows
 }
 
-pub inline fn append(edit words: List<u64>, rows: [Words; 4]) {
+pub inline fn append(edit words: List<u64>, rows: [Words; words_per_state]) {
   claim has_appended(words, old words, rows)
 
   for half in 0..2 {
@@ -44,7 +44,7 @@ pub inline fn append(edit words: List<u64>, rows: [Words; 4]) {
 inline fn load_two(words: [u64], first: Size, second: Size) -> Words {
   var both: Words = [0; width]
   for k in 0..width {
-    both[k] = words[(if k < 4 { first } else { second }) + (k & 3)]
+    both[k] = words[(if k < words_per_state { first } else { second }) + k % words_per_state]
   }
 
   both
@@ -66,7 +66,7 @@ inline fn alternate_pairs(a: Words, b: Words, parity: Int) -> Words {
   var mixed: Words = [0; width]
   for k in 0..width {
     from = 2 * (k & 2) + 2 * parity + (k & 1)
-    mixed[k] = if k < 4 { a[from] } else { b[from] }
+    mixed[k] = if k < width / 2 { a[from] } else { b[from] }
   }
 
   mixed
@@ -76,7 +76,7 @@ inline fn alternate_pairs(a: Words, b: Words, parity: Int) -> Words {
 inline fn woven(a: Words, b: Words, half: Int) -> Words {
   var mixed: Words = [0; width]
   for k in 0..width {
-    from = 4 * half + (k >> 2) + 2 * (k & 1)
+    from = half * (width / 2) + (k >> 2) + 2 * (k & 1)
     mixed[k] = if (k & 2) == 0 { a[from] } else { b[from] }
   }
 
@@ -85,7 +85,7 @@ inline fn woven(a: Words, b: Words, half: Int) -> Words {
 
 // The definitions from here on are only for claims.
 
-pub spec fn state_in(rows: [Words; 4], k: Place) -> State {
+pub spec fn state_in(rows: [Words; words_per_state], k: Place) -> State {
   State {
     may_hold_after_yes: rows[0][k],
     holds_after_no: rows[1][k],
@@ -94,8 +94,10 @@ pub spec fn state_in(rows: [Words; 4], k: Place) -> State {
   }
 }
 
-pub spec fn has_appended(after: [u64], before: [u64], rows: [Words; 4]) -> Bool {
-  after.size == before.size + 4 * width
+pub spec fn has_appended(after: [u64], before: [u64], rows: [Words; words_per_state]) -> Bool {
+  after.size == before.size + words_per_state * width
     and after[..before.size] == before
-    and every k: Place { state_at(after, before.size + 4 * k) == state_in(rows, k) }
+    and every k: Place {
+      state_at(after, before.size + words_per_state * k) == state_in(rows, k)
+    }
 }

@@ -125,7 +125,7 @@ pub proof fn rows_make_outlook(outlook: Outlook, rows: [Row]) {
 
   require outlook.circuit.computes(rules), are_awaited(outlook.remaining, rules, answers)
   require are_rows_for(rows, rules, answers)
-  require every word: Word, lane: QuestionId {
+  require every word: WordIndex, lane: QuestionId {
     tally.value(word, lane) == times_set(rows, word, lane)
   }
 

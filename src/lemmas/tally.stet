@@ -15,7 +15,7 @@ proof fn one_more_place(
     after.size == before.size,
     is_added(before, one, other, place, carried)
   require after == before.with_item_at(place, after[place])
-  require every word: Word, lane: QuestionId {
+  require every word: WordIndex, lane: QuestionId {
     digit_in(after[place], word, lane) + 2 * digit_in(carry, word, lane)
       == digit_in(before[place], word, lane)
         + digit_in(row_at(other, place), word, lane)
@@ -24,7 +24,7 @@ proof fn one_more_place(
 
   claim is_added(after, one, other, place + 1, carry)
 
-  prove every fewer: Size, word: Word, lane: QuestionId {
+  prove every fewer: Size, word: WordIndex, lane: QuestionId {
     if fewer <= place {
       number(after, fewer, word, lane) == number(before, fewer, word, lane)
     }
@@ -33,12 +33,17 @@ proof fn one_more_place(
   }
 }
 
-proof fn same_low_digits(one: [Row], other: [Row], places: Int, word: Word, lane: QuestionId) {
+proof fn same_low_digits(one: [Row], other: [Row], places: Int, word: WordIndex, lane: QuestionId) {
   require every place in 0..places { row_at(one, place) == row_at(other, place) }
   claim number(one, places, word, lane) == number(other, places, word, lane)
 }
 
-proof fn small_number_needs_few_places(digits: [Row], places: Size, word: Word, lane: QuestionId) {
+proof fn small_number_needs_few_places(
+  digits: [Row],
+  places: Size,
+  word: WordIndex,
+  lane: QuestionId,
+) {
   spec whole = number(digits, digits.size, word, lane)
 
   claim if whole < 1 << places { number(digits, places, word, lane) == whole }
@@ -48,7 +53,13 @@ proof fn small_number_needs_few_places(digits: [Row], places: Size, word: Word, 
   }
 }
 
-proof fn high_digits_are_zero(digits: [Row], few: Size, many: Int, word: Word, lane: QuestionId) {
+proof fn high_digits_are_zero(
+  digits: [Row],
+  few: Size,
+  many: Int,
+  word: WordIndex,
+  lane: QuestionId,
+) {
   require few <= many
   claim number(digits, many, word, lane) >= 1 << few
     or number(digits, many, word, lane) == number(digits, few, word, lane)
