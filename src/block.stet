@@ -6,7 +6,7 @@ import ./lanes { all_lanes }
 import ./literals { bits_count_literals, literals, no_ones_is_zero, questions_split_three_ways }
 import ./rule { Rule, any_of, counts_fit, longer_reason_settles_too }
 import ./state {
-  State, all_show, delivered_signals_show, gate_of, is_negation, padding_gate, signal_state,
+  State, all_show, signals_show_their_rules, gate_of, is_negation, padding_gate, signal_state,
   signals_show, state_at, value_after_answer, words_per_state,
 }
 import ./transpose { Place, Words, state_in, width }
@@ -57,9 +57,9 @@ internal inline fn Block.evaluate(
 
   states = ors.states()
   prove every k, gate in @gates {
-    state_in(states, k).stands_for(rules[@first_gate + k], answers)
+    state_in(states, k).is_nonblank_and_shows(rules[@first_gate + k], answers)
   } by {
-    delivered_signals_show(gate.inputs, gate.input_rules, rules, @first_gate, words, answers)
+    signals_show_their_rules(gate.inputs, gate.input_rules, rules, @first_gate, words, answers)
     or_shows_its_gate(self, k, words, answers)
   }
 

@@ -7,7 +7,9 @@ import ./grouping { max_or_inputs }
 import ./literals { bits_count_literals, literals, one_bit_is_one_literal, ones_add_up }
 import ./rule { Rule, any_of, count_settled, count_waiting, counts_fit }
 import ./schedule
-import ./state { Signal, carries, carry, gate_of, is_negation, negated, signal_of }
+import ./state {
+  Signal, signal_means, earlier_signals_mean, gate_of, is_negation, negated, signal_of,
+}
 
 part lemmas/builder
 
@@ -265,8 +267,8 @@ fn Builder.narrow(edit self, edit parts: Parts) {
 
 fn Builder.add_or(edit self, inputs: [Signal], input_rules: ProofOnly<List<Rule>>) -> Signal {
   require not inputs.is_empty()
-  proved require carry(inputs, input_rules, @rules, @rules.size)
-  claim carries(result, any_of(input_rules), @rules)
+  proved require earlier_signals_mean(inputs, input_rules, @rules, @rules.size)
+  claim signal_means(result, any_of(input_rules), @rules)
 
   proof no_literals()
   signal_of(@add(Gate { needed: 1, inputs, input_rules }))
@@ -274,7 +276,7 @@ fn Builder.add_or(edit self, inputs: [Signal], input_rules: ProofOnly<List<Rule>
 
 fn Builder.signal_for(edit self, operand: Operand) -> Signal {
   proved require operand.is_among(@rules)
-  claim carries(result, operand.rule, @rules) and is_negation(result) == operand.is_negated
+  claim signal_means(result, operand.rule, @rules) and is_negation(result) == operand.is_negated
 
   gate = match operand.source {
     :gate(gate) => gate
@@ -296,7 +298,7 @@ fn Builder.signal_for(edit self, operand: Operand) -> Signal {
 }
 
 fn Builder.add(edit self, take gate: Gate) -> Size {
-  proved require carry(gate.inputs, gate.input_rules, @rules, @rules.size)
+  proved require earlier_signals_mean(gate.inputs, gate.input_rules, @rules, @rules.size)
   claim result == old @rules.size and @rules == old @rules + [gate.rule()]
 
   holds_briefly = gate.questions() != 0 or gate.inputs.any(input => @is_brief(input))
@@ -344,5 +346,5 @@ spec fn Source.rule(self, rules: [Rule]) -> Rule {
 spec fn Parts.rules(self) -> [Rule] { literals(@wants_yes, @wants_no) + @input_rules }
 
 spec fn Parts.are_among(self, rules: [Rule]) -> Bool {
-  (@wants_yes & @wants_no) == 0 and carry(@inputs, @input_rules, rules, rules.size)
+  (@wants_yes & @wants_no) == 0 and earlier_signals_mean(@inputs, @input_rules, rules, rules.size)
 }

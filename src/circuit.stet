@@ -6,7 +6,8 @@ import ./block { Block }
 import ./gate { Gate }
 import ./rule { Rule }
 import ./state {
-  Signal, State, all_show, deliver, delivered_signals_show, padding_gate, state_of, words_per_state,
+  Signal, State, all_show, earlier_nonpadding_signals_mean, signals_show_their_rules, padding_gate,
+  state_of, words_per_state,
 }
 import ./transpose { width }
 
@@ -60,7 +61,7 @@ pub simd fn Circuit.evaluate(self, answers: Answers) -> List<u64> {
       :single(Single { position, gate }) => {
         keep_gates(edit words, position)
         prove step.gates()[0] == gate
-        proof delivered_signals_show(
+        proof signals_show_their_rules(
           gate.inputs, gate.input_rules, @rules, position, words, answers,
         )
         words.extend(gate.state(answers, words).words())
@@ -78,11 +79,11 @@ internal fn Circuit.count_open(self, answers: Answers, meant: ProofOnly<[Rule]>)
   claim result == meant.count(rule => rule.value(answers) is none)
 
   words = @evaluate(answers)
-  proof delivered_signals_show(@outputs, meant, @rules, @gate_count, words, answers)
+  proof signals_show_their_rules(@outputs, meant, @rules, @gate_count, words, answers)
   var count: Size = 0
   for at, output in @outputs {
     state = state_of(output, words)
-    prove state.stands_for(meant[at], answers)
+    prove state.is_nonblank_and_shows(meant[at], answers)
     prove (state.waiting_on() != 0) == (meant[at].value(answers) is none)
     count += Int(state.waiting_on() != 0)
   }
@@ -101,7 +102,7 @@ inline fn keep_gates(edit words: List<u64>, count: Size) {
 
 // Whether each output stands for its form's rule.
 pub spec fn Circuit.computes(self, meant: [Rule]) -> Bool {
-  deliver(@outputs, meant, @rules, @gate_count)
+  earlier_nonpadding_signals_mean(@outputs, meant, @rules, @gate_count)
 }
 
 // Whether the steps work out every gate in turn, each from earlier ones.

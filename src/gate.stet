@@ -12,8 +12,8 @@ import ./rule {
   other_answers_change_nothing,
 }
 import ./state {
-  Signal, State, carry, deliver, gate_of, signal_state, signals_show, state_of, value_after_answer,
-  word_for, words_per_state,
+  Signal, State, earlier_signals_mean, earlier_nonpadding_signals_mean, gate_of, signal_state,
+  signals_show, state_of, value_after_answer, word_for, words_per_state,
 }
 
 part lemmas/gate, lemmas/reason
@@ -35,7 +35,7 @@ pub inline fn Gate.questions(self) -> u64 { @wants_yes | @wants_no }
 
 internal inline fn Gate.state(self, answers: Answers, words: [u64]) -> State {
   proved require signals_show(@inputs, @input_rules, words, answers)
-  claim result.stands_for(@rule(), answers)
+  claim result.is_nonblank_and_shows(@rule(), answers)
 
   Census { holding, open, waiting_on, reasons_to_hold, reasons_to_fail } = @census(answers, words)
   proof counts_give_value(@needed, @parts(), answers)
@@ -230,12 +230,12 @@ pub spec fn Gate.rule(self) -> Rule { :at_least(@needed, @parts()) }
 spec fn Gate.parts(self) -> [Rule] { literals(@wants_yes, @wants_no) + @input_rules }
 
 pub spec fn Gate.reads(self, rules: [Rule], position: Int) -> Bool {
-  deliver(@inputs, @input_rules, rules, position)
+  earlier_nonpadding_signals_mean(@inputs, @input_rules, rules, position)
 }
 
 // Whether each of some gates has the rule that's listed for it, and reads only those before it.
 pub spec fn are_wired(gates: [Gate], rules: [Rule]) -> Bool {
   rules.size == gates.size and every at, gate in gates {
-    rules[at] == gate.rule() and carry(gate.inputs, gate.input_rules, rules, at)
+    rules[at] == gate.rule() and earlier_signals_mean(gate.inputs, gate.input_rules, rules, at)
   }
 }

@@ -4,7 +4,7 @@ part of interview
 
 import ./rule { are_awaited }
 import ./state {
-  Signal, State, delivered_signals_show, gate_of, is_negation, signal_state, state_at, state_of,
+  Signal, State, signals_show_their_rules, gate_of, is_negation, signal_state, state_at, state_of,
   words_of, words_per_state,
 }
 import ./tally { Batch, Row, Tally, WordIndex, batch_size, times_set }
@@ -63,7 +63,7 @@ inline fn Rules.judge_forms(self, answers: Answers) -> Findings {
 
   words = @circuit.evaluate(answers)
   outputs = @circuit.outputs
-  proof delivered_signals_show(
+  proof signals_show_their_rules(
     outputs, @written, @circuit.rules, @circuit.gate_count, words, answers,
   )
   var verdicts = List<Verdict>(), remaining = QuestionSet {}, tally = Tally.new(outputs.size)

@@ -6,7 +6,8 @@ import ./gate { Gate, are_wired }
 import ./grouping { in_groups, is_placed, kind_of, single }
 import ./rule { Rule, any_of }
 import ./state {
-  Signal, carry, deliver, gate_of, is_negation, padding_gate, signal_of, words_per_state,
+  Signal, earlier_signals_mean, earlier_nonpadding_signals_mean, gate_of, is_negation, padding_gate,
+  signal_of, words_per_state,
 }
 import ./transpose { Words, width }
 
@@ -19,7 +20,7 @@ internal fn arrange(
   rules: ProofOnly<[Rule]>,
   meant: ProofOnly<[Rule]>,
 ) -> Circuit {
-  proved require are_wired(gates, rules) and carry(outputs, meant, rules, rules.size)
+  proved require are_wired(gates, rules) and earlier_signals_mean(outputs, meant, rules, rules.size)
   claim result.computes(meant)
 
   groups = in_groups(gates, outputs)
@@ -103,9 +104,10 @@ fn moved(
   rules: ProofOnly<[Rule]>,
   placed: ProofOnly<[Rule]>,
 ) -> List<Signal> {
-  proved require carry(signals, meant, rules, rules.size)
+  proved require earlier_signals_mean(signals, meant, rules, rules.size)
   proved require are_positions(positions, rules, placed) and are_placed(signals, positions)
-  claim result.size == signals.size and deliver(result, meant, placed, placed.size)
+  claim result.size == signals.size
+    and earlier_nonpadding_signals_mean(result, meant, placed, placed.size)
 
   var after = copy signals
   for at, signal in signals {

@@ -105,22 +105,32 @@ pub inline fn state_of(signal: Signal, words: [u64]) -> State {
 
 // The definitions from here on are only for claims.
 
-// Whether a signal stands for a rule, given the rule of each gate.
-pub spec fn carries(signal: Signal, rule: Rule, rules: [Rule]) -> Bool {
+// Whether a signal means a rule, given the rule of each gate.
+pub spec fn signal_means(signal: Signal, rule: Rule, rules: [Rule]) -> Bool {
   gate_of(signal) < rules.size
     and rules[gate_of(signal)].negated_if(is_negation(signal)).means(rule)
 }
 
-// Whether each signal stands for its rule, and is of a gate that's before a position.
-pub spec fn carry(signals: [Signal], meant: [Rule], rules: [Rule], position: Int) -> Bool {
+// Whether each signal means its rule, and is of a gate that's before a position.
+pub spec fn earlier_signals_mean(
+  signals: [Signal],
+  meant: [Rule],
+  rules: [Rule],
+  position: Int,
+) -> Bool {
   signals.size == meant.size and every at, signal in signals {
-    gate_of(signal) < position and carries(signal, meant[at], rules)
+    gate_of(signal) < position and signal_means(signal, meant[at], rules)
   }
 }
 
-// The same in a finished circuit, where the first gate is only padding.
-pub spec fn deliver(signals: [Signal], meant: [Rule], rules: [Rule], position: Int) -> Bool {
-  carry(signals, meant, rules, position)
+// The same, and none is of the padding gate, which comes first in a finished circuit.
+pub spec fn earlier_nonpadding_signals_mean(
+  signals: [Signal],
+  meant: [Rule],
+  rules: [Rule],
+  position: Int,
+) -> Bool {
+  earlier_signals_mean(signals, meant, rules, position)
     and every signal in signals { gate_of(signal) != padding_gate }
 }
 
@@ -204,11 +214,13 @@ pub spec fn all_show(words: [u64], count: Int, rules: [Rule], answers: Answers) 
     and words_per_state * count <= words.size
     and state_at(words, words_per_state * padding_gate) == State {}
     and every gate in padding_gate + 1..count {
-      state_at(words, words_per_state * gate).stands_for(rules[gate], answers)
+      state_at(words, words_per_state * gate).is_nonblank_and_shows(rules[gate], answers)
     }
 }
 
-pub spec fn State.stands_for(self, rule: Rule, answers: Answers) -> Bool {
+// A blank state, whose words are all 0, shows a rule that fails without any answer, such as an `or`
+// of no parts. Every gate but the padding has a reason or waits on a question, so it isn't blank.
+pub spec fn State.is_nonblank_and_shows(self, rule: Rule, answers: Answers) -> Bool {
   opaque
   self != State {} and @shows(rule, answers)
 }
@@ -216,7 +228,7 @@ pub spec fn State.stands_for(self, rule: Rule, answers: Answers) -> Bool {
 pub spec fn signals_show(signals: [Signal], meant: [Rule], words: [u64], answers: Answers) -> Bool {
   signals.size == meant.size and every at, signal in signals {
     words_per_state * (gate_of(signal) + 1) <= words.size
-      and signal_state(signal, words).stands_for(meant[at], answers)
+      and signal_state(signal, words).is_nonblank_and_shows(meant[at], answers)
   }
 }
 

@@ -278,7 +278,7 @@ proof fn either_shows_or(
 ) {
   spec whole = any_of(parts + [next])
 
-  require one.shows(any_of(parts), answers), other.stands_for(next, answers)
+  require one.shows(any_of(parts), answers), other.is_nonblank_and_shows(next, answers)
   require is_either(state, one, other), state.is_proper(answers)
 
   claim state.shows(whole, answers) and state != State {}
@@ -309,7 +309,7 @@ proof fn adding_shows_more(
   next: Rule,
   answers: Answers,
 ) {
-  require before.shows(parts, answers), operand.stands_for(next, answers)
+  require before.shows(parts, answers), operand.is_nonblank_and_shows(next, answers)
   claim before.adding(operand, answers).shows(parts + [next], answers)
 
   adding_gives_either(before, operand, before.adding(operand, answers), answers)
@@ -464,7 +464,9 @@ proof fn or_shows_its_gate(block: Block, k: Place, words: [u64], answers: Answer
   require signals_show(gate.inputs, gate.input_rules, words, answers)
   require state_at(words, words_per_state * padding_gate) == State {}
 
-  claim block.one_or(k, block.columns.size, words, answers).state().stands_for(gate.rule(), answers)
+  claim block.one_or(k, block.columns.size, words, answers)
+    .state()
+    .is_nonblank_and_shows(gate.rule(), answers)
 
   first_columns_show(block, k, block.columns.size, words, answers)
   bits_count_literals(gate.wants_yes, gate.wants_no, answers)

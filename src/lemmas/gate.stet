@@ -39,7 +39,7 @@ proof fn census_with_one_more(
   answers: Answers,
 ) {
   require census.holding < 1 << 60, census.open < 1 << 60
-  require census.is_of(parts, answers), part.stands_for(next, answers)
+  require census.is_of(parts, answers), part.is_nonblank_and_shows(next, answers)
   claim census.adding(part, answers).is_of(parts + [next], answers)
 
   prove (part.reason_to_hold(answers) != 0) == (next.value(answers) == true)

@@ -185,7 +185,7 @@ proof fn inputs_give_reasons(gate: Gate, holds: Bool, words: [u64], answers: Ans
 proof fn state_gives_reason(state: State, rule: Rule, holds: Bool, answers: Answers) {
   spec reason = state.reason_to(holds, answers)
 
-  require state.stands_for(rule, answers)
+  require state.is_nonblank_and_shows(rule, answers)
 
   claim (reason != 0) == (rule.value(answers) == holds)
   claim reason == 0 or rule.is_settled_by(answers, reason, holds)
@@ -246,7 +246,7 @@ proof fn enough_reasons_settle(
   require gate.rule().value(answers) == holds, (reason & ~answers.known) == 0
   require (own & reason).count_ones() + count_within(reasons, reason) >= gate.enough(holds)
 
-  claim State.settled(holds, reason).stands_for(gate.rule(), answers)
+  claim State.settled(holds, reason).is_nonblank_and_shows(gate.rule(), answers)
 
   alone = answers.only(QuestionSet { bits: reason })
   bits_count_literals(gate.wants_yes, gate.wants_no, alone)
@@ -261,5 +261,5 @@ proof fn enough_reasons_settle(
 proof fn settled_state_shows(rule: Rule, holds: Bool, reason: u64, answers: Answers) {
   require reason != 0, (reason & ~answers.known) == 0
   require rule.value(answers) == holds, rule.is_settled_by(answers, reason, holds)
-  claim State.settled(holds, reason).stands_for(rule, answers)
+  claim State.settled(holds, reason).is_nonblank_and_shows(rule, answers)
 }

@@ -25,7 +25,7 @@ proof fn settled_form_is_tallied(
   state: State,
 ) {
   require are_tallied(verdicts, remaining, rows, rules, answers), verdicts.size < rules.size
-  require state.stands_for(rules[verdicts.size], answers), state.waiting_on() == 0
+  require state.is_nonblank_and_shows(rules[verdicts.size], answers), state.waiting_on() == 0
   claim are_tallied(verdicts + [settled_verdict(state, answers)], remaining, rows, rules, answers)
 
   (form, verdict) = (verdicts.size, settled_verdict(state, answers))
@@ -48,7 +48,7 @@ proof fn open_form_is_tallied(
   spec more = QuestionSet { bits: remaining.bits | state.waiting_on() }
 
   require are_tallied(verdicts, remaining, rows, rules, answers), verdicts.size < rules.size
-  require state.stands_for(rules[verdicts.size], answers), state.waiting_on() != 0
+  require state.is_nonblank_and_shows(rules[verdicts.size], answers), state.waiting_on() != 0
 
   claim are_tallied(
     verdicts + [verdict],

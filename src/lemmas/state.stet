@@ -1,8 +1,8 @@
-// Why a signal's state shows the rule that the signal stands for.
+// Why a signal's state shows the rule that the signal means.
 
 part of state
 
-pub proof fn delivered_signals_show(
+pub proof fn signals_show_their_rules(
   signals: [Signal],
   meant: [Rule],
   rules: [Rule],
@@ -10,11 +10,12 @@ pub proof fn delivered_signals_show(
   words: [u64],
   answers: Answers,
 ) {
-  require all_show(words, count, rules, answers), deliver(signals, meant, rules, count)
+  require all_show(words, count, rules, answers),
+    earlier_nonpadding_signals_mean(signals, meant, rules, count)
   claim signals_show(signals, meant, words, answers)
 
   prove every at, signal in signals {
-    signal_state(signal, words).stands_for(meant[at], answers)
+    signal_state(signal, words).is_nonblank_and_shows(meant[at], answers)
   } by {
     (gate, is_negated) = (gate_of(signal), is_negation(signal))
     swapping_halves_negates(state_at(words, words_per_state * gate), rules[gate], answers)
@@ -28,8 +29,8 @@ pub proof fn delivered_signals_show(
 }
 
 proof fn swapping_halves_negates(state: State, rule: Rule, answers: Answers) {
-  require state.stands_for(rule, answers)
-  claim state.negated_if(true).stands_for(:negation(rule), answers)
+  require state.is_nonblank_and_shows(rule, answers)
+  claim state.negated_if(true).is_nonblank_and_shows(:negation(rule), answers)
 
   if state.waiting_on() != 0 {
     prove every question: QuestionId, answer: Bool, holds: Bool {
@@ -41,8 +42,8 @@ proof fn swapping_halves_negates(state: State, rule: Rule, answers: Answers) {
 }
 
 proof fn wording_makes_no_difference(state: State, one: Rule, other: Rule, answers: Answers) {
-  require state.stands_for(one, answers), one.means(other)
-  claim state.stands_for(other, answers)
+  require state.is_nonblank_and_shows(one, answers), one.means(other)
+  claim state.is_nonblank_and_shows(other, answers)
 
   if state.waiting_on() != 0 {
     prove every question: QuestionId, answer: Bool, holds: Bool {
