@@ -158,7 +158,6 @@ fn Parts.pack(edit self, operands: [Operand]) -> List<Operand> {
   }
 
   var unpacked = List<Operand>()
-  proof no_literals()
   for at, operand in operands {
     // No question is packed with both answers, and what's left over came from the operands.
     invariant (@wants_yes & @wants_no) == 0 and every each in unpacked { operands.has(each) }

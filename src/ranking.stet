@@ -78,6 +78,7 @@ inline fn without_follow_ups(questions: QuestionSet, facts: [Fact]) -> QuestionS
 
   var kept = questions
   for at, fact in facts {
+    // The facts so far have dropped their follow-ups, but not the first question.
     invariant are_without_follow_ups(kept, questions, facts[..at])
     invariant if questions.bits == 0 {
       kept.bits == 0
