@@ -174,7 +174,7 @@ The proofs start from the rules and facts as the parser read them, and hold for 
 
 **The small calls are exact.** Setting one answer changes no other, and nor does adding a question to a set or removing it. Answers that are saved as two words come back unchanged, by position, and `from_words` refuses only words that mark a question yes but not known. `find_question` and `find_form` find an entry with exactly that name whenever there is one.
 
-**Any text is safe to read.** Rules that are accepted have a form, and no control character but a tab in a prompt or a title. Every call ends, and none panics, even `Rules.parse` on any text. That doesn't cover running out of memory, or say how long a call takes. The build still tests some conditions at run time, and `stet check` warns that three of those run a loop while rules are read, but all are proved never to fail.
+**No text makes a call panic or hang.** Rules that are accepted have a form, and no control character but a tab in a prompt or a title. Every call ends, and none panics, even `Rules.parse` on any text. That doesn't cover running out of memory, or say how long a call takes. The build still tests some conditions at run time, and `stet check` warns that three of those run a loop while rules are read, but all are proved never to fail.
 
 ## What's only tested
 **That the text is read correctly is only tested.** Whole reports on random rules and facts are compared with those of a plain version (tests/model.tests). Comments, line endings, prompts, titles and the refusal to carry on past a commented-out start are tested on random text. Which other rules are refused, where and with what message is tested mostly on examples.
