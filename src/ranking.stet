@@ -1,6 +1,5 @@
 // Chooses the question to ask next.
 
-import hint
 import ./answers { Answers, QuestionId, QuestionSet, max_questions }
 import ./circuit { Circuit }
 import ./closure { closure_is_closed, closure_of, in_conflict, no_facts_imply_nothing }
@@ -120,7 +119,6 @@ fn best_after_trials(candidates: QuestionSet, outlook: Outlook) -> Suggestion? {
   claim (result is none) == (candidates.bits == 0)
   claim if result is some(chosen) { is_ahead_so_far(chosen, max_questions, candidates, outlook) }
 
-  hint.no_inline()  // Inside `Rules.judge`, this makes a report with facts 2% slower.
   open_count = outlook.circuit.count_open(outlook.answers, proof_only(outlook.rules))
   var best: Suggestion? = none
   for question in 0..max_questions {
